@@ -1,0 +1,43 @@
+# Notes
+
+## Open questions for the owner
+Each has the answer that the app uses until you say otherwise.
+
+1. **Is the rate per day, and in dollars?** It's taken as US dollars a day, pro rata, as charter parties usually quote it.
+2. **Does "once on demurrage, always on demurrage" apply?** It isn't applied. A settled period counts as agreed even after the allowed hours have run out. Under such a contract, counter that the period counts in full.
+3. **May the terms be corrected after a period is settled?** Yes, until both sides have signed off, since a mistyped rate would otherwise stand for ever. A settled period keeps its times and how it counts, but what it saves follows the new terms. Both sides see every correction.
+4. **What is a dispute worth?** The most that it could take off today's charge, on either side's latest offer. Each offer's own worth is shown too, with the gap between them.
+5. **Who vouches for a customer's people?** The office invites them, so it could invite an address of its own. To let the customer notice, each port call lists the names and addresses of everyone who can act for them.
+
+## Who may see and do what
+- **The office** (staff and admins) acts for the shipowner. It sees every port call, adds customers, invites their people, and enters, corrects and deletes port calls. Admins also choose who is in the office.
+- **A customer's people** see that customer's port calls, and nothing about any other customer.
+- **Both sides** propose, counter and accept periods, withdraw those that they raised, attach documents, and sign off the final charge.
+- **Anyone else** sees nothing. There's no joining without an invitation.
+
+## Rules that must always hold
+1. Every minute in port is counted exactly once: in full, by half or not at all.
+2. Where settled periods overlap, a minute counts at the lowest of their rates. Two halves don't make a nothing.
+3. Only settled periods change the charge, and settling one never raises it. The charge is never below zero.
+4. A period is settled only when both sides accept the same version. Making an offer is accepting it, so it takes someone else, on the other side, to settle it.
+5. A settled period is locked. Nobody can change or remove it, not even an admin.
+6. Nobody makes an offer, accepts one or signs in someone else's name, or for the other side. No offer is ever erased.
+7. Customers see and act on only their own port calls, and a port call never moves to another customer.
+8. Only the office enters or corrects a port call.
+9. Every open or settled period lies within the time in port.
+10. A claim is closed only when both sides sign off the same charge with no period open. After that, nothing on it changes.
+
+## Other rules that a user would notice
+- Times are the port's local time, to the minute, and the minutes counted are those that really passed, even if the clocks changed. A time that the clocks skipped is refused, and one that they showed twice means the first.
+- A period includes its first minute and not its last, so one that ends at 14:00 doesn't overlap one that starts then.
+- The charge is rounded once, to the nearest cent, with half a cent going up. Nothing is paid for finishing early (no despatch).
+- A new period counts by half or not at all. A counter-offer may also say "in full", which is how to turn one down.
+- A side may revise its own offer while it waits for an answer. An offer has to differ from the one on the table in its times or in how it counts.
+- Only the side that raised a period can withdraw it, and only while it's open. It stays on the record.
+- An answer or a signature is refused if the offer or the terms have changed since the person saw them.
+- Open periods can overlap, or together use up the whole charge, so what's at stake in all may differ from the sum of each.
+- A new period or a correction cancels a signature that's waiting for the other side's. Nobody can sign off before loading has ended.
+- The time zone can't be corrected while a period is open or settled, since that would change the times that it shows.
+- A port call can be deleted only while it has no periods, documents or signature.
+- A document can't be removed once it's attached.
+- Limits: a stay of 366 days, $1,000,000 a day, 100 periods and 50 documents from each side on a port call, 100 offers on a period, and 10 MB for a document.
