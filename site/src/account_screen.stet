@@ -3,7 +3,6 @@ import ../../src/account
 import ./layout { Field, Shell }
 
 view AccountScreen() at "/account" in Shell {
-  live is_staff = await Server.account.is_staff()
   var is_changed = false
 
   <title>"Your account"</title>
