@@ -1,0 +1,57 @@
+// A port's local time. Both sides read and write times by the port's clock, wherever they are, and
+// what's saved is the instant, so that a change of the clocks neither adds nor drops an hour.
+import tzdata
+import zone
+import ./laytime { Minute, Span }
+
+pub type LocalTime = zone.LocalTime
+
+pub type PortClock { rules: zone.Zone }
+
+pub fn PortClock.find(zone_name: Str) -> PortClock? {
+  PortClock { rules: try tzdata.load(zone_name) }
+}
+
+pub fn PortClock.new(zone_name: Str) -> PortClock {
+  PortClock.find(zone_name) else panic("a zone is checked before it's saved")
+}
+
+pub table BadTime | message: Str {
+  out_of_range    | "Check the year. It has to be from 1971 to 2098."
+  has_seconds     | "Enter times to the minute, with no seconds."
+  skipped         | "The port's clocks went forward over that time, so it never happened there."
+  backward        | "The end has to come after the start."
+}
+
+pub fn PortClock.span(self, from: LocalTime, to: LocalTime) -> Span {
+  (first, last) = (@minute(from), @minute(to))
+  if last <= first { fail BadTime.backward }
+  Span { from: first, to: last }
+}
+
+fn PortClock.minute(self, wall: LocalTime) -> Minute {
+  if not (1971 <= wall.date.year <= 2098) { fail BadTime.out_of_range }
+  if wall.time.second != 0 or wall.time.ms != 0 { fail BadTime.has_seconds }
+  match @rules.to_moment(wall) {
+    :unique(moment) | :ambiguous(moment, _) => minute_of(moment)
+    :skipped(_, _) => fail BadTime.skipped
+  }
+}
+
+pub fn minute_of(moment: Moment) -> Int { moment.ms() / 60_000 }
+fn moment_of(minute: Int) -> Moment { Moment.from_ms(minute * 60_000) }
+
+pub fn PortClock.local(self, minute: Int) -> LocalTime { @rules.to_local(moment_of(minute)) }
+
+// `pattern` is as for strftime.
+pub fn PortClock.format(self, pattern: Str, minute: Int) -> Text {
+  @rules.format(pattern, moment_of(minute))
+}
+
+pub fn PortClock.text(self, minute: Int) -> Text { @format("%a %-d %b %H:%M", minute) }
+
+// The end leaves out its day if that's the same as the start's.
+pub fn PortClock.span_text(self, span: Span) -> Text {
+  is_one_day = @local(span.from).date == @local(span.to).date
+  "{@text(span.from)} – {if is_one_day { @format("%H:%M", span.to) } else { @text(span.to) }}"
+}
