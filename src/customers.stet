@@ -1,17 +1,39 @@
 // The companies whose cargo the ships load. Only the office manages them.
 import calls { Edit }
 import unicode
-import server/backend { Staff, Tx }
+import server/backend { After, Staff, Tx }
+import server/members
+import server/password_reset
 import ./access
-import ./state { State }
+import ./account { UserName }
+import ./account_mail
+import ./state { database, State }
 
 pub type CustomerName = state.CustomerName
 
-pub data Customer { key id: Text, name: CustomerName }
+pub data Customer { key id: Text, name: CustomerName, people: List<Contact> }
+pub data Contact { key id: Text, name: Text, email: Text, is_invited: Bool, is_disabled: Bool }
 
-export query list(_: Staff, db: State) -> List<Customer> {
-  customers = db.customers.all().map(row => Customer { id: row.key(), name: row.value().name })
+export query list(_: Staff) -> List<Customer> {
+  db = database.state()
+  customers = db.customers.all().map(row => Customer {
+    id: row.key(),
+    name: row.value().name,
+    people: people_of(db, row.key()),
+  })
+
   customers.sorted_by(customer => unicode.name_key(customer.name))
+}
+
+fn people_of(db: State, customer_id: Str) -> List<Contact> {
+  ids = db.contacts.all_with_key(it => it.customer, customer_id).keys()
+  ids.filter_map(id => database.members().get(id)).map(member => Contact {
+    id: member.id,
+    name: account.name_of(db, member.id),
+    email: member.name,
+    is_invited: member.invited,
+    is_disabled: member.disabled,
+  })
 }
 
 export mutation add(_: Staff, edit db: State, edit tx: Tx, name: CustomerName) -> Text {
@@ -39,5 +61,32 @@ fn check_name_is_free(db: State, id: Str, name: Str) {
     if row.key() != id and unicode.name_key(row.value().name) == unicode.name_key(name) {
       fail calls.invalid("There's already a customer with that name.")
     }
+  }
+}
+
+// Mails someone a link, by which they come to act for this customer. Until they've used it,
+// inviting them again sends a new one.
+export mutation invite(
+  _: Staff,
+  customer_id: Text,
+  name: UserName,
+  email: Text,
+) -> After<Invitation, ()> {
+  account_mail.check_can_send()
+  After(Invitation { customer_id, name, email })
+}
+
+data Invitation { customer_id: Text, name: UserName, email: Text }
+
+Invitation is backend.Change {
+  fn save(self, staff: Staff, edit db: State, edit tx: Tx) {
+    _ = access.customer(db, staff, @customer_id)
+    member = password_reset.invite(edit tx, @email, members.as_staff(staff), database)
+    if db.names.has(member.id) and db.contacts.get(member.id)?.customer_id != @customer_id {
+      fail calls.invalid("They've already been invited to act for another company.")
+    }
+
+    db.names.put(member.id, @name)
+    db.contacts.put(member.id, state.Contact { customer_id: @customer_id, email: member.name })
   }
 }

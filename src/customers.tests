@@ -1,7 +1,17 @@
 import test_tabs { css }
-import server/scenarios
-import ./account { signed_in }
+import server/scenarios { TestClient, anonymous, checkpoint, wait }
+import ./account { mailed_code, signed_in }
 import ./main { play }
+import ./reset
+import ./people
+
+// Adds a customer with one person, and returns that person and the customer's id.
+pub fn customer_with(office: TestClient, company: Str, name: Str) -> (TestClient, Text) {
+  (id, since) = (office.send(Server.customers.add(company)), checkpoint())
+  office.send(Server.customers.invite(id, name, "{name.lower_ascii()}@example.com"))
+  anonymous().send(Server.reset.set_password(mailed_code(name, since), "a-password"))
+  (signed_in(name), id)
+}
 
 test "the office adds and renames customers, and no two share a name" with scenarios, test_tabs {
   play(() => {
@@ -19,5 +29,47 @@ test "the office adds and renames customers, and no two share a name" with scena
     tab.type("New name", "Titan Cement")
     tab.click("Save")
     expect tab.texts(css("article h2")) == ["Nordgrain", "Titan Cement"]
+  })
+}
+
+test "the office invites a customer's person, and later disables them" with scenarios, test_tabs {
+  play(() => {
+    (office, since) = (signed_in("admin"), checkpoint())
+    _ = office.send(Server.customers.add("Nordgrain"))
+    tab = office.open_tab("/")
+    tab.click("Invite someone from Nordgrain")
+    tab.type("Their name", "Nils")
+    tab.type("Their email", "nils@example.com")
+    tab.click("Send invitation")
+    expect tab.has_text(css("article li"), "nils@example.com") and tab.is_visible("Invited")
+
+    anonymous().send(Server.reset.set_password(mailed_code("nils", since), "a-password"))
+    nils = signed_in("nils")
+    expect nils.send(Server.customers.list()) fails e and e.kind is :forbidden
+    wait(5s)
+    tab.click("Manage nils@example.com")
+    tab.click("Disable")
+    expect nils.send(Server.account.my_name()) fails e and e.kind is :signed_out
+  })
+}
+
+test "nobody can act for two companies, or for a customer and the office" with scenarios {
+  play(() => {
+    office = signed_in("admin")
+    [atlas, titan] =
+      ["Atlas", "Titan"].map(name => office.send(Server.customers.add(name))) else never
+    office.send(Server.customers.invite(atlas, "Amir", "amir@example.com"))
+    amir_id = copy office.send(Server.customers.list())[0].people[0].id
+
+    expect office.send(Server.customers.invite(titan, "Amir", "Amir@example.com")) fails e
+      and e.message.contains("another company")
+    expect office.send(Server.people.invite("Amir", "amir@example.com", :staff)) fails e
+      and e.message.contains("can't also be in the office")
+    expect office.send(Server.people.set_role(amir_id, :staff)) fails e
+      and e.message.contains("can't also be in the office")
+
+    office.send(Server.people.withdraw(amir_id))
+    office.send(Server.customers.invite(titan, "Amir", "amir@example.com"))
+    expect office.send(Server.customers.list()).map(it => it.people.size) == [0, 1]
   })
 }

@@ -15,9 +15,21 @@ pub type CustomerName = Text
 // A company whose cargo the ships load.
 pub data Customer { name: CustomerName }
 
+// Someone who acts for a customer.
+pub data Contact { customer_id: Text, email: Text }
+
+pub data ContactIndexes { customer: store.Index<Text> }
+
+pub ContactIndexes is store.Indexes<Text, Contact> {
+  fn add_keys(edit self, _user_id: Text, contact: Contact) { @customer.add(contact.customer_id) }
+}
+
 pub type State {
   pub names: store.Table<Text, UserName> = store.Table(),      // by user id
   pub customers: store.Table<Text, Customer> = store.Table(),  // by id
+
+  // By user id.
+  pub contacts: store.Table<Text, Contact, store.InMemory, ContactIndexes> = store.Table(),
 }
 
 pub State is store.Tables
@@ -43,13 +55,14 @@ pub State is saved_state.Stored {
   // This runs after every change, whichever mutation, job or sign-up made it. If a rule is broken,
   // nothing is saved. Each `proved require` has the prover show that no mutation can break one.
   fn rules(before: State, after: State, edit tx: saved_state.Tx) {
-    State { names, customers } = after
+    State { names, customers, contacts } = after
     is_office = tx.role >= Role.staff.rank()
 
     only_own_name = names.all_changes(before.names, (member_id, _, _) => member_id == tx.user_id)
     tx.guard_rule("only the office can set someone else's name", only_own_name or is_office)
 
     same_customers = customers.all_changes(before.customers, (_, _, _) => false)
+      and contacts.all_changes(before.contacts, (_, _, _) => false)
     kept_customers = tx.keeps_rule("only the office manages customers", is_office or same_customers)
     proved require kept_customers
   }

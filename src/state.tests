@@ -21,4 +21,8 @@ test "only the office manages customers" {
   expect broken_rule(State {}, "eleni", db => db.customers.put("titan", titan)) is none
   expect broken_rule(State {}, "nils", db => db.customers.put("titan", titan))
     == "only the office manages customers"
+
+  spy = Contact { customer_id: "titan", email: "nils@example.com" }
+  expect broken_rule(State {}, "nils", db => db.contacts.put("nils", spy))
+    == "only the office manages customers"
 }

@@ -1,8 +1,12 @@
 // The office's list of customers.
+import avatar { Avatar }
 import editing { Draft }
 import icons { Icon }
 import widgets/dialog
-import ../../src/customers { Customer }
+import widgets/menus
+import widgets/toasts
+import ../../src/customers { Contact, Customer }
+import ../../src/people
 import ./layout { Field, Shell }
 
 view CustomersScreen() at "/" in Shell {
@@ -43,6 +47,7 @@ view CustomersScreen() at "/" in Shell {
 
 view CustomerCard(customer: Customer) {
   var is_renaming = false
+  var is_inviting = false
 
   <article class="card stack">
     <div class="row">
@@ -55,10 +60,79 @@ view CustomerCard(customer: Customer) {
         "Rename"
       </button>
     </div>
+    if customer.people.is_empty() {
+      <p class="muted">"Nobody can answer for this customer yet."</p>
+    } else {
+      <ul class="list">
+        for person in customer.people { <ContactRow customer_id={customer.id} person={person}/> }
+      </ul>
+    }
+    <button aria-label="Invite someone from {customer.name}" on.click={@is_inviting = true}>
+      <Icon name={icons.user_plus}/>"Invite someone"
+    </button>
+    if @is_inviting {
+      <InviteDialog customer={customer} on.close={@is_inviting = false}/>
+    }
     if @is_renaming {
       <RenameDialog key={customer.id} customer={customer} on.close={@is_renaming = false}/>
     }
   </article>
+}
+
+view ContactRow(customer_id: Str, person: Contact) {
+  <li>
+    <Avatar name={person.name}/>
+    <div class="who">{person.name} <small>{person.email}</small></div>
+    if person.is_disabled {
+      <span class="badge danger">"Disabled"</span>
+    } else if person.is_invited {
+      <span class="badge">"Invited"</span>
+    }
+    <menus.Menu class="ghost icon" aria-label="Manage {person.email}">
+      view label() { <Icon name={icons.ellipsis}/> }
+      if person.is_invited {
+        <menus.MenuItem
+          on.click={
+            await Server.customers.invite(customer_id, person.name, person.email)
+            toasts.show("A new link is on its way.", kind: :success)
+          }
+        >
+          "Invite again"
+        </menus.MenuItem>
+        <menus.MenuItem on.click={await Server.people.withdraw(person.id)}>
+          "Cancel invitation"
+        </menus.MenuItem>
+      } else {
+        <menus.MenuItem
+          on.click={await Server.people.set_disabled(person.id, not person.is_disabled)}
+        >
+          if person.is_disabled { "Enable" } else { "Disable" }
+        </menus.MenuItem>
+      }
+    </menus.Menu>
+  </li>
+}
+
+view InviteDialog(customer: Customer, on.close) {
+  <dialog.Dialog aria-label="Invite someone" on.close={on.close()}>
+    <form
+      on.submit={
+        await Server.customers.invite(customer.id, form)
+        on.close()
+      }
+    >
+      <h2>"Invite someone from {customer.name}"</h2>
+      <p class="muted">
+        "They'll see all of this customer's port calls, and can settle periods for it."
+      </p>
+      <Field label="Their name" name="name" required autocomplete="off" autofocus/>
+      <Field label="Their email" name="email" type="email" required autocomplete="off"/>
+      <footer>
+        <button type="button" on.click={on.close()}>"Cancel"</button>
+        <button class="primary">"Send invitation"</button>
+      </footer>
+    </form>
+  </dialog.Dialog>
 }
 
 view RenameDialog(customer: Customer, on.close) {
