@@ -1,10 +1,48 @@
 // Who may see and do what. Queries and mutations get their rows from these functions, and don't
 // test the user themselves.
 import calls
-import server/backend { Staff }
+import server/backend { Staff, Tx, User }
+import server/private_rows { Private }
+import ../share/claim_file { ClaimFile }
+import ../share/sides { Side, Signature }
+import ./account
+import ./roles { Role }
 import ./state { Customer, State }
 
 // Only the office may look a customer up.
 pub fn customer(db: State, _: Staff, id: Str) -> Customer {
   db.customers.get(id) else fail calls.not_found("There's no such customer.")
+}
+
+// The only way for a query or a mutation to look inside a customer's row.
+pub fn reveal_to<T>(db: State, user: User, stored: Private<T>) -> read T? {
+  from stored
+
+  claim (result is not none)
+    == (user.role >= Role.staff.rank() or db.contacts.get(user.id)?.customer_id == stored.owner)
+
+  if db.side_of(user.id, user.role, stored.owner) is none { return none }
+  stored.read(private_rows.read_as(stored.owner))
+}
+
+// The ids of the port calls that the user may see.
+pub fn port_call_ids(db: State, user: User) -> List<Text> {
+  if user.role >= Role.staff.rank() { return db.port_calls.all().keys() }
+  contact = db.contacts.get(user.id) else return []
+  db.port_calls.all_with_key(it => it.customer, contact.customer_id).keys()
+}
+
+// Another customer's port call gets the same answer as one that doesn't exist.
+pub fn open_file(db: State, user: User, id: Str) -> ClaimFile {
+  stored = db.port_calls.get(id) else fail no_such_port_call()
+  side = db.side_of(user.id, user.role, stored.owner) else fail no_such_port_call()
+  call = reveal_to(db, user, stored) else fail no_such_port_call()
+  company = db.customers.get(stored.owner) else panic("customers are never removed")
+  ClaimFile { id, customer_id: stored.owner, customer: company.name, side, call }
+}
+
+fn no_such_port_call() -> calls.CallError { calls.not_found("There's no such port call.") }
+
+pub fn signature(db: State, tx: Tx, side: Side) -> Signature {
+  Signature { side, person_id: tx.user_id, name: account.name_of(db, tx.user_id), at: tx.now }
 }

@@ -1,8 +1,11 @@
 // What the server saves, and the rules that it follows. Rows are held in memory, and each change is
 // synced to a log on disk before the reply is sent.
 import server/members
+import server/private_rows { Private }
 import server/saved_state
 import server/store
+import ../share/port_call { PortCall }
+import ../share/sides { Side, Signature }
 import ./roles { Role }
 
 // A form shows the message that follows each `where`.
@@ -24,15 +27,32 @@ pub ContactIndexes is store.Indexes<Text, Contact> {
   fn add_keys(edit self, _user_id: Text, contact: Contact) { @customer.add(contact.customer_id) }
 }
 
+pub data PortCallIndexes { customer: store.Index<Text> }
+
+pub PortCallIndexes is store.Indexes<Text, Private<PortCall>> {
+  fn add_keys(edit self, _id: Text, call: Private<PortCall>) { @customer.add(call.owner) }
+}
+
+// The `owner` of each private row is the id of the customer that it's about.
 pub type State {
   pub names: store.Table<Text, UserName> = store.Table(),      // by user id
   pub customers: store.Table<Text, Customer> = store.Table(),  // by id
 
   // By user id.
   pub contacts: store.Table<Text, Contact, store.InMemory, ContactIndexes> = store.Table(),
+
+  // By id.
+  pub port_calls: store.Table<Text, Private<PortCall>, store.InMemory, PortCallIndexes> =
+    store.Table(),
 }
 
 pub State is store.Tables
+
+// The side that someone is on in a customer's claims, or none if they have no part in them.
+pub fn State.side_of(self, user_id: Str, rank: Int, customer_id: Str) -> Side? {
+  if rank >= Role.staff.rank() { return :owner }
+  if @contacts.get(user_id)?.customer_id == customer_id { :customer } else { none }
+}
 
 pub const database = saved_state.Database<State>.new()
 
@@ -55,7 +75,7 @@ pub State is saved_state.Stored {
   // This runs after every change, whichever mutation, job or sign-up made it. If a rule is broken,
   // nothing is saved. Each `proved require` has the prover show that no mutation can break one.
   fn rules(before: State, after: State, edit tx: saved_state.Tx) {
-    State { names, customers, contacts } = after
+    State { names, customers, contacts, port_calls } = after
     is_office = tx.role >= Role.staff.rank()
 
     only_own_name = names.all_changes(before.names, (member_id, _, _) => member_id == tx.user_id)
@@ -65,5 +85,30 @@ pub State is saved_state.Stored {
       and contacts.all_changes(before.contacts, (_, _, _) => false)
     kept_customers = tx.keeps_rule("only the office manages customers", is_office or same_customers)
     proved require kept_customers
+
+    entered_by_office = port_calls.all_new_values(
+      before.port_calls,
+      stored => inside(stored).entry,
+      entry => is_office and is_signed_by_caller(entry.by, tx, :owner),
+    )
+    kept_entries =
+      tx.keeps_rule("only the office enters or corrects a port call", entered_by_office)
+    proved require kept_entries
+
+    same_customer = port_calls.all_changes(before.port_calls, (_, earlier, later) => {
+      earlier is none or later is none or earlier?.owner == later?.owner
+    })
+
+    kept_customer = tx.keeps_rule("a port call never moves to another customer", same_customer)
+    proved require kept_customer
   }
+}
+
+// The rules look inside every customer's rows. A claim in main.stet keeps other code from this.
+fn inside<T>(stored: Private<T>) -> read T {
+  stored.read(private_rows.read_as(stored.owner)) else never
+}
+
+fn is_signed_by_caller(signature: Signature, tx: saved_state.Tx, side: Side?) -> Bool {
+  signature.person_id == tx.user_id and signature.side == side
 }

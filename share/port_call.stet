@@ -1,0 +1,16 @@
+// One ship's stay in one port. Both sides see all of this, so it has nothing that's private to one.
+import json { Json }
+import ./sides { Signature }
+import ./terms { Terms }
+
+pub type Label = Text
+  where not it.is_blank() and it.char_count() <= 80, "Enter up to 80 characters."
+
+pub data Particulars { vessel: Label, port_name: Label, cargo: Label, terms: Terms }
+
+// The particulars as someone entered them.
+pub data Entry { particulars: Particulars, by: Signature }
+
+pub data PortCall { entry: Entry }
+
+pub PortCall is Json

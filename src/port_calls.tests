@@ -1,0 +1,62 @@
+import server/scenarios { TestClient, anonymous }
+import ../share/port_clock { wall_time }
+import ./account { joined, signed_in }
+import ./customers { customer_with }
+import ./main { play }
+
+// 120 hours in port and 72 allowed, at $1,000 an hour. With no periods, that's $48,000.
+pub fn sample_details() -> Details {
+  Details {
+    vessel: "Agia Marina",
+    port_name: "Constanța",
+    cargo: "52,000 t wheat",
+    zone: "Europe/Bucharest",
+    start: wall_time("2027-02-01T06:00"),
+    end: wall_time("2027-02-06T06:00"),
+    allowed: 72,
+    rate: 24_000,
+  }
+}
+
+// Returns the office, Nils of Nordgrain, and the id of Nordgrain's port call.
+pub fn sample_port_call() -> (TestClient, TestClient, Text) {
+  office = signed_in("admin")
+  (nils, nordgrain) = customer_with(office, "Nordgrain", "Nils")
+  id = office.send(Server.port_calls.add(nordgrain, sample_details()))
+  (office, nils, id)
+}
+
+pub fn file_of(person: TestClient, id: Str) -> ClaimFile { person.send(Server.port_calls.get(id)) }
+
+test "a port call is seen by the office and its customer, and by nobody else" with scenarios {
+  play(() => {
+    (office, nils, id) = sample_port_call()
+    expect file_of(office, id).side is :owner and file_of(nils, id).side is :customer
+    expect file_of(nils, id).charge() == 48_000 and nils.send(Server.port_calls.list()).size == 1
+
+    for stranger in [customer_with(office, "Atlas", "Amir").0, joined("mal")] {
+      expect stranger.send(Server.port_calls.list()).is_empty()
+      expect file_of(stranger, id) fails e and e.kind is :not_found
+    }
+
+    expect file_of(anonymous(), id) fails e and e.kind is :signed_out
+  })
+}
+
+test "a customer can't enter a port call" with scenarios {
+  play(() => {
+    (_, nils, id) = sample_port_call()
+    adding = Server.port_calls.add(file_of(nils, id).customer_id, sample_details())
+    expect nils.send(adding) fails e and e.kind is :forbidden
+  })
+}
+
+test "a stay that can't be right is explained" {
+  (details, reason) = each(
+    (Details { ..sample_details(), end: wall_time("2027-02-01T06:00") }, "after the start"),
+    (Details { ..sample_details(), end: wall_time("2028-02-02T06:01") }, "over 366 days"),
+    (Details { ..sample_details(), zone: "Black Sea" }, "time zone"),
+  )
+
+  expect particulars_from(details) fails e and e.message.contains(reason)
+}
