@@ -10,3 +10,7 @@
 .sign-in-again > .row { order: -1 }
 .sign-in-again::backdrop { background: var(--background) }
 fieldset[name=code] { display: contents }
+
+/* Fields two to a row, where there's room. */
+.pairs { display: grid; grid-template-columns: repeat(2, minmax(0, 1fr)); gap: 1rem }
+@media (max-width: 34rem) { .pairs { grid-template-columns: minmax(0, 1fr) } }

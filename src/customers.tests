@@ -15,7 +15,7 @@ pub fn customer_with(office: TestClient, company: Str, name: Str) -> (TestClient
 
 test "the office adds and renames customers, and no two share a name" with scenarios, test_tabs {
   play(() => {
-    tab = signed_in("admin").open_tab("/")
+    tab = signed_in("admin").open_tab("/customers")
     expect tab.is_visible("No customers yet")
     for name in ["Nordgrain", "Atlas Cement", "NORDGRAIN "] {
       tab.type("Company name", name)
@@ -36,7 +36,7 @@ test "the office invites a customer's person, and later disables them" with scen
   play(() => {
     (office, since) = (signed_in("admin"), checkpoint())
     _ = office.send(Server.customers.add("Nordgrain"))
-    tab = office.open_tab("/")
+    tab = office.open_tab("/customers")
     tab.click("Invite someone from Nordgrain")
     tab.type("Their name", "Nils")
     tab.type("Their email", "nils@example.com")

@@ -1,13 +1,15 @@
 // Entering port calls, and reading them.
 import calls
 import codec
+import fields
 import sha256
+import time
 import server/backend { Staff, Tx, User }
 import server/private_rows { Private }
 import ../share/claim_file { ClaimFile }
 import ../share/port_call { Entry, Label, Particulars, PortCall }
 import ../share/port_clock { LocalTime, PortClock }
-import ../share/terms { AllowedHours, DailyRate, Terms, max_stay_days }
+import ../share/terms { AllowedHours, DailyRate, Terms, Usd, max_stay_days }
 import ./access
 import ./state { State }
 
@@ -23,8 +25,31 @@ pub data Details {
   rate: DailyRate,
 }
 
-export query list(user: User, db: State) -> List<ClaimFile> {
-  access.port_call_ids(db, user).map(id => access.open_file(db, user, id))
+// A row of the list of port calls.
+pub data Summary {
+  id: Text,
+  vessel: Text,
+  port_name: Text,
+  customer: Text,
+  started: time.Date,
+  charge: Usd,
+}
+
+pub Summary is fields.Fields
+
+export query list(user: User, db: State) -> List<Summary> {
+  access.port_call_ids(db, user).map(id => summarize(access.open_file(db, user, id)))
+}
+
+fn summarize(file: ClaimFile) -> Summary {
+  Summary {
+    id: file.id,
+    vessel: file.particulars().vessel,
+    port_name: file.particulars().port_name,
+    customer: file.customer,
+    started: PortClock(file.terms().zone).local(file.terms().stay.from).date,
+    charge: file.charge(),
+  }
 }
 
 export query get(user: User, db: State, id: Text) -> ClaimFile { access.open_file(db, user, id) }

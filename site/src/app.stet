@@ -4,8 +4,11 @@ import calls { CallError }
 import site
 import ./layout { Layout }
 import ./account_screen
+import ./claim_screen
 import ./customers_screen
+import ./home_screen
 import ./people_screen
+import ./port_call_form
 import ./reset_screens
 import ./sign_in { SignInForm }
 

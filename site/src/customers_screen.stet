@@ -9,7 +9,7 @@ import ../../src/customers { Contact, Customer }
 import ../../src/people
 import ./layout { Field, Shell }
 
-view CustomersScreen() at "/" in Shell {
+view CustomersScreen() at "/customers" in Shell {
   live companies = await Server.customers.list()
 
   <title>"Customers"</title>

@@ -36,8 +36,13 @@ pub view Shell(children: view()) in Layout {
     <header>
       <a class="brand" href="/"><Icon name={icons.anchor}/>"Laytime"</a>
       <nav>
+        <a href="/" aria-current={current("") else current("port-calls")}>
+          <Icon name={icons.ship}/>"Port calls"
+        </a>
         if @is_office {
-          <a href="/" aria-current={current("")}><Icon name={icons.building_2}/>"Customers"</a>
+          <a href="/customers" aria-current={current("customers")}>
+            <Icon name={icons.building_2}/>"Customers"
+          </a>
           <a href="/people" aria-current={current("people")}><Icon name={icons.users}/>"People"</a>
         }
         <a href="/account" aria-current={current("account")}>

@@ -1,0 +1,25 @@
+// How the charge follows from the time in port, a line at a time.
+import ../../share/claim_file { ClaimFile }
+import ../../share/port_clock { PortClock }
+import ../../share/wording { dollars, duration }
+
+pub view Calculation(file: ClaimFile, clock: PortClock) {
+  live terms = file.terms()
+
+  <div class="card stack calculation">
+    <h2>"The calculation"</h2>
+    <dl>
+      <Line label="Start" figure={clock.format("%-d %b %Y %H:%M", @terms.stay.from)}/>
+      <Line label="End" figure={clock.format("%-d %b %Y %H:%M", @terms.stay.to)}/>
+      <Line label="Time in port" figure={duration(@terms.stay.minutes() * 60)} class="subtotal"/>
+      <Line label="Allowed" figure="− {duration(@terms.allowed_seconds())}"/>
+      <Line label="On demurrage" figure={duration(@terms.seconds_over([]))} class="subtotal"/>
+      <Line label="Rate" figure="{dollars(@terms.rate)} a day"/>
+      <Line label="Charge" figure={dollars(file.charge())} class="subtotal total"/>
+    </dl>
+  </div>
+}
+
+view Line(label: Str, figure: Str, ...div) {
+  <div ...><dt>{label}</dt><dd class="number">{figure}</dd></div>
+}

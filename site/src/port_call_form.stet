@@ -1,0 +1,84 @@
+// The form in which the office enters a port call.
+import editing { Draft }
+import router
+import text_search
+import tzdata
+import widgets/combobox
+import ../../src/customers
+import ../../src/port_calls { Details }
+import ./layout { Field, Shell }
+
+view NewPortCall() at "/new-port-call" in Shell {
+  live companies = await Server.customers.list()
+  var draft = Draft<Details>.blank()
+
+  <title>"New port call"</title>
+  <main class="flow narrow">
+    <h1>"New port call"</h1>
+    if @companies.is_empty() {
+      <p class="alert">
+        <span>
+          "A port call is for a customer, so " <a href="/customers">"add one first"</a> "."
+        </span>
+      </p>
+    }
+    <form
+      class="card"
+      edits={edit @draft}
+      key={1}
+      on.submit={
+        id = await Server.port_calls.add(form)
+        form.reset()
+        router.push("/port-calls/{id}")
+      }
+    >
+      <div>
+        <label>
+          "Customer"
+          <select name="customer_id" required>
+            <option value="">"Choose…"</option>
+            for customer in @companies { <option value={customer.id}>{customer.name}</option> }
+          </select>
+        </label>
+      </div>
+      <DetailsFields details={edit @draft}/>
+      <footer>
+        <button type="button" on.click={router.push("/")}>"Cancel"</button>
+        <button class="primary">"Share with customer"</button>
+      </footer>
+    </form>
+  </main>
+}
+
+view DetailsFields(edit details: Draft<Details>) {
+  var zone_search = ""
+  live zones =
+    tzdata.names().map(zone_option).filter(zone => text_search.contains(zone.label, @zone_search))
+
+  <div class="pairs">
+    <Field label="Vessel" value={edit @details.vessel} required/>
+    <Field label="Cargo" value={edit @details.cargo} required/>
+    <Field label="Port" value={edit @details.port_name} required/>
+    <div>
+      <label>
+        "Port's time zone"
+        <combobox.SelectField
+          value={edit @details.zone}
+          options={@zones}
+          mode={:auto_highlight}
+          on.search={@zone_search = value}
+          placeholder="Type a city, such as Athens"
+          required
+        />
+      </label>
+    </div>
+    <Field label="Start (port time)" type="datetime-local" value={edit @details.start} required/>
+    <Field label="End (port time)" type="datetime-local" value={edit @details.end} required/>
+    <Field label="Allowed hours" inputmode="decimal" value={edit @details.allowed} required/>
+    <Field label="Rate (US$ a day)" inputmode="decimal" value={edit @details.rate} required/>
+  </div>
+}
+
+fn zone_option(name: Text) -> combobox.Option {
+  combobox.Option { value: name, label: name.replace("_", " ") }
+}
