@@ -1,0 +1,98 @@
+// A period that one side wants counted at less than the full rate, and the offers and answers by
+// which it's settled. Both sides see all of it.
+import json { Json }
+import ./laytime { Span, Stretch }
+import ./sides { Side, Signature }
+
+pub table Cause   | title: Str {
+  rain            | "Rain"
+  wind            | "Wind or swell"
+  shore_breakdown | "Shore breakdown"
+  ship_breakdown  | "Ship breakdown"
+  shifting        | "Shifting berth"
+  inspection      | "Inspection"
+  strike          | "Strike"
+  holiday         | "Holiday"
+  other           | "Other delay"
+}
+
+pub type Note = Text where it.char_count() <= 1_000, "Keep the note to 1,000 characters."
+
+// One version of a period. Whoever makes an offer accepts it for their own side.
+pub data Offer { stretch: Stretch, note: Note, by: Signature }
+
+pub type Outcome = open | settled(Signature) | withdrawn(Signature)
+
+// `offer` is the one on the table, and `earlier` has those that it replaced, oldest first.
+pub data Period {
+  key number: Int,
+  cause: Cause,
+  raised_by: Side,
+  earlier: List<Offer> = [],
+  offer: Offer,
+  outcome: Outcome = :open,
+}
+
+pub Period is Json
+
+const max_offers = 100
+
+pub table Refusal | message: Str {
+  locked          | "That period is settled, so it's locked."
+  withdrawn       | "That period has been withdrawn."
+  outside_stay    | "A period has to lie within the time in port."
+  no_reduction    | "A new period has to count by half or not at all."
+  same_offer      | "That's the offer on the table. Change its times or how it counts."
+  own_offer       | "That's your own side's offer. Only the other side can accept it."
+  not_raised      | "Only the side that raised a period can withdraw it."
+  too_many        | "That period has had all the offers that it can. Accept it or have it withdrawn."
+}
+
+pub fn Period.title(self) -> Text { "#{@number} {@cause.title}" }
+pub fn Period.version(self) -> Int { @earlier.size + 1 }
+pub fn Period.offers(self) -> List<Offer> { @earlier + [@offer] }
+
+pub fn Period.new(number: Int, cause: Cause, offer: Offer, stay: Span) -> Period {
+  if not stay.contains(offer.stretch.span) { fail Refusal.outside_stay }
+  if offer.stretch.counts is :in_full { fail Refusal.no_reduction }
+  Period { number, cause, raised_by: offer.by.side, offer }
+}
+
+pub fn Period.check_is_open(self) {
+  match @outcome {
+    :open => {}
+    :settled(_) => fail Refusal.locked
+    :withdrawn(_) => fail Refusal.withdrawn
+  }
+}
+
+// A side may also replace its own offer, as when it has mistyped a time.
+pub fn Period.counter(edit self, offer: Offer, stay: Span) {
+  @check_is_open()
+  if not stay.contains(offer.stretch.span) { fail Refusal.outside_stay }
+  if offer.stretch == @offer.stretch { fail Refusal.same_offer }
+  if @version() >= max_offers { fail Refusal.too_many }
+  @earlier.push(@offer)
+  @offer = offer
+}
+
+pub fn Period.accept(edit self, by: Signature) {
+  // The store's rules would hold if nothing could ever be accepted, so this says when it can.
+  claim succeeds
+    == (old @outcome is :open
+      and by.side != old @offer.by.side
+      and by.person_id != old @offer.by.person_id)
+  claim if succeeds {
+    identical(self, Period { ..old self, outcome: :settled(by) })
+  }
+
+  @check_is_open()
+  if by.side == @offer.by.side or by.person_id == @offer.by.person_id { fail Refusal.own_offer }
+  @outcome = :settled(by)
+}
+
+pub fn Period.withdraw(edit self, by: Signature) {
+  @check_is_open()
+  if by.side != @raised_by { fail Refusal.not_raised }
+  @outcome = :withdrawn(by)
+}

@@ -1,0 +1,75 @@
+import ./laytime { Counts, Minute, stretch }
+
+pub fn signed_for(side: Side) -> Signature {
+  Signature { side, person_id: side.name, name: side.title, at: Moment.epoch() }
+}
+
+pub fn offer_by(side: Side, from: Minute, to: Minute, counts: Counts) -> Offer {
+  Offer { stretch: stretch(from, to, counts), note: "", by: signed_for(side) }
+}
+
+const sample_stay = Span { from: 100, to: 200 }
+
+fn rain() -> Period {
+  Period(1, :rain, offer_by(:customer, 100, 200, :not_at_all), sample_stay)
+}
+
+test "a counter-offer passes the turn back, and keeps the offer that it replaced" {
+  var period = rain()
+  expect period.accept(signed_for(:customer)) fails Refusal.own_offer
+  period.counter(offer_by(:owner, 100, 150, :by_half), sample_stay)
+  expect period.accept(signed_for(:owner)) fails Refusal.own_offer
+  period.accept(signed_for(:customer))
+  expect period.offers().map(offer => offer.stretch.counts) == [:not_at_all, :by_half]
+}
+
+test "a period that has ended takes no more answers" {
+  (outcome, refusal) = each(
+    (Outcome.settled(signed_for(:owner)), Refusal.locked),
+    (Outcome.withdrawn(signed_for(:customer)), Refusal.withdrawn),
+  )
+
+  var period = Period { ..rain(), outcome }
+  expect period.counter(offer_by(:owner, 100, 150, :by_half), sample_stay) fails e and e == refusal
+  expect period.accept(signed_for(:owner)) fails e and e == refusal
+  expect period.withdraw(signed_for(:customer)) fails e and e == refusal
+}
+
+test "no offer reaches a minute outside the stay" {
+  outside = each(offer_by(:owner, 99, 150, :by_half), offer_by(:owner, 150, 201, :by_half))
+  var period = rain()
+  expect period.counter(outside, sample_stay) fails Refusal.outside_stay
+  expect Period(2, :rain, outside, sample_stay) fails Refusal.outside_stay
+}
+
+test "an offer that changes nothing is refused" {
+  var period = rain()
+  expect period.counter(
+    offer_by(:owner, 100, 200, :not_at_all),
+    sample_stay,
+  ) fails Refusal.same_offer
+  expect Period(
+    2,
+    :rain,
+    offer_by(:owner, 100, 200, :in_full),
+    sample_stay,
+  ) fails Refusal.no_reduction
+}
+
+test "countering a period doesn't let a side withdraw it" {
+  var period = rain()
+  period.counter(offer_by(:owner, 100, 200, :in_full), sample_stay)
+  expect period.withdraw(signed_for(:owner)) fails Refusal.not_raised
+  period.withdraw(signed_for(:customer))
+  expect period.outcome is :withdrawn(_)
+}
+
+test "the hundredth offer is the last, and can still be accepted" {
+  var period = rain()
+  for to in 101..200 {
+    period.counter(offer_by(:owner, 100, to, :by_half), sample_stay)
+  }
+
+  expect period.counter(offer_by(:owner, 100, 200, :by_half), sample_stay) fails Refusal.too_many
+  period.accept(signed_for(:customer))
+}
