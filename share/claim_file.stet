@@ -1,13 +1,42 @@
 // All that one person may see of a port call, and the figures that follow from it. The server and
 // the page both get their figures here, so they can't disagree.
+import ./laytime { Stretch }
+import ./period { Period }
 import ./port_call { Particulars, PortCall }
 import ./sides { Side }
 import ./terms { Terms, Usd }
 
 // `side` is the side of the person who asked for it.
-pub data ClaimFile { id: Text, customer_id: Text, customer: Text, side: Side, call: PortCall }
+pub data ClaimFile {
+  id: Text,
+  customer_id: Text,
+  customer: Text,
+  side: Side,
+  call: PortCall,
+  periods: List<Period>,
+}
 
 pub fn ClaimFile.particulars(self) -> read Particulars { @call.entry.particulars }
 pub fn ClaimFile.terms(self) -> read Terms { @call.entry.particulars.terms }
 
-pub fn ClaimFile.charge(self) -> Usd { @terms().charge([]) }
+// The periods that both sides have accepted, which are the only ones that change the charge.
+pub fn ClaimFile.settled(self) -> List<Stretch> {
+  claim every stretch in result {
+    any p in @periods { p.outcome is :settled(_) and p.offer.stretch == stretch }
+  }
+
+  claim every p in @periods {
+    if p.outcome is :settled(_) { result.has(p.offer.stretch) }
+  }
+
+  @periods.filter(period => period.outcome is :settled(_)).map(period => period.offer.stretch)
+}
+
+pub fn ClaimFile.charge(self) -> Usd { @terms().charge(@settled()) }
+
+// What someone is answering: one version of one period, under these terms.
+pub data Question { call_id: Text, number: Int, version: Int, terms: Terms }
+
+pub fn ClaimFile.question(self, period: Period) -> Question {
+  Question { call_id: @id, number: period.number, version: period.version(), terms: @terms() }
+}

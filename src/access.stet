@@ -4,6 +4,7 @@ import calls
 import server/backend { Staff, Tx, User }
 import server/private_rows { Private }
 import ../share/claim_file { ClaimFile }
+import ../share/period { Period }
 import ../share/sides { Side, Signature }
 import ./account
 import ./roles { Role }
@@ -38,7 +39,17 @@ pub fn open_file(db: State, user: User, id: Str) -> ClaimFile {
   side = db.side_of(user.id, user.role, stored.owner) else fail no_such_port_call()
   call = reveal_to(db, user, stored) else fail no_such_port_call()
   company = db.customers.get(stored.owner) else panic("customers are never removed")
-  ClaimFile { id, customer_id: stored.owner, customer: company.name, side, call }
+  periods = db.periods.all().under(id).values().filter_map(row => copy reveal_to(db, user, row))
+  ClaimFile { id, customer_id: stored.owner, customer: company.name, side, call, periods }
+}
+
+pub fn period(db: State, user: User, call_id: Str, number: Int) -> Period {
+  if db.periods.get((call_id, number)) is some(stored)
+      and reveal_to(db, user, stored) is some(found) {
+    return found
+  }
+
+  fail calls.not_found("There's no such period.")
 }
 
 fn no_such_port_call() -> calls.CallError { calls.not_found("There's no such port call.") }

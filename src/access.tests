@@ -1,10 +1,11 @@
 import server/access_test
-import server/scenarios { anonymous }
+import server/scenarios { TestClient, anonymous }
 import server/two_worlds
 import ./account { joined, signed_in }
 import ./customers { customer_with }
 import ./main { play }
 import ./people { invited }
+import ./periods { as_seen, ten_hours }
 import ./port_calls { Details, sample_details }
 
 // This fails if a user can see or change what's another's, or use what's only for staff. It finds
@@ -44,7 +45,8 @@ const only_for_admins = """
 fn set_up_users(name: Str) -> access_test.Customer {
   (signed_out, admin) = (joined("old-{name}"), signed_in("admin"))
   (user, customer_id) = customer_with(admin, "{name} Ltd", name)
-  _ = admin.send(Server.port_calls.add(customer_id, Details { ..sample_details(), vessel: name }))
+  id = admin.send(Server.port_calls.add(customer_id, Details { ..sample_details(), vessel: name }))
+  negotiate(admin, user, id)
   expect signed_out.post("/_calls/sign_out", "").status() == 204
   ((clerk, _), (leaver, leaver_id)) =
     (invited("clerk-{name}", :staff), invited("left-{name}", :staff))
@@ -55,4 +57,13 @@ fn set_up_users(name: Str) -> access_test.Customer {
     refused: [(signed_out, "/_calls/account/my_name"), (clerk, only_for_admins)],
     leavers: [(leaver, admin.new_call(Server.people.set_disabled(leaver_id, true)))],
   }
+}
+
+// The test can't make up an answer that fits an offer, so this shows it one of each kind.
+fn negotiate(office: TestClient, customer: TestClient, id: Str) {
+  customer.send(Server.periods.propose(id, :rain, ten_hours(:not_at_all)))
+  customer.send(Server.periods.counter(as_seen(customer, id), ten_hours(:by_half)))
+  customer.send(Server.periods.withdraw(as_seen(customer, id)))
+  office.send(Server.periods.propose(id, :strike, ten_hours(:by_half)))
+  customer.send(Server.periods.accept(as_seen(customer, id, 2)))
 }

@@ -5,6 +5,7 @@ import ./account
 import ./account_mail
 import ./customers
 import ./people
+import ./periods
 import ./port_calls
 import ./reset
 import ./state { database }
@@ -21,6 +22,7 @@ pub fn add(edit router: backend.Router) {
   account.add_routes(edit router)
   customers.add_routes(edit router)
   people.add_routes(edit router)
+  periods.add_routes(edit router)
   port_calls.add_routes(edit router)
   reset.add_routes(edit router)
   backend.add_sign_out(edit router, database)

@@ -1,9 +1,12 @@
 // What the server saves, and the rules that it follows. Rows are held in memory, and each change is
 // synced to a log on disk before the reply is sent.
+part period_rules
+
 import server/members
 import server/private_rows { Private }
 import server/saved_state
 import server/store
+import ../share/period { Period }
 import ../share/port_call { PortCall }
 import ../share/sides { Side, Signature }
 import ./roles { Role }
@@ -44,6 +47,9 @@ pub type State {
   // By id.
   pub port_calls: store.Table<Text, Private<PortCall>, store.InMemory, PortCallIndexes> =
     store.Table(),
+
+  // By the port call's id and the period's number.
+  pub periods: store.Table<(Text, Int), Private<Period>> = store.Table(),
 }
 
 pub State is store.Tables
@@ -75,7 +81,7 @@ pub State is saved_state.Stored {
   // This runs after every change, whichever mutation, job or sign-up made it. If a rule is broken,
   // nothing is saved. Each `proved require` has the prover show that no mutation can break one.
   fn rules(before: State, after: State, edit tx: saved_state.Tx) {
-    State { names, customers, contacts, port_calls } = after
+    State { names, customers, contacts, port_calls, periods } = after
     is_office = tx.role >= Role.staff.rank()
 
     only_own_name = names.all_changes(before.names, (member_id, _, _) => member_id == tx.user_id)
@@ -101,6 +107,44 @@ pub State is saved_state.Stored {
 
     kept_customer = tx.keeps_rule("a port call never moves to another customer", same_customer)
     proved require kept_customer
+
+    only_sides = periods.all_changes(
+      before.periods,
+      ((id, _), _, _) => before.callers_side(tx, id) is not none,
+    )
+    kept_sides = tx.keeps_rule("only a port call's two sides change its periods", only_sides)
+    proved require kept_sides
+
+    only_open = periods.all_old_rows(before.periods, stored => inside(stored).outcome is :open)
+    kept_locks = tx.keeps_rule("a settled or withdrawn period is locked", only_open)
+    proved require kept_locks
+
+    own_offers = periods.all_changes(before.periods, ((id, _), earlier, later) => {
+      keeps_every_offer(period_in(earlier), period_in(later), tx, before.callers_side(tx, id))
+    })
+
+    kept_offers = tx.keeps_rule("no offer is forged or erased", own_offers)
+    proved require kept_offers
+
+    both_accept = periods.all_changes(before.periods, ((id, _), earlier, later) => {
+      is_settled_by_both(period_in(earlier), period_in(later), tx, before.callers_side(tx, id))
+    })
+
+    kept_settling = tx.keeps_rule("both sides accept the same version", both_accept)
+    proved require kept_settling
+
+    own_withdrawals = periods.all_changes(before.periods, ((id, _), _, later) => {
+      is_withdrawn_by_its_side(period_in(later), tx, before.callers_side(tx, id))
+    })
+
+    kept_withdrawals = tx.keeps_rule("a side withdraws only what it raised", own_withdrawals)
+    proved require kept_withdrawals
+
+    within_stay = periods.all_changes(before.periods, ((id, _), _, later) => {
+      after.has_room_for(id, period_in(later) else return true)
+    })
+
+    tx.guard_rule("every period lies within the time in port", within_stay)
   }
 }
 

@@ -1,0 +1,86 @@
+// Proposing periods, and answering them. share/period.stet decides which answers are allowed.
+import calls { Seen }
+import server/backend { Tx, User }
+import server/private_rows { Private }
+import ../share/claim_file { ClaimFile, Question }
+import ../share/laytime { Counts, Stretch }
+import ../share/period { Cause, Note, Offer, Period, Refusal }
+import ../share/port_clock { LocalTime, PortClock }
+import ./access
+import ./state { State }
+
+// An offer as it's typed, with its times by the port's clock.
+pub data Proposal { from: LocalTime, to: LocalTime, counts: Counts, note: Note }
+
+// Each side has its own limit, so that neither can use up the other's.
+const max_periods_per_side = 100
+
+export mutation propose(
+  user: User,
+  edit db: State,
+  edit tx: Tx,
+  id: Text,
+  cause: Cause,
+  proposal: Proposal,
+) {
+  file = access.open_file(db, user, id)
+  if file.periods.count(period => period.raised_by == file.side) >= max_periods_per_side {
+    fail calls.invalid("A side can raise at most {max_periods_per_side} periods on a port call.")
+  }
+
+  offer = offer_from(db, tx, file, proposal)
+  period = Period(file.periods.size + 1, cause, offer, file.terms().stay) catch refusal {
+    fail calls.invalid(refusal.message)
+  }
+
+  db.periods.insert((id, period.number), Private(file.customer_id, period))
+}
+
+export mutation counter(
+  user: User,
+  edit db: State,
+  edit tx: Tx,
+  seen: Seen<Question>,
+  proposal: Proposal,
+) {
+  file = access.open_file(db, user, seen.value.call_id)
+  offer = offer_from(db, tx, file, proposal)
+  answer(user, edit db, file, seen, period => period.counter(offer, file.terms().stay))
+}
+
+export mutation accept(user: User, edit db: State, edit tx: Tx, seen: Seen<Question>) {
+  file = access.open_file(db, user, seen.value.call_id)
+  signature = access.signature(db, tx, file.side)
+  answer(user, edit db, file, seen, period => period.accept(signature))
+}
+
+export mutation withdraw(user: User, edit db: State, edit tx: Tx, seen: Seen<Question>) {
+  file = access.open_file(db, user, seen.value.call_id)
+  signature = access.signature(db, tx, file.side)
+  answer(user, edit db, file, seen, period => period.withdraw(signature))
+}
+
+// Gives an answer, as long as the offer and the terms are still those that the person saw.
+fn answer(
+  user: User,
+  edit db: State,
+  file: ClaimFile,
+  seen: Seen<Question>,
+  give: fn(edit Period) fails Refusal,
+) {
+  number = seen.value.number
+  var period = access.period(db, user, file.id, number)
+  seen.check_unchanged(
+    file.question(period),
+    message: "The offer or the terms have changed since you saw them. Have another look.",
+  )
+
+  give(edit period) catch refusal { fail calls.invalid(refusal.message) }
+  db.periods.put((file.id, number), Private(file.customer_id, period))
+}
+
+fn offer_from(db: State, tx: Tx, file: ClaimFile, proposal: Proposal) -> Offer {
+  Proposal { from, to, counts, note } = proposal
+  span = PortClock(file.terms().zone).span(from, to) catch bad { fail calls.invalid(bad.message) }
+  Offer { stretch: Stretch { span, counts }, note, by: access.signature(db, tx, file.side) }
+}

@@ -1,0 +1,110 @@
+import tasks
+import server/scenarios { TestClient }
+import ../share/port_clock { wall_time }
+import ./customers { customer_with }
+import ./main { play }
+import ./port_calls { file_of, sample_port_call }
+
+// The times are a day of February 2027 and a time, such as "02T08:00".
+pub fn proposal(from: Str, to: Str, counts: Counts, note: Note = "") -> Proposal {
+  Proposal { from: wall_time("2027-02-{from}"), to: wall_time("2027-02-{to}"), counts, note }
+}
+
+// In the sample port call, these ten hours cost $10,000 if they count in full.
+pub fn ten_hours(counts: Counts) -> Proposal { proposal("02T08:00", "02T18:00", counts) }
+
+// A period as this person's screen would show it now.
+pub fn as_seen(person: TestClient, id: Str, number: Int = 1) -> Seen<Question> {
+  file = file_of(person, id)
+  Seen.of(file.question(file.periods[number - 1]))
+}
+
+// The sample port call, on which Nils has asked that ten hours of rain not count.
+pub fn sample_dispute() -> (TestClient, TestClient, Text) {
+  (office, nils, id) = sample_port_call()
+  nils.send(Server.periods.propose(id, :rain, ten_hours(:not_at_all)))
+  (office, nils, id)
+}
+
+test "a period changes the charge once the other side accepts it, and then it's locked"
+    with scenarios {
+  play(() => {
+    (office, nils, id) = sample_dispute()
+    expect nils.send(Server.periods.accept(as_seen(nils, id))) fails e
+      and e.message.contains("Only the other side")
+    expect office.send(Server.periods.withdraw(as_seen(office, id))) fails e
+      and e.message.contains("side that raised")
+    expect file_of(nils, id).charge() == 48_000
+    office.send(Server.periods.accept(as_seen(office, id)))
+
+    for person in [copy office, nils] {
+      seen = as_seen(person, id)
+      for answer in [
+        Server.periods.accept(seen),
+        Server.periods.withdraw(seen),
+        Server.periods.counter(seen, ten_hours(:by_half)),
+      ] {
+        expect person.send(answer) fails e
+          and e.message == "That period is settled, so it's locked."
+      }
+    }
+
+    expect file_of(office, id).charge() == 38_000
+  })
+}
+
+test "an offer that has been replaced can't be accepted, even if it has come back" with scenarios {
+  play(() => {
+    (office, nils, id) = sample_dispute()
+    first = as_seen(office, id)
+    for counts in [Counts.by_half, Counts.not_at_all] {
+      nils.send(Server.periods.counter(as_seen(nils, id), ten_hours(counts)))
+      expect office.send(Server.periods.accept(first)) fails e
+        and e.message.contains("another look")
+    }
+  })
+}
+
+test "when one side accepts as the other revises, exactly one of them succeeds" with scenarios {
+  play(() => {
+    (office, nils, id) = sample_dispute()
+    seen = as_seen(office, id)
+    moves = [
+      (copy office, Server.periods.accept(seen)),
+      (nils, Server.periods.counter(seen, ten_hours(:by_half))),
+    ]
+    simulate(only: [], () => {
+      replies = tasks.map_index(2, i => moves[i].0.post_call(moves[i].1))
+      expect replies.count(reply => reply.status() == 200) == 1
+      expect file_of(office, id).charge()
+        == if replies[0].status() == 200 { 38_000 } else { 48_000 }
+    })
+  })
+}
+
+test "another customer can neither propose nor answer" with scenarios {
+  play(() => {
+    (office, _, id) = sample_dispute()
+    office.send(Server.periods.counter(as_seen(office, id), ten_hours(:by_half)))
+    ((amir, _), seen) = (customer_with(office, "Atlas", "Amir"), as_seen(office, id))
+    attempts = [
+      Server.periods.propose(id, :rain, ten_hours(:by_half)),
+      Server.periods.counter(seen, ten_hours(:in_full)),
+      Server.periods.accept(seen),
+      Server.periods.withdraw(seen),
+    ]
+
+    for attempt in attempts { expect amir.send(attempt) fails e and e.kind is :not_found }
+  })
+}
+
+test "a period is proposed once, even if the server crashes or its disk fails" with scenarios {
+  play(() => {
+    (_, nils, id) = sample_port_call()
+    same_call = nils.with_header("idempotency-key", "rain")
+    proposing = Server.periods.propose(id, :rain, ten_hours(:by_half))
+    _ = simulate(() => same_call.post_call(proposing))
+    same_call.send(proposing)
+    expect file_of(nils, id).periods.size == 1
+  })
+}
