@@ -46,10 +46,10 @@ fn set_up_users(name: Str) -> access_test.Customer {
   (signed_out, admin) = (joined("old-{name}"), signed_in("admin"))
   (user, customer_id) = customer_with(admin, "{name} Ltd", name)
   id = admin.send(Server.port_calls.add(customer_id, Details { ..sample_details(), vessel: name }))
-  negotiate(admin, user, id)
   expect signed_out.post("/_calls/sign_out", "").status() == 204
   ((clerk, _), (leaver, leaver_id)) =
     (invited("clerk-{name}", :staff), invited("left-{name}", :staff))
+  negotiate(admin, user, id)
   access_test.Customer {
     people: [user],
     staff: [copy admin, copy clerk],  // They may see every user's data.

@@ -1,5 +1,7 @@
 // These tests break each rule in `State.rules` on purpose. The mutations never do, so nothing else
 // would notice if a rule were weakened or removed.
+import ../share/laytime { stretch }
+import ../share/period { Offer }
 import ../share/port_call { Entry, Particulars }
 import ../share/terms { terms_for }
 
@@ -71,4 +73,100 @@ test "a port call never moves to another customer" {
   moved = Private("atlas", sample_call())
   expect broken_rule(sample_state(), "eleni", db => db.port_calls.put("call", moved))
     == "a port call never moves to another customer"
+}
+
+// ## Periods
+
+fn offer_until(minute: Int, by: Signature) -> Offer {
+  Offer { stretch: stretch(0, minute, :by_half), note: "", by }
+}
+
+fn rain(by: Signature = signed("nils", :customer), until: Int = 100) -> Period {
+  Period { number: 1, cause: :rain, raised_by: by.side, offer: offer_until(until, by) }
+}
+
+fn put_period(edit db: State, period: Period?) {
+  if period is some(row) {
+    db.periods.put(("call", 1), Private("nordgrain", row))
+  } else {
+    db.periods.remove(("call", 1))
+  }
+}
+
+// Returns the rule that stops `user_id` from putting `later` in the place of `earlier`.
+fn rule_against(user_id: Str, earlier: Period?, later: Period?) -> Text? {
+  var before = sample_state()
+  put_period(edit before, earlier)
+  broken_rule(before, user_id, db => put_period(edit db, later))
+}
+
+fn accepted_by(person_id: Str, side: Side, period: Period = rain()) -> Period {
+  Period { ..period, outcome: :settled(signed(person_id, side)) }
+}
+
+test "only a port call's two sides change its periods" {
+  expect rule_against("nils", none, rain()) is none
+  expect rule_against("amir", none, rain(signed("amir", :customer)))
+    == "only a port call's two sides change its periods"
+}
+
+test "a settled or withdrawn period is locked" {
+  ended = each(accepted_by("eleni", :owner), Period {
+    ..rain(),
+    outcome: :withdrawn(signed("nils", :customer)),
+  })
+
+  expect rule_against(each("eleni", "nils"), ended, each(some(rain()), none))
+    == "a settled or withdrawn period is locked"
+}
+
+test "no offer is forged or erased" {
+  rule = "no offer is forged or erased"
+  countered = Period {
+    ..rain(),
+    earlier: [rain().offer],
+    offer: offer_until(50, signed("eleni", :owner)),
+  }
+
+  expect rule_against("eleni", rain(), countered) is none
+  expect rule_against("nils", rain(), countered) == rule
+  expect rule_against("eleni", rain(), Period { ..countered, earlier: [] }) == rule
+  expect rule_against("eleni", rain(), Period { ..countered, cause: :strike }) == rule
+  expect rule_against("eleni", rain(), none) == rule
+  expect rule_against("eleni", none, rain(signed("eleni", :customer))) == rule
+}
+
+test "both sides accept the same version" {
+  rule = "both sides accept the same version"
+  expect rule_against("eleni", rain(), accepted_by("eleni", :owner)) is none
+  expect rule_against("nora", rain(), accepted_by("nora", each(Side.customer, Side.owner))) == rule
+  expect rule_against("nils", each(some(rain()), none), accepted_by("eleni", :owner)) == rule
+
+  // Eleni changes the offer as she accepts it.
+  swapped = Period {
+    ..rain(),
+    earlier: [rain().offer],
+    offer: offer_until(1, signed("eleni", :owner)),
+  }
+
+  expect rule_against("eleni", rain(), accepted_by("eleni", :owner, swapped)) == rule
+
+  // Eleni has somehow changed sides since she made the offer.
+  her_own = rain(signed("eleni", :customer))
+  expect rule_against("eleni", her_own, accepted_by("eleni", :owner, her_own)) == rule
+}
+
+test "a side withdraws only what it raised" {
+  withdrawn = Period {
+    ..rain(),
+    outcome: :withdrawn(signed("eleni", each(Side.owner, Side.customer))),
+  }
+
+  expect rule_against("eleni", rain(), withdrawn) == "a side withdraws only what it raised"
+}
+
+test "every period lies within the time in port" {
+  expect rule_against("nils", none, rain(until: 1_000)) is none
+  expect rule_against("nils", none, rain(until: 1_001))
+    == "every period lies within the time in port"
 }
