@@ -52,6 +52,10 @@ pub fn Period.title(self) -> Text { "#{@number} {@cause.title}" }
 pub fn Period.version(self) -> Int { @earlier.size + 1 }
 pub fn Period.offers(self) -> List<Offer> { @earlier + [@offer] }
 
+pub fn Period.latest_by(self, side: Side) -> Offer? {
+  if @offer.by.side == side { @offer } else { @earlier.last_where(offer => offer.by.side == side) }
+}
+
 pub fn Period.new(number: Int, cause: Cause, offer: Offer, stay: Span) -> Period {
   if not stay.contains(offer.stretch.span) { fail Refusal.outside_stay }
   if offer.stretch.counts is :in_full { fail Refusal.no_reduction }
