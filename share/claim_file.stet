@@ -32,7 +32,9 @@ pub fn ClaimFile.settled(self) -> List<Stretch> {
   @periods.filter(period => period.outcome is :settled(_)).map(period => period.offer.stretch)
 }
 
-pub fn ClaimFile.open_periods(self) -> List<Period> { @periods.filter(period => period.outcome is :open) }
+pub fn ClaimFile.open_periods(self) -> List<Period> {
+  @periods.filter(period => period.outcome is :open)
+}
 
 pub fn ClaimFile.charge(self) -> Usd { @terms().charge(@settled()) }
 

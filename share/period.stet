@@ -52,6 +52,8 @@ pub fn Period.title(self) -> Text { "#{@number} {@cause.title}" }
 pub fn Period.version(self) -> Int { @earlier.size + 1 }
 pub fn Period.offers(self) -> List<Offer> { @earlier + [@offer] }
 
+pub fn Period.waits_for(self, side: Side) -> Bool { @outcome is :open and @offer.by.side != side }
+
 pub fn Period.latest_by(self, side: Side) -> Offer? {
   if @offer.by.side == side { @offer } else { @earlier.last_where(offer => offer.by.side == side) }
 }

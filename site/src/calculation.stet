@@ -1,10 +1,13 @@
 // How the charge follows from the time in port, a line at a time.
 import ../../share/claim_file { ClaimFile }
+import ../../share/laytime { Counts, Stretch }
 import ../../share/port_clock { PortClock }
 import ../../share/wording { dollars, duration }
 
 pub view Calculation(file: ClaimFile, clock: PortClock) {
   live terms = file.terms()
+  live sheet = laytime.time_sheet(@terms.stay, file.settled())
+  live halved = seconds_that_count(@sheet, :by_half)
 
   <div class="card stack calculation">
     <h2>"The calculation"</h2>
@@ -12,8 +15,19 @@ pub view Calculation(file: ClaimFile, clock: PortClock) {
       <Line label="Start" figure={clock.format("%-d %b %Y %H:%M", @terms.stay.from)}/>
       <Line label="End" figure={clock.format("%-d %b %Y %H:%M", @terms.stay.to)}/>
       <Line label="Time in port" figure={duration(@terms.stay.minutes() * 60)} class="subtotal"/>
+      <Line label="Not counted" figure="− {duration(seconds_that_count(@sheet, :not_at_all))}"/>
+      <Line label="Half of {duration(@halved)}" figure="− {duration(@halved / 2)}"/>
+      <Line
+        label="Time counted"
+        figure={duration(@sheet.sum(piece => piece.seconds()))}
+        class="subtotal"
+      />
       <Line label="Allowed" figure="− {duration(@terms.allowed_seconds())}"/>
-      <Line label="On demurrage" figure={duration(@terms.seconds_over([]))} class="subtotal"/>
+      <Line
+        label="On demurrage"
+        figure={duration(@terms.seconds_over(file.settled()))}
+        class="subtotal"
+      />
       <Line label="Rate" figure="{dollars(@terms.rate)} a day"/>
       <Line label="Charge" figure={dollars(file.charge())} class="subtotal total"/>
     </dl>
@@ -22,4 +36,9 @@ pub view Calculation(file: ClaimFile, clock: PortClock) {
 
 view Line(label: Str, figure: Str, ...div) {
   <div ...><dt>{label}</dt><dd class="number">{figure}</dd></div>
+}
+
+// How much of the stay, by the clock, counts in this way.
+fn seconds_that_count(sheet: [Stretch], counts: Counts) -> Int {
+  sheet.filter(piece => piece.counts == counts).sum(piece => piece.span.minutes() * 60)
 }

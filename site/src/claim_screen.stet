@@ -1,13 +1,22 @@
 // One port call, which both sides see alike.
+import icons { Icon }
+import ../../share/claim_file { ClaimFile }
+import ../../share/laytime { Span }
+import ../../share/period { Outcome }
 import ../../share/port_clock { PortClock }
+import ../../share/stakes
+import ../../share/wording { dollars, duration }
 import ../../src/port_calls
 import ./calculation { Calculation }
 import ./layout { Shell }
+import ./offer_dialogs { ProposeDialog }
+import ./period_card { PeriodCard }
 
 view ClaimScreen(id: Text) at "/port-calls/{id}" in Shell {
   live file = await Server.port_calls.get(id)
   live particulars = @file.particulars()
   live clock = PortClock(@particulars.terms.zone)
+  var proposing: Span? = none
 
   <title>"{@particulars.vessel} at {@particulars.port_name}"</title>
   <main class="flow">
@@ -16,7 +25,79 @@ view ClaimScreen(id: Text) at "/port-calls/{id}" in Shell {
         <h1>"{@particulars.vessel} at {@particulars.port_name}"</h1>
         <p>"{@particulars.cargo} for {@file.customer}"</p>
       </hgroup>
+      <button class="primary" on.click={@proposing = first_hour(@file.terms().stay)}>
+        <Icon name={icons.plus}/>"Propose a period"
+      </button>
     </header>
-    <Calculation file={@file} clock={@clock}/>
+    <Figures file={@file} clock={@clock}/>
+    <div class="workspace">
+      <Periods file={@file} clock={@clock}/>
+      <aside class="stack"><Calculation file={@file} clock={@clock}/></aside>
+    </div>
+    if @proposing is some(span) {
+      <ProposeDialog file={@file} clock={@clock} span={span} on.close={@proposing = none}/>
+    }
   </main>
+}
+
+fn first_hour(stay: Span) -> Span { Span { from: stay.from, to: min(stay.from + 60, stay.to) } }
+
+view Figures(file: ClaimFile, clock: PortClock) {
+  live at_stake = stakes.total(file)
+
+  <dl class="stats">
+    <div>
+      <dt>"Charge"</dt>
+      <dd>{dollars(file.charge())}</dd>
+      <dd>"after {file.settled().size.with_noun("settled period", "settled periods")}"</dd>
+    </div>
+    <div>
+      <dt>"On demurrage"</dt>
+      <dd>{duration(file.terms().seconds_over(file.settled()))}</dd>
+      <dd>
+        if file.terms().demurrage_starts(file.settled()) is some(minute) {
+          "from {clock.text(minute)}"
+        } else {
+          "within the allowed hours"
+        }
+      </dd>
+    </div>
+    <div>
+      <dt>"At stake"</dt>
+      <dd>{dollars(@at_stake)}</dd>
+      <dd>"in {file.open_periods().size.with_noun("open period", "open periods")}"</dd>
+    </div>
+    if @at_stake > 0 {
+      <div>
+        <dt>"Could fall to"</dt>
+        <dd>{dollars(file.charge() - @at_stake)}</dd>
+        <dd>"with overlaps taken off only once"</dd>
+      </div>
+    }
+  </dl>
+}
+
+view Periods(file: ClaimFile, clock: PortClock) {
+  live in_order = file.periods.sorted_by(period => (rank(period.outcome), period.number))
+
+  <div class="stack">
+    if file.periods.is_empty() {
+      <div class="empty">
+        <Icon name={icons.cloud_rain}/>
+        <h3>"Every minute counts in full so far"</h3>
+        <p>
+          "If rain or a breakdown stopped the loading, propose that it count by half or not at all."
+        </p>
+      </div>
+    }
+    for period in @in_order {
+      <PeriodCard file={file} clock={clock} period={period}/>
+    }
+  </div>
+}
+
+table rank(outcome: Outcome) -> Int {
+  :open         => 0
+  :settled(_)   => 1
+  :withdrawn(_) => 2
 }

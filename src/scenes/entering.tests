@@ -29,8 +29,8 @@ test "the office enters a port call across a change of the clocks, and its custo
     fill_in(tab)
     tab.click("Share with customer")
     expect tab.texts(css(".calculation dd")) == [
-      "23 Oct 2026 08:00", "26 Oct 2026 10:20", "75h 20m", "− 60h 30m", "14h 50m",
-      "$18,500.00 a day", "$11,434.03",
+      "23 Oct 2026 08:00", "26 Oct 2026 10:20", "75h 20m", "− 0h", "− 0h", "75h 20m", "− 60h 30m",
+      "14h 50m", "$18,500.00 a day", "$11,434.03",
     ]
 
     expect becomes_true(5s, () => customer.is_visible("Niki"))

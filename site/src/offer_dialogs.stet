@@ -1,0 +1,124 @@
+// The dialogs for a new period and for a counter-offer. Each shows what the offer would do to the
+// charge as it's typed.
+import calls { Seen }
+import widgets/dialog
+import ../../share/claim_file { ClaimFile, Question }
+import ../../share/laytime { Counts, Span, Stretch }
+import ../../share/period { Cause, Period }
+import ../../share/port_clock { LocalTime, PortClock }
+import ../../share/stakes
+import ../../share/wording { dollars, duration }
+import ../../src/periods { Proposal }
+import ./layout { Field }
+
+// The times start out as `span`.
+pub view ProposeDialog(file: ClaimFile, clock: PortClock, span: Span, on.close) {
+  <dialog.AlertDialog aria-label="Propose a period" class="offer" on.close={on.close()}>
+    <form
+      on.submit={
+        await Server.periods.propose(file.id, form)
+        on.close()
+      }
+    >
+      <h2>"Propose a period"</h2>
+      <label>
+        "Cause"
+        <select name="cause">
+          for cause in Cause.all { <option value={cause.name}>{cause.title}</option> }
+        </select>
+      </label>
+      <OfferFields
+        file={file}
+        clock={clock}
+        first={Stretch { span, counts: :not_at_all }}
+        choices={[Counts.by_half, Counts.not_at_all]}
+      />
+      <footer>
+        <button type="button" on.click={on.close()}>"Cancel"</button>
+        <button class="primary">"Send proposal"</button>
+      </footer>
+    </form>
+  </dialog.AlertDialog>
+}
+
+pub view CounterDialog(
+  file: ClaimFile,
+  clock: PortClock,
+  period: Period,
+  seen: Seen<Question>,
+  on.close,
+) {
+  <dialog.AlertDialog aria-label="Make a new offer" class="offer" on.close={on.close()}>
+    <form
+      on.submit={
+        await Server.periods.counter(seen, form)
+        on.close()
+      }
+    >
+      <h2>"New offer on {period.title()}"</h2>
+      <p class="muted">
+        "On the table: {clock.span_text(period.offer.stretch.span)}, counting {period.offer.stretch.counts.words}."
+      </p>
+      <OfferFields file={file} clock={clock} first={period.offer.stretch} choices={Counts.all}/>
+      <footer>
+        <button type="button" on.click={on.close()}>"Cancel"</button>
+        <button class="primary">"Send offer"</button>
+      </footer>
+    </form>
+  </dialog.AlertDialog>
+}
+
+view OfferFields(file: ClaimFile, clock: PortClock, first: Stretch, choices: [Counts]) {
+  var from: LocalTime? = clock.local(first.span.from)
+  var to: LocalTime? = clock.local(first.span.to)
+  var counts = first.counts
+
+  <div class="pairs">
+    <Field label="From (port time)" name="from" type="datetime-local" value={edit @from} required/>
+    <Field label="To (port time)" name="to" type="datetime-local" value={edit @to} required/>
+  </div>
+  <fieldset class="choices">
+    <legend>"This time should count"</legend>
+    for choice in choices {
+      <label>
+        <input
+          type="radio"
+          name="counts"
+          value={choice.name}
+          checked={@counts == choice}
+          on.change={@counts = choice}
+        />
+        {choice.words}
+      </label>
+    }
+  </fieldset>
+  <label>
+    "Reason or evidence"
+    <textarea
+      name="note"
+      rows="2"
+      placeholder="Such as a line from the statement of facts"
+    ></textarea>
+  </label>
+  if @from is some(start) and @to is some(end) {
+    <output class="alert">
+      {effect_of(file, clock, Proposal { from: start, to: end, counts: @counts, note: "" })}
+    </output>
+  }
+}
+
+fn effect_of(file: ClaimFile, clock: PortClock, proposal: Proposal) -> Text {
+  stay = file.terms().stay
+  span = clock.span(proposal.from, proposal.to) catch bad { return bad.message }
+  if not stay.contains(span) {
+    return "That's outside the time in port, {clock.span_text(stay)}."
+  }
+
+  length = duration(span.minutes() * 60)
+  saving = stakes.saving(file, [Stretch { span, counts: proposal.counts }])
+  if saving == 0 {
+    return "If accepted, these {length} leave the charge at {dollars(file.charge())}."
+  }
+
+  "If accepted, these {length} take {dollars(saving)} off, leaving {dollars(file.charge() - saving)}."
+}

@@ -1,0 +1,161 @@
+// One period: where each side stands, what that's worth, and the buttons to answer.
+import calls
+import icons { Icon }
+import widgets/dialog
+import widgets/relative_time { RelativeTime }
+import widgets/toasts
+import ../../share/claim_file { ClaimFile }
+import ../../share/period { Offer, Period }
+import ../../share/port_clock { PortClock }
+import ../../share/sides { Side }
+import ../../share/stakes
+import ../../share/wording { dollars, duration }
+import ../../src/periods
+import ./offer_dialogs { CounterDialog }
+
+pub view PeriodCard(file: ClaimFile, clock: PortClock, period: Period) {
+  live decision = calls.deciding_on(file.question(period))
+  live is_my_turn = period.waits_for(file.side)
+  live charge_if_accepted = file.charge() - stakes.saving(file, [period.offer.stretch])
+  var is_countering = false
+
+  fn accept() {
+    stretch = period.offer.stretch
+    detail: Text = "{clock.span_text(stretch.span)} will count {stretch.counts.words}, and the charge will be {dollars(@charge_if_accepted)}. The period then locks for both sides."
+    if await dialog.confirm("Settle {period.title()}?", detail: detail, accept: "Accept and lock") {
+      await Server.periods.accept(@decision.seen)
+      toasts.show("{period.title()} is settled.", kind: :success)
+    }
+  }
+
+  fn withdraw() {
+    detail = "It stays on the record, and takes nothing off the charge."
+    if await dialog.confirm(
+      "Withdraw {period.title()}?",
+      detail: detail,
+      accept: "Withdraw it",
+      is_destructive: true,
+    ) {
+      await Server.periods.withdraw(@decision.seen)
+    }
+  }
+
+  <article
+    id="period-{period.number}"
+    class="card stack period"
+    class.my-turn={@is_my_turn}
+    tabindex="-1"
+  >
+    <div class="row">
+      <h3>{period.title()}</h3>
+      <OutcomeBadge period={period} side={file.side}/>
+      if period.outcome is :open {
+        <p class="worth end">"Worth " <strong>{dollars(stakes.worth(file, period))}</strong></p>
+      }
+    </div>
+    match period.outcome {
+      :open => {
+        <div class="pairs">
+          for side in [period.raised_by, period.raised_by.other()] {
+            <Position file={file} clock={clock} period={period} side={side}/>
+          }
+        </div>
+        <div class="row">
+          <p class="muted effect">
+            if period.latest_by(period.raised_by.other()) is not none {
+              "{dollars(stakes.gap(file, period))} apart. "
+            }
+            "If accepted, the charge is {dollars(@charge_if_accepted)}."
+          </p>
+          <div class="row end">
+            if period.raised_by == file.side {
+              <button
+                class="ghost"
+                aria-label="Withdraw {period.title()}"
+                on.click={await withdraw()}
+              >
+                "Withdraw"
+              </button>
+            }
+            if @is_my_turn {
+              <button aria-label="Counter {period.title()}" on.click={@is_countering = true}>
+                "Counter"
+              </button>
+              <button aria-label="Accept {period.title()}" on.click={await accept()}>
+                <Icon name={icons.check}/>"Accept"
+              </button>
+            } else {
+              <button aria-label="Revise {period.title()}" on.click={@is_countering = true}>
+                "Revise"
+              </button>
+            }
+          </div>
+        </div>
+      }
+      :settled(by) => {
+        <OfferTerms offer={period.offer} clock={clock}/>
+        <small class="muted">
+          "Offered by {period.offer.by.name}, and accepted by {by.name} "
+          <RelativeTime at={by.at} is_past={true}/>
+        </small>
+      }
+      :withdrawn(by) => {
+        <small class="muted">
+          "{clock.span_text(period.offer.stretch.span)}, withdrawn by {by.name} "
+          <RelativeTime at={by.at} is_past={true}/>
+        </small>
+      }
+    }
+    if @is_countering {
+      <CounterDialog
+        file={file}
+        clock={clock}
+        period={period}
+        seen={@decision.seen}
+        on.close={@is_countering = false}
+      />
+    }
+  </article>
+}
+
+view OutcomeBadge(period: Period, side: Side) {
+  match period.outcome {
+    :open if period.waits_for(side) => <span class="badge warning">"Your turn"</span>
+    :open => <span class="badge">"With the {side.other().name}"</span>
+    :settled(_) => <span class="badge success"><Icon name={icons.lock}/>"Settled"</span>
+    :withdrawn(_) => <span class="badge">"Withdrawn"</span>
+  }
+}
+
+// One side's latest offer.
+view Position(file: ClaimFile, clock: PortClock, period: Period, side: Side) {
+  <div class="position" class.on-table={period.offer.by.side == side}>
+    <p class="row side">
+      <span>
+        {side.title} if period.offer.by.side == side { " · on the table" }
+      </span>
+      <span class="end saving">"{dollars(stakes.offered_by(file, period, side))} off"</span>
+    </p>
+    if period.latest_by(side) is some(offer) {
+      <OfferTerms offer={offer} clock={clock}/>
+      <small class="muted">
+        "{offer.by.name}, " <RelativeTime at={offer.by.at} is_past={true}/>
+      </small>
+    } else {
+      <p class="muted">"No answer yet."</p>
+    }
+  </div>
+}
+
+view OfferTerms(offer: Offer, clock: PortClock) {
+  <div>
+    <p class="terms">
+      <strong>
+        "{duration(offer.stretch.span.minutes() * 60)}, counting {offer.stretch.counts.words}"
+      </strong>
+      " "
+      <span>{clock.span_text(offer.stretch.span)}</span>
+    </p>
+    if not offer.note.is_blank() { <p class="note">{offer.note}</p> }
+  </div>
+}
