@@ -55,3 +55,19 @@ pub fn PortClock.span_text(self, span: Span) -> Text {
   is_one_day = @local(span.from).date == @local(span.to).date
   "{@text(span.from)} – {if is_one_day { @format("%H:%M", span.to) } else { @text(span.to) }}"
 }
+
+// The minutes in a span at which a new day begins.
+pub fn PortClock.midnights(self, span: Span) -> List<Int> {
+  days = @local(span.from).date.through(@local(span.to).date)
+  days.map(day => minute_of(@rules.start_of_day(day))).filter(minute => span.has(minute))
+}
+
+// The minutes in a span at which a new hour begins. In some zones that's at half past in UTC.
+pub fn PortClock.whole_hours(self, span: Span) -> List<Int> {
+  var found = List<Int>()
+  for minute in span.from..span.to {
+    if minute % 15 == 0 and @local(minute).time.minute == 0 { found.push(minute) }
+  }
+
+  found
+}

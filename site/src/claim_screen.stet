@@ -11,6 +11,7 @@ import ./calculation { Calculation }
 import ./layout { Shell }
 import ./offer_dialogs { ProposeDialog }
 import ./period_card { PeriodCard }
+import ./timeline { Timeline }
 
 view ClaimScreen(id: Text) at "/port-calls/{id}" in Shell {
   live file = await Server.port_calls.get(id)
@@ -30,6 +31,7 @@ view ClaimScreen(id: Text) at "/port-calls/{id}" in Shell {
       </button>
     </header>
     <Figures file={@file} clock={@clock}/>
+    <Timeline file={@file} clock={@clock} on.select={@proposing = value}/>
     <div class="workspace">
       <Periods file={@file} clock={@clock}/>
       <aside class="stack"><Calculation file={@file} clock={@clock}/></aside>

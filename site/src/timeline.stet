@@ -1,0 +1,152 @@
+// The stay from left to right. The top lane shows how each minute counts today, by its height, and
+// each period has a lane below that.
+import icons { Icon }
+import ../../share/claim_file { ClaimFile }
+import ../../share/laytime { Span, Stretch }
+import ../../share/period { Offer, Period }
+import ../../share/port_clock { PortClock }
+import ../../share/stakes
+import ../../share/terms { Terms }
+import ../../share/wording { dollars }
+import ./timeline_scale { Tick, bands, minute_at, percent_at, percent_of }
+
+// `on.select` gets a span that the person has dragged out.
+pub view Timeline(file: ClaimFile, clock: PortClock, on.select: Span) {
+  live stay = file.terms().stay
+  live ticks = timeline_scale.ticks(@stay, clock)
+  live periods = file.periods
+    .filter(period => period.outcome is not :withdrawn(_))
+    .sorted_by(period => period.offer.stretch.span.from)
+
+  <div class="card stack timeline">
+    <div class="row">
+      <h2>"Timeline"</h2>
+      <p class="muted end">"{clock.span_text(@stay)}, {file.terms().zone} time"</p>
+    </div>
+    <div class="lanes">
+      <Axis stay={@stay} ticks={@ticks}/>
+      <div class="lane">
+        <p class="name"><strong>"Time counted"</strong></p>
+        <Selectable stay={@stay} clock={clock} on.select={on.select(value)}>
+          <CountedTime terms={file.terms()} settled={file.settled()}/>
+        </Selectable>
+      </div>
+      for period in @periods {
+        <PeriodLane file={file} clock={clock} period={period}/>
+      }
+    </div>
+    <div class="row legend">
+      <span><i class="band"></i>"Allowed time"</span>
+      <span><i class="band over"></i>"On demurrage"</span>
+      <span><i class="bar settled"></i>"Settled"</span>
+      <span><i class="bar"></i>"On the table"</span>
+      <span><i class="bar replaced"></i>"Countered"</span>
+      <span class="end hint">
+        "Half height counts by half. Drag along the top lane to propose a period."
+      </span>
+    </div>
+  </div>
+}
+
+pub view CountedTime(terms: Terms, settled: [Stretch]) {
+  <div class="counted" role="img" aria-label="How each part of the stay counts">
+    for band in bands(terms, settled) key band.span.from {
+      <div
+        class="band {band.counts.name}"
+        class.over={band.is_over}
+        style.left="{percent_at(terms.stay, band.span.from)}%"
+        style.width="{percent_of(terms.stay, band.span)}%"
+      ></div>
+    }
+  </div>
+}
+
+view Axis(stay: Span, ticks: [Tick]) {
+  <div class="axis" aria-hidden="true">
+    for tick in ticks {
+      left = percent_at(stay, tick.minute)
+
+      // A label that's too near the end would be cut off.
+      <span style.left="{left}%">
+        if left < 91.0 { {tick.label} }
+      </span>
+    }
+  </div>
+}
+
+view Selectable(stay: Span, clock: PortClock, children: view(), on.select: Span) {
+  var anchor: Int? = none
+  var pointer = 0
+  live dragged: Span? = if @anchor is some(first) and first != @pointer {
+    Span { from: min(first, @pointer), to: max(first, @pointer) }
+  } else {
+    none
+  }
+
+  <div
+    class="track selectable"
+    on.pointerdown={
+      @pointer = minute_at(stay, event.x / event.width)
+      if event.button == 0 { @anchor = @pointer }
+    }
+    on.pointermove={@pointer = minute_at(stay, event.x / event.width)}
+    on.pointerup={
+      if @dragged is some(span) { on.select(span) }
+      @anchor = none
+    }
+    on.pointercancel={@anchor = none}
+  >
+    children()
+    if @dragged is some(span) {
+      <div
+        class="selection"
+        style.left="{percent_at(stay, span.from)}%"
+        style.width="{percent_of(stay, span)}%"
+      ></div>
+      <span class="readout">{clock.span_text(span)}</span>
+    }
+  </div>
+}
+
+view PeriodLane(file: ClaimFile, clock: PortClock, period: Period) {
+  live stay = file.terms().stay
+
+  <a class="lane" href="#period-{period.number}">
+    <span class="name">
+      <span>{period.title()}</span>
+      if period.outcome is :open {
+        <small>{dollars(stakes.worth(file, period))}</small>
+      } else {
+        <Icon name={icons.lock}/>
+      }
+    </span>
+    <span class="track">
+      if period.outcome is :open
+          and period.latest_by(period.offer.by.side.other()) is some(countered) {
+        <Bar stay={@stay} clock={clock} offer={countered} class="replaced"/>
+      }
+      <Bar
+        stay={@stay}
+        clock={clock}
+        offer={period.offer}
+        class.settled={period.outcome is :settled(_)}
+      />
+    </span>
+  </a>
+}
+
+view Bar(stay: Span, clock: PortClock, offer: Offer, ...span) {
+  <span
+    class="bar {offer.stretch.counts.name}"
+    style.left="{percent_at(stay, offer.stretch.span.from)}%"
+    style.width="{percent_of(stay, offer.stretch.span)}%"
+    data-tip="{offer.by.side.title}: {clock.span_text(offer.stretch.span)}, counting {offer.stretch.counts.words}"
+    ...
+  >
+    match offer.stretch.counts {
+      :in_full => "1"
+      :by_half => "½"
+      :not_at_all => "0"
+    }
+  </span>
+}

@@ -1,0 +1,19 @@
+import zone
+
+fn labels(from: Str, to: Str) -> List<Text> {
+  clock = PortClock("Asia/Kolkata")
+  stay = clock.span(zone.LocalTime.read(from) else never, zone.LocalTime.read(to) else never)
+  ticks(stay, clock).map(tick => tick.label)
+}
+
+test "the ticks follow the port's clock, for a stay of any length" {
+  expect labels("2027-02-01T06:10", "2027-02-01T06:11") == []
+  expect labels("2027-02-01T22:10", "2027-02-02T00:30") == ["Mon 23:00", "Tue 00:00"]
+  expect labels("2027-02-01T06:00", "2027-02-03T06:00") == ["Tue 2 Feb", "Wed 3 Feb"]
+  expect labels("2027-02-01T06:00", "2028-02-01T06:00").size == 8
+}
+
+test "a drag snaps to quarter hours, and stops at the ends of the stay" {
+  stay = Span { from: 10, to: 110 }
+  expect [-3.0, 0.49, 7.0].map(fraction => minute_at(stay, fraction)) == [10, 60, 110]
+}
