@@ -38,6 +38,9 @@ pub fn ClaimFile.open_periods(self) -> List<Period> {
 
 pub fn ClaimFile.charge(self) -> Usd { @terms().charge(@settled()) }
 
+// Whether it can be deleted without losing anything that either side has put on the record.
+pub fn ClaimFile.is_untouched(self) -> Bool { @periods.is_empty() }
+
 // What someone is answering: one version of one period, under these terms.
 pub data Question { call_id: Text, number: Int, version: Int, terms: Terms }
 

@@ -11,6 +11,7 @@ pub data Particulars { vessel: Label, port_name: Label, cargo: Label, terms: Ter
 // The particulars as someone entered them.
 pub data Entry { particulars: Particulars, by: Signature }
 
-pub data PortCall { entry: Entry }
+// `earlier` has the entries that have since been corrected, oldest first.
+pub data PortCall { entry: Entry, earlier: List<Entry> = [] }
 
 pub PortCall is Json

@@ -43,6 +43,15 @@ pub fn open_file(db: State, user: User, id: Str) -> ClaimFile {
   ClaimFile { id, customer_id: stored.owner, customer: company.name, side, call, periods }
 }
 
+pub fn file_to_correct(db: State, user: User, id: Str) -> ClaimFile {
+  file = open_file(db, user, id)
+  if file.side is not :owner {
+    fail calls.forbidden("Only the shipowner can change a port call.")
+  }
+
+  file
+}
+
 pub fn period(db: State, user: User, call_id: Str, number: Int) -> Period {
   if db.periods.get((call_id, number)) is some(stored)
       and reveal_to(db, user, stored) is some(found) {

@@ -1,5 +1,5 @@
-// Entering port calls, and reading them.
-import calls
+// Reading port calls, and entering, correcting and deleting them.
+import calls { Edit, Seen }
 import codec
 import fields
 import sha256
@@ -68,6 +68,61 @@ export mutation add(
   id = codec.hex(sha256.sha256(tx.new_id())[..12])
   db.port_calls.insert(id, Private(customer_id, PortCall { entry }))
   id
+}
+
+export query as_typed(user: User, db: State, id: Text) -> Details {
+  details_from(access.file_to_correct(db, user, id).particulars())
+}
+
+export mutation correct(
+  user: User,
+  edit db: State,
+  edit tx: Tx,
+  id: Text,
+  change: Edit<Details>,
+) -> Details {
+  file = access.file_to_correct(db, user, id)
+  particulars = particulars_from(change.over(details_from(file.particulars())))
+  if particulars != file.particulars() {
+    check_periods_fit(file, particulars.terms)
+    entry = Entry { particulars, by: access.signature(db, tx, :owner) }
+    call = PortCall { entry, earlier: file.call.earlier + [file.call.entry] }
+    db.port_calls.put(id, Private(file.customer_id, call))
+  }
+
+  details_from(particulars)
+}
+
+// For one that was entered twice, or for the wrong customer.
+export mutation delete(user: User, edit db: State, id: Text, seen: Seen<Particulars>) {
+  file = access.file_to_correct(db, user, id)
+  if not file.is_untouched() {
+    fail calls.invalid("Work on this port call has begun, so it has to stay on the record.")
+  }
+
+  seen.check_unchanged(file.particulars())
+  db.port_calls.remove(id)
+}
+
+// A correction mustn't cut into a period or shift its times, which would get around its lock.
+fn check_periods_fit(file: ClaimFile, corrected: Terms) {
+  for period in file.periods {
+    if period.outcome is :withdrawn(_) { continue }
+    if corrected.zone != file.terms().zone {
+      fail calls.invalid("The time zone can't change now that there are periods in it.")
+    }
+
+    if not corrected.stay.contains(period.offer.stretch.span) {
+      fail calls.invalid("Those times would leave out part of {period.title()}.")
+    }
+  }
+}
+
+fn details_from(particulars: Particulars) -> Details {
+  Particulars { vessel, port_name, cargo, terms: Terms { stay, zone, allowed, rate } } = particulars
+  clock = PortClock(zone)
+  (start, end) = (clock.local(stay.from), clock.local(stay.to))
+  Details { vessel, port_name, cargo, zone, start, end, allowed, rate }
 }
 
 fn particulars_from(details: Details) -> Particulars {

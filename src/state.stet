@@ -108,6 +108,15 @@ pub State is saved_state.Stored {
     kept_customer = tx.keeps_rule("a port call never moves to another customer", same_customer)
     proved require kept_customer
 
+    keeps_entries = port_calls.all_changes(before.port_calls, (_, earlier, later) => {
+      (was, now) = (inside(earlier else return true), inside(later else return true))
+      now.earlier == was.earlier + [was.entry]
+        or (now.entry == was.entry and now.earlier == was.earlier)
+    })
+
+    kept_corrections = tx.keeps_rule("every correction stays on the record", keeps_entries)
+    proved require kept_corrections
+
     only_sides = periods.all_changes(
       before.periods,
       ((id, _), _, _) => before.callers_side(tx, id) is not none,
@@ -144,7 +153,11 @@ pub State is saved_state.Stored {
       after.has_room_for(id, period_in(later) else return true)
     })
 
-    tx.guard_rule("every period lies within the time in port", within_stay)
+    still_within = port_calls.all_changes(before.port_calls, (id, _, _) => {
+      periods.all().under(id).values().all(stored => after.has_room_for(id, inside(stored)))
+    })
+
+    tx.guard_rule("every period lies within the time in port", within_stay and still_within)
   }
 }
 

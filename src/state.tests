@@ -60,9 +60,17 @@ test "only the office manages customers" {
     == "only the office manages customers"
 }
 
-test "only the office enters or corrects a port call" {
+fn corrected(minutes: Int) -> PortCall {
+  PortCall { ..sample_call(minutes: minutes), earlier: [sample_call().entry] }
+}
+
+test "every correction stays on the record" {
   expect broken_rule(sample_state(), "eleni", db => put_call(edit db, sample_call(minutes: 900)))
-    is none
+    == "every correction stays on the record"
+}
+
+test "only the office enters or corrects a port call" {
+  expect broken_rule(sample_state(), "eleni", db => put_call(edit db, corrected(900))) is none
 
   shorter = sample_call(signed(each("nils", "eleni"), :owner), minutes: 900)
   expect broken_rule(sample_state(), "nils", db => put_call(edit db, shorter))
@@ -169,4 +177,13 @@ test "every period lies within the time in port" {
   expect rule_against("nils", none, rain(until: 1_000)) is none
   expect rule_against("nils", none, rain(until: 1_001))
     == "every period lies within the time in port"
+}
+
+test "a port call can't be shortened or deleted from under a period" {
+  rule = "every period lies within the time in port"
+  var before = sample_state()
+  put_period(edit before, accepted_by("eleni", :owner))
+  expect broken_rule(before, "eleni", db => put_call(edit db, corrected(100))) is none
+  expect broken_rule(before, "eleni", db => put_call(edit db, corrected(99))) == rule
+  expect broken_rule(before, "eleni", db => db.port_calls.remove("call")) == rule
 }

@@ -1,5 +1,9 @@
 // One port call, which both sides see alike.
+import calls
 import icons { Icon }
+import router
+import widgets/dialog
+import widgets/menus
 import ../../share/claim_file { ClaimFile }
 import ../../share/laytime { Span }
 import ../../share/period { Outcome }
@@ -26,9 +30,12 @@ view ClaimScreen(id: Text) at "/port-calls/{id}" in Shell {
         <h1>"{@particulars.vessel} at {@particulars.port_name}"</h1>
         <p>"{@particulars.cargo} for {@file.customer}"</p>
       </hgroup>
-      <button class="primary" on.click={@proposing = first_hour(@file.terms().stay)}>
-        <Icon name={icons.plus}/>"Propose a period"
-      </button>
+      <div class="row">
+        if @file.side is :owner { <OfficeMenu file={@file}/> }
+        <button class="primary" on.click={@proposing = first_hour(@file.terms().stay)}>
+          <Icon name={icons.plus}/>"Propose a period"
+        </button>
+      </div>
     </header>
     <Figures file={@file} clock={@clock}/>
     <Timeline file={@file} clock={@clock} on.select={@proposing = value}/>
@@ -43,6 +50,25 @@ view ClaimScreen(id: Text) at "/port-calls/{id}" in Shell {
 }
 
 fn first_hour(stay: Span) -> Span { Span { from: stay.from, to: min(stay.from + 60, stay.to) } }
+
+view OfficeMenu(file: ClaimFile) {
+  live decision = calls.deciding_on(file.particulars())
+
+  fn delete() {
+    if await dialog.confirm("Delete this port call?", accept: "Delete", is_destructive: true) {
+      await Server.port_calls.delete(file.id, @decision.seen)
+      router.push("/")
+    }
+  }
+
+  <menus.Menu class="ghost">
+    view label() { <Icon name={icons.pencil}/> "Change" }
+    <menus.MenuLink href="/port-calls/{file.id}/correct">"Correct the port call"</menus.MenuLink>
+    if file.is_untouched() {
+      <menus.MenuItem on.click={await delete()}>"Delete the port call"</menus.MenuItem>
+    }
+  </menus.Menu>
+}
 
 view Figures(file: ClaimFile, clock: PortClock) {
   live at_stake = stakes.total(file)

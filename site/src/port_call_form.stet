@@ -1,4 +1,4 @@
-// The form in which the office enters a port call.
+// The forms in which the office enters a port call, and corrects one.
 import editing { Draft }
 import router
 import text_search
@@ -50,7 +50,35 @@ view NewPortCall() at "/new-port-call" in Shell {
   </main>
 }
 
-view DetailsFields(edit details: Draft<Details>) {
+view CorrectPortCall(id: Text) at "/port-calls/{id}/correct" in Shell {
+  live saved = await Server.port_calls.as_typed(id)
+  var draft = Draft.of(@saved)
+
+  <title>"Correct a port call"</title>
+  <main class="flow narrow">
+    <hgroup>
+      <h1>"Correct the port call"</h1>
+      <p>"The customer sees what you change, and the charge follows it."</p>
+    </hgroup>
+    <form
+      class="card"
+      edits={edit @draft}
+      key={id}
+      on.submit={
+        await Server.port_calls.correct(id, form)
+        router.push("/port-calls/{id}")
+      }
+    >
+      <DetailsFields details={edit @draft} saved_zone={@saved.zone}/>
+      <footer>
+        <button type="button" on.click={router.push("/port-calls/{id}")}>"Cancel"</button>
+        <button class="primary">"Save correction"</button>
+      </footer>
+    </form>
+  </main>
+}
+
+view DetailsFields(edit details: Draft<Details>, saved_zone: Text? = none) {
   var zone_search = ""
   live zones =
     tzdata.names().map(zone_option).filter(zone => text_search.contains(zone.label, @zone_search))
@@ -65,6 +93,7 @@ view DetailsFields(edit details: Draft<Details>) {
         <combobox.SelectField
           value={edit @details.zone}
           options={@zones}
+          saved={saved_zone.map(zone_option)}
           mode={:auto_highlight}
           on.search={@zone_search = value}
           placeholder="Type a city, such as Athens"

@@ -22,6 +22,9 @@ a.lane:hover { background: var(--muted) }
 .name :global(svg) { color: var(--settled) }
 .track { position: relative; display: block; min-height: 2.1rem }
 
+/* After a correction, an offer that was countered may reach outside the stay. */
+a .track { overflow: hidden }
+
 /* The area of the bands is the time that counts. */
 .counted { position: relative; height: var(--counted-height, 3.5rem) }
 .band { background: var(--allowed) }

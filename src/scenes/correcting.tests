@@ -1,0 +1,70 @@
+import calls { Edit, Seen }
+import test_tabs { css }
+import server/scenarios { TestClient }
+import ../../share/port_clock { wall_time }
+import ../main { play }
+import ../periods { as_seen, sample_dispute }
+import ../port_calls { Details, file_of, sample_details, sample_port_call }
+
+pub fn correct(person: TestClient, id: Str, details: Details) {
+  _ = person.send(Server.port_calls.correct(id, Edit.of(sample_details(), details)))
+}
+
+test "the office corrects the rate, and an answer given under the old one is refused"
+    with scenarios, test_tabs {
+  play(() => {
+    (office, nils, id) = sample_dispute()
+    (seen, tab) = (as_seen(nils, id), office.open_tab("/port-calls/{id}"))
+    tab.click("Change")
+    expect not tab.is_visible("Delete the port call")
+    tab.click("Correct the port call")
+    expect tab.value("Start (port time)") == "2027-02-01T06:00"
+    tab.type("Rate (US$ a day)", "36000")
+    tab.click("Save correction")
+    expect tab.texts(css(".stats dd"))[0] == "$72,000.00" and tab.is_visible("Worth $15,000.00")
+    expect nils.send(Server.periods.withdraw(seen)) fails e and e.message.contains("another look")
+  })
+}
+
+test "a correction can't cut into a period, shift it or delete it" with scenarios {
+  play(() => {
+    (office, _, id) = sample_dispute()
+    office.send(Server.periods.accept(as_seen(office, id)))
+    expect correct(office, id, Details {
+      ..sample_details(),
+      start: wall_time("2027-02-02T08:01"),
+    }) fails e and e.message == "Those times would leave out part of #1 Rain."
+
+    expect correct(office, id, Details { ..sample_details(), zone: "Europe/Rome" }) fails e
+      and e.message.contains("time zone can't change")
+    expect office.send(
+      Server.port_calls.delete(id, Seen.of(file_of(office, id).particulars()))
+    ) fails e and e.message.contains("stay on the record")
+  })
+}
+
+test "a correction doesn't overwrite a colleague's" with scenarios {
+  play(() => {
+    (office, _, id) = sample_port_call()
+    correct(office, id, Details { ..sample_details(), allowed: 80 })
+    expect correct(office, id, Details { ..sample_details(), allowed: 90 }) fails e
+      and e.code == "changed_elsewhere"
+  })
+}
+
+test "only the office corrects or deletes a port call" with scenarios, test_tabs {
+  play(() => {
+    (office, nils, id) = sample_port_call()
+    expect not nils.open_tab("/port-calls/{id}").is_visible("Change")
+    expect correct(nils, id, Details { ..sample_details(), rate: 1 }) fails e
+      and e.kind is :forbidden
+    expect nils.send(Server.port_calls.delete(id, Seen.of(file_of(nils, id).particulars()))) fails e
+      and e.kind is :forbidden
+
+    tab = office.open_tab("/port-calls/{id}")
+    tab.click("Change")
+    tab.click("Delete the port call")
+    tab.click("Delete")
+    expect tab.address() == "/" and tab.is_visible("No port calls yet")
+  })
+}
