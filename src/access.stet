@@ -35,6 +35,15 @@ pub fn port_call_ids(db: State, user: User) -> List<Text> {
 
 // Another customer's port call gets the same answer as one that doesn't exist.
 pub fn open_file(db: State, user: User, id: Str) -> ClaimFile {
+  claim if succeeds {
+    result.id == id
+      and db.port_calls.get(id) is some(row)
+      and row.owner == result.customer_id
+      and db.side_of(user.id, user.role, row.owner) == result.side
+      and reveal_to(db, user, row) is some(saved)
+      and identical(saved, result.call)
+  }
+
   stored = db.port_calls.get(id) else fail no_such_port_call()
   side = db.side_of(user.id, user.role, stored.owner) else fail no_such_port_call()
   call = reveal_to(db, user, stored) else fail no_such_port_call()

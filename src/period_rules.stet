@@ -1,43 +1,73 @@
 // What `State.rules` asks of each change to a period. `earlier` is none for one that's being added,
-// and `later` for one that's being removed. None of this is shared with share/period.stet, so a
-// slip there can't weaken a rule here.
+// and `later` for one that's being removed. These call nothing in share/period.stet, so a slip
+// there can't weaken a rule here.
 part of state
 
-fn period_in(stored: Private<Period>?) -> Period? { inside(try stored) }
+fn only_sides_change_periods(before: State, after: State, tx: Tx) -> Bool {
+  after.periods.all_changes(
+    before.periods,
+    ((id, _), _, _) => before.callers_side(tx, id) is not none,
+  )
+}
 
-fn State.callers_side(self, tx: saved_state.Tx, call_id: Str) -> Side? {
-  @side_of(tx.user_id, tx.role, (try @port_calls.get(call_id)).owner)
+fn only_open_periods_change(before: State, after: State) -> Bool {
+  after.periods.all_old_rows(before.periods, stored => inside(stored).outcome is :open)
 }
 
 // A new offer is the caller's own, and the one that it replaces is kept.
-fn keeps_every_offer(earlier: Period?, later: Period?, tx: saved_state.Tx, side: Side?) -> Bool {
-  now = later else return false
-  is_callers = is_signed_by_caller(now.offer.by, tx, side)
-  was = earlier else return is_callers and now.earlier.is_empty() and now.raised_by == side
-  if now.cause != was.cause or now.raised_by != was.raised_by { return false }
-  if now.offer == was.offer { return now.earlier == was.earlier }
-  is_callers and now.earlier == was.earlier + [was.offer]
+fn offers_are_genuine(before: State, after: State, tx: Tx) -> Bool {
+  after.periods.all_changes(before.periods, ((id, _), earlier, later) => {
+    now = inside(later else return false)
+    side = before.callers_side(tx, id)
+    is_callers = is_signed_by_caller(now.offer.by, tx, side)
+    was = inside(
+      earlier else return is_callers and now.earlier.is_empty() and now.raised_by == side
+    )
+    if now.cause != was.cause or now.raised_by != was.raised_by { return false }
+    if now.offer == was.offer { return now.earlier == was.earlier }
+    is_callers and now.earlier == was.earlier + [was.offer]
+  })
 }
 
 // The caller accepts the very offer that was on the table, which the other side made.
-fn is_settled_by_both(earlier: Period?, later: Period?, tx: saved_state.Tx, side: Side?) -> Bool {
-  now = later else return true
-  :settled(accepted) = now.outcome else return true
-  was = earlier else return false
-  now.offer == was.offer
-    and is_signed_by_caller(accepted, tx, side)
-    and accepted.side != was.offer.by.side
-    and accepted.person_id != was.offer.by.person_id
+fn both_sides_settle(before: State, after: State, tx: Tx) -> Bool {
+  after.periods.all_changes(before.periods, ((id, _), earlier, later) => {
+    now = inside(later else return true)
+    :settled(accepted) = now.outcome else return true
+    was = inside(earlier else return false)
+    now.offer == was.offer
+      and is_signed_by_caller(accepted, tx, before.callers_side(tx, id))
+      and are_opposite(accepted, was.offer.by)
+  })
 }
 
-fn is_withdrawn_by_its_side(later: Period?, tx: saved_state.Tx, side: Side?) -> Bool {
-  now = later else return true
-  :withdrawn(by) = now.outcome else return true
-  is_signed_by_caller(by, tx, side) and by.side == now.raised_by
+fn sides_withdraw_their_own(before: State, after: State, tx: Tx) -> Bool {
+  after.periods.all_changes(before.periods, ((id, _), _, later) => {
+    now = inside(later else return true)
+    :withdrawn(by) = now.outcome else return true
+    is_signed_by_caller(by, tx, before.callers_side(tx, id)) and by.side == now.raised_by
+  })
+}
+
+// A change to either a period or its port call could break this.
+fn periods_fit_their_stays(before: State, after: State) -> Bool {
+  periods_fit = after.periods.all_changes(before.periods, ((id, _), _, later) => {
+    after.has_room_for(id, inside(later else return true))
+  })
+
+  stays_fit = after.port_calls.all_changes(before.port_calls, (id, _, _) => {
+    after.periods_of(id).all(period => after.has_room_for(id, period))
+  })
+
+  periods_fit and stays_fit
 }
 
 fn State.has_room_for(self, call_id: Str, period: Period) -> Bool {
   stored = @port_calls.get(call_id) else return false
   (stay, span) = (inside(stored).entry.particulars.terms.stay, period.offer.stretch.span)
   period.outcome is :withdrawn(_) or (stay.from <= span.from and span.to <= stay.to)
+}
+
+fn State.periods_of(self, call_id: Str) -> List<Period> {
+  @periods.all().under(call_id).values().map(stored => copy inside(stored))
 }

@@ -7,8 +7,10 @@ import time
 import server/backend { Staff, Tx, User }
 import server/private_rows { Private }
 import ../share/claim_file { ClaimFile }
+import ../share/laytime { Span }
 import ../share/port_call { Entry, Label, Particulars, PortCall }
 import ../share/port_clock { LocalTime, PortClock }
+import ../share/sides { Signature }
 import ../share/terms { AllowedHours, DailyRate, Terms, Usd, max_stay_days }
 import ./access
 import ./state { State }
@@ -82,15 +84,21 @@ export mutation correct(
   change: Edit<Details>,
 ) -> Details {
   file = access.file_to_correct(db, user, id)
-  particulars = particulars_from(change.over(details_from(file.particulars())))
-  if particulars != file.particulars() {
-    check_periods_fit(file, particulars.terms)
-    entry = Entry { particulars, by: access.signature(db, tx, :owner) }
-    call = PortCall { entry, earlier: file.call.earlier + [file.call.entry] }
-    db.port_calls.put(id, Private(file.customer_id, call))
+  call = corrected(file, change, access.signature(db, tx, :owner))
+  db.port_calls.put(id, Private(file.customer_id, call))
+  details_from(call.entry.particulars)
+}
+
+fn corrected(file: ClaimFile, change: Edit<Details>, by: Signature) -> PortCall {
+  // This is all that the proofs of the store's rules need to know.
+  claim if succeeds and not identical(result, file.call) {
+    identical(result.entry.by, by) and result.earlier == file.call.earlier + [file.call.entry]
   }
 
-  details_from(particulars)
+  particulars = particulars_from(change.over(details_from(file.particulars())))
+  if particulars == file.particulars() { return file.call }
+  check_periods_fit(file, particulars.terms)
+  PortCall { entry: Entry { particulars, by }, earlier: file.call.earlier + [file.call.entry] }
 }
 
 // For one that was entered twice, or for the wrong customer.
@@ -105,14 +113,14 @@ export mutation delete(user: User, edit db: State, id: Text, seen: Seen<Particul
 }
 
 // A correction mustn't cut into a period or shift its times, which would get around its lock.
-fn check_periods_fit(file: ClaimFile, corrected: Terms) {
+fn check_periods_fit(file: ClaimFile, new_terms: Terms) {
   for period in file.periods {
     if period.outcome is :withdrawn(_) { continue }
-    if corrected.zone != file.terms().zone {
+    if new_terms.zone != file.terms().zone {
       fail calls.invalid("The time zone can't change now that there are periods in it.")
     }
 
-    if not corrected.stay.contains(period.offer.stretch.span) {
+    if not new_terms.stay.contains(period.offer.stretch.span) {
       fail calls.invalid("Those times would leave out part of {period.title()}.")
     }
   }
@@ -128,6 +136,13 @@ fn details_from(particulars: Particulars) -> Details {
 fn particulars_from(details: Details) -> Particulars {
   Details { vessel, port_name, cargo, start, end, allowed, rate, .. } = details
   zone = details.zone else ""
+  terms = Terms { stay: read_stay(zone, start, end), zone, allowed, rate }
+  Particulars { vessel, port_name, cargo, terms }
+}
+
+fn read_stay(zone: Str, start: LocalTime, end: LocalTime) -> Span {
+  claim if succeeds { result.minutes() <= max_stay_days * 24 * 60 }
+
   clock =
     PortClock.find(zone) else fail calls.invalid("Choose the port's time zone.", field: "zone")
   stay = clock.span(start, end) catch bad { fail calls.invalid(bad.message) }
@@ -135,5 +150,5 @@ fn particulars_from(details: Details) -> Particulars {
     fail calls.invalid("That's over {max_stay_days} days in port. Check the dates.")
   }
 
-  Particulars { vessel, port_name, cargo, terms: Terms { stay, zone, allowed, rate } }
+  stay
 }

@@ -1,10 +1,11 @@
 // What the server saves, and the rules that it follows. Rows are held in memory, and each change is
 // synced to a log on disk before the reply is sent.
 part period_rules
+part port_call_rules
 
 import server/members
 import server/private_rows { Private }
-import server/saved_state
+import server/saved_state { Tx }
 import server/store
 import ../share/period { Period }
 import ../share/port_call { PortCall }
@@ -56,6 +57,13 @@ pub State is store.Tables
 
 // The side that someone is on in a customer's claims, or none if they have no part in them.
 pub fn State.side_of(self, user_id: Str, rank: Int, customer_id: Str) -> Side? {
+  // The rules and the queries both call this, so only these claims would notice a mistake in it.
+  claim (result == :owner) == (rank >= Role.staff.rank())
+  claim (result == :customer)
+    == (rank < Role.staff.rank()
+      and @contacts.get(user_id) is some(contact)
+      and contact.customer_id == customer_id)
+
   if rank >= Role.staff.rank() { return :owner }
   if @contacts.get(user_id)?.customer_id == customer_id { :customer } else { none }
 }
@@ -80,92 +88,91 @@ pub State is saved_state.Stored {
 
   // This runs after every change, whichever mutation, job or sign-up made it. If a rule is broken,
   // nothing is saved. Each `proved require` has the prover show that no mutation can break one.
-  fn rules(before: State, after: State, edit tx: saved_state.Tx) {
-    State { names, customers, contacts, port_calls, periods } = after
-    is_office = tx.role >= Role.staff.rank()
+  fn rules(before: State, after: State, edit tx: Tx) {
+    // A new table won't compile until it's listed here, as a reminder to give it a rule.
+    State { names, customers: _, contacts: _, port_calls: _, periods: _ } = after
 
     only_own_name = names.all_changes(before.names, (member_id, _, _) => member_id == tx.user_id)
-    tx.guard_rule("only the office can set someone else's name", only_own_name or is_office)
+    tx.guard_rule("only the office can set someone else's name", only_own_name or is_office(tx))
 
-    same_customers = customers.all_changes(before.customers, (_, _, _) => false)
-      and contacts.all_changes(before.contacts, (_, _, _) => false)
-    kept_customers = tx.keeps_rule("only the office manages customers", is_office or same_customers)
+    kept_customers = tx.keeps_rule(
+      "only the office manages customers",
+      office_manages_customers(before, after, tx),
+    )
     proved require kept_customers
 
-    entered_by_office = port_calls.all_new_values(
-      before.port_calls,
-      stored => inside(stored).entry,
-      entry => is_office and is_signed_by_caller(entry.by, tx, :owner),
+    kept_entries = tx.keeps_rule(
+      "only the office enters or corrects a port call",
+      office_makes_entries(before, after, tx),
     )
-    kept_entries =
-      tx.keeps_rule("only the office enters or corrects a port call", entered_by_office)
     proved require kept_entries
 
-    same_customer = port_calls.all_changes(before.port_calls, (_, earlier, later) => {
-      earlier is none or later is none or earlier?.owner == later?.owner
-    })
+    kept_owners = tx.keeps_rule(
+      "a port call never moves to another customer",
+      port_calls_keep_their_customers(before, after),
+    )
+    proved require kept_owners
 
-    kept_customer = tx.keeps_rule("a port call never moves to another customer", same_customer)
-    proved require kept_customer
-
-    keeps_entries = port_calls.all_changes(before.port_calls, (_, earlier, later) => {
-      (was, now) = (inside(earlier else return true), inside(later else return true))
-      now.earlier == was.earlier + [was.entry]
-        or (now.entry == was.entry and now.earlier == was.earlier)
-    })
-
-    kept_corrections = tx.keeps_rule("every correction stays on the record", keeps_entries)
+    kept_corrections =
+      tx.keeps_rule("every correction stays on the record", corrections_are_kept(before, after))
     proved require kept_corrections
 
-    only_sides = periods.all_changes(
-      before.periods,
-      ((id, _), _, _) => before.callers_side(tx, id) is not none,
+    kept_sides = tx.keeps_rule(
+      "only a port call's two sides change its periods",
+      only_sides_change_periods(before, after, tx),
     )
-    kept_sides = tx.keeps_rule("only a port call's two sides change its periods", only_sides)
     proved require kept_sides
 
-    only_open = periods.all_old_rows(before.periods, stored => inside(stored).outcome is :open)
-    kept_locks = tx.keeps_rule("a settled or withdrawn period is locked", only_open)
+    kept_locks = tx.keeps_rule(
+      "a settled or withdrawn period is locked",
+      only_open_periods_change(before, after),
+    )
     proved require kept_locks
 
-    own_offers = periods.all_changes(before.periods, ((id, _), earlier, later) => {
-      keeps_every_offer(period_in(earlier), period_in(later), tx, before.callers_side(tx, id))
-    })
-
-    kept_offers = tx.keeps_rule("no offer is forged or erased", own_offers)
+    kept_offers =
+      tx.keeps_rule("no offer is forged or erased", offers_are_genuine(before, after, tx))
     proved require kept_offers
 
-    both_accept = periods.all_changes(before.periods, ((id, _), earlier, later) => {
-      is_settled_by_both(period_in(earlier), period_in(later), tx, before.callers_side(tx, id))
-    })
-
-    kept_settling = tx.keeps_rule("both sides accept the same version", both_accept)
+    kept_settling =
+      tx.keeps_rule("both sides accept the same version", both_sides_settle(before, after, tx))
     proved require kept_settling
 
-    own_withdrawals = periods.all_changes(before.periods, ((id, _), _, later) => {
-      is_withdrawn_by_its_side(period_in(later), tx, before.callers_side(tx, id))
-    })
-
-    kept_withdrawals = tx.keeps_rule("a side withdraws only what it raised", own_withdrawals)
+    kept_withdrawals = tx.keeps_rule(
+      "a side withdraws only what it raised",
+      sides_withdraw_their_own(before, after, tx),
+    )
     proved require kept_withdrawals
 
-    within_stay = periods.all_changes(before.periods, ((id, _), _, later) => {
-      after.has_room_for(id, period_in(later) else return true)
-    })
-
-    still_within = port_calls.all_changes(before.port_calls, (id, _, _) => {
-      periods.all().under(id).values().all(stored => after.has_room_for(id, inside(stored)))
-    })
-
-    tx.guard_rule("every period lies within the time in port", within_stay and still_within)
+    tx.guard_rule(
+      "every period lies within the time in port",
+      periods_fit_their_stays(before, after),
+    )
   }
 }
+
+fn office_manages_customers(before: State, after: State, tx: Tx) -> Bool {
+  are_unchanged = after.customers.all_changes(before.customers, (_, _, _) => false)
+    and after.contacts.all_changes(before.contacts, (_, _, _) => false)
+  is_office(tx) or are_unchanged
+}
+
+// ## What the rules share
 
 // The rules look inside every customer's rows. A claim in main.stet keeps other code from this.
 fn inside<T>(stored: Private<T>) -> read T {
   stored.read(private_rows.read_as(stored.owner)) else never
 }
 
-fn is_signed_by_caller(signature: Signature, tx: saved_state.Tx, side: Side?) -> Bool {
+fn is_office(tx: Tx) -> Bool { tx.role >= Role.staff.rank() }
+
+fn State.callers_side(self, tx: Tx, call_id: Str) -> Side? {
+  @side_of(tx.user_id, tx.role, (try @port_calls.get(call_id)).owner)
+}
+
+fn is_signed_by_caller(signature: Signature, tx: Tx, side: Side?) -> Bool {
   signature.person_id == tx.user_id and signature.side == side
+}
+
+fn are_opposite(one: Signature, other: Signature) -> Bool {
+  one.side != other.side and one.person_id != other.person_id
 }

@@ -14,6 +14,7 @@ import ./layout { Field }
 // The times start out as `span`.
 pub view ProposeDialog(file: ClaimFile, clock: PortClock, span: Span, on.close) {
   <dialog.AlertDialog aria-label="Propose a period" class="offer" on.close={on.close()}>
+    // allow(unchecked-edit): it only adds a period, and the times that it starts with are a hint.
     <form
       on.submit={
         await Server.periods.propose(file.id, form)
