@@ -39,11 +39,20 @@ pub fn ClaimFile.open_periods(self) -> List<Period> {
 pub fn ClaimFile.charge(self) -> Usd { @terms().charge(@settled()) }
 
 // Whether it can be deleted without losing anything that either side has put on the record.
-pub fn ClaimFile.is_untouched(self) -> Bool { @periods.is_empty() }
+pub fn ClaimFile.is_untouched(self) -> Bool { @periods.is_empty() and @call.sign_off is none }
+
+pub fn ClaimFile.is_closed(self) -> Bool { @call.sign_off?.second is not none }
 
 // What someone is answering: one version of one period, under these terms.
 pub data Question { call_id: Text, number: Int, version: Int, terms: Terms }
 
 pub fn ClaimFile.question(self, period: Period) -> Question {
   Question { call_id: @id, number: period.number, version: period.version(), terms: @terms() }
+}
+
+// What someone is signing off.
+pub data FinalAccount { call_id: Text, particulars: Particulars, settled: List<Stretch> }
+
+pub fn ClaimFile.final_account(self) -> FinalAccount {
+  FinalAccount { call_id: @id, particulars: @particulars(), settled: @settled() }
 }

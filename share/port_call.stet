@@ -1,7 +1,7 @@
 // One ship's stay in one port. Both sides see all of this, so it has nothing that's private to one.
 import json { Json }
 import ./sides { Signature }
-import ./terms { Terms }
+import ./terms { Terms, Usd }
 
 pub type Label = Text
   where not it.is_blank() and it.char_count() <= 80, "Enter up to 80 characters."
@@ -11,7 +11,10 @@ pub data Particulars { vessel: Label, port_name: Label, cargo: Label, terms: Ter
 // The particulars as someone entered them.
 pub data Entry { particulars: Particulars, by: Signature }
 
+// The signatures under the final charge. The second one closes the claim.
+pub data SignOff { charge: Usd, first: Signature, second: Signature? = none }
+
 // `earlier` has the entries that have since been corrected, oldest first.
-pub data PortCall { entry: Entry, earlier: List<Entry> = [] }
+pub data PortCall { entry: Entry, earlier: List<Entry> = [], sign_off: SignOff? = none }
 
 pub PortCall is Json

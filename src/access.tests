@@ -1,12 +1,14 @@
 import server/access_test
 import server/scenarios { TestClient, anonymous }
 import server/two_worlds
+import ../share/period { Cause }
 import ./account { joined, signed_in }
 import ./customers { customer_with }
 import ./main { play }
 import ./people { invited }
 import ./periods { as_seen, ten_hours }
 import ./port_calls { Details, sample_details }
+import ./sign_off { sign_as }
 
 // This fails if a user can see or change what's another's, or use what's only for staff. It finds
 // each export by itself.
@@ -45,11 +47,12 @@ const only_for_admins = """
 fn set_up_users(name: Str) -> access_test.Customer {
   (signed_out, admin) = (joined("old-{name}"), signed_in("admin"))
   (user, customer_id) = customer_with(admin, "{name} Ltd", name)
-  id = admin.send(Server.port_calls.add(customer_id, Details { ..sample_details(), vessel: name }))
+  adding = Server.port_calls.add(customer_id, Details { ..sample_details(), vessel: name })
   expect signed_out.post("/_calls/sign_out", "").status() == 204
   ((clerk, _), (leaver, leaver_id)) =
     (invited("clerk-{name}", :staff), invited("left-{name}", :staff))
-  negotiate(admin, user, id)
+  negotiate(admin, user, admin.send(adding))
+  sign_as(user, admin.send(adding))
   access_test.Customer {
     people: [user],
     staff: [copy admin, copy clerk],  // They may see every user's data.
@@ -69,4 +72,7 @@ fn negotiate(office: TestClient, customer: TestClient, id: Str) {
   customer.send(Server.periods.withdraw(as_seen(customer, id)))
   office.send(Server.periods.propose(id, :strike, ten_hours(:by_half)))
   customer.send(Server.periods.accept(as_seen(customer, id, 2)))
+  for cause in Cause.all {
+    customer.send(Server.periods.propose(id, cause, ten_hours(:by_half)))
+  }
 }

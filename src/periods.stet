@@ -7,6 +7,7 @@ import ../share/laytime { Counts, Stretch }
 import ../share/period { Cause, Note, Offer, Period, Refusal }
 import ../share/port_clock { LocalTime, PortClock }
 import ./access
+import ./sign_off
 import ./state { State }
 
 // An offer as it's typed, with its times by the port's clock.
@@ -33,6 +34,7 @@ export mutation propose(
     fail calls.invalid(refusal.message)
   }
 
+  sign_off.cancel(edit db, file)
   db.periods.insert((id, period.number), Private(file.customer_id, period))
 }
 
@@ -76,6 +78,7 @@ fn answer(
   )
 
   give(edit period) catch refusal { fail calls.invalid(refusal.message) }
+  sign_off.cancel(edit db, file)
   db.periods.put((file.id, number), Private(file.customer_id, period))
 }
 

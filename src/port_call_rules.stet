@@ -23,3 +23,44 @@ fn corrections_are_kept(before: State, after: State) -> Bool {
       or (now.entry == was.entry and now.earlier == was.earlier)
   })
 }
+
+fn closed_claims_are_fixed(before: State, after: State) -> Bool {
+  after.port_calls.all_old_rows(
+    before.port_calls,
+    stored => inside(stored).sign_off?.second is none,
+  )
+}
+
+// With the rule above, this also fixes a closed claim's periods.
+fn changes_cancel_signatures(before: State, after: State) -> Bool {
+  after.periods.all_changes(before.periods, ((id, _), _, _) => {
+    after.port_calls.get(id) is some(stored) and inside(stored).sign_off is none
+  })
+}
+
+// Each signature is the caller's, and the second goes under just what the other side signed.
+fn both_sides_sign(before: State, after: State, tx: Tx) -> Bool {
+  after.port_calls.all_changes(before.port_calls, (id, earlier, later) => {
+    now = inside(later else return true)
+    SignOff { charge, first, second } = now.sign_off else return true
+    was = inside(earlier else return false)
+    if now.entry != was.entry { return false }
+
+    side = before.callers_side(tx, id)
+    closing = second else return is_signed_by_caller(first, tx, side)
+    was.sign_off == SignOff { charge, first }
+      and is_signed_by_caller(closing, tx, side)
+      and are_opposite(first, closing)
+  })
+}
+
+fn signed_charges_are_final(before: State, after: State) -> Bool {
+  after.port_calls.all_changes(before.port_calls, (id, _, later) => {
+    call = inside(later else return true)
+    signed = call.sign_off else return true
+    standing = after.periods_of(id).filter(period => period.outcome is not :withdrawn(_))
+    standing.all(period => period.outcome is :settled(_))
+      and signed.charge
+        == call.entry.particulars.terms.charge(standing.map(period => period.offer.stretch))
+  })
+}

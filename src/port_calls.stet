@@ -13,6 +13,7 @@ import ../share/port_clock { LocalTime, PortClock }
 import ../share/sides { Signature }
 import ../share/terms { AllowedHours, DailyRate, Terms, Usd, max_stay_days }
 import ./access
+import ./sign_off
 import ./state { State }
 
 // A port call as it's typed, with its times by the port's clock.
@@ -84,6 +85,7 @@ export mutation correct(
   change: Edit<Details>,
 ) -> Details {
   file = access.file_to_correct(db, user, id)
+  sign_off.check_is_not_closed(file)
   call = corrected(file, change, access.signature(db, tx, :owner))
   db.port_calls.put(id, Private(file.customer_id, call))
   details_from(call.entry.particulars)
@@ -92,13 +94,19 @@ export mutation correct(
 fn corrected(file: ClaimFile, change: Edit<Details>, by: Signature) -> PortCall {
   // This is all that the proofs of the store's rules need to know.
   claim if succeeds and not identical(result, file.call) {
-    identical(result.entry.by, by) and result.earlier == file.call.earlier + [file.call.entry]
+    identical(result.entry.by, by)
+      and result.sign_off is none
+      and result.earlier == file.call.earlier + [file.call.entry]
   }
 
   particulars = particulars_from(change.over(details_from(file.particulars())))
   if particulars == file.particulars() { return file.call }
   check_periods_fit(file, particulars.terms)
-  PortCall { entry: Entry { particulars, by }, earlier: file.call.earlier + [file.call.entry] }
+  PortCall {
+    entry: Entry { particulars, by },
+    earlier: file.call.earlier + [file.call.entry],
+    sign_off: none,
+  }
 }
 
 // For one that was entered twice, or for the wrong customer.

@@ -28,6 +28,10 @@ pub fn sample_port_call() -> (TestClient, TestClient, Text) {
 
 pub fn file_of(person: TestClient, id: Str) -> ClaimFile { person.send(Server.port_calls.get(id)) }
 
+pub fn correct_to(person: TestClient, id: Str, details: Details) {
+  _ = person.send(Server.port_calls.correct(id, Edit.of(sample_details(), details)))
+}
+
 test "a port call is seen by the office and its customer, and by nobody else" with scenarios {
   play(() => {
     (office, nils, id) = sample_port_call()

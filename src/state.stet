@@ -8,7 +8,7 @@ import server/private_rows { Private }
 import server/saved_state { Tx }
 import server/store
 import ../share/period { Period }
-import ../share/port_call { PortCall }
+import ../share/port_call { PortCall, SignOff }
 import ../share/sides { Side, Signature }
 import ./roles { Role }
 
@@ -143,6 +143,19 @@ pub State is saved_state.Stored {
     )
     proved require kept_withdrawals
 
+    kept_closed =
+      tx.keeps_rule("a closed claim never changes", closed_claims_are_fixed(before, after))
+    proved require kept_closed
+
+    kept_signed =
+      tx.keeps_rule("no period changes under a signature", changes_cancel_signatures(before, after))
+    proved require kept_signed
+
+    kept_signing =
+      tx.keeps_rule("both sides sign the same charge", both_sides_sign(before, after, tx))
+    proved require kept_signing
+
+    tx.guard_rule("only the final charge is signed", signed_charges_are_final(before, after))
     tx.guard_rule(
       "every period lies within the time in port",
       periods_fit_their_stays(before, after),

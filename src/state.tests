@@ -3,7 +3,7 @@
 import ../share/laytime { stretch }
 import ../share/period { Offer }
 import ../share/port_call { Entry, Particulars }
-import ../share/terms { terms_for }
+import ../share/terms { Usd, terms_for }
 
 fn signed(person_id: Str, side: Side) -> Signature {
   Signature { side, person_id, name: person_id, at: Moment.epoch() }
@@ -186,4 +186,55 @@ test "a port call can't be shortened or deleted from under a period" {
   expect broken_rule(before, "eleni", db => put_call(edit db, corrected(100))) is none
   expect broken_rule(before, "eleni", db => put_call(edit db, corrected(99))) == rule
   expect broken_rule(before, "eleni", db => db.port_calls.remove("call")) == rule
+}
+
+// ## Signing off
+
+// With no periods, the sample call's charge is $400.
+const owners_signature = SignOff { charge: 400, first: signed("eleni", :owner) }
+const both_signatures = SignOff { ..owners_signature, second: signed("nils", :customer) }
+
+fn put_sign_off(edit db: State, sign_off: SignOff?) {
+  put_call(edit db, PortCall { ..sample_call(), sign_off })
+}
+
+fn state_with(sign_off: SignOff?) -> State {
+  var db = sample_state()
+  put_sign_off(edit db, sign_off)
+  db
+}
+
+test "both sides sign the same charge" {
+  (rule, begun) = ("both sides sign the same charge", state_with(owners_signature))
+  expect broken_rule(begun, "nils", db => put_sign_off(edit db, both_signatures)) is none
+  expect broken_rule(begun, "eleni", db => put_sign_off(edit db, both_signatures)) == rule
+
+  cheaper = SignOff { ..both_signatures, charge: 1 }
+  expect broken_rule(begun, "nils", db => put_sign_off(edit db, cheaper)) == rule
+
+  still_signed = PortCall { ..corrected(900), sign_off: owners_signature }
+  expect broken_rule(begun, "eleni", db => put_call(edit db, still_signed)) == rule
+
+  forged = each(owners_signature, both_signatures)
+  expect broken_rule(sample_state(), "nils", db => put_sign_off(edit db, forged)) == rule
+}
+
+test "a closed claim never changes, and nor do its periods" {
+  closed = state_with(both_signatures)
+  expect broken_rule(closed, "eleni", db => put_sign_off(edit db, none))
+    == "a closed claim never changes"
+  expect broken_rule(closed, "eleni", db => db.port_calls.remove("call"))
+    == "a closed claim never changes"
+  expect broken_rule(closed, "nils", db => put_period(edit db, rain()))
+    == "no period changes under a signature"
+}
+
+test "only the final charge is signed" {
+  (period, charge) =
+    each((rain(), Usd.units(350_00)), (accepted_by("eleni", :owner), Usd.units(400_00)))
+  var before = sample_state()
+  put_period(edit before, period)
+  too_soon = SignOff { ..owners_signature, charge }
+  expect broken_rule(before, "eleni", db => put_sign_off(edit db, too_soon))
+    == "only the final charge is signed"
 }

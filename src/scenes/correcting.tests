@@ -1,14 +1,10 @@
-import calls { Edit, Seen }
+import calls { Seen }
 import test_tabs { css }
-import server/scenarios { TestClient }
+import server/scenarios
 import ../../share/port_clock { wall_time }
 import ../main { play }
 import ../periods { as_seen, sample_dispute }
-import ../port_calls { Details, file_of, sample_details, sample_port_call }
-
-pub fn correct(person: TestClient, id: Str, details: Details) {
-  _ = person.send(Server.port_calls.correct(id, Edit.of(sample_details(), details)))
-}
+import ../port_calls { Details, correct_to, file_of, sample_details, sample_port_call }
 
 test "the office corrects the rate, and an answer given under the old one is refused"
     with scenarios, test_tabs {
@@ -30,12 +26,12 @@ test "a correction can't cut into a period, shift it or delete it" with scenario
   play(() => {
     (office, _, id) = sample_dispute()
     office.send(Server.periods.accept(as_seen(office, id)))
-    expect correct(office, id, Details {
+    expect correct_to(office, id, Details {
       ..sample_details(),
       start: wall_time("2027-02-02T08:01"),
     }) fails e and e.message == "Those times would leave out part of #1 Rain."
 
-    expect correct(office, id, Details { ..sample_details(), zone: "Europe/Rome" }) fails e
+    expect correct_to(office, id, Details { ..sample_details(), zone: "Europe/Rome" }) fails e
       and e.message.contains("time zone can't change")
     expect office.send(
       Server.port_calls.delete(id, Seen.of(file_of(office, id).particulars()))
@@ -46,8 +42,8 @@ test "a correction can't cut into a period, shift it or delete it" with scenario
 test "a correction doesn't overwrite a colleague's" with scenarios {
   play(() => {
     (office, _, id) = sample_port_call()
-    correct(office, id, Details { ..sample_details(), allowed: 80 })
-    expect correct(office, id, Details { ..sample_details(), allowed: 90 }) fails e
+    correct_to(office, id, Details { ..sample_details(), allowed: 80 })
+    expect correct_to(office, id, Details { ..sample_details(), allowed: 90 }) fails e
       and e.code == "changed_elsewhere"
   })
 }
@@ -56,7 +52,7 @@ test "only the office corrects or deletes a port call" with scenarios, test_tabs
   play(() => {
     (office, nils, id) = sample_port_call()
     expect not nils.open_tab("/port-calls/{id}").is_visible("Change")
-    expect correct(nils, id, Details { ..sample_details(), rate: 1 }) fails e
+    expect correct_to(nils, id, Details { ..sample_details(), rate: 1 }) fails e
       and e.kind is :forbidden
     expect nils.send(Server.port_calls.delete(id, Seen.of(file_of(nils, id).particulars()))) fails e
       and e.kind is :forbidden

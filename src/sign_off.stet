@@ -1,0 +1,57 @@
+// Closing a claim, which takes each side's signature under the same final charge.
+import calls { Seen }
+import server/backend { Tx, User }
+import server/private_rows { Private }
+import ../share/claim_file { ClaimFile, FinalAccount }
+import ../share/port_call { PortCall, SignOff }
+import ../share/port_clock
+import ../share/sides { Signature }
+import ../share/terms { Usd }
+import ./access
+import ./state { State }
+
+export mutation sign(user: User, edit db: State, edit tx: Tx, seen: Seen<FinalAccount>) {
+  file = access.open_file(db, user, seen.value.call_id)
+  check_is_not_closed(file)
+  charge = final_charge(file, seen, tx.now)
+  sign_off = with_signature(file.call.sign_off, charge, access.signature(db, tx, file.side))
+  db.port_calls.put(file.id, Private(file.customer_id, PortCall { ..file.call, sign_off }))
+}
+
+fn final_charge(file: ClaimFile, seen: Seen<FinalAccount>, now: Moment) -> Usd {
+  if not file.open_periods().is_empty() {
+    fail calls.invalid("A period is still open. It has to be settled or withdrawn first.")
+  }
+
+  if port_clock.minute_of(now) < file.terms().stay.to {
+    fail calls.invalid("Loading hasn't ended yet, so the charge can't be final.")
+  }
+
+  seen.check_unchanged(
+    file.final_account(),
+    message: "The claim has changed since you saw it. Have another look.",
+  )
+  file.charge()
+}
+
+fn with_signature(so_far: SignOff?, charge: Usd, by: Signature) -> SignOff {
+  begun = so_far else return SignOff { charge, first: by }
+  if begun.first.side == by.side or begun.first.person_id == by.person_id {
+    fail calls.invalid("Your side has signed already. It's the other side's turn.")
+  }
+
+  SignOff { ..begun, second: by }
+}
+
+pub fn check_is_not_closed(file: ClaimFile) {
+  if file.is_closed() {
+    fail calls.invalid("Both sides have signed off this claim, so it's closed.")
+  }
+}
+
+// A signature was for the claim as it stood, so it goes when a period changes.
+pub fn cancel(edit db: State, file: ClaimFile) {
+  check_is_not_closed(file)
+  if file.call.sign_off is none { return }
+  db.port_calls.put(file.id, Private(file.customer_id, PortCall { ..file.call, sign_off: none }))
+}

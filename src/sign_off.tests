@@ -1,0 +1,69 @@
+import tasks
+import server/scenarios { TestClient, wait }
+import ../share/port_clock { wall_time }
+import ./main { play }
+import ./people { invited }
+import ./periods { as_seen, sample_dispute, ten_hours }
+import ./port_calls { Details, correct_to, file_of, sample_details, sample_port_call }
+
+pub fn sign_as(person: TestClient, id: Str) {
+  person.send(Server.sign_off.sign(Seen.of(file_of(person, id).final_account())))
+}
+
+test "it takes both sides to close a claim, and then nothing changes" with scenarios {
+  play(() => {
+    (office, nils, id) = sample_port_call()
+    sign_as(office, id)
+    expect sign_as(invited("yannis", :staff).0, id) fails e and e.message.contains("signed already")
+    sign_as(nils, id)
+
+    closed = "Both sides have signed off this claim, so it's closed."
+    expect nils.send(Server.periods.propose(id, :rain, ten_hours(:by_half))) fails e
+      and e.message == closed
+    expect correct_to(office, id, Details { ..sample_details(), rate: 1 }) fails e
+      and e.message == closed
+    deleting = Server.port_calls.delete(id, Seen.of(file_of(office, id).particulars()))
+    expect office.send(deleting) fails e and e.message.contains("stay on the record")
+    expect sign_as(nils, id) fails e and e.message == closed
+  })
+}
+
+test "nobody signs with a period open, or for a charge that they haven't seen" with scenarios {
+  play(() => {
+    (office, nils, id) = sample_dispute()
+    behind = Seen.of(file_of(nils, id).final_account())
+    expect sign_as(nils, id) fails e and e.message.contains("still open")
+    office.send(Server.periods.accept(as_seen(office, id)))
+    expect nils.send(Server.sign_off.sign(behind)) fails e and e.message.contains("another look")
+  })
+}
+
+test "a correction cancels a signature, and nobody signs before loading ends" with scenarios {
+  play(() => {
+    (office, nils, id) = sample_port_call()
+    sign_as(nils, id)
+    correct_to(office, id, Details { ..sample_details(), end: wall_time("2027-03-01T12:00") })
+    expect file_of(nils, id).call.sign_off is none
+    expect sign_as(office, id) fails e and e.message.contains("hasn't ended")
+    wait(1h)
+    sign_as(office, id)
+  })
+}
+
+test "a last signature and a new period race, and exactly one wins" with scenarios {
+  play(() => {
+    (office, nils, id) = sample_port_call()
+    sign_as(nils, id)
+    moves = [
+      (copy office, Server.sign_off.sign(Seen.of(file_of(office, id).final_account()))),
+      (nils, Server.periods.propose(id, :rain, ten_hours(:by_half))),
+    ]
+
+    simulate(only: [], () => {
+      replies = tasks.map_index(2, i => moves[i].0.post_call(moves[i].1))
+      expect replies.count(reply => reply.status() == 200) == 1
+      file = file_of(office, id)
+      expect if file.periods.is_empty() { file.is_closed() } else { file.call.sign_off is none }
+    })
+  })
+}
