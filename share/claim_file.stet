@@ -2,8 +2,8 @@
 // the page both get their figures here, so they can't disagree.
 import ./laytime { Stretch }
 import ./period { Period }
-import ./port_call { Particulars, PortCall }
-import ./sides { Side }
+import ./port_call { Particulars, PortCall, SignOff }
+import ./sides { Side, Signature }
 import ./terms { Terms, Usd }
 
 // `side` is the side of the person who asked for it.
@@ -42,6 +42,26 @@ pub fn ClaimFile.charge(self) -> Usd { @terms().charge(@settled()) }
 pub fn ClaimFile.is_untouched(self) -> Bool { @periods.is_empty() and @call.sign_off is none }
 
 pub fn ClaimFile.is_closed(self) -> Bool { @call.sign_off?.second is not none }
+
+pub fn ClaimFile.signature_of(self, side: Side) -> Signature? {
+  SignOff { first, second, .. } = try @call.sign_off
+  if first.side == side { first } else { second }
+}
+
+// Where a claim stands, for the person who is looking at it.
+pub table Stage | title: Str {
+  your_turn     | "Your turn"
+  waiting       | "Waiting"
+  nothing_open  | "Nothing open"
+  closed        | "Closed"
+}
+
+pub fn ClaimFile.stage(self) -> Stage {
+  if @is_closed() { return :closed }
+  has_other_signed = @signature_of(@side.other()) is not none
+  if has_other_signed or @periods.any(period => period.waits_for(@side)) { return :your_turn }
+  if @call.sign_off is none and @open_periods().is_empty() { :nothing_open } else { :waiting }
+}
 
 // What someone is answering: one version of one period, under these terms.
 pub data Question { call_id: Text, number: Int, version: Int, terms: Terms }

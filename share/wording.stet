@@ -1,5 +1,6 @@
 // Figures as both sides read them. They don't follow the reader's locale, so that two people on the
 // phone are looking at the same digits.
+import zone
 import ./terms { Usd }
 
 pub fn dollars(amount: Usd) -> Text {
@@ -18,3 +19,6 @@ pub fn duration(seconds: Int) -> Text {
 }
 
 expect duration(0) == "0h" and duration(90) == "1m 30s" and duration(100 * 3_600 + 300) == "100h 5m"
+
+// When someone did something, for the record.
+pub fn timestamp(at: Moment) -> Text { zone.format("%-d %b %Y %H:%M UTC", at) }

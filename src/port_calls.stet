@@ -6,11 +6,12 @@ import sha256
 import time
 import server/backend { Staff, Tx, User }
 import server/private_rows { Private }
-import ../share/claim_file { ClaimFile }
-import ../share/laytime { Span }
+import ../share/claim_file { ClaimFile, Stage }
+import ../share/laytime { Span, Stretch }
 import ../share/port_call { Entry, Label, Particulars, PortCall }
 import ../share/port_clock { LocalTime, PortClock }
 import ../share/sides { Signature }
+import ../share/stakes
 import ../share/terms { AllowedHours, DailyRate, Terms, Usd, max_stay_days }
 import ./access
 import ./sign_off
@@ -35,7 +36,13 @@ pub data Summary {
   port_name: Text,
   customer: Text,
   started: time.Date,
+  stage: Stage,
+  at_stake: Usd,
   charge: Usd,
+
+  // These are for a small timeline.
+  terms: Terms,
+  settled: List<Stretch>,
 }
 
 pub Summary is fields.Fields
@@ -51,7 +58,11 @@ fn summarize(file: ClaimFile) -> Summary {
     port_name: file.particulars().port_name,
     customer: file.customer,
     started: PortClock(file.terms().zone).local(file.terms().stay.from).date,
+    stage: file.stage(),
+    at_stake: stakes.total(file),
     charge: file.charge(),
+    terms: file.terms(),
+    settled: file.settled(),
   }
 }
 

@@ -15,6 +15,8 @@ import ./calculation { Calculation }
 import ./layout { Shell }
 import ./offer_dialogs { ProposeDialog }
 import ./period_card { PeriodCard }
+import ./sign_off_card { SignOffCard }
+import ./stage_badge { StageBadge }
 import ./timeline { Timeline }
 
 view ClaimScreen(id: Text) at "/port-calls/{id}" in Shell {
@@ -28,20 +30,25 @@ view ClaimScreen(id: Text) at "/port-calls/{id}" in Shell {
     <header>
       <hgroup>
         <h1>"{@particulars.vessel} at {@particulars.port_name}"</h1>
-        <p>"{@particulars.cargo} for {@file.customer}"</p>
+        <p>"{@particulars.cargo} for {@file.customer} " <StageBadge stage={@file.stage()}/></p>
       </hgroup>
       <div class="row">
-        if @file.side is :owner { <OfficeMenu file={@file}/> }
-        <button class="primary" on.click={@proposing = first_hour(@file.terms().stay)}>
-          <Icon name={icons.plus}/>"Propose a period"
-        </button>
+        if not @file.is_closed() {
+          if @file.side is :owner { <OfficeMenu file={@file}/> }
+          <button class="primary" on.click={@proposing = first_hour(@file.terms().stay)}>
+            <Icon name={icons.plus}/>"Propose a period"
+          </button>
+        }
       </div>
     </header>
     <Figures file={@file} clock={@clock}/>
     <Timeline file={@file} clock={@clock} on.select={@proposing = value}/>
     <div class="workspace">
       <Periods file={@file} clock={@clock}/>
-      <aside class="stack"><Calculation file={@file} clock={@clock}/></aside>
+      <aside class="stack">
+        <Calculation file={@file} clock={@clock}/>
+        <SignOffCard file={@file}/>
+      </aside>
     </div>
     if @proposing is some(span) {
       <ProposeDialog file={@file} clock={@clock} span={span} on.close={@proposing = none}/>

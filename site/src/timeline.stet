@@ -27,9 +27,13 @@ pub view Timeline(file: ClaimFile, clock: PortClock, on.select: Span) {
       <Axis stay={@stay} ticks={@ticks}/>
       <div class="lane">
         <p class="name"><strong>"Time counted"</strong></p>
-        <Selectable stay={@stay} clock={clock} on.select={on.select(value)}>
+        if file.is_closed() {
           <CountedTime terms={file.terms()} settled={file.settled()}/>
-        </Selectable>
+        } else {
+          <Selectable stay={@stay} clock={clock} on.select={on.select(value)}>
+            <CountedTime terms={file.terms()} settled={file.settled()}/>
+          </Selectable>
+        }
       </div>
       for period in @periods {
         <PeriodLane file={file} clock={clock} period={period}/>
@@ -42,7 +46,8 @@ pub view Timeline(file: ClaimFile, clock: PortClock, on.select: Span) {
       <span><i class="bar"></i>"On the table"</span>
       <span><i class="bar replaced"></i>"Countered"</span>
       <span class="end hint">
-        "Half height counts by half. Drag along the top lane to propose a period."
+        "Half height counts by half."
+        if not file.is_closed() { " Drag along the top lane to propose a period." }
       </span>
     </div>
   </div>

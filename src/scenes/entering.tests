@@ -34,7 +34,7 @@ test "the office enters a port call across a change of the clocks, and its custo
     ]
 
     expect becomes_true(5s, () => customer.is_visible("Niki"))
-    expect customer.texts(css("tbody tr")) == ["Niki Volos 23 Oct 2026 $11,434.03"]
+    expect customer.texts(css("tbody tr")) == ["Niki Volos 23 Oct 2026 Nothing open – $11,434.03"]
   })
 }
 
