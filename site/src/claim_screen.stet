@@ -33,6 +33,9 @@ view ClaimScreen(id: Text) at "/port-calls/{id}" in Shell {
         <p>"{@particulars.cargo} for {@file.customer} " <StageBadge stage={@file.stage()}/></p>
       </hgroup>
       <div class="row">
+        <a class="button ghost" href="/port-calls/{id}/statement">
+          <Icon name={icons.file_text}/>"Statement"
+        </a>
         if not @file.is_closed() {
           if @file.side is :owner { <OfficeMenu file={@file}/> }
           <button class="primary" on.click={@proposing = first_hour(@file.terms().stay)}>

@@ -1,0 +1,3 @@
+.totals { align-items: start; break-inside: avoid }
+
+@media print { .tools { display: none } }

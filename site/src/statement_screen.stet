@@ -1,0 +1,52 @@
+// The laytime statement, which is the paper that goes with an invoice.
+import browser
+import icons { Icon }
+import ../../share/port_clock { PortClock }
+import ../../share/wording { dollars }
+import ../../src/port_calls
+import ./calculation { Calculation }
+import ./layout { Shell }
+import ./sign_off_card { Signatures }
+import ./time_sheet { TimeSheet }
+
+view StatementScreen(id: Text) at "/port-calls/{id}/statement" in Shell {
+  live file = await Server.port_calls.get(id)
+  live particulars = @file.particulars()
+  live clock = PortClock(@particulars.terms.zone)
+
+  <title>"Laytime statement for {@particulars.vessel}"</title>
+  <main class="flow">
+    <header>
+      <hgroup>
+        <h1>"Laytime statement"</h1>
+        <p>
+          "{@particulars.vessel} at {@particulars.port_name}, loading {@particulars.cargo} for {@file.customer}"
+        </p>
+      </hgroup>
+      <div class="row tools">
+        <a class="button ghost" href="/port-calls/{id}"><Icon name={icons.arrow_left}/>"Back"</a>
+        <button
+          on.click={Files.download(File([time_sheet.as_csv(@file, @clock)], "time-sheet.csv"))}
+        >
+          <Icon name={icons.download}/>"Spreadsheet"
+        </button>
+        <button class="primary" on.click={Window.print()}>
+          <Icon name={icons.printer}/>"Print"
+        </button>
+      </div>
+    </header>
+    if @file.is_closed() {
+      <p class="alert success">"Both sides have agreed demurrage of {dollars(@file.charge())}."</p>
+    } else {
+      <p class="alert warning">
+        "This is provisional until both sides sign off. It counts only settled periods."
+      </p>
+    }
+    <TimeSheet file={@file} clock={@clock}/>
+    <small class="muted">"Times are by the port's clock ({@particulars.terms.zone})."</small>
+    <div class="pairs totals">
+      <Calculation file={@file} clock={@clock}/>
+      <div class="card stack"><h2>"Signatures"</h2> <Signatures file={@file}/></div>
+    </div>
+  </main>
+}
