@@ -50,6 +50,8 @@ pub fn PortClock.format(self, pattern: Str, minute: Int) -> Text {
 
 pub fn PortClock.text(self, minute: Int) -> Text { @format("%a %-d %b %H:%M", minute) }
 
+pub fn PortClock.full_text(self, minute: Int) -> Text { @format("%-d %b %Y %H:%M", minute) }
+
 // The end leaves out its day if that's the same as the start's.
 pub fn PortClock.span_text(self, span: Span) -> Text {
   is_one_day = @local(span.from).date == @local(span.to).date

@@ -24,3 +24,6 @@ fieldset[name=code] { display: contents }
 /* Fields two to a row, where there's room. */
 .pairs { display: grid; grid-template-columns: repeat(2, minmax(0, 1fr)); gap: 1rem }
 @media (max-width: 34rem) { .pairs { grid-template-columns: minmax(0, 1fr) } }
+
+/* A person's name over their address. */
+.who { flex: 1; min-width: 0; overflow-wrap: anywhere }

@@ -14,6 +14,7 @@ import ../share/sides { Signature }
 import ../share/stakes
 import ../share/terms { AllowedHours, DailyRate, Terms, Usd, max_stay_days }
 import ./access
+import ./account
 import ./sign_off
 import ./state { State }
 
@@ -67,6 +68,16 @@ fn summarize(file: ClaimFile) -> Summary {
 }
 
 export query get(user: User, db: State, id: Text) -> ClaimFile { access.open_file(db, user, id) }
+
+pub data Representative { name: Text, key email: Text }
+
+// The office chooses who acts for a customer, so the customer gets to check the list.
+export query representatives(user: User, db: State, id: Text) -> List<Representative> {
+  file = access.open_file(db, user, id)
+  db.contacts
+    .all_with_key(it => it.customer, file.customer_id)
+    .map(row => Representative { name: account.name_of(db, row.key()), email: row.value().email })
+}
 
 export mutation add(
   staff: Staff,

@@ -12,8 +12,8 @@ pub view Calculation(file: ClaimFile, clock: PortClock) {
   <div class="card stack calculation">
     <h2>"The calculation"</h2>
     <dl>
-      <Line label="Start" figure={clock.format("%-d %b %Y %H:%M", @terms.stay.from)}/>
-      <Line label="End" figure={clock.format("%-d %b %Y %H:%M", @terms.stay.to)}/>
+      <Line label="Start" figure={clock.full_text(@terms.stay.from)}/>
+      <Line label="End" figure={clock.full_text(@terms.stay.to)}/>
       <Line label="Time in port" figure={duration(@terms.stay.minutes() * 60)} class="subtotal"/>
       <Line label="Not counted" figure="− {duration(seconds_that_count(@sheet, :not_at_all))}"/>
       <Line label="Half of {duration(@halved)}" figure="− {duration(@halved / 2)}"/>

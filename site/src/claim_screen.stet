@@ -1,9 +1,11 @@
 // One port call, which both sides see alike.
+import avatar { Avatar }
 import calls
 import icons { Icon }
 import router
 import widgets/dialog
 import widgets/menus
+import widgets/tabs
 import ../../share/claim_file { ClaimFile }
 import ../../share/laytime { Span }
 import ../../share/period { Outcome }
@@ -12,6 +14,7 @@ import ../../share/stakes
 import ../../share/wording { dollars, duration }
 import ../../src/port_calls
 import ./calculation { Calculation }
+import ./history { CorrectionNotice, HistoryList }
 import ./layout { Shell }
 import ./offer_dialogs { ProposeDialog }
 import ./period_card { PeriodCard }
@@ -19,11 +22,17 @@ import ./sign_off_card { SignOffCard }
 import ./stage_badge { StageBadge }
 import ./timeline { Timeline }
 
+table Section | title: Str {
+  periods     | "Periods"
+  history     | "History"
+}
+
 view ClaimScreen(id: Text) at "/port-calls/{id}" in Shell {
   live file = await Server.port_calls.get(id)
   live particulars = @file.particulars()
   live clock = PortClock(@particulars.terms.zone)
   var proposing: Span? = none
+  var section = Section.periods
 
   <title>"{@particulars.vessel} at {@particulars.port_name}"</title>
   <main class="flow">
@@ -44,13 +53,36 @@ view ClaimScreen(id: Text) at "/port-calls/{id}" in Shell {
         }
       </div>
     </header>
+    <CorrectionNotice call={@file.call}/>
     <Figures file={@file} clock={@clock}/>
-    <Timeline file={@file} clock={@clock} on.select={@proposing = value}/>
+    <Timeline
+      file={@file}
+      clock={@clock}
+      on.select={@proposing = value}
+      on.open={@section = :periods}
+    />
     <div class="workspace">
-      <Periods file={@file} clock={@clock}/>
+      <div>
+        <tabs.Tabs
+          id="sections"
+          aria-label="Sections"
+          items={Section.all}
+          selected={@section}
+          on.select={@section = value}
+        >
+          view label(shown) { {shown.title} }
+        </tabs.Tabs>
+        <tabs.Panel id="sections">
+          match @section {
+            :periods => <Periods file={@file} clock={@clock}/>
+            :history => <HistoryList file={@file} clock={@clock}/>
+          }
+        </tabs.Panel>
+      </div>
       <aside class="stack">
         <Calculation file={@file} clock={@clock}/>
         <SignOffCard file={@file}/>
+        <Representatives file={@file}/>
       </aside>
     </div>
     if @proposing is some(span) {
@@ -138,4 +170,25 @@ table rank(outcome: Outcome) -> Int {
   :open         => 0
   :settled(_)   => 1
   :withdrawn(_) => 2
+}
+
+view Representatives(file: ClaimFile) {
+  live people = Server.port_calls.representatives(file.id)
+
+  <div class="card stack representatives">
+    <h2>"Acting for {file.customer}"</h2>
+    if @people is some([]) {
+      <p class="muted">
+        "Nobody yet. " <a href="/customers">"Invite someone"</a> " to answer for them."
+      </p>
+    }
+    <ul class="list">
+      for person in @people else [] {
+        <li>
+          <Avatar name={person.name}/>
+          <div class="who">{person.name} <small>{person.email}</small></div>
+        </li>
+      }
+    </ul>
+  </div>
 }

@@ -4,5 +4,3 @@
   align-items: start;
   gap: 1rem;
 }
-
-.who { flex: 1; min-width: 0; overflow-wrap: anywhere }

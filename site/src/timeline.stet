@@ -10,8 +10,9 @@ import ../../share/terms { Terms }
 import ../../share/wording { dollars }
 import ./timeline_scale { Tick, bands, minute_at, percent_at, percent_of }
 
-// `on.select` gets a span that the person has dragged out.
-pub view Timeline(file: ClaimFile, clock: PortClock, on.select: Span) {
+// `on.select` gets a span that the person has dragged out. `on.open` is sent as they follow a lane
+// to its period.
+pub view Timeline(file: ClaimFile, clock: PortClock, on.select: Span, on.open) {
   live stay = file.terms().stay
   live ticks = timeline_scale.ticks(@stay, clock)
   live periods = file.periods
@@ -36,7 +37,7 @@ pub view Timeline(file: ClaimFile, clock: PortClock, on.select: Span) {
         }
       </div>
       for period in @periods {
-        <PeriodLane file={file} clock={clock} period={period}/>
+        <PeriodLane file={file} clock={clock} period={period} on.click={on.open()}/>
       }
     </div>
     <div class="row legend">
@@ -113,10 +114,10 @@ view Selectable(stay: Span, clock: PortClock, children: view(), on.select: Span)
   </div>
 }
 
-view PeriodLane(file: ClaimFile, clock: PortClock, period: Period) {
+view PeriodLane(file: ClaimFile, clock: PortClock, period: Period, ...a) {
   live stay = file.terms().stay
 
-  <a class="lane" href="#period-{period.number}">
+  <a class="lane" href="#period-{period.number}" ...>
     <span class="name">
       <span>{period.title()}</span>
       if period.outcome is :open {

@@ -1,8 +1,10 @@
 // What's kept for later: the statement, and the history.
 import test_tabs { css }
-import server/scenarios
+import server/scenarios { wait }
 import ../main { play }
-import ../periods { as_seen, proposal, sample_dispute }
+import ../periods { as_seen, proposal, sample_dispute, ten_hours }
+import ../port_calls { Details, correct_to, sample_details }
+import ../sign_off { sign_as }
 
 test "the statement accounts for every minute, and leaves out open periods"
     with scenarios, test_tabs {
@@ -30,5 +32,37 @@ test "the statement accounts for every minute, and leaves out open periods"
     rows = tab.downloads()[0].text().lines().map(row => Text(row))
     expect rows.size == 6
       and rows[4] == `"2027-02-02 18:00","2027-02-02 19:01","#2 Strike","by half","61","30.5"`
+  })
+}
+
+test "the customer sees every move and correction, and who acts for them"
+    with scenarios, test_tabs {
+  play(() => {
+    (office, nils, id) = sample_dispute()
+    wait(1m)
+    correct_to(office, id, Details { ..sample_details(), allowed: 70, rate: 48_000 })
+    wait(1m)
+    office.send(Server.periods.counter(as_seen(office, id), ten_hours(:by_half)))
+    nils.send(Server.periods.accept(as_seen(nils, id)))
+    for person in [copy nils, office] { sign_as(person, id) }
+
+    tab = nils.open_tab("/port-calls/{id}")
+    changes = "the allowed time from 72h to 70h; the daily rate from $24,000.00 to $48,000.00"
+    expect tab.is_visible("The owner has corrected {changes}.")
+    expect tab.texts(css(".representatives small")) == ["nils@example.com"]
+
+    tab.click("History")
+    expect tab.texts(css(".what")) == [
+      "Admin signed off $90,000.00, which closed the claim.",
+      "Nils signed off $90,000.00.",
+      "Nils accepted #1 Rain, which settled it.",
+      "Admin made a new offer on #1 Rain: Tue 2 Feb 08:00 – 18:00, counting by half.",
+      "Admin corrected {changes}.",
+      "Nils proposed #1 Rain: Tue 2 Feb 08:00 – 18:00, counting not at all.",
+      "Admin entered the port call.",
+    ]
+
+    tab.click(css("a.lane"))
+    expect tab.is_visible(css("#period-1"))
   })
 }

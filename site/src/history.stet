@@ -1,0 +1,104 @@
+// Everything that either side has done on a port call, newest first. It's worked out from the file
+// itself, so there's no separate log that could disagree with it.
+import ../../share/claim_file { ClaimFile }
+import ../../share/period { Offer, Period }
+import ../../share/port_call { Particulars, PortCall }
+import ../../share/port_clock { PortClock }
+import ../../share/sides { Signature }
+import ../../share/wording { dollars, duration, timestamp }
+
+data Happening { by: Signature, what: Text, note: Text = "" }
+
+pub view HistoryList(file: ClaimFile, clock: PortClock) {
+  <ol class="history">
+    for i, happening in happenings(file, clock) key i {
+      <li class="by-{happening.by.side.name}">
+        <p class="what"><strong>{happening.by.name}</strong> " {happening.what}."</p>
+        if not happening.note.is_blank() { <p class="note">{happening.note}</p> }
+        <small class="muted">"{happening.by.side.title} · {timestamp(happening.by.at)}"</small>
+      </li>
+    }
+  </ol>
+}
+
+// This compares with the first entry, so that a small correction can't bury a large one.
+pub view CorrectionNotice(call: PortCall) {
+  if call.earlier.first() is some(first) and first.particulars != call.entry.particulars {
+    <p class="alert warning corrected">
+      "The owner has corrected {changes(first.particulars, call.entry.particulars)}."
+    </p>
+  }
+}
+
+fn happenings(file: ClaimFile, clock: PortClock) -> List<Happening> {
+  all = entries(file.call)
+    + file.periods.flat_map(period => moves(period, clock))
+    + signatures(file.call)
+  all.sorted_by(happening => happening.by.at).reversed()
+}
+
+fn entries(call: PortCall) -> List<Happening> {
+  all = call.earlier + [call.entry]
+  var found: List<Happening> = [Happening { by: all[0].by, what: "entered the port call" }]
+  for i in 1..all.size {
+    what: Text = "corrected {changes(all[i - 1].particulars, all[i].particulars)}"
+    found.push(Happening { by: all[i].by, what })
+  }
+
+  found
+}
+
+fn moves(period: Period, clock: PortClock) -> List<Happening> {
+  var found = List<Happening>()
+  for i, Offer { stretch, note, by } in period.offers() {
+    verb = if i == 0 { "proposed" } else { "made a new offer on" }
+    what: Text =
+      "{verb} {period.title()}: {clock.span_text(stretch.span)}, counting {stretch.counts.words}"
+    found.push(Happening { by, what, note })
+  }
+
+  match period.outcome {
+    :open => {}
+    :settled(by) =>
+      found.push(Happening { by, what: "accepted {period.title()}, which settled it" })
+    :withdrawn(by) => found.push(Happening { by, what: "withdrew {period.title()}" })
+  }
+
+  found
+}
+
+fn signatures(call: PortCall) -> List<Happening> {
+  signed = call.sign_off else return []
+  what: Text = "signed off {dollars(signed.charge)}"
+  var found: List<Happening> = [Happening { by: signed.first, what }]
+  if signed.second is some(by) {
+    found.push(Happening { by, what: "{what}, which closed the claim" })
+  }
+
+  found
+}
+
+fn changes(was: Particulars, now: Particulars) -> Text {
+  var found = List<Text>()
+  new_facts = facts(now)
+  for i, (label, value) in facts(was) {
+    if value != new_facts[i].1 { found.push("the {label} from {value} to {new_facts[i].1}") }
+  }
+
+  found.join("; ")
+}
+
+fn facts(particulars: Particulars) -> List<(Text, Text)> {
+  Particulars { vessel, port_name, cargo, terms } = particulars
+  clock = PortClock(terms.zone)
+  [
+    ("vessel", vessel),
+    ("port", port_name),
+    ("cargo", cargo),
+    ("time zone", terms.zone),
+    ("start", clock.full_text(terms.stay.from)),
+    ("end", clock.full_text(terms.stay.to)),
+    ("allowed time", duration(terms.allowed_seconds())),
+    ("daily rate", dollars(terms.rate)),
+  ]
+}
