@@ -6,6 +6,9 @@ import ./port_call { Particulars, PortCall, SignOff }
 import ./sides { Side, Signature }
 import ./terms { Terms, Usd }
 
+// A document, without its contents.
+pub data Attachment { key number: Int, name: Text, by: Signature }
+
 // `side` is the side of the person who asked for it.
 pub data ClaimFile {
   id: Text,
@@ -14,6 +17,7 @@ pub data ClaimFile {
   side: Side,
   call: PortCall,
   periods: List<Period>,
+  documents: List<Attachment> = [],
 }
 
 pub fn ClaimFile.particulars(self) -> read Particulars { @call.entry.particulars }
@@ -39,7 +43,9 @@ pub fn ClaimFile.open_periods(self) -> List<Period> {
 pub fn ClaimFile.charge(self) -> Usd { @terms().charge(@settled()) }
 
 // Whether it can be deleted without losing anything that either side has put on the record.
-pub fn ClaimFile.is_untouched(self) -> Bool { @periods.is_empty() and @call.sign_off is none }
+pub fn ClaimFile.is_untouched(self) -> Bool {
+  @periods.is_empty() and @documents.is_empty() and @call.sign_off is none
+}
 
 pub fn ClaimFile.is_closed(self) -> Bool { @call.sign_off?.second is not none }
 

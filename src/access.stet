@@ -3,12 +3,12 @@
 import calls
 import server/backend { Staff, Tx, User }
 import server/private_rows { Private }
-import ../share/claim_file { ClaimFile }
+import ../share/claim_file { Attachment, ClaimFile }
 import ../share/period { Period }
 import ../share/sides { Side, Signature }
 import ./account
 import ./roles { Role }
-import ./state { Customer, State }
+import ./state { Customer, Document, State }
 
 // Only the office may look a customer up.
 pub fn customer(db: State, _: Staff, id: Str) -> Customer {
@@ -49,7 +49,23 @@ pub fn open_file(db: State, user: User, id: Str) -> ClaimFile {
   call = reveal_to(db, user, stored) else fail no_such_port_call()
   company = db.customers.get(stored.owner) else panic("customers are never removed")
   periods = db.periods.all().under(id).values().filter_map(row => copy reveal_to(db, user, row))
-  ClaimFile { id, customer_id: stored.owner, customer: company.name, side, call, periods }
+  documents = attachments(db, user, id)
+  ClaimFile {
+    id,
+    customer_id: stored.owner,
+    customer: company.name,
+    side,
+    call,
+    periods,
+    documents,
+  }
+}
+
+fn attachments(db: State, user: User, call_id: Str) -> List<Attachment> {
+  db.documents.all().under(call_id).values().filter_map(row => {
+    Document { number, contents, by } = try reveal_to(db, user, row)
+    Attachment { number, name: contents.name, by }
+  })
 }
 
 pub fn file_to_correct(db: State, user: User, id: Str) -> ClaimFile {
@@ -68,6 +84,11 @@ pub fn period(db: State, user: User, call_id: Str, number: Int) -> Period {
   }
 
   fail calls.not_found("There's no such period.")
+}
+
+pub fn document(db: State, user: User, call_id: Str, number: Int) -> Document {
+  stored = db.documents.get((call_id, number)) else fail calls.not_found()
+  reveal_to(db, user, stored) else fail calls.not_found()
 }
 
 fn no_such_port_call() -> calls.CallError { calls.not_found("There's no such port call.") }

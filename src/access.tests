@@ -4,9 +4,10 @@ import server/two_worlds
 import ../share/period { Cause }
 import ./account { joined, signed_in }
 import ./customers { customer_with }
+import ./documents { attach_text }
 import ./main { play }
 import ./people { invited }
-import ./periods { as_seen, ten_hours }
+import ./periods { as_seen, sample_dispute, ten_hours }
 import ./port_calls { Details, sample_details }
 import ./sign_off { sign_as }
 
@@ -21,8 +22,7 @@ test "each route keeps users apart" with scenarios {
 }
 
 // The test above lets a `:shared` route send anything. This one plays a scene twice, changing only
-// a secret, and fails if any route then sends an outsider something different. Copy it for each
-// thing that your app hides, such as a private title or a bid.
+// a secret, and fails if any route then sends an outsider something different.
 test "only staff can tell what a member's email address is" with scenarios {
   set_time_limit(5m)
   two_worlds.run(play, worlds => {
@@ -33,6 +33,19 @@ test "only staff can tell what a member's email address is" with scenarios {
       () => admin.post_call(Server.people.invite("Ann", "ann@example.com", :member)),
       () => admin.post_call(Server.people.invite("Ann", "amy@example.com", :member)),
     )
+  })
+}
+
+test "one customer can't tell that another has a port call or a dispute" with scenarios {
+  set_time_limit(5m)
+  two_worlds.run(play, worlds => {
+    ((office, nils, _), visitor) = (sample_dispute(), anonymous())
+    (amir, atlas) = customer_with(office, "Atlas", "Amir")
+    _ = worlds.secretly(owner: amir, outsiders: [nils, visitor], () => {
+      id = office.send(Server.port_calls.add(atlas, Details { ..sample_details(), vessel: "Niki" }))
+      attach_text(amir, id, "It rained.")
+      amir.post_call(Server.periods.propose(id, :strike, ten_hours(:by_half)))
+    })
   })
 }
 
@@ -67,6 +80,7 @@ fn set_up_users(name: Str) -> access_test.Customer {
 
 // The test can't make up an answer that fits an offer, so this shows it one of each kind.
 fn negotiate(office: TestClient, customer: TestClient, id: Str) {
+  attach_text(customer, id, "The log of {customer.name}")
   customer.send(Server.periods.propose(id, :rain, ten_hours(:not_at_all)))
   customer.send(Server.periods.counter(as_seen(customer, id), ten_hours(:by_half)))
   customer.send(Server.periods.withdraw(as_seen(customer, id)))

@@ -64,3 +64,13 @@ fn signed_charges_are_final(before: State, after: State) -> Bool {
         == call.entry.particulars.terms.charge(standing.map(period => period.offer.stretch))
   })
 }
+
+fn documents_are_added(before: State, after: State, tx: Tx) -> Bool {
+  after.documents.all_changes(before.documents, ((id, _), earlier, later) => {
+    document = inside(later else return false)
+    call = before.port_calls.get(id) else return false
+    earlier is none
+      and is_signed_by_caller(document.by, tx, before.callers_side(tx, id))
+      and inside(call).sign_off?.second is none
+  })
+}

@@ -1,9 +1,11 @@
 // The server's routes.
 import server/backend
 import server/http
+import server/verbs { Verbs }
 import ./account
 import ./account_mail
 import ./customers
+import ./documents
 import ./people
 import ./periods
 import ./port_calls
@@ -22,6 +24,8 @@ pub fn config() -> http.Config {
 pub fn add(edit router: backend.Router) {
   account.add_routes(edit router)
   customers.add_routes(edit router)
+  documents.add_routes(edit router)
+  router.stream("GET /documents/:id/:number", documents.send)
   people.add_routes(edit router)
   periods.add_routes(edit router)
   port_calls.add_routes(edit router)

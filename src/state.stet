@@ -3,6 +3,7 @@
 part period_rules
 part port_call_rules
 
+import server/backend_uploads { SavedFile }
 import server/members
 import server/private_rows { Private }
 import server/saved_state { Tx }
@@ -37,6 +38,8 @@ pub PortCallIndexes is store.Indexes<Text, Private<PortCall>> {
   fn add_keys(edit self, _id: Text, call: Private<PortCall>) { @customer.add(call.owner) }
 }
 
+pub data Document { number: Int, contents: SavedFile, by: Signature }
+
 // The `owner` of each private row is the id of the customer that it's about.
 pub type State {
   pub names: store.Table<Text, UserName> = store.Table(),      // by user id
@@ -49,8 +52,9 @@ pub type State {
   pub port_calls: store.Table<Text, Private<PortCall>, store.InMemory, PortCallIndexes> =
     store.Table(),
 
-  // By the port call's id and the period's number.
+  // By the port call's id and the row's number.
   pub periods: store.Table<(Text, Int), Private<Period>> = store.Table(),
+  pub documents: store.Table<(Text, Int), Private<Document>> = store.Table(),
 }
 
 pub State is store.Tables
@@ -84,13 +88,14 @@ pub const store_options: saved_state.Options = saved_state.Options {
 pub State is saved_state.Stored {
   keeps_members = true
   keeps_jobs = true
+  keeps_files = true
   staff_role = Role.staff.rank()  // The lowest rank for an export that takes `Staff`.
 
   // This runs after every change, whichever mutation, job or sign-up made it. If a rule is broken,
   // nothing is saved. Each `proved require` has the prover show that no mutation can break one.
   fn rules(before: State, after: State, edit tx: Tx) {
     // A new table won't compile until it's listed here, as a reminder to give it a rule.
-    State { names, customers: _, contacts: _, port_calls: _, periods: _ } = after
+    State { names, customers: _, contacts: _, port_calls: _, periods: _, documents: _ } = after
 
     only_own_name = names.all_changes(before.names, (member_id, _, _) => member_id == tx.user_id)
     tx.guard_rule("only the office can set someone else's name", only_own_name or is_office(tx))
@@ -155,6 +160,10 @@ pub State is saved_state.Stored {
       tx.keeps_rule("both sides sign the same charge", both_sides_sign(before, after, tx))
     proved require kept_signing
 
+    tx.guard_rule(
+      "documents are only added, to an open claim",
+      documents_are_added(before, after, tx),
+    )
     tx.guard_rule("only the final charge is signed", signed_charges_are_final(before, after))
     tx.guard_rule(
       "every period lies within the time in port",

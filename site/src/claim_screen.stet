@@ -14,6 +14,7 @@ import ../../share/stakes
 import ../../share/wording { dollars, duration }
 import ../../src/port_calls
 import ./calculation { Calculation }
+import ./document_list { DocumentList }
 import ./history { CorrectionNotice, HistoryList }
 import ./layout { Shell }
 import ./offer_dialogs { ProposeDialog }
@@ -24,6 +25,7 @@ import ./timeline { Timeline }
 
 table Section | title: Str {
   periods     | "Periods"
+  documents   | "Documents"
   history     | "History"
 }
 
@@ -75,6 +77,7 @@ view ClaimScreen(id: Text) at "/port-calls/{id}" in Shell {
         <tabs.Panel id="sections">
           match @section {
             :periods => <Periods file={@file} clock={@clock}/>
+            :documents => <DocumentList file={@file}/>
             :history => <HistoryList file={@file} clock={@clock}/>
           }
         </tabs.Panel>

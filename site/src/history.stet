@@ -33,6 +33,7 @@ pub view CorrectionNotice(call: PortCall) {
 fn happenings(file: ClaimFile, clock: PortClock) -> List<Happening> {
   all = entries(file.call)
     + file.periods.flat_map(period => moves(period, clock))
+    + file.documents.map(paper => Happening { by: paper.by, what: "attached {paper.name}" })
     + signatures(file.call)
   all.sorted_by(happening => happening.by.at).reversed()
 }

@@ -1,0 +1,45 @@
+// The documents on a port call, which either side can add to until the claim is closed.
+import icons { Icon }
+import uploads
+import ../../share/claim_file { ClaimFile }
+import ../../share/wording { timestamp }
+import ../../src/documents
+
+action attach(chosen: File, call_id: Text) {
+  overlap if running
+
+  _ = await uploads.send(
+    chosen,
+    () => await Server.documents.attach(call_id, chosen),
+    group: call_id,
+  )
+}
+
+pub view DocumentList(file: ClaimFile) {
+  <div class="stack">
+    <ul class="list documents">
+      for paper in file.documents {
+        <li>
+          <Icon name={icons.paperclip}/>
+          <div class="who">
+            <a href="/documents/{file.id}/{paper.number}" target="_blank">{paper.name}</a>
+            <small>"{paper.by.name} ({paper.by.side.name}), {timestamp(paper.by.at)}"</small>
+          </div>
+        </li>
+      }
+    </ul>
+    if not file.is_closed() {
+      <uploads.DropZone class="empty" on.files={for chosen in value { attach(chosen, file.id) }}>
+        <p>
+          "Drop the statement of facts, a deck log or a weather report here, up to 10 MB each. Both sides will see it, and it can't be removed."
+        </p>
+        <uploads.FileButton on.files={for chosen in value { attach(chosen, file.id) }}>
+          "Attach documents"
+        </uploads.FileButton>
+      </uploads.DropZone>
+    } else if file.documents.is_empty() {
+      <p class="empty">"No documents were attached."</p>
+    }
+    <uploads.UploadList group={file.id}/>
+  </div>
+}
