@@ -36,12 +36,13 @@ test "only staff can tell what a member's email address is" with scenarios {
   })
 }
 
+// This can't make up a file to attach, so documents.tests compares those refusals.
 test "one customer can't tell that another has a port call or a dispute" with scenarios {
   set_time_limit(5m)
   two_worlds.run(play, worlds => {
-    ((office, nils, _), visitor) = (sample_dispute(), anonymous())
+    (office, nils, _) = sample_dispute()
     (amir, atlas) = customer_with(office, "Atlas", "Amir")
-    _ = worlds.secretly(owner: amir, outsiders: [nils, visitor], () => {
+    _ = worlds.secretly(owner: amir, outsiders: [nils, anonymous()], () => {
       id = office.send(Server.port_calls.add(atlas, Details { ..sample_details(), vessel: "Niki" }))
       attach_text(amir, id, "It rained.")
       amir.post_call(Server.periods.propose(id, :strike, ten_hours(:by_half)))
@@ -51,8 +52,7 @@ test "one customer can't tell that another has a port call or a dispute" with sc
 
 // List what a lower role may use after `except`, so that a route that's added later is refused too.
 const only_for_admins = """
-  /_calls/people/* except /_calls/people/list /_calls/people/invite /_calls/people/withdraw
-  /_calls/people/set_disabled
+  /_calls/people/* except /_calls/people/list /_calls/people/withdraw /_calls/people/set_disabled
   """
 
 // This is called for each of two users, on one server. If the test can't make an export work, it

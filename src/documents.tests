@@ -17,6 +17,7 @@ pub fn attach_text(person: TestClient, id: Str, text: Str) {
 
 test "a document outlasts a restart, and only the two sides can fetch it"
     with scenarios, test_tabs {
+  set_time_limit(120s)
   play(() => {
     (office, nils, id) = sample_port_call()
     tab = nils.open_tab("/port-calls/{id}")
@@ -41,7 +42,11 @@ test "a document keeps its port call, and can't come from a stranger or after cl
   play(() => {
     (office, nils, id) = sample_port_call()
     amir = customer_with(office, "Atlas", "Amir").0
-    expect attach_text(amir, id, "Forged") fails e and e.kind is :not_found
+    for guess in [copy id, "made-up"] {
+      expect attach_text(amir, guess, "Forged") fails e
+        and e.kind is :not_found
+        and e.message == "There's no such port call."
+    }
 
     attach_text(nils, id, "It rained.")
     deleting = Server.port_calls.delete(id, calls.Seen.of(file_of(office, id).particulars()))

@@ -44,7 +44,7 @@ pub view Shell(children: view()) in Layout {
           <a href="/customers" aria-current={current("customers")}>
             <Icon name={icons.building_2}/>"Customers"
           </a>
-          <a href="/people" aria-current={current("people")}><Icon name={icons.users}/>"People"</a>
+          <a href="/people" aria-current={current("people")}><Icon name={icons.users}/>"Office"</a>
         }
         <a href="/account" aria-current={current("account")}>
           <Icon name={icons.circle_user}/>"Account"

@@ -1,4 +1,4 @@
-// The staff's list of accounts. For anyone else the query is refused, and they get the error page.
+// The shipowner's own people. For anyone else the query is refused, and they get the error page.
 import ../../src/account
 import ../../src/people { Person }
 import ../../src/roles { Role }
@@ -8,36 +8,42 @@ view PeopleScreen() at "/people" in Shell {
   live everyone = await Server.people.list()
   live is_admin = await Server.account.is_admin()
 
-  <title>"People"</title>
+  <title>"Office"</title>
   <main class="flow narrow">
-    <h1>"People"</h1>
+    <hgroup>
+      <h1>"The office"</h1>
+      <p>
+        "Staff and admins act for the shipowner, and see every port call. A member sees none. Invite a customer's people from "
+        <a href="/customers">"Customers"</a> "."
+      </p>
+    </hgroup>
     <ul class="list">
       for person in @everyone { <PersonRow person={person} is_admin={@is_admin}/> }
     </ul>
-    <h2>"Invite someone"</h2>
-    <form
-      class="card"
-      on.submit={
-        await Server.people.invite(form)
-        form.reset()
-      }
-    >
-      <Field label="Their name" name="name" required autocomplete="off"/>
-      <Field label="Their email" name="email" type="email" required autocomplete="off"/>
-      <label>
-        "Their role"
-        <select name="role">
-          for role in Role.all.filter(it => @is_admin or it is :member) key role {
-            <option value={role}>{role.name}</option>
-          }
-        </select>
-      </label>
-      if @is_admin {
-        <p class="muted">"An admin can demote or disable any other admin, including you."</p>
-      }
-      <button class="primary">"Invite"</button>
-    </form>
+    if @is_admin { <InviteForm/> }
   </main>
+}
+
+view InviteForm() {
+  <h2>"Invite a colleague"</h2>
+  <form
+    class="card"
+    on.submit={
+      await Server.people.invite(form)
+      form.reset()
+    }
+  >
+    <Field label="Their name" name="name" required autocomplete="off"/>
+    <Field label="Their email" name="email" type="email" required autocomplete="off"/>
+    <label>
+      "Their role"
+      <select name="role">
+        for role in [Role.staff, Role.admin] { <option value={role}>{role.name}</option> }
+      </select>
+    </label>
+    <p class="muted">"An admin can demote or disable any other admin, including you."</p>
+    <button class="primary">"Invite"</button>
+  </form>
 }
 
 view PersonRow(person: Person, is_admin: Bool) {
