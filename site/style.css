@@ -1,19 +1,42 @@
 @import "stet/look";
 
-/* The build works out the page's colors from this one. `stet doc PAGE-PARTS.look` has the other settings, and the classes. */
-@palette { color: #14508c }
+/* Aegean blue on warm paper. The build works out the rest of the look from this. */
+@palette { color: #14508c; gray: warm }
 
 :root {
+  --font-heading: "Iowan Old Style", Charter, Georgia, serif;
+  --navy: #0e2a47;
   --allowed: light-dark(#3f7fbf, #5b9bd9);
   --demurrage: light-dark(#c8502f, #e8795a);
   --settled: light-dark(#1f7a5c, #4cbb95);
   --disputed: light-dark(#b87a00, #e5ad3c);
 }
 
+@media screen {
+  html, body { background: light-dark(#f8f6f1, #131210) }
+  .shell > header, .shell > header nav { background: var(--navy) }
+  .shell > header nav a { color: #dbe6f3 }
+  .shell > header nav a[aria-current] { background: #ffffff1f }
+}
+
+@media print { .shell > header { display: none } }
+
+main > .alert, main > form.card { max-width: none }
+main > .stats { margin-bottom: 1.5rem }
+main > .alert + .stats { margin-top: 1.5rem }
+[role=tabpanel] { padding-top: 1rem }
+
+/* A data table paints its rows in the page's color, unless it's told the card's. */
+.card { --background: var(--card) }
+
+hgroup { min-width: 0; overflow-wrap: anywhere }
+
 /* What someone wrote with an offer. */
 .note { margin-top: 0.3rem; color: var(--muted-foreground); white-space: pre-line; overflow-wrap: anywhere }
 
-.sign-in { width: 100%; max-width: 24rem; margin-inline: auto }
+.sign-in { width: 100%; max-width: 24rem; margin-inline: auto; border-top: 4px solid var(--primary) }
+main > .sign-in { margin-top: 10vh }
+.sign-in h1 { display: flex; align-items: center; gap: 0.5rem; color: var(--primary-text) }
 .signed-out { visibility: hidden }
 .sign-in-again { width: 26rem; border: 0; background: none; box-shadow: none }
 .sign-in-again[open] { display: grid; gap: 1rem }
@@ -23,6 +46,7 @@ fieldset[name=code] { display: contents }
 
 /* Fields two to a row, where there's room. */
 .pairs { display: grid; grid-template-columns: repeat(2, minmax(0, 1fr)); gap: 1rem }
+.pairs input { width: 100% }
 @media (max-width: 34rem) { .pairs { grid-template-columns: minmax(0, 1fr) } }
 
 /* A person's name over their address. */

@@ -1,5 +1,5 @@
 dl { display: block; margin: 0 }
-dl > div { display: flex; justify-content: space-between; gap: 1rem; padding-block: 0.3rem }
+dl > div { display: flex; align-items: baseline; justify-content: space-between; gap: 1rem; padding-block: 0.3rem }
 dd { margin: 0; white-space: nowrap }
 .subtotal { margin-top: 0.2rem; border-top: 1px solid var(--border); font-weight: 600 }
 .subtotal dt { color: inherit; font: inherit }

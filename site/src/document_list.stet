@@ -22,7 +22,9 @@ pub view DocumentList(file: ClaimFile) {
         <li>
           <Icon name={icons.paperclip}/>
           <div class="who">
-            <a href="/documents/{file.id}/{paper.number}" target="_blank">{paper.name}</a>
+            <a href="/documents/{file.id}/{paper.number}" rel="external" target="_blank">
+              {paper.name}
+            </a>
             <small>"{paper.by.name} ({paper.by.side.name}), {timestamp(paper.by.at)}"</small>
           </div>
         </li>

@@ -36,7 +36,7 @@ view HomeScreen() at "/" in Shell {
       </div>
     } else {
       <Totals summaries={@summaries}/>
-      <PortCallTable summaries={@summaries} is_office={@is_office}/>
+      <div class="card"><PortCallTable summaries={@summaries} is_office={@is_office}/></div>
     }
   </main>
 }

@@ -34,7 +34,7 @@ pub view Shell(children: view()) in Layout {
   task live { await Server.follow_changes() }
 
   <div class="shell">
-    <header>
+    <header class="dark">
       <a class="brand" href="/"><Icon name={icons.anchor}/>"Laytime"</a>
       <nav>
         <a href="/" aria-current={current("") else current("port-calls")}>

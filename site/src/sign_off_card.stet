@@ -19,7 +19,7 @@ pub view SignOffCard(file: ClaimFile) {
     }
   }
 
-  <div class="card stack sign-off">
+  <div class="card stack" class.ready={@open_count == 0}>
     <h2>"Final agreement"</h2>
     <Signatures file={file}/>
     if file.is_closed() {

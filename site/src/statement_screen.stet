@@ -42,8 +42,10 @@ view StatementScreen(id: Text) at "/port-calls/{id}/statement" in Shell {
         "This is provisional until both sides sign off. It counts only settled periods."
       </p>
     }
-    <TimeSheet file={@file} clock={@clock}/>
-    <small class="muted">"Times are by the port's clock ({@particulars.terms.zone})."</small>
+    <div class="card stack">
+      <h2>"Time sheet, in {@particulars.terms.zone} time"</h2>
+      <TimeSheet file={@file} clock={@clock}/>
+    </div>
     <div class="pairs totals">
       <Calculation file={@file} clock={@clock}/>
       <div class="card stack"><h2>"Signatures"</h2> <Signatures file={@file}/></div>

@@ -29,23 +29,13 @@ fn lines_of(file: ClaimFile) -> List<Line> {
   lines
 }
 
-fn column(field: Str, label: Str, numeric: Bool = false) -> data_table.Column {
-  data_table.column(
-    field,
-    label,
-    numeric: numeric,
-    cell_class: if field == "reason" { "wrap" } else { none },
-    has_data: false,
-  )
-}
-
 pub view TimeSheet(file: ClaimFile, clock: PortClock) {
   live columns = [
-    column("when", "When"),
-    column("reason", "Settled periods"),
-    column("counts", "Counts"),
-    column("counted", "Counted", numeric: true),
-    column("total", "Total", numeric: true),
+    data_table.column("when", "When", cell_class: "wrap", has_data: false),
+    data_table.column("reason", "Settled periods", cell_class: "wrap", has_data: false),
+    data_table.column("counts", "Counts", width: 90, has_data: false),
+    data_table.column("counted", "Counted", width: 125, numeric: true, has_data: false),
+    data_table.column("total", "Total", width: 125, numeric: true, has_data: false),
   ]
   live table =
     data_table.table(lines_of(file), line => "{line.piece.span.from}", @columns, is_paged: false)
