@@ -17,7 +17,7 @@ pub fn PortClock.new(zone_name: Str) -> PortClock {
 }
 
 pub table BadTime | message: Str {
-  out_of_range    | "Check the year. It has to be from 1971 to 2098."
+  out_of_range    | "Check the year. It has to be from 2000 to 2098."
   has_seconds     | "Enter times to the minute, with no seconds."
   skipped         | "The port's clocks went forward over that time, so it never happened there."
   backward        | "The end has to come after the start."
@@ -30,7 +30,7 @@ pub fn PortClock.span(self, from: LocalTime, to: LocalTime) -> Span {
 }
 
 fn PortClock.minute(self, wall: LocalTime) -> Minute {
-  if not (1971 <= wall.date.year <= 2098) { fail BadTime.out_of_range }
+  if not (2000 <= wall.date.year <= 2098) { fail BadTime.out_of_range }
   if wall.time.second != 0 or wall.time.ms != 0 { fail BadTime.has_seconds }
   match @rules.to_moment(wall) {
     :unique(moment) | :ambiguous(moment, _) => minute_of(moment)

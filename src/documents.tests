@@ -56,3 +56,13 @@ test "a document keeps its port call, and can't come from a stranger or after cl
     expect attach_text(nils, id, "Late") fails e and e.message.contains("it's closed")
   })
 }
+
+test "a side that has used up its documents doesn't stop the other" with scenarios {
+  set_time_limit(120s)
+  play(() => {
+    (office, nils, id) = sample_port_call()
+    for page in 1..=50 { attach_text(nils, id, "Page {page}") }
+    expect attach_text(nils, id, "More") fails e and e.message.contains("at most 50 documents")
+    attach_text(office, id, "A reply")
+  })
+}

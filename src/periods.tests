@@ -108,3 +108,15 @@ test "a period is proposed once, even if the server crashes or its disk fails" w
     expect file_of(nils, id).periods.size == 1
   })
 }
+
+test "a side that has used up its periods doesn't stop the other" with scenarios {
+  set_time_limit(120s)
+  play(() => {
+    (office, nils, id) = sample_port_call()
+    proposing = Server.periods.propose(id, :rain, ten_hours(:by_half))
+    for _ in 0..100 { nils.send(proposing) }
+    expect nils.send(proposing) fails e and e.message.contains("at most 100 periods")
+    office.send(proposing)
+    expect office.send(Server.port_calls.list())[0].at_stake == 5_000
+  })
+}

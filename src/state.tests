@@ -1,5 +1,6 @@
 // These tests break each rule in `State.rules` on purpose. The mutations never do, so nothing else
 // would notice if a rule were weakened or removed.
+import server/attachments
 import ../share/laytime { stretch }
 import ../share/period { Offer }
 import ../share/port_call { Entry, Particulars }
@@ -237,4 +238,21 @@ test "only the final charge is signed" {
   too_soon = SignOff { ..owners_signature, charge }
   expect broken_rule(before, "eleni", db => put_sign_off(edit db, too_soon))
     == "only the final charge is signed"
+}
+
+// ## Documents
+
+test "documents are only added, to an open claim" {
+  contents = SavedFile { file: attachments.fake_file(), name: "log", media_type: "text/plain" }
+  rule = "documents are only added, to an open claim"
+  paper = Private("nordgrain", Document { number: 1, contents, by: signed("nils", :customer) })
+  expect broken_rule(sample_state(), "nils", db => db.documents.put(("call", 1), paper)) is none
+  expect broken_rule(sample_state(), "amir", db => db.documents.put(("call", 1), paper)) == rule
+
+  closed = state_with(both_signatures)
+  expect broken_rule(closed, "nils", db => db.documents.put(("call", 1), paper)) == rule
+
+  var attached = sample_state()
+  attached.documents.put(("call", 1), paper)
+  expect broken_rule(attached, "nils", db => db.documents.remove(("call", 1))) == rule
 }

@@ -1,6 +1,7 @@
 // Both sides at their screens. The sample port call costs $48,000, at $1,000 an hour.
-import test_tabs { BrowserTab, css }
+import test_tabs { BrowserTab, css, open_blank_tab }
 import server/scenarios { kill, start, wait }
+import ../account { sign_in_by_form }
 import ../main { play }
 import ../periods { as_seen, proposal, sample_dispute }
 import ../port_calls { file_of, sample_port_call }
@@ -113,5 +114,25 @@ test "the calculation takes each overlapping minute off once" with scenarios, te
       "120h", "− 10h", "− 3h 30m 30s", "106h 29m 30s", "− 72h", "34h 29m 30s", "$24,000.00 a day",
       "$34,491.67",
     ]
+  })
+}
+
+test "a period is turned down by countering in full, from any time zone" with scenarios, test_tabs {
+  play(() => {
+    (_, nils, id) = sample_dispute()
+    owner = open_blank_tab(browser: "abroad")
+    owner.set_time_zone("Asia/Tokyo")
+    owner.visit("/port-calls/{id}")
+    sign_in_by_form(owner, "admin", "a-password")
+    owner.click("Counter #1 Rain")
+    owner.click("in full")
+    expect owner.is_visible("If accepted, these 10h leave the charge at $48,000.00.")
+    owner.click("Send offer")
+    expect owner.is_visible("$10,000.00 apart. If accepted, the charge is $48,000.00.")
+
+    nils.send(Server.periods.accept(as_seen(nils, id)))
+    wait(2s)
+    expect owner.texts(css(".terms")) == ["10h, counting in full Tue 2 Feb 08:00 – 18:00"]
+    expect figures(owner)[..2] == ["$48,000.00", "after 1 settled period"]
   })
 }
