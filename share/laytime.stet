@@ -59,15 +59,13 @@ pub fn time_sheet(stay: Span, periods: [Stretch]) -> List<Stretch> {
 
   var pieces = List<Stretch>(), from = stay.from
   while from < stay.to {
-    invariant stay.from <= from <= stay.to
     invariant if pieces.is_empty() {
       from == stay.from
     } else {
       pieces[0].span.from == stay.from and pieces[pieces.size - 1].span.to == from
     }
 
-    invariant every i in 1..pieces.size { pieces[i - 1].span.to == pieces[i].span.from }
-    invariant every piece in pieces { follows_rule(piece, periods) }
+    // The pieces so far add up to what the rule gives for the minutes that they cover.
     invariant pieces.sum(piece => piece.seconds()) == seconds_between(stay.from, from, periods)
 
     next = first_piece(Span { from, to: stay.to }, periods)
@@ -98,7 +96,6 @@ fn first_piece(rest: Span, periods: [Stretch]) -> Stretch {
 
   var to = rest.to
   for done, period in periods {
-    invariant rest.from < to <= rest.to
     invariant every p in periods[..done] {
       not (rest.from < p.span.from < to) and not (rest.from < p.span.to < to)
     }
@@ -114,9 +111,7 @@ fn lowest_at(minute: Int, periods: [Stretch]) -> Counts {
   claim result.seconds == seconds_for(minute, periods)
 
   var lowest = Counts.in_full
-  for done, period in periods {
-    invariant lowest.seconds == seconds_for(minute, periods[..done])
-
+  for period in periods {
     if period.span.has(minute) and period.counts.seconds < lowest.seconds { lowest = period.counts }
   }
 

@@ -13,6 +13,8 @@ pub fn saving(file: ClaimFile, offered: [Stretch]) -> Usd {
 
   settled = file.settled()
   together = settled + offered
+
+  // This is why the difference is never negative.
   proof terms.more_periods_cost_no_more(file.terms(), settled, together)
   file.terms().charge(settled) - file.terms().charge(together)
 }
