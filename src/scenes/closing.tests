@@ -22,6 +22,7 @@ test "both sides sign off, and the page then offers no way to change the claim"
     expect owner.texts(css(".stage")) == ["Waiting"]
       and customer.texts(css(".stage")) == ["Your turn"]
     customer.click("Sign off $38,000.00")
+    expect customer.is_visible("Sign off $38,000.00 as the final charge?")
     customer.click("Sign")
 
     wait(2s)

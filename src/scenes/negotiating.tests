@@ -38,6 +38,10 @@ test "a period is proposed, countered and accepted, and both see each figure"
     expect customer.texts(css(".saving")) == ["$10,000.00 off", "$3,000.00 off"]
     expect customer.is_visible("$7,000.00 apart. If accepted, the charge is $45,000.00.")
     customer.click("Accept #1 Rain")
+    expect customer.has_text(
+      css("dialog"),
+      "Tue 2 Feb 08:00 – 14:00 will count by half, and the charge will be $45,000.00.",
+    )
     customer.click("Accept and lock")
 
     wait(2s)

@@ -32,6 +32,11 @@ test "the statement accounts for every minute, and leaves out open periods"
     rows = tab.downloads()[0].text().lines().map(row => Text(row))
     expect rows.size == 6
       and rows[4] == `"2027-02-02 18:00","2027-02-02 19:01","#2 Strike","by half","61","30.5"`
+
+    nils.send(Server.periods.withdraw(as_seen(nils, id, 3)))
+    for person in [office, nils] { sign_as(person, id) }
+    wait(2s)
+    expect tab.is_visible("Both sides have agreed demurrage of $37,491.67.")
   })
 }
 

@@ -38,6 +38,12 @@ test "each piece of the stay and each offer is drawn where it belongs" with scen
     expect tab.texts(css(".lane small")) == ["$24,000.00"]
     expect place(tab, ".axis span:first-child") == "left:15%;"
     expect tab.texts(css(".axis span"))[0] == "Tue 2 Feb"
+    expect tab.texts(css(".track .settled")) == ["0", "½"]
+    expect tab.attribute(css(".track .replaced"), "data-tip")
+      == "Customer: Fri 5 Feb 06:00 – Sat 6 Feb 06:00, counting not at all"
+
+    tab.visit("/")
+    expect place(tab, ".strip .over") == "left:75%;width:25%;"
   })
 }
 
