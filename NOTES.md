@@ -36,8 +36,10 @@ Each has the answer that the app uses until you say otherwise.
 - Only the side that raised a period can withdraw it, and only while it's open. It stays on the record.
 - An answer or a signature is refused if the offer or the terms have changed since the person saw them.
 - Open periods can overlap, or together use up the whole charge, so what's at stake in all may differ from the sum of each.
-- A new period or a correction cancels a signature that's waiting for the other side's. Nobody can sign off before loading has ended.
+- A new period or a correction cancels a signature that's waiting for the other side's, which then leaves the history too. Nobody can sign off before loading has ended.
 - The time zone can't be corrected while a period is open or settled, since that would change the times that it shows.
 - A port call can be deleted only while it has no periods, documents or signature.
+- A person acts for one customer or for the office, and can't be moved between them. Disable them, and invite another address.
+- No two customers share a name. Renaming one shows on all its port calls, even closed ones.
 - A document can't be removed once it's attached.
-- Limits: a stay of 366 days, $1,000,000 a day, 100 periods and 50 documents from each side on a port call, 100 offers on a period, and 10 MB for a document.
+- Limits: the years 2000 to 2098, a stay of 366 days, $1,000,000 a day, 100 periods and 50 documents from each side on a port call, 100 offers on a period, and 10 MB for a document.
