@@ -12,7 +12,7 @@ Open http://127.0.0.1:8081 and sign in. Add a customer, invite one of its people
 - The charge for a set of periods is the daily rate for the counted time beyond the allowed hours, to the nearest cent. It's never negative, and more periods never raise it.
 - The list of settled periods has all the settled ones, and no others.
 - What an offer would save is between nothing and the whole charge. The exact figure is only tested.
-- A customer's saved port calls, periods and documents can be opened only for the office or for that customer's people.
+- A customer's saved port calls, periods and documents can be opened only for the office or for that customer's people. That each is filed under the right customer is only tested.
 
 It shows these of every mutation, and the server checks them again at each save:
 - A period is settled only when someone else, on the other side, accepts the offer that's on the table. After that it never changes. That this offer is still the one on their screen is only tested.
