@@ -118,8 +118,8 @@ fn effect_of(file: ClaimFile, clock: PortClock, proposal: Proposal) -> Text {
   length = duration(span.minutes() * 60)
   saving = stakes.saving(file, [Stretch { span, counts: proposal.counts }])
   if saving == 0 {
-    return "If accepted, these {length} leave the charge at {dollars(file.charge())}."
+    return "If accepted, this {length} period leaves the charge at {dollars(file.charge())}."
   }
 
-  "If accepted, these {length} take {dollars(saving)} off, leaving {dollars(file.charge() - saving)}."
+  "If accepted, this {length} period takes {dollars(saving)} off, leaving {dollars(file.charge() - saving)}."
 }

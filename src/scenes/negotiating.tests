@@ -16,7 +16,9 @@ test "a period is proposed, countered and accepted, and both see each figure"
     customer.click("Propose a period")
     customer.type("From (port time)", "2027-02-02T08:00")
     customer.type("To (port time)", "2027-02-02T18:00")
-    expect customer.is_visible("If accepted, these 10h take $10,000.00 off, leaving $38,000.00.")
+    expect customer.is_visible(
+      "If accepted, this 10h period takes $10,000.00 off, leaving $38,000.00."
+    )
     customer.click("Send proposal")
 
     wait(2s)
@@ -130,7 +132,7 @@ test "a period is turned down by countering in full, from any time zone" with sc
     sign_in_by_form(owner, "admin", "a-password")
     owner.click("Counter #1 Rain")
     owner.click("in full")
-    expect owner.is_visible("If accepted, these 10h leave the charge at $48,000.00.")
+    expect owner.is_visible("If accepted, this 10h period leaves the charge at $48,000.00.")
     owner.click("Send offer")
     expect owner.is_visible("$10,000.00 apart. If accepted, the charge is $48,000.00.")
 
