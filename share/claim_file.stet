@@ -4,7 +4,7 @@ import ./laytime { Stretch }
 import ./period { Period }
 import ./port_call { Particulars, PortCall, SignOff }
 import ./sides { Side, Signature }
-import ./terms { Terms, Usd }
+import ./terms { Terms, Usd, cents_owed }
 
 // A document, without its contents.
 pub data Attachment { key number: Int, name: Text, by: Signature }
@@ -23,8 +23,15 @@ pub data ClaimFile {
 pub fn ClaimFile.particulars(self) -> read Particulars { @call.entry.particulars }
 pub fn ClaimFile.terms(self) -> read Terms { @call.entry.particulars.terms }
 
+// What both sides have accepted, for claims to use in place of the code below.
+pub spec fn agreed(periods: [Period]) -> [Stretch] {
+  periods.filter(p => p.outcome is :settled(_)).map(p => p.offer.stretch)
+}
+
 // The periods that both sides have accepted, which are the only ones that change the charge.
 pub fn ClaimFile.settled(self) -> List<Stretch> {
+  claim result == agreed(@periods)
+
   claim every stretch in result {
     any p in @periods { p.outcome is :settled(_) and p.offer.stretch == stretch }
   }
@@ -40,7 +47,25 @@ pub fn ClaimFile.open_periods(self) -> List<Period> {
   @periods.filter(period => period.outcome is :open)
 }
 
-pub fn ClaimFile.charge(self) -> Usd { @terms().charge(@settled()) }
+// What's owed under the latest terms, for the settled periods and no others.
+pub fn ClaimFile.charge(self) -> Usd {
+  claim result.units == cents_owed(@call.entry.particulars.terms, agreed(@periods))
+
+  @terms().charge(@settled())
+}
+
+// While the terms and the settled periods stand, nothing that either side does raises the charge.
+// So two files with the same settled periods have the same charge, whatever else is in them.
+pub proof fn charge_never_rises(earlier: ClaimFile, later: ClaimFile) {
+  require later.terms() == earlier.terms()
+  require every p in earlier.periods {
+    if p.outcome is :settled(_) { later.periods.has(p) }
+  }
+
+  claim later.charge() <= earlier.charge()
+
+  terms.more_periods_cost_no_more(earlier.terms(), earlier.settled(), later.settled())
+}
 
 // Whether it can be deleted without losing anything that either side has put on the record.
 pub fn ClaimFile.is_untouched(self) -> Bool {

@@ -23,12 +23,21 @@ pub fn Terms.seconds_over(self, periods: [Stretch]) -> Int {
   max(0, laytime.counted_seconds(@stay, periods) - @allowed_seconds())
 }
 
+// The rule for the charge, which the claims about each figure are stated in. It shares nothing with
+// the code below.
+pub spec fn cents_owed(terms: Terms, periods: [Stretch]) -> Int {
+  counted = laytime.seconds_between(terms.stay.from, terms.stay.to, periods)
+  over = max(0, counted - terms.allowed.units * 3_600 / 100)
+  (over * terms.rate.units + 43_200) / 86_400
+}
+
 // The demurrage if just these periods apply.
 pub fn Terms.charge(self, periods: [Stretch]) -> Usd {
   // It's the daily rate for the time over, to the nearest cent.
   spec counted = laytime.seconds_between(@stay.from, @stay.to, periods)
   spec over = max(0, counted - @allowed.units * 3_600 / 100)
   claim -43_200 < result.units * 86_400 - over * @rate.units <= 43_200
+  claim result.units == cents_owed(self, periods)
 
   // The shipowner never owes the customer.
   claim result >= 0
