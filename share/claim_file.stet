@@ -24,13 +24,13 @@ pub fn ClaimFile.particulars(self) -> read Particulars { @call.entry.particulars
 pub fn ClaimFile.terms(self) -> read Terms { @call.entry.particulars.terms }
 
 // What both sides have accepted, for claims to use in place of the code below.
-pub spec fn agreed(periods: [Period]) -> [Stretch] {
+pub spec fn settled_in(periods: [Period]) -> [Stretch] {
   periods.filter(p => p.outcome is :settled(_)).map(p => p.offer.stretch)
 }
 
 // The periods that both sides have accepted, which are the only ones that change the charge.
 pub fn ClaimFile.settled(self) -> List<Stretch> {
-  claim result == agreed(@periods)
+  claim result == settled_in(@periods)
 
   claim every stretch in result {
     any p in @periods { p.outcome is :settled(_) and p.offer.stretch == stretch }
@@ -49,7 +49,7 @@ pub fn ClaimFile.open_periods(self) -> List<Period> {
 
 // What's owed under the latest terms, for the settled periods and no others.
 pub fn ClaimFile.charge(self) -> Usd {
-  claim result.units == cents_owed(@call.entry.particulars.terms, agreed(@periods))
+  claim result.units == cents_owed(@call.entry.particulars.terms, settled_in(@periods))
 
   @terms().charge(@settled())
 }

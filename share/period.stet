@@ -54,7 +54,14 @@ pub fn Period.offers(self) -> List<Offer> { @earlier + [@offer] }
 
 pub fn Period.waits_for(self, side: Side) -> Bool { @outcome is :open and @offer.by.side != side }
 
+// A side's last offer, for claims to use in place of the code below.
+pub spec fn last_offer(period: Period, side: Side) -> Offer? {
+  (period.earlier + [period.offer]).last_where(offer => offer.by.side == side)
+}
+
 pub fn Period.latest_by(self, side: Side) -> Offer? {
+  claim result == last_offer(self, side)
+
   if @offer.by.side == side { @offer } else { @earlier.last_where(offer => offer.by.side == side) }
 }
 

@@ -1,14 +1,15 @@
 // What the open periods are worth. That's always a difference between two whole charges, and never
 // hours times the rate, since a period saves nothing where a settled one already covers it, or once
 // the charge is down to zero.
-import ./claim_file { ClaimFile }
+import ./claim_file { ClaimFile, settled_in }
 import ./laytime { Stretch }
-import ./period { Period }
+import ./period { Period, last_offer }
 import ./sides { Side }
-import ./terms { Usd }
+import ./terms { Usd, cents_owed }
 
 // How far today's charge would fall if these were settled too.
 pub fn saving(file: ClaimFile, offered: [Stretch]) -> Usd {
+  claim result.units == cents_saved(file, offered)
   claim 0 <= result <= file.charge()
 
   settled = file.settled()
@@ -20,25 +21,69 @@ pub fn saving(file: ClaimFile, offered: [Stretch]) -> Usd {
 }
 
 // The most that one open period could take off the charge, on either side's latest offer.
-pub fn worth(file: ClaimFile, period: Period) -> Usd { saving(file, [largest_offer(file, period)]) }
+pub fn worth(file: ClaimFile, period: Period) -> Usd {
+  claim result.units
+    == max(cents_offered(file, period, :owner), cents_offered(file, period, :customer))
+
+  saving(file, [largest_offer(file, period)])
+}
 
 // The same for all of them at once, with no minute taken off twice.
 pub fn total(file: ClaimFile) -> Usd {
+  spec open = file.periods.filter(p => p.outcome is :open)
+  claim result.units == cents_saved(file, open.map(p => larger_of_two(file, p)))
+
+  // It's never less than any one dispute is worth.
+  claim every p in open {
+    every side: Side { cents_offered(file, p, side) <= result.units }
+  }
+
   saving(file, file.open_periods().map(period => largest_offer(file, period)))
 }
 
 // What one side's latest offer would take off. A side that hasn't made one has conceded nothing.
 pub fn offered_by(file: ClaimFile, period: Period, side: Side) -> Usd {
+  claim result.units == cents_offered(file, period, side)
+
   offer = period.latest_by(side) else return 0
   saving(file, [offer.stretch])
 }
 
 pub fn gap(file: ClaimFile, period: Period) -> Usd {
+  spec owners = cents_offered(file, period, :owner)
+  spec customers = cents_offered(file, period, :customer)
+  claim result.units == max(owners, customers) - min(owners, customers)
+
   (offered_by(file, period, :customer) - offered_by(file, period, :owner)).abs()
 }
 
 fn largest_offer(file: ClaimFile, period: Period) -> Stretch {
+  claim result == larger_of_two(file, period)
+
   latest = Side.all.filter_map(side => period.latest_by(side)?.stretch)
   latest.min_by(stretch => laytime.counted_seconds(file.terms().stay, file.settled() + [stretch]))
     else panic("a period always has an offer")
+}
+
+// ## The rules that the figures are proved against, which share nothing with the code above
+
+pub spec fn cents_saved(file: ClaimFile, offered: [Stretch]) -> Int {
+  (contract, settled) = (file.call.entry.particulars.terms, settled_in(file.periods))
+  cents_owed(contract, settled) - cents_owed(contract, settled + offered)
+}
+
+pub spec fn cents_offered(file: ClaimFile, period: Period, side: Side) -> Int {
+  if last_offer(period, side) is some(offer) { cents_saved(file, [offer.stretch]) } else { 0 }
+}
+
+// Of the two sides' last offers, the one that leaves less time counted, or the owner's if they tie.
+pub spec fn larger_of_two(file: ClaimFile, period: Period) -> Stretch {
+  owners = last_offer(period, :owner)?.stretch else return period.offer.stretch
+  customers = last_offer(period, :customer)?.stretch else return period.offer.stretch
+  if seconds_with(file, customers) < seconds_with(file, owners) { customers } else { owners }
+}
+
+spec fn seconds_with(file: ClaimFile, offered: Stretch) -> Int {
+  stay = file.call.entry.particulars.terms.stay
+  laytime.seconds_between(stay.from, stay.to, settled_in(file.periods) + [offered])
 }

@@ -1,16 +1,11 @@
 import ./laytime { Counts }
-import ./period { offer_by, signed_for }
+import ./period { Offer, offer_by, signed_for }
 import ./port_call { Entry, Particulars, PortCall }
-import ./terms { terms_for }
+import ./terms { Hours, Terms, terms_for }
 
 // 1,000 minutes in port and 600 allowed, at a dollar a minute, which comes to $400.
-fn file_with(periods: List<Period>) -> ClaimFile {
-  particulars = Particulars {
-    vessel: "Niki",
-    port_name: "Volos",
-    cargo: "Wheat",
-    terms: terms_for(1_000, 10, 1_440),
-  }
+fn file_with(periods: List<Period>, contract: Terms = terms_for(1_000, 10, 1_440)) -> ClaimFile {
+  particulars = Particulars { vessel: "Niki", port_name: "Volos", cargo: "Wheat", terms: contract }
 
   call = PortCall { entry: Entry { particulars, by: signed_for(:owner) } }
   ClaimFile { id: "1", customer_id: "2", customer: "Nordgrain", side: :owner, call, periods }
@@ -56,4 +51,74 @@ test "a period that's been turned down is still at stake, until its own side com
   period.counter(offer_by(:customer, 0, 80, :not_at_all), stay)
   period.counter(offer_by(:owner, 0, 60, :by_half), stay)
   expect total(file_with([period])) == 80 and gap(file_with([period]), period) == 50
+}
+
+// ## Drawn negotiations, against a count of one minute at a time
+
+// The stay is twelve slots of five minutes, so that offers often overlap, touch and tie.
+type Slot = Int where 0 <= it < 12
+data DrawnOffer { side: Side, one: Slot, other: Slot, counts: Counts }
+type Ending = open | settled | withdrawn
+data DrawnPeriod { earlier: List<DrawnOffer>, last: DrawnOffer, ending: Ending }
+
+fn DrawnOffer.offer(self) -> Offer {
+  offer_by(@side, min(@one, @other) * 5, max(@one, @other) * 5 + 5, @counts)
+}
+
+fn DrawnPeriod.period(self) -> Period {
+  answer = signed_for(@last.side.other())
+  Period {
+    number: 1,
+    cause: :rain,
+    raised_by: @earlier.first()?.side else @last.side,
+    earlier: @earlier.map(drawn => drawn.offer()),
+    offer: @last.offer(),
+    outcome: match @ending {
+      :open => :open
+      :settled => :settled(answer)
+      :withdrawn => :withdrawn(answer)
+    },
+  }
+}
+
+fn plain_charge(contract: Terms, offers: [DrawnOffer]) -> Usd {
+  var half_minutes = 0
+  for minute in 0..60 {
+    covering = offers.filter(it => min(it.one, it.other) <= minute / 5 <= max(it.one, it.other))
+    if covering.any(it => it.counts is :not_at_all) { continue }
+    half_minutes += if covering.any(it => it.counts is :by_half) { 1 } else { 2 }
+  }
+
+  exact = max(0, half_minutes * 30 - contract.allowed.units * 36) * contract.rate.units
+  Usd.units(exact / 86_400 + if exact % 86_400 >= 43_200 { 1 } else { 0 })
+}
+
+test "each figure agrees with counting a minute at a time" (
+  drawn: List<DrawnPeriod>,
+  allowed: Slot,
+  cents_a_day: u16,
+) {
+  contract = terms_for(60, Hours.units(allowed * 5), Usd.units(Int(cents_a_day) + 10_000))
+  file = file_with(drawn.map(it => it.period()), contract: contract)
+  settled = drawn.filter(it => it.ending is :settled).map(it => it.last)
+  charge = plain_charge(contract, settled)
+  expect file.charge() == charge
+
+  for dispute in drawn.filter(it => it.ending is :open) {
+    var by_owner: Usd = 0, by_customer: Usd = 0
+    for offer in dispute.earlier + [dispute.last] {
+      saved = charge - plain_charge(contract, settled + [offer])
+      if offer.side is :owner { by_owner = saved } else { by_customer = saved }
+    }
+
+    period = dispute.period()
+    expect offered_by(file, period, :owner) == by_owner
+    expect offered_by(file, period, :customer) == by_customer
+    expect worth(file, period) == max(by_owner, by_customer)
+    expect gap(file, period) == max(by_owner, by_customer) - min(by_owner, by_customer)
+    expect worth(file, period) <= total(file) <= charge
+    if file.open_periods().size == 1 { expect total(file) == worth(file, period) }
+  }
+
+  if file.open_periods().is_empty() { expect total(file) == 0 }
 }
