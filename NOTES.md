@@ -35,7 +35,7 @@ Each has the answer that the app uses until you say otherwise.
 - A side may revise its own offer while it waits for an answer. An offer has to differ from the one on the table in its times or in how it counts.
 - Only the side that raised a period can withdraw it, and only while it's open. It stays on the record.
 - An answer or a signature is refused if the offer or the terms have changed since the person saw them.
-- Open periods can overlap, or together use up the whole charge, so what's at stake in all may differ from the sum of each.
+- Open periods can overlap, or together use up the whole charge, so what's at stake in all may differ from the sum of each. It's what they would take off with each at its larger offer, or with each as it's on the table if that's more. So only a new offer or a correction can take the charge below "Could fall to".
 - A new period or a correction cancels a signature that's waiting for the other side's, which then leaves the history too. Nobody can sign off before loading has ended.
 - The time zone can't be corrected while a period is open or settled, since that would change the times that it shows.
 - A port call can be deleted only while it has no periods, documents or signature.

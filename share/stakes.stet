@@ -28,17 +28,30 @@ pub fn worth(file: ClaimFile, period: Period) -> Usd {
   saving(file, [largest_offer(file, period)])
 }
 
-// The same for all of them at once, with no minute taken off twice.
+// What all the open periods would take off together, with no minute taken off twice. That's with
+// each at its larger offer, or with each as it's on the table if that comes to more, as it can
+// where the larger offers overlap.
 pub fn total(file: ClaimFile) -> Usd {
-  spec open = file.periods.filter(p => p.outcome is :open)
-  claim result.units == cents_saved(file, open.map(p => larger_of_two(file, p)))
+  spec disputes = file.periods.filter(p => p.outcome is :open)
+  spec if_larger = cents_saved(file, disputes.map(p => larger_of_two(file, p)))
+  spec if_accepted = cents_saved(file, disputes.map(p => p.offer.stretch))
+  claim result.units == max(if_larger, if_accepted)
 
   // It's never less than any one dispute is worth.
-  claim every p in open {
+  claim every p in disputes {
     every side: Side { cents_offered(file, p, side) <= result.units }
   }
 
-  saving(file, file.open_periods().map(period => largest_offer(file, period)))
+  open = file.open_periods()
+  largest = open.map(period => largest_offer(file, period))
+  on_the_table = open.map(period => period.offer.stretch)
+  prove every p in disputes {
+    every side: Side { cents_offered(file, p, side) <= cents_saved(file, largest) }
+  } by {
+    larger_offer_covers_both(file, p, largest)
+  }
+
+  max(saving(file, largest), saving(file, on_the_table))
 }
 
 // What one side's latest offer would take off. A side that hasn't made one has conceded nothing.
@@ -86,4 +99,15 @@ pub spec fn larger_of_two(file: ClaimFile, period: Period) -> Stretch {
 spec fn seconds_with(file: ClaimFile, offered: Stretch) -> Int {
   stay = file.call.entry.particulars.terms.stay
   laytime.seconds_between(stay.from, stay.to, settled_in(file.periods) + [offered])
+}
+
+proof fn larger_offer_covers_both(file: ClaimFile, period: Period, offered: [Stretch]) {
+  require offered.has(larger_of_two(file, period))
+  claim every side: Side {
+    cents_offered(file, period, side) <= cents_saved(file, offered)
+  }
+
+  (stay, settled) = (file.call.entry.particulars.terms.stay, settled_in(file.periods))
+  alone = settled + [larger_of_two(file, period)]
+  laytime.more_periods_count_no_more(stay.from, stay.to, alone, settled + offered)
 }

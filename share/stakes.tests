@@ -53,6 +53,13 @@ test "a period that's been turned down is still at stake, until its own side com
   expect total(file_with([period])) == 80 and gap(file_with([period]), period) == 50
 }
 
+test "a smaller offer is what's at stake if another dispute covers most of the larger" {
+  var period = asked(0, 20, :not_at_all)
+  period.counter(offer_by(:owner, 0, 30, :by_half), file_with([]).terms().stay)
+  file = file_with([period, asked(0, 15, :not_at_all)])
+  expect worth(file, file.periods[0]) == 20 and total(file) == 22.50
+}
+
 // ## Drawn negotiations, against a count of one minute at a time
 
 // The stay is twelve slots of five minutes, so that offers often overlap, touch and tie.
@@ -121,4 +128,13 @@ test "each figure agrees with counting a minute at a time" (
   }
 
   if file.open_periods().is_empty() { expect total(file) == 0 }
+}
+
+test "accepting every offer on the table takes off no more than was at stake" (
+  drawn: List<DrawnPeriod>,
+) {
+  contract = terms_for(60, 0, 1_440)
+  file = file_with(drawn.map(it => it.period()), contract: contract)
+  accepted = drawn.filter(it => it.ending is not :withdrawn).map(it => it.last)
+  expect plain_charge(contract, accepted) >= file.charge() - total(file)
 }
