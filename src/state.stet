@@ -1,5 +1,6 @@
 // What the server saves, and the rules that it follows. Rows are held in memory, and each change is
 // synced to a log on disk before the reply is sent.
+part filing
 part period_rules
 part port_call_rules
 
@@ -170,7 +171,30 @@ pub State is saved_state.Stored {
       periods_fit_their_stays(before, after),
     )
   }
+
+  // These run after every change too, and a new release tests them on the rows that it starts with.
+  fn invariants(before: State, after: State, edit checks: saved_state.Checks) {
+    kept_filing = checks.keeps_rule(
+      "periods and documents are filed under their port call's customer",
+      rows_go_with_their_port_calls(before, after),
+    )
+    proved require kept_filing
+
+    kept_numbers = checks.keeps_rule(
+      "periods and documents are filed under their own numbers",
+      rows_are_under_their_numbers(before, after),
+    )
+    proved require kept_numbers
+
+    kept_companies =
+      checks.keeps_rule("a port call's customer exists", customers_exist(before, after))
+    proved require kept_companies
+
+    proved require if before.is_well_filed() and checks.have_passed() { after.is_well_filed() }
+  }
 }
+
+pub proof fn new_state_is_valid() { claim State {}.is_well_filed() }
 
 fn office_manages_customers(before: State, after: State, tx: Tx) -> Bool {
   are_unchanged = after.customers.all_changes(before.customers, (_, _, _) => false)

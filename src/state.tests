@@ -242,10 +242,13 @@ test "only the final charge is signed" {
 
 // ## Documents
 
-test "documents are only added, to an open claim" {
+fn sample_paper(customer_id: Str = "nordgrain") -> Private<Document> {
   contents = SavedFile { file: attachments.fake_file(), name: "log", media_type: "text/plain" }
-  rule = "documents are only added, to an open claim"
-  paper = Private("nordgrain", Document { number: 1, contents, by: signed("nils", :customer) })
+  Private(customer_id, Document { number: 1, contents, by: signed("nils", :customer) })
+}
+
+test "documents are only added, to an open claim" {
+  (rule, paper) = ("documents are only added, to an open claim", sample_paper())
   expect broken_rule(sample_state(), "nils", db => db.documents.put(("call", 1), paper)) is none
   expect broken_rule(sample_state(), "amir", db => db.documents.put(("call", 1), paper)) == rule
 
@@ -255,4 +258,30 @@ test "documents are only added, to an open claim" {
   var attached = sample_state()
   attached.documents.put(("call", 1), paper)
   expect broken_rule(attached, "nils", db => db.documents.remove(("call", 1))) == rule
+}
+
+// ## Filing
+
+test "periods and documents are filed under their port call's customer" {
+  rule = "periods and documents are filed under their port call's customer"
+  (period, paper) = (Private("atlas", rain()), sample_paper(customer_id: "atlas"))
+  expect broken_rule(sample_state(), "nils", db => db.periods.put(("call", 1), period)) == rule
+  expect broken_rule(sample_state(), "nils", db => db.documents.put(("call", 1), paper)) == rule
+}
+
+test "periods and documents are filed under their own numbers" {
+  rule = "periods and documents are filed under their own numbers"
+  (period, paper) = (Private("nordgrain", rain()), sample_paper())
+  expect broken_rule(sample_state(), "nils", db => db.periods.put(("call", 2), period)) == rule
+  expect broken_rule(sample_state(), "nils", db => db.documents.put(("call", 2), paper)) == rule
+}
+
+test "a port call's customer exists" {
+  rule = "a port call's customer exists"
+  var before = State {}
+  expect broken_rule(before, "eleni", db => put_call(edit db, sample_call())) == rule
+  before.customers.put("nordgrain", Customer { name: "Nordgrain" })
+  expect broken_rule(before, "eleni", db => put_call(edit db, sample_call())) is none
+  put_call(edit before, sample_call())
+  expect broken_rule(before, "eleni", db => db.customers.remove("nordgrain")) == rule
 }
