@@ -24,6 +24,14 @@ fn corrections_are_kept(before: State, after: State) -> Bool {
   })
 }
 
+fn office_deletes_untouched(before: State, after: State, tx: Tx) -> Bool {
+  after.port_calls.all_changes(before.port_calls, (id, earlier, later) => {
+    if later is not none { return true }
+    was = inside(earlier else return true)
+    is_office(tx) and was.sign_off is none and before.has_nothing_under(id)
+  })
+}
+
 fn closed_claims_are_fixed(before: State, after: State) -> Bool {
   after.port_calls.all_old_rows(
     before.port_calls,

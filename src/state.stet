@@ -170,6 +170,12 @@ pub State is saved_state.Stored {
       "every period lies within the time in port",
       periods_fit_their_stays(before, after),
     )
+
+    kept_deletions = tx.keeps_rule(
+      "only the office deletes a port call, and only an untouched one",
+      office_deletes_untouched(before, after, tx),
+    )
+    proved require kept_deletions
   }
 
   // These run after every change too, and a new release tests them on the rows that it starts with.

@@ -260,6 +260,21 @@ test "documents are only added, to an open claim" {
   expect broken_rule(attached, "nils", db => db.documents.remove(("call", 1))) == rule
 }
 
+// ## Deleting
+
+test "only the office deletes a port call, and only an untouched one" {
+  rule = "only the office deletes a port call, and only an untouched one"
+  expect broken_rule(sample_state(), "eleni", db => db.port_calls.remove("call")) is none
+  expect broken_rule(sample_state(), each("nils", "amir"), db => db.port_calls.remove("call"))
+    == rule
+
+  var attached = sample_state()
+  attached.documents.put(("call", 1), sample_paper())
+  for touched in [attached, state_with(owners_signature)] {
+    expect broken_rule(touched, "eleni", db => db.port_calls.remove("call")) == rule
+  }
+}
+
 // ## Filing
 
 test "periods and documents are filed under their port call's customer" {
