@@ -3,6 +3,7 @@
 import calls
 import server/backend { Staff, Tx, User }
 import server/private_rows { Private }
+import server/store
 import ../share/claim_file { Attachment, ClaimFile }
 import ../share/period { Period }
 import ../share/sides { Side, Signature }
@@ -26,8 +27,16 @@ pub fn reveal_to<T>(db: State, user: User, stored: Private<T>) -> read T? {
   stored.read(private_rows.read_as(stored.owner))
 }
 
+// The rule, for claims. It doesn't call `side_of`, so a slip there can't change it.
+pub spec fn may_see(db: State, user: User, call_id: Str) -> Bool {
+  db.port_calls.row(call_id) is some(stored)
+    and (user.role >= Role.staff.rank() or db.contacts.row(user.id)?.customer_id == stored.owner)
+}
+
 // The ids of the port calls that the user may see.
 pub fn port_call_ids(db: State, user: User) -> List<Text> {
+  claim every id: Text { result.has(id) == may_see(db, user, id) }
+
   if user.role >= Role.staff.rank() { return db.port_calls.all().keys() }
   contact = db.contacts.get(user.id) else return []
   db.port_calls.all_with_key(it => it.customer, contact.customer_id).keys()
@@ -44,12 +53,18 @@ pub fn open_file(db: State, user: User, id: Str) -> ClaimFile {
       and identical(saved, result.call)
   }
 
+  // Whoever asks gets all of its periods and documents, and none of another port call's.
+  claim if succeeds and db.is_well_filed() { db.has_just(id, result.periods) }
+  claim if succeeds and db.is_well_filed() { are_attached(db, id, result.documents) }
+
+  claim succeeds == may_see(db, user, id)
+
   stored = db.port_calls.get(id) else fail no_such_port_call()
   side = db.side_of(user.id, user.role, stored.owner) else fail no_such_port_call()
   call = reveal_to(db, user, stored) else fail no_such_port_call()
   company = db.customers.get(stored.owner) else panic("customers are never removed")
-  periods = db.periods.all().under(id).values().filter_map(row => copy reveal_to(db, user, row))
-  documents = attachments(db, user, id)
+  periods = rows_under(db, user, db.periods, id)
+  documents = rows_under(db, user, db.documents, id).map(attachment)
   ClaimFile {
     id,
     customer_id: stored.owner,
@@ -61,11 +76,53 @@ pub fn open_file(db: State, user: User, id: Str) -> ClaimFile {
   }
 }
 
-fn attachments(db: State, user: User, call_id: Str) -> List<Attachment> {
-  db.documents.all().under(call_id).values().filter_map(row => {
-    Document { number, contents, by } = try reveal_to(db, user, row)
-    Attachment { number, name: contents.name, by }
-  })
+// A port call's rows in one table, leaving out any that the user may not see.
+fn rows_under<T: store.Row + Copy + Owned>(
+  db: State,
+  user: User,
+  rows: store.Table<(Text, Int), Private<T>>,
+  call_id: Str,
+) -> List<T> {
+  claim every found in result {
+    any number: Int {
+      rows.row((call_id, number)) is some(row)
+        and reveal_to(db, user, row) is some(saved)
+        and identical(saved, found)
+    }
+  }
+
+  claim every number: Int {
+    if rows.row((call_id, number)) is some(row) and reveal_to(db, user, row) is some(saved) {
+      any found in result { identical(saved, found) }
+    }
+  }
+
+  keyed = rows.all().under(call_id).to_list()
+  prove every (key, _) in keyed { key.0 == call_id }
+  prove every (key, row) in keyed { identical(rows.row((call_id, key.1)), some(row)) }
+  prove every number: Int {
+    if rows.row((call_id, number)) is some(row) {
+      any r in keyed { identical(r.1, row) }
+    }
+  }
+
+  keyed.filter_map(((_, row)) => copy reveal_to(db, user, row))
+}
+
+spec fn are_attached(db: State, call_id: Str, listed: [Attachment]) -> Bool {
+  are_its_own = every it in listed {
+    any number: Int {
+      db.document_at(call_id, number) is some(saved) and attachment(saved) == it
+    }
+  }
+
+  are_its_own and every number: Int {
+    if db.document_at(call_id, number) is some(saved) { listed.has(attachment(saved)) }
+  }
+}
+
+fn attachment(document: Document) -> Attachment {
+  Attachment { number: document.number, name: document.contents.name, by: document.by }
 }
 
 pub fn file_to_correct(db: State, user: User, id: Str) -> ClaimFile {

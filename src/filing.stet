@@ -10,6 +10,31 @@ pub spec fn State.is_well_filed(self) -> Bool {
   }
 }
 
+// ## The saved rows, as claims read them
+
+pub spec fn State.call_at(self, id: Str) -> PortCall? { inside(try @port_calls.row(id)) }
+
+pub spec fn State.period_at(self, call_id: Str, number: Int) -> Period? {
+  inside(try @periods.row((call_id, number)))
+}
+
+pub spec fn State.document_at(self, call_id: Str, number: Int) -> Document? {
+  inside(try @documents.row((call_id, number)))
+}
+
+// Whether these are all of a port call's periods, and only its own.
+pub spec fn State.has_just(self, call_id: Str, periods: [Period]) -> Bool {
+  are_its_own = every period in periods {
+    any number: Int { @period_at(call_id, number) == period }
+  }
+
+  are_its_own and every number: Int {
+    if @period_at(call_id, number) is some(period) { periods.has(period) }
+  }
+}
+
+// ## What `State.invariants` tests
+
 fn rows_go_with_their_port_calls(before: State, after: State) -> Bool {
   periods_do = after.periods.all_changes(before.periods, ((id, _), _, later) => {
     later is none or later?.owner == after.port_calls.get(id)?.owner
