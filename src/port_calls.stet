@@ -49,6 +49,17 @@ pub data Summary {
 pub Summary is fields.Fields
 
 export query list(user: User, db: State) -> List<Summary> {
+  // It has just the port calls that the user may see, with the figures from each one's own screen.
+  claim succeeds and every id: Text {
+    (any row in result { row.id == id }) == access.may_see(db, user, id)
+  }
+
+  claim succeeds and every row in result {
+    if access.open_file(db, user, row.id) returns file {
+      row.charge == file.charge() and row.at_stake == stakes.total(file)
+    }
+  }
+
   access.port_call_ids(db, user).map(id => summarize(access.open_file(db, user, id)))
 }
 
@@ -67,7 +78,26 @@ fn summarize(file: ClaimFile) -> Summary {
   }
 }
 
-export query get(user: User, db: State, id: Text) -> ClaimFile { access.open_file(db, user, id) }
+export query get(user: User, db: State, id: Text) -> ClaimFile {
+  claim succeeds == access.may_see(db, user, id)
+  claim if succeeds and db.is_well_filed() {
+    db.call_at(id) == result.call and db.has_just(id, result.periods)
+  }
+
+  access.open_file(db, user, id)
+}
+
+pub proof fn everyone_sees_the_same_charge(db: State, one: User, other: User, id: Text) {
+  require db.is_well_filed()
+  claim if get(one, db, id) returns ours and get(other, db, id) returns theirs {
+    ours.charge() == theirs.charge()
+  }
+
+  if get(one, db, id) returns ours and get(other, db, id) returns theirs {
+    claim_file.charge_never_rises(ours, theirs)
+    claim_file.charge_never_rises(theirs, ours)
+  }
+}
 
 pub data Representative { name: Text, key email: Text }
 
