@@ -45,18 +45,39 @@ export mutation counter(
   seen: Seen<Question>,
   proposal: Proposal,
 ) {
+  claim if succeeds { is_as_shown(old db, seen.value) }
+
   file = access.open_file(db, user, seen.value.call_id)
   offer = offer_from(db, tx, file, proposal)
   answer(user, edit db, file, seen, period => period.counter(offer, file.terms().stay))
 }
 
 export mutation accept(user: User, edit db: State, edit tx: Tx, seen: Seen<Question>) {
+  spec id = seen.value.call_id
+  spec number = seen.value.number
+  claim if succeeds { is_as_shown(old db, seen.value) }
+
+  // It settles that offer, and touches no other period.
+  claim if succeeds {
+    db.period_at(id, number) is some(now)
+      and now.outcome is :settled(_)
+      and now.offer == (old db).period_at(id, number)?.offer
+      and db.periods.differs_only_at(old db.periods, (id, number))
+  }
+
+  // The rules would hold if it refused everything, so this says when it can't refuse.
+  claim if (old db).is_well_filed() and may_accept(old db, user, old tx.user_id, seen.value) {
+    succeeds
+  }
+
   file = access.open_file(db, user, seen.value.call_id)
   signature = access.signature(db, tx, file.side)
   answer(user, edit db, file, seen, period => period.accept(signature))
 }
 
 export mutation withdraw(user: User, edit db: State, edit tx: Tx, seen: Seen<Question>) {
+  claim if succeeds { is_as_shown(old db, seen.value) }
+
   file = access.open_file(db, user, seen.value.call_id)
   signature = access.signature(db, tx, file.side)
   answer(user, edit db, file, seen, period => period.withdraw(signature))
@@ -86,4 +107,34 @@ fn offer_from(db: State, tx: Tx, file: ClaimFile, proposal: Proposal) -> Offer {
   Proposal { from, to, counts, note } = proposal
   span = PortClock(file.terms().zone).span(from, to) catch bad { fail calls.invalid(bad.message) }
   Offer { stretch: Stretch { span, counts }, note, by: access.signature(db, tx, file.side) }
+}
+
+// ## What the claims above mean
+
+// Any screen that would ask this question shows the saved terms, and a period that has had as many
+// offers as the saved one. The store's rules only let offers be added, so that's the same offer.
+spec fn is_as_shown(db: State, question: Question) -> Bool {
+  every shown: ClaimFile {
+    every period: Period {
+      if shown.question(period) == question {
+        db.call_at(shown.id)?.entry.particulars.terms == shown.call.entry.particulars.terms
+          and db.period_at(shown.id, period.number)?.earlier.size == period.earlier.size
+      }
+    }
+  }
+}
+
+// The question is up to date, and is about an open offer from someone else, on the other side.
+spec fn may_accept(db: State, user: User, person_id: Str, question: Question) -> Bool {
+  db.port_calls.row(question.call_id) is some(row)
+    and db.side_of(user.id, user.role, row.owner) is some(side)
+    and db.call_at(question.call_id) is some(call)
+    and call.sign_off?.second is none
+    and call.entry.particulars.terms == question.terms
+    and db.period_at(question.call_id, question.number) is some(period)
+    and period.number == question.number
+    and period.earlier.size + 1 == question.version
+    and period.outcome is :open
+    and period.offer.by.side != side
+    and period.offer.by.person_id != person_id
 }
