@@ -11,6 +11,15 @@ import ./access
 import ./state { State }
 
 export mutation sign(user: User, edit db: State, edit tx: Tx, seen: Seen<FinalAccount>) {
+  // Any screen that would send this account shows the particulars and the charge that get signed.
+  claim every shown: ClaimFile {
+    if succeeds and shown.final_account() == seen.value {
+      db.call_at(shown.id) is some(call)
+        and call.entry.particulars == shown.call.entry.particulars
+        and call.sign_off?.charge == shown.charge()
+    }
+  }
+
   file = access.open_file(db, user, seen.value.call_id)
   check_is_not_closed(file)
   charge = final_charge(file, seen, tx.now)
@@ -19,6 +28,12 @@ export mutation sign(user: User, edit db: State, edit tx: Tx, seen: Seen<FinalAc
 }
 
 fn final_charge(file: ClaimFile, seen: Seen<FinalAccount>, now: Moment) -> Usd {
+  claim if succeeds {
+    seen.value == file.final_account()
+      and result == file.charge()
+      and every period in file.periods { period.outcome is not :open }
+  }
+
   if not file.open_periods().is_empty() {
     fail calls.invalid("A period is still open. It has to be settled or withdrawn first.")
   }
@@ -40,6 +55,7 @@ fn with_signature(so_far: SignOff?, charge: Usd, by: Signature) -> SignOff {
     fail calls.invalid("Your side has signed already. It's the other side's turn.")
   }
 
+  if begun.charge != charge { panic("a signature is canceled whenever the charge changes") }
   SignOff { ..begun, second: by }
 }
 

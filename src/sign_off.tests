@@ -38,6 +38,19 @@ test "nobody signs with a period open, or for a charge that they haven't seen" w
   })
 }
 
+test "nobody signs under terms that they haven't seen, first or second" with scenarios {
+  play(() => {
+    (office, nils, id) = sample_port_call()
+    behind = Server.sign_off.sign(Seen.of(file_of(nils, id).final_account()))
+    correct_to(office, id, Details { ..sample_details(), rate: 36_000 })
+    expect nils.send(behind) fails e and e.message.contains("another look")
+    sign_as(office, id)
+    expect nils.send(behind) fails e and e.message.contains("another look")
+    sign_as(nils, id)
+    expect file_of(nils, id).call.sign_off?.charge == 72_000
+  })
+}
+
 test "a correction cancels a signature, and nobody signs before loading ends" with scenarios {
   play(() => {
     (office, nils, id) = sample_port_call()
