@@ -97,16 +97,7 @@ fn rows_under<T: store.Row + Copy + Owned>(
     }
   }
 
-  keyed = rows.all().under(call_id).to_list()
-  prove every (key, _) in keyed { key.0 == call_id }
-  prove every (key, row) in keyed { identical(rows.row((call_id, key.1)), some(row)) }
-  prove every number: Int {
-    if rows.row((call_id, number)) is some(row) {
-      any r in keyed { identical(r.1, row) }
-    }
-  }
-
-  keyed.filter_map(((_, row)) => copy reveal_to(db, user, row))
+  state.filed_under(rows, call_id).filter_map(row => copy reveal_to(db, user, row))
 }
 
 spec fn are_attached(db: State, call_id: Str, listed: [Attachment]) -> Bool {

@@ -10,6 +10,27 @@ pub spec fn State.is_well_filed(self) -> Bool {
   }
 }
 
+// One port call's rows in a table.
+pub fn filed_under<V: store.Row + Copy + Owned>(
+  rows: store.Table<(Text, Int), V>,
+  call_id: Str,
+) -> List<V> {
+  claim every found in result {
+    any number: Int { identical(rows.row((call_id, number)), some(found)) }
+  }
+
+  claim every number: Int {
+    if rows.row((call_id, number)) is some(row) {
+      any found in result { identical(found, row) }
+    }
+  }
+
+  // A proof can't tell which keys `values` took its rows from.
+  keys = rows.all().under(call_id).keys()
+  prove every key in keys { identical(rows.row((call_id, key.1)), rows.row(key)) }
+  keys.map(key => rows.get(key) else never)
+}
+
 // ## The saved rows, as claims read them
 
 pub spec fn State.call_at(self, id: Str) -> PortCall? { inside(try @port_calls.row(id)) }

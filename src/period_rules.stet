@@ -62,6 +62,23 @@ fn periods_fit_their_stays(before: State, after: State) -> Bool {
   periods_fit and stays_fit
 }
 
+// A period is saved as instants and shown by the port's clock, so a new zone would shift its times.
+fn periods_keep_their_zones(before: State, after: State) -> Bool {
+  after.port_calls.all_changes(before.port_calls, (id, earlier, later) => {
+    (was, now) = (inside(earlier else return true), inside(later else return true))
+    now.entry.particulars.terms.zone == was.entry.particulars.terms.zone
+      or after.has_only_withdrawn(id)
+  })
+}
+
+fn State.has_only_withdrawn(self, call_id: Str) -> Bool {
+  claim result == every number: Int {
+    if @period_at(call_id, number) is some(p) { p.outcome is :withdrawn(_) }
+  }
+
+  @periods_of(call_id).all(period => period.outcome is :withdrawn(_))
+}
+
 fn State.has_room_for(self, call_id: Str, period: Period) -> Bool {
   stored = @port_calls.get(call_id) else return false
   (stay, span) = (inside(stored).entry.particulars.terms.stay, period.offer.stretch.span)
@@ -69,5 +86,7 @@ fn State.has_room_for(self, call_id: Str, period: Period) -> Bool {
 }
 
 fn State.periods_of(self, call_id: Str) -> List<Period> {
-  @periods.all().under(call_id).values().map(stored => copy inside(stored))
+  claim @has_just(call_id, result)
+
+  filed_under(@periods, call_id).map(stored => copy inside(stored))
 }

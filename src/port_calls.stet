@@ -149,6 +149,7 @@ fn corrected(file: ClaimFile, change: Edit<Details>, by: Signature) -> PortCall 
     identical(result.entry.by, by)
       and result.sign_off is none
       and result.earlier == file.call.earlier + [file.call.entry]
+      and suit_periods(file, result.entry.particulars.terms)
   }
 
   particulars = particulars_from(change.over(details_from(file.particulars())))
@@ -174,6 +175,8 @@ export mutation delete(user: User, edit db: State, id: Text, seen: Seen<Particul
 
 // A correction mustn't cut into a period or shift its times, which would get around its lock.
 fn check_periods_fit(file: ClaimFile, new_terms: Terms) {
+  claim succeeds == suit_periods(file, new_terms)
+
   for period in file.periods {
     if period.outcome is :withdrawn(_) { continue }
     if new_terms.zone != file.terms().zone {
@@ -183,6 +186,14 @@ fn check_periods_fit(file: ClaimFile, new_terms: Terms) {
     if not new_terms.stay.contains(period.offer.stretch.span) {
       fail calls.invalid("Those times would leave out part of {period.title()}.")
     }
+  }
+}
+
+spec fn suit_periods(file: ClaimFile, new_terms: Terms) -> Bool {
+  every period in file.periods {
+    period.outcome is :withdrawn(_)
+      or (new_terms.zone == file.terms().zone
+        and new_terms.stay.contains(period.offer.stretch.span))
   }
 }
 

@@ -176,6 +176,15 @@ pub State is saved_state.Stored {
       office_deletes_untouched(before, after, tx),
     )
     proved require kept_deletions
+
+    zones_are_kept = periods_keep_their_zones(before, after)
+    tx.guard_rule("the time zone is fixed under an open or settled period", zones_are_kept)
+
+    // A mutation can only keep these if it's shown every period, so their proofs rest on the
+    // filing.
+    if not tx.skips_proof {
+      proved require if before.is_well_filed() { zones_are_kept }
+    }
   }
 
   // These run after every change too, and a new release tests them on the rows that it starts with.

@@ -189,6 +189,22 @@ test "a port call can't be shortened or deleted from under a period" {
   expect broken_rule(before, "eleni", db => db.port_calls.remove("call")) == rule
 }
 
+test "the time zone is fixed under an open or settled period" {
+  rule: Text = "the time zone is fixed under an open or settled period"
+  dropped = Period { ..rain(), outcome: :withdrawn(signed("nils", :customer)) }
+  (period, expected) = each<(Period?, Text?)>(
+    (accepted_by("eleni", :owner), rule),
+    (rain(), rule),
+    (dropped, none),
+    (none, none),
+  )
+
+  var before = sample_state(), in_rome = corrected(1_000)
+  put_period(edit before, period)
+  in_rome.entry.particulars.terms.zone = "Europe/Rome"
+  expect broken_rule(before, "eleni", db => put_call(edit db, in_rome)) == expected
+}
+
 // ## Signing off
 
 // With no periods, the sample call's charge is $400.
