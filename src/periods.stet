@@ -99,7 +99,7 @@ fn answer(
   )
 
   give(edit period) catch refusal { fail calls.invalid(refusal.message) }
-  sign_off.cancel(edit db, file)
+  if file.call.sign_off is not none { panic("nobody signs while a period is open") }
   db.periods.put((file.id, number), Private(file.customer_id, period))
 }
 

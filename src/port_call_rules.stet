@@ -62,6 +62,17 @@ fn both_sides_sign(before: State, after: State, tx: Tx) -> Bool {
   })
 }
 
+// Otherwise a signature could be dropped quietly, and the port call then deleted as untouched.
+fn signatures_stay(before: State, after: State) -> Bool {
+  after.port_calls.all_changes(before.port_calls, (id, earlier, later) => {
+    (was, now) = (inside(earlier else return true), inside(later else return true))
+    was.sign_off is none
+      or now.sign_off?.first == was.sign_off?.first
+      or now.entry.particulars != was.entry.particulars
+      or after.periods.count_under(id) > before.periods.count_under(id)
+  })
+}
+
 fn signed_charges_are_final(before: State, after: State) -> Bool {
   after.port_calls.all_changes(before.port_calls, (id, _, later) => {
     call = inside(later else return true)

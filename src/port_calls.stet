@@ -147,6 +147,7 @@ fn corrected(file: ClaimFile, change: Edit<Details>, by: Signature) -> PortCall 
   // This is all that the proofs of the store's rules need to know.
   claim if succeeds and not identical(result, file.call) {
     identical(result.entry.by, by)
+      and result.entry.particulars != file.particulars()
       and result.sign_off is none
       and result.earlier == file.call.earlier + [file.call.entry]
       and suit_periods(file, result.entry.particulars.terms)

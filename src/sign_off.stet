@@ -65,7 +65,7 @@ pub fn check_is_not_closed(file: ClaimFile) {
   }
 }
 
-// A signature was for the claim as it stood, so it goes when a period changes.
+// A signature was for the claim as it stood, so it goes when a period is added.
 pub fn cancel(edit db: State, file: ClaimFile) {
   check_is_not_closed(file)
   if file.call.sign_off is none { return }

@@ -161,10 +161,18 @@ pub State is saved_state.Stored {
       tx.keeps_rule("both sides sign the same charge", both_sides_sign(before, after, tx))
     proved require kept_signing
 
-    tx.guard_rule(
+    kept_signatures = tx.keeps_rule(
+      "only a correction or a new period cancels a signature",
+      signatures_stay(before, after),
+    )
+    proved require kept_signatures
+
+    kept_documents = tx.keeps_rule(
       "documents are only added, to an open claim",
       documents_are_added(before, after, tx),
     )
+    proved require kept_documents
+
     tx.guard_rule("only the final charge is signed", signed_charges_are_final(before, after))
     tx.guard_rule(
       "every period lies within the time in port",

@@ -236,6 +236,19 @@ test "both sides sign the same charge" {
   expect broken_rule(sample_state(), "nils", db => put_sign_off(edit db, forged)) == rule
 }
 
+test "only a correction or a new period cancels a signature" {
+  begun = state_with(owners_signature)
+  instead = each(none, some(SignOff { charge: 400, first: signed("nils", :customer) }))
+  expect broken_rule(begun, "nils", db => put_sign_off(edit db, instead))
+    == "only a correction or a new period cancels a signature"
+
+  expect broken_rule(begun, "eleni", db => put_call(edit db, corrected(900))) is none
+  expect broken_rule(begun, "nils", db => {
+    put_sign_off(edit db, none)
+    put_period(edit db, rain())
+  }) is none
+}
+
 test "a closed claim never changes, and nor do its periods" {
   closed = state_with(both_signatures)
   expect broken_rule(closed, "eleni", db => put_sign_off(edit db, none))
