@@ -82,7 +82,8 @@ Invitation is backend.Change {
   fn save(self, staff: Staff, edit db: State, edit tx: Tx) {
     _ = access.customer(db, staff, @customer_id)
     member = password_reset.invite(edit tx, @email, members.as_staff(staff), database)
-    if db.names.has(member.id) and db.contacts.get(member.id)?.customer_id != @customer_id {
+    is_known = db.names.has(member.id) or db.contacts.has(member.id)
+    if is_known and db.contacts.get(member.id)?.customer_id != @customer_id {
       fail calls.invalid("They've already been invited to act for another company.")
     }
 

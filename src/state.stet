@@ -107,6 +107,12 @@ pub State is saved_state.Stored {
     )
     proved require kept_customers
 
+    kept_contacts = tx.keeps_rule(
+      "a person never moves to another customer",
+      contacts_keep_their_customers(before, after),
+    )
+    proved require kept_contacts
+
     kept_entries = tx.keeps_rule(
       "only the office enters or corrects a port call",
       office_makes_entries(before, after, tx),
@@ -223,6 +229,12 @@ fn office_manages_customers(before: State, after: State, tx: Tx) -> Bool {
   are_unchanged = after.customers.all_changes(before.customers, (_, _, _) => false)
     and after.contacts.all_changes(before.contacts, (_, _, _) => false)
   is_office(tx) or are_unchanged
+}
+
+fn contacts_keep_their_customers(before: State, after: State) -> Bool {
+  after.contacts.all_changes(before.contacts, (_, earlier, later) => {
+    earlier is none or later is none or earlier?.customer_id == later?.customer_id
+  })
 }
 
 // ## What the rules share

@@ -61,6 +61,12 @@ test "only the office manages customers" {
     == "only the office manages customers"
 }
 
+test "a person never moves to another customer" {
+  moved = Contact { customer_id: "nordgrain", email: "amir@example.com" }
+  expect broken_rule(sample_state(), "eleni", db => db.contacts.put("amir", moved))
+    == "a person never moves to another customer"
+}
+
 fn corrected(minutes: Int) -> PortCall {
   PortCall { ..sample_call(minutes: minutes), earlier: [sample_call().entry] }
 }
