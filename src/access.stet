@@ -135,6 +135,11 @@ pub fn period(db: State, user: User, call_id: Str, number: Int) -> Period {
 }
 
 pub fn document(db: State, user: User, call_id: Str, number: Int) -> Document {
+  claim if succeeds { db.document_at(call_id, number) == result }
+  claim if db.is_well_filed() {
+    succeeds == (may_see(db, user, call_id) and db.documents.has((call_id, number)))
+  }
+
   stored = db.documents.get((call_id, number)) else fail calls.not_found()
   reveal_to(db, user, stored) else fail calls.not_found()
 }

@@ -103,6 +103,8 @@ pub data Representative { name: Text, key email: Text }
 
 // The office chooses who acts for a customer, so the customer gets to check the list.
 export query representatives(user: User, db: State, id: Text) -> List<Representative> {
+  claim succeeds == access.may_see(db, user, id)
+
   file = access.open_file(db, user, id)
   db.contacts
     .all_with_key(it => it.customer, file.customer_id)
