@@ -1,0 +1,239 @@
+// Plays drawn negotiations on the server and on a plain model of NOTES.md. The store's rules can't
+// see a fair request that's refused, or an offer that's saved with other times than were typed.
+import calls { Edit, Seen }
+import server/scenarios { TestClient, kill, start }
+import ../../share/claim_file { ClaimFile }
+import ../../share/laytime { Counts }
+import ../../share/port_clock { wall_time }
+import ../../share/sides { Side }
+import ../../share/terms { Usd }
+import ../customers { customer_with }
+import ../documents { attach_text }
+import ../main { play }
+import ../periods { Proposal, proposal }
+import ../port_calls { Details, file_of, sample_details, sample_port_call }
+import ../sign_off
+
+table Person | side: Side? {
+  office     | :owner
+  nils       | :customer
+  stranger   | none
+}
+
+// Hours are counted from the start of the stay. The first two overlap.
+table Window | first_hour: Int | from: Str  | to: Str {
+  early      | 26              | "02T08:00" | "02T18:00"
+  later      | 30              | "02T12:00" | "02T22:00"
+  last       | 90              | "05T00:00" | "05T10:00"
+}
+
+table Contract | hours: Int | end: Str   | dollars_an_hour: Int | zone: Str {
+  original     | 120        | "06T06:00" | 1_000                | "Europe/Bucharest"
+  dearer       | 120        | "06T06:00" | 1_500                | "Europe/Bucharest"
+  shorter      | 96         | "05T06:00" | 1_000                | "Europe/Bucharest"
+  in_rome      | 120        | "06T06:00" | 1_000                | "Europe/Rome"
+}
+
+data Ask { window: Window, counts: Counts }
+type Answer = accept | counter(Ask) | withdraw
+type Move = propose(Ask) | answer(which: u8, Answer) | sign | correct(Contract) | attach | delete
+
+// Someone who is behind hasn't seen the last change.
+data Step { by: Person, move: Move, is_behind: Bool = false }
+type Steps = List<Step> where it.size <= 40
+
+// ## The model
+
+type Ending = open | settled | withdrawn
+data Dispute { raised_by: Side, offered_by: Side, asks: List<Ask>, ending: Ending = :open }
+
+data Model {
+  contract: Contract = :original,
+  disputes: List<Dispute> = [],
+  signed: List<Side> = [],
+  documents: Int = 0,
+}
+
+fn Dispute.ask(self) -> Ask { @asks[@asks.size - 1] }
+fn Ask.has(self, hour: Int) -> Bool { @window.first_hour <= hour < @window.first_hour + 10 }
+fn Ask.fits(self, contract: Contract) -> Bool { @window.first_hour + 10 <= contract.hours }
+
+fn Model.settled(self) -> List<Ask> {
+  @disputes.filter(it => it.ending is :settled).map(it => it.ask())
+}
+
+fn Model.dollars(self) -> Int {
+  var half_hours = 0
+  for hour in 0..@contract.hours {
+    rates = @settled().filter(ask => ask.has(hour)).map(ask => ask.counts)
+    half_hours += if rates.has(:not_at_all) { 0 } else if rates.has(:by_half) { 1 } else { 2 }
+  }
+
+  max(0, half_hours - 72 * 2) * @contract.dollars_an_hour / 2
+}
+
+// Returns false if the move is refused. `shown` is the claim as the person last saw it.
+fn Model.make(edit self, side: Side, move: Move, shown: Model) -> Bool {
+  if @signed.size == 2 { return false }
+  match move {
+    :propose(ask) => {
+      if ask.counts is :in_full or not ask.fits(@contract) { return false }
+      @disputes.push(Dispute { raised_by: side, offered_by: side, asks: [ask] })
+      @signed.clear()
+    }
+    :answer(which, answer) => {
+      at = Int(which) % shown.disputes.size
+      if shown.contract != @contract or shown.disputes[at].asks != @disputes[at].asks {
+        return false
+      }
+
+      return @disputes[at].take_answer(side, answer, shown.contract)
+    }
+    :sign => {
+      if shown.contract != @contract or shown.settled() != @settled() { return false }
+      if @signed.has(side) or @disputes.any(it => it.ending is :open) { return false }
+      @signed.push(side)
+    }
+    :correct(contract) => {
+      standing = @disputes.filter(it => it.ending is not :withdrawn)
+      is_harmless = standing.all(it => it.ask().fits(contract) and contract.zone == @contract.zone)
+      if side is :customer or not is_harmless { return false }
+      if contract != @contract { @signed.clear() }
+      @contract = contract
+    }
+    :attach => @documents += 1
+    :delete => return side is :owner
+      and shown.contract == @contract
+      and @disputes.is_empty()
+      and @signed.is_empty()
+      and @documents == 0
+  }
+
+  true
+}
+
+fn Dispute.take_answer(edit self, side: Side, answer: Answer, contract: Contract) -> Bool {
+  if @ending is not :open { return false }
+  match answer {
+    :accept if side != @offered_by => @ending = :settled
+    :withdraw if side == @raised_by => @ending = :withdrawn
+    :counter(ask) if ask != @ask() and ask.fits(contract) => {
+      @asks.push(ask)
+      @offered_by = side
+    }
+    else => return false
+  }
+
+  true
+}
+
+// ## The server
+
+fn Ask.typed(self) -> Proposal { proposal(@window.from, @window.to, @counts) }
+
+fn Contract.typed(self) -> Details {
+  Details {
+    ..sample_details(),
+    end: wall_time("2027-02-{@end}"),
+    rate: Usd.units(@dollars_an_hour * 24 * 100),
+    zone: @zone,
+  }
+}
+
+fn send(person: TestClient, move: Move, shown: ClaimFile, saved: Contract) {
+  match move {
+    :propose(ask) => person.send(Server.periods.propose(shown.id, :rain, ask.typed()))
+    :answer(which, answer) => {
+      seen = Seen.of(shown.question(shown.periods[Int(which) % shown.periods.size]))
+      person.send(match answer {
+        :accept => Server.periods.accept(seen)
+        :counter(ask) => Server.periods.counter(seen, ask.typed())
+        :withdraw => Server.periods.withdraw(seen)
+      })
+    }
+    :sign => person.send(Server.sign_off.sign(Seen.of(shown.final_account())))
+    :correct(contract) =>
+      _ = person.send(Server.port_calls.correct(shown.id, Edit.of(saved.typed(), contract.typed())))
+    :attach => attach_text(person, shown.id, "It rained.")
+    :delete => person.send(Server.port_calls.delete(shown.id, Seen.of(shown.particulars())))
+  }
+}
+
+fn expect_to_agree(person: TestClient, id: Str, model: Model) {
+  (file, listed) = (file_of(person, id), person.send(Server.port_calls.list()))
+  expect file.charge().units == model.dollars() * 100
+  expect listed.first_where(row => row.id == id)?.charge == file.charge()
+  expect file.periods.map(it => it.version()) == model.disputes.map(it => it.asks.size)
+  expect file.open_periods().size == model.disputes.count(it => it.ending is :open)
+  expect file.documents.size == model.documents
+  expect Side.all.all(side => (file.signature_of(side) is not none) == model.signed.has(side))
+  if file.call.sign_off is some(signed) { expect signed.charge == file.charge() }
+}
+
+// Returns the model as the steps leave it.
+fn play_on_both(steps: [Step]) -> Model {
+  (office, nils, first_id) = sample_port_call()
+  (stranger, atlas) = customer_with(office, "Atlas", "Amir")
+
+  // The stranger's own settled period mustn't find its way into this claim.
+  other_id = office.send(Server.port_calls.add(atlas, sample_details()))
+  send(
+    stranger,
+    :propose(Ask { window: :early, counts: :not_at_all }),
+    file_of(office, other_id),
+    :original,
+  )
+  send(office, :answer(0, :accept), file_of(office, other_id), :original)
+
+  people = [copy office, copy nils, stranger]
+  var now = (Model {}, file_of(office, first_id))
+  var earlier = copy now
+  for Step { by, move, is_behind } in steps {
+    (shown, screen) = if is_behind { copy earlier } else { copy now }
+    if move is :answer(_, _) and shown.disputes.is_empty() { continue }
+
+    var model = copy now.0
+    is_allowed = by.side is some(side) and model.make(side, move, shown)
+    if not is_allowed {
+      expect send(people[Int(by)], move, screen, now.0.contract) fails e
+        and if by is :stranger { e.kind is :not_found } else { e.kind is :invalid | :forbidden }
+    } else if move is :delete {
+      send(office, move, screen, now.0.contract)
+      expect nils.send(Server.port_calls.list()).is_empty()
+      id = office.send(Server.port_calls.add(screen.customer_id, sample_details()))
+      now = (Model {}, file_of(office, id))
+      earlier = now
+    } else {
+      send(people[Int(by)], move, screen, now.0.contract)
+      earlier = replace(edit now, (model, file_of(office, screen.id)))
+    }
+
+    for person in people[..2] { expect_to_agree(person, now.1.id, now.0) }
+  }
+
+  kill()
+  start([])
+  expect file_of(office, now.1.id) == now.1
+  now.0
+}
+
+// Drawn steps seldom close a claim, so these follow them.
+fn closing_steps(periods: Int) -> List<Step> {
+  var steps = List<Step>()
+  for by in [Person.office, :nils] {
+    for which in 0..periods { steps.push(Step { by, move: :answer(u8(which), :accept) }) }
+  }
+
+  steps + [Step { by: :nils, move: :sign }, Step { by: :office, move: :sign }]
+}
+
+test "the server agrees with a plain model, and any claim can be closed" (
+  steps: Steps,
+  too_late: Step,
+) with scenarios {
+  set_time_limit(5m)
+  play(() => {
+    closing = closing_steps(steps.count(step => step.move is :propose(_)))
+    expect play_on_both(steps + closing + [too_late]).signed.size == 2
+  })
+}
