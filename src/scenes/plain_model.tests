@@ -162,7 +162,8 @@ fn send(person: TestClient, move: Move, shown: ClaimFile, saved: Contract) {
 fn expect_to_agree(person: TestClient, id: Str, model: Model) {
   (file, listed) = (file_of(person, id), person.send(Server.port_calls.list()))
   expect file.charge().units == model.dollars() * 100
-  expect listed.first_where(row => row.id == id)?.charge == file.charge()
+  summary = listed.first_where(row => row.id == id) else panic("it's listed")
+  expect summary.charge == file.charge() and (summary.stage is :closed) == (model.signed.size == 2)
   expect file.periods.map(it => it.version()) == model.disputes.map(it => it.asks.size)
   expect file.open_periods().size == model.disputes.count(it => it.ending is :open)
   expect file.documents.size == model.documents
@@ -236,4 +237,23 @@ test "the server agrees with a plain model, and any claim can be closed" (
     closing = closing_steps(steps.count(step => step.move is :propose(_)))
     expect play_on_both(steps + closing + [too_late]).signed.size == 2
   })
+}
+
+// Drawn steps seldom have someone miss just the change that matters.
+test "the server agrees with the model on two moves made from the same screen" with scenarios {
+  set_time_limit(5m)
+  moves: List<Move> = [
+    :answer(0, :accept),
+    :answer(0, :counter(Ask { window: :later, counts: :by_half })),
+    :answer(0, :withdraw),
+    :correct(:dearer),
+    :sign,
+  ]
+  steps = [
+    Step { by: :nils, move: :propose(Ask { window: :early, counts: :not_at_all }) },
+    Step { by: each(Person.office, Person.nils), move: moves[each(0..5)] },
+    Step { by: each(Person.office, Person.nils), move: moves[each(0..5)], is_behind: true },
+  ]
+
+  play(() => { _ = play_on_both(steps) })
 }
