@@ -74,6 +74,11 @@ fn corrected(minutes: Int) -> PortCall {
 test "every correction stays on the record" {
   expect broken_rule(sample_state(), "eleni", db => put_call(edit db, sample_call(minutes: 900)))
     == "every correction stays on the record"
+
+  var before = sample_state()
+  put_call(edit before, corrected(900))
+  expect broken_rule(before, "eleni", db => put_call(edit db, sample_call(minutes: 900)))
+    == "every correction stays on the record"
 }
 
 test "only the office enters or corrects a port call" {
@@ -81,6 +86,12 @@ test "only the office enters or corrects a port call" {
 
   shorter = sample_call(signed(each("nils", "eleni"), :owner), minutes: 900)
   expect broken_rule(sample_state(), "nils", db => put_call(edit db, shorter))
+    == "only the office enters or corrects a port call"
+}
+
+test "nobody else enters a new port call, and the office enters none in another's name" {
+  (user_id, named) = each(("nils", "nils"), ("eleni", "yannis"))
+  expect broken_rule(State {}, user_id, db => put_call(edit db, sample_call(signed(named, :owner))))
     == "only the office enters or corrects a port call"
 }
 
@@ -119,6 +130,10 @@ fn accepted_by(person_id: Str, side: Side, period: Period = rain()) -> Period {
   Period { ..period, outcome: :settled(signed(person_id, side)) }
 }
 
+fn withdrawn_rain() -> Period {
+  Period { ..rain(), outcome: :withdrawn(signed("nils", :customer)) }
+}
+
 test "only a port call's two sides change its periods" {
   expect rule_against("nils", none, rain()) is none
   expect rule_against("amir", none, rain(signed("amir", :customer)))
@@ -126,11 +141,7 @@ test "only a port call's two sides change its periods" {
 }
 
 test "a settled or withdrawn period is locked" {
-  ended = each(accepted_by("eleni", :owner), Period {
-    ..rain(),
-    outcome: :withdrawn(signed("nils", :customer)),
-  })
-
+  ended = each(accepted_by("eleni", :owner), withdrawn_rain())
   expect rule_against(each("eleni", "nils"), ended, each(some(rain()), none))
     == "a settled or withdrawn period is locked"
 }
@@ -149,6 +160,14 @@ test "no offer is forged or erased" {
   expect rule_against("eleni", rain(), Period { ..countered, cause: :strike }) == rule
   expect rule_against("eleni", rain(), none) == rule
   expect rule_against("eleni", none, rain(signed("eleni", :customer))) == rule
+
+  // Nora is on Nils's side, but can't use his name.
+  expect rule_against("nora", none, rain()) == rule
+
+  // Nor can a period's past be made up, whether it's new or not.
+  made_up =
+    each(Period { ..rain(), earlier: [countered.offer] }, Period { ..rain(), raised_by: :owner })
+  expect rule_against("nils", each(some(rain()), none), made_up) == rule
 }
 
 test "both sides accept the same version" {
@@ -193,15 +212,21 @@ test "a port call can't be shortened or deleted from under a period" {
   expect broken_rule(before, "eleni", db => put_call(edit db, corrected(100))) is none
   expect broken_rule(before, "eleni", db => put_call(edit db, corrected(99))) == rule
   expect broken_rule(before, "eleni", db => db.port_calls.remove("call")) == rule
+
+  var starts_later = corrected(1_000)
+  starts_later.entry.particulars.terms.stay.from = 1
+  expect broken_rule(before, "eleni", db => put_call(edit db, starts_later)) == rule
+
+  put_period(edit before, withdrawn_rain())
+  expect broken_rule(before, "eleni", db => put_call(edit db, starts_later)) is none
 }
 
 test "the time zone is fixed under an open or settled period" {
   rule: Text = "the time zone is fixed under an open or settled period"
-  dropped = Period { ..rain(), outcome: :withdrawn(signed("nils", :customer)) }
   (period, expected) = each<(Period?, Text?)>(
     (accepted_by("eleni", :owner), rule),
     (rain(), rule),
-    (dropped, none),
+    (withdrawn_rain(), none),
     (none, none),
   )
 
@@ -240,6 +265,11 @@ test "both sides sign the same charge" {
 
   forged = each(owners_signature, both_signatures)
   expect broken_rule(sample_state(), "nils", db => put_sign_off(edit db, forged)) == rule
+  expect broken_rule(State {}, "eleni", db => put_sign_off(edit db, forged)) == rule
+
+  by_nils = SignOff { charge: 400, first: signed("nils", :customer) }
+  one_sided = SignOff { ..by_nils, second: signed("nora", :customer) }
+  expect broken_rule(state_with(by_nils), "nora", db => put_sign_off(edit db, one_sided)) == rule
 }
 
 test "only a correction or a new period cancels a signature" {
@@ -293,6 +323,9 @@ test "documents are only added, to an open claim" {
   var attached = sample_state()
   attached.documents.put(("call", 1), paper)
   expect broken_rule(attached, "nils", db => db.documents.remove(("call", 1))) == rule
+
+  another = Private("nordgrain", Document { ..inside(paper), by: signed("nora", :customer) })
+  expect broken_rule(attached, "nora", db => db.documents.put(("call", 1), another)) == rule
 }
 
 // ## Deleting
@@ -317,6 +350,19 @@ test "periods and documents are filed under their port call's customer" {
   (period, paper) = (Private("atlas", rain()), sample_paper(customer_id: "atlas"))
   expect broken_rule(sample_state(), "nils", db => db.periods.put(("call", 1), period)) == rule
   expect broken_rule(sample_state(), "nils", db => db.documents.put(("call", 1), paper)) == rule
+}
+
+// Other rules refuse these changes first, so this asks the invariant itself.
+test "a port call that's moved or deleted would leave its period misfiled" {
+  var before = sample_state()
+  put_period(edit before, withdrawn_rain())
+  var after = copy before
+  after.port_calls.remove("call")
+  if each(false, true) {
+    after.port_calls.put("call", Private("atlas", sample_call()))
+  }
+
+  expect not rows_go_with_their_port_calls(before, after)
 }
 
 test "periods and documents are filed under their own numbers" {
