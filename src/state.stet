@@ -179,7 +179,6 @@ pub State is saved_state.Stored {
     )
     proved require kept_documents
 
-    tx.guard_rule("only the final charge is signed", signed_charges_are_final(before, after))
     tx.guard_rule(
       "every period lies within the time in port",
       periods_fit_their_stays(before, after),
@@ -194,8 +193,7 @@ pub State is saved_state.Stored {
     zones_are_kept = periods_keep_their_zones(before, after)
     tx.guard_rule("the time zone is fixed under an open or settled period", zones_are_kept)
 
-    // A mutation can only keep these if it's shown every period, so their proofs rest on the
-    // filing.
+    // A correction can only keep that if it's shown every period, so the proof rests on the filing.
     if not tx.skips_proof {
       proved require if before.is_well_filed() { zones_are_kept }
     }
@@ -220,6 +218,10 @@ pub State is saved_state.Stored {
     proved require kept_companies
 
     proved require if before.is_well_filed() and checks.have_passed() { after.is_well_filed() }
+
+    // The page works out even a closed claim's charge afresh, so a release that would get another
+    // figure for one mustn't start.
+    checks.guard_rule("only the final charge is signed", signed_charges_are_final(before, after))
   }
 }
 
