@@ -101,6 +101,8 @@ fn rows_under<T: store.Row + Copy + Owned>(
 }
 
 spec fn are_attached(db: State, call_id: Str, listed: [Attachment]) -> Bool {
+  opaque
+
   are_its_own = every it in listed {
     any number: Int {
       db.document_at(call_id, number) is some(saved) and attachment(saved) == it

@@ -45,6 +45,8 @@ pub spec fn State.document_at(self, call_id: Str, number: Int) -> Document? {
 
 // Whether these are all of a port call's periods, and only its own.
 pub spec fn State.has_just(self, call_id: Str, periods: [Period]) -> Bool {
+  opaque
+
   are_its_own = every period in periods {
     any number: Int { @period_at(call_id, number) == period }
   }

@@ -66,6 +66,7 @@ fn periods_fit_their_stays(before: State, after: State) -> Bool {
 fn periods_keep_their_zones(before: State, after: State) -> Bool {
   after.port_calls.all_changes(before.port_calls, (id, earlier, later) => {
     (was, now) = (inside(earlier else return true), inside(later else return true))
+    if now.entry == was.entry { return true }
     now.entry.particulars.terms.zone == was.entry.particulars.terms.zone
       or before.has_only_withdrawn(id)
   })
