@@ -6,8 +6,9 @@ Each has the answer that the app uses until you say otherwise.
 1. **Is the rate per day, and in dollars?** It's taken as US dollars a day, pro rata, as charter parties usually quote it.
 2. **Does "once on demurrage, always on demurrage" apply?** It isn't applied. A settled period counts as agreed even after the allowed hours have run out. Under such a contract, counter that the period counts in full.
 3. **May the terms be corrected after a period is settled?** Yes, until both sides have signed off, since a mistyped rate would otherwise stand for ever. A settled period keeps its times and how it counts, but what it saves follows the new terms. Both sides see every correction.
-4. **What is a dispute worth?** The most that it could take off today's charge, on either side's latest offer. Each offer's own worth is shown too, with the gap between them.
+4. **What is a dispute worth?** The most that it could take off today's charge, on either side's latest offer. Each offer's own worth is shown too, with the gap between them. The total at stake doesn't try every mix of the two sides' offers, so where disputes overlap, making an earlier offer again can raise it.
 5. **Who vouches for a customer's people?** The office invites them, so it could invite an address of its own. To let the customer notice, each port call lists the names and addresses of everyone who can act for them.
+6. **Should a canceled signature stay on the record?** It doesn't. So if a customer has signed a port call that has no periods or documents, the office can correct it, which cancels the signature, and then delete it.
 
 ## Who may see and do what
 - **The office** (staff and admins) acts for the shipowner. It sees every port call, adds customers, invites their people, and enters, corrects and deletes port calls. Admins also choose who is in the office.
@@ -23,9 +24,12 @@ Each has the answer that the app uses until you say otherwise.
 5. A settled period is locked. Nobody can change or remove it, not even an admin.
 6. Nobody makes an offer, accepts one or signs in someone else's name, or for the other side. No offer is ever erased.
 7. Customers see and act on only their own port calls, and a port call never moves to another customer.
-8. Only the office enters or corrects a port call.
+8. Only the office enters, corrects or deletes a port call. One that has a period, a document or a signature can't be deleted.
 9. Every open or settled period lies within the time in port.
 10. A claim is closed only when both sides sign off the same charge with no period open. After that, nothing on it changes.
+11. Both sides see the same charge. Every period and document is filed under the same customer as its port call.
+12. An answer or a signature is refused if the offer or the terms have changed since the person saw them.
+13. The time zone can't be corrected while a period is open or settled, since that would change the times that it shows.
 
 ## Other rules that a user would notice
 - Times are the port's local time, to the minute, and the minutes counted are those that really passed, even if the clocks changed. A time that the clocks skipped is refused, and one that they showed twice means the first.
@@ -34,11 +38,8 @@ Each has the answer that the app uses until you say otherwise.
 - A new period counts by half or not at all. A counter-offer may also say "in full", which is how to turn one down.
 - A side may revise its own offer while it waits for an answer. An offer has to differ from the one on the table in its times or in how it counts.
 - Only the side that raised a period can withdraw it, and only while it's open. It stays on the record.
-- An answer or a signature is refused if the offer or the terms have changed since the person saw them.
 - Open periods can overlap, or together use up the whole charge, so what's at stake in all may differ from the sum of each. It's what they would take off with each at its larger offer, or with each as it's on the table if that's more. So only a new offer or a correction can take the charge below "Could fall to".
 - A new period or a correction cancels a signature that's waiting for the other side's, which then leaves the history too. Nobody can sign off before loading has ended.
-- The time zone can't be corrected while a period is open or settled, since that would change the times that it shows.
-- A port call can be deleted only while it has no periods, documents or signature.
 - A person acts for one customer or for the office, and can't be moved between them. Disable them, and invite another address.
 - No two customers share a name. Renaming one shows on all its port calls, even closed ones.
 - A document can't be removed once it's attached.

@@ -7,23 +7,31 @@ A shared timeline on which a shipowner and a cargo customer agree the demurrage 
 Open http://127.0.0.1:8081 and sign in. Add a customer, invite one of its people, and enter a port call. With no mail settings, `stet run` prints each invitation's link. It needs Node 22.15 or later. Admins can demote or disable each other. Nobody is mailed about an offer, so look for "Your turn" in the list.
 
 ## What's proved
-`stet prove` shows these for every input:
+The proofs are about calls that return, and take Stet's store and sign-in on trust. `stet prove` shows these of the figures, for every input:
 - The time sheet covers every minute in port exactly once, at the lowest rate of the periods that it's given.
-- The charge for a set of periods is the daily rate for the counted time beyond the allowed hours, to the nearest cent. It's never negative, and more periods never raise it.
-- The list of settled periods has all the settled ones, and no others.
-- What an offer would save is between nothing and the whole charge. The exact figure is only tested.
-- A customer's saved port calls, periods and documents can be opened only for the office or for that customer's people. That each is filed under the right customer is only tested.
+- A claim's charge is the daily rate for the counted time beyond the allowed hours, to the nearest cent, under its latest terms and its settled periods alone. It's never negative, and settling a period never raises it.
+- An offer saves exactly what settling it would take off the charge. A dispute is worth the larger saving of the two sides' latest offers, and the gap is their difference.
+- What's at stake in all is as NOTES.md defines it. It's no more than the charge, and no less than any one dispute's worth, or than accepting every offer on the table would take off.
 
-It shows these of every mutation, and the server checks them again at each save:
-- A period is settled only when someone else, on the other side, accepts the offer that's on the table. After that it never changes. That this offer is still the one on their screen is only tested.
+It shows these of the queries and mutations that they name. One that's added later needs claims of its own.
+- The office and a customer's people get that customer's port calls and documents, and anyone else is refused. The list has just those port calls, each with the same charge and stake as when it's opened.
+- A port call comes with its saved terms, all of its own periods and documents, and no others. So both sides get the same charge.
+- Adding, changing or deleting another customer's port call makes no difference to the reply when a customer asks for one, even to a refusal. The same for its periods and documents, and for other replies, is only tested.
+- An answer goes through only if the version and the terms on the screen that sent it are still the saved ones. Accepting settles that very offer, and an up-to-date acceptance from someone on the other side is never refused.
+- A signature goes under the particulars and the charge on the screen that sent it. For the second signature, that the charge is the same is checked on every call.
+
+It shows these of every mutation, even one that's added later, and the server checks them again at each save:
+- A period is settled only when someone else, on the other side, accepts the offer that's on the table. After that it never changes, and nor does the time zone that it's shown in.
 - Only a port call's two sides change its periods. No offer is erased or made in another's name, and a side withdraws only what it raised.
-- Only the office manages customers, or enters and corrects port calls. A correction keeps the earlier entry, and never changes the customer.
-- A claim closes only when both sides sign the same charge under the same terms. Neither it nor its periods change after that.
+- Periods and documents are filed under their port call's customer. Neither a port call nor a person is moved to another customer.
+- Only the office manages customers, or enters, corrects and deletes port calls. A correction keeps the earlier entry. A port call that has a period, a document or a signature isn't deleted.
+- Documents are only added, in the sender's name, and only to an open claim.
+- A claim closes only when both sides sign the same charge under the same terms. Neither it nor its periods change after that. Before that, only a correction or a new period cancels a signature.
 
 ## What's only checked or tested
-Checked at each save, and not proved: periods lie within the stay; a signed charge is the true one, with nothing open; and documents are only added, and only to an open claim.
+Checked at each save, and not proved: periods lie within the stay, and a signed charge is the true one, with nothing open. A new release checks the filing and the signed charges of the saved rows too, and doesn't start if one is wrong.
 
-`stet test` covers the rest. That includes turning port time into minutes, that the charge shown is worked out from the settled periods, each dispute's worth, who may delete a port call, and that no reply tells one customer about another. Nothing about the page is proved. The tests in src/scenes/ read back its figures and its timeline, and others try races, stale screens, lost replies and crashes.
+`stet test` covers the rest. That includes turning port time into minutes, that an offer is saved as it was typed, that fair requests of the other kinds go through, when demurrage starts, the limits, and that no reply tells one customer about another. The figures and the whole server are each compared with a plain model, on drawn negotiations. Nothing about the page is proved, not even that it shows these figures or sends back the version that it showed. The tests in src/scenes/ read back its figures and its timeline, and others try races, stale screens, lost replies and crashes.
 
 ## The code
 - share/ has the counting (laytime.stet), the money (terms.stet and stakes.stet) and the negotiation (period.stet). The server and the page both use it.
