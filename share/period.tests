@@ -73,3 +73,12 @@ test "the hundredth offer is the last, and can still be accepted" {
   expect period.counter(offer_by(:owner, 100, 200, :by_half), sample_stay) fails Refusal.too_many
   period.accept(signed_for(:customer))
 }
+
+test "a side that keeps revising its own offer can still be countered" {
+  var period = rain()
+  for to in 101..200 {
+    _ = period.counter(offer_by(:customer, 100, to, :not_at_all), sample_stay) catch _ { break }
+  }
+
+  period.counter(offer_by(:owner, 100, 200, :in_full), sample_stay)
+}
