@@ -81,6 +81,13 @@ pub fn Period.check_is_open(self) {
 
 // A side may also replace its own offer, as when it has mistyped a time.
 pub fn Period.counter(edit self, offer: Offer, stay: Span) {
+  // However many offers the other side has made, this side has fifty of its own.
+  spec made = (old @earlier + [old @offer]).count(it => it.by.side == offer.by.side)
+  spec is_in_port = stay.from <= offer.stretch.span.from and offer.stretch.span.to <= stay.to
+  claim if old @outcome is :open and is_in_port and offer.stretch != old @offer.stretch {
+    made >= 50 or succeeds
+  }
+
   @check_is_open()
   if not stay.contains(offer.stretch.span) { fail Refusal.outside_stay }
   if offer.stretch == @offer.stretch { fail Refusal.same_offer }
