@@ -43,4 +43,4 @@ Each has the answer that the app uses until you say otherwise.
 - A person acts for one customer or for the office, and can't be moved between them. Disable them, and invite another address.
 - No two customers share a name. Renaming one shows on all its port calls, even closed ones.
 - A document can't be removed once it's attached.
-- Limits: the years 2000 to 2098, a stay of 366 days, $1,000,000 a day, 100 periods and 50 documents from each side on a port call, 100 offers on a period, and 10 MB for a document.
+- Limits: the years 2000 to 2098, a stay of 366 days, $1,000,000 a day, 100 periods and 50 documents from each side on a port call, 50 offers from each side on a period, and 10 MB for a document.

@@ -35,7 +35,8 @@ pub data Period {
 
 pub Period is Json
 
-const max_offers = 100
+// Each side has its own limit, so that neither can use up the other's.
+const max_offers_per_side = 50
 
 pub table Refusal | message: Str {
   locked          | "That period is settled, so it's locked."
@@ -45,7 +46,7 @@ pub table Refusal | message: Str {
   same_offer      | "That's the offer on the table. Change its times or how it counts."
   own_offer       | "That's your own side's offer. Only the other side can accept it."
   not_raised      | "Only the side that raised a period can withdraw it."
-  too_many        | "That period has had all the offers that it can. Accept it or have it withdrawn."
+  too_many        | "Your side has made all the offers that it can on that period."
 }
 
 pub fn Period.title(self) -> Text { "#{@number} {@cause.title}" }
@@ -91,7 +92,10 @@ pub fn Period.counter(edit self, offer: Offer, stay: Span) {
   @check_is_open()
   if not stay.contains(offer.stretch.span) { fail Refusal.outside_stay }
   if offer.stretch == @offer.stretch { fail Refusal.same_offer }
-  if @version() >= max_offers { fail Refusal.too_many }
+  if @offers().count(it => it.by.side == offer.by.side) >= max_offers_per_side {
+    fail Refusal.too_many
+  }
+
   @earlier.push(@offer)
   @offer = offer
 }

@@ -64,9 +64,9 @@ test "countering a period doesn't let a side withdraw it" {
   expect period.outcome is :withdrawn(_)
 }
 
-test "the hundredth offer is the last, and can still be accepted" {
+test "a side's fiftieth offer is its last, and can still be accepted" {
   var period = rain()
-  for to in 101..200 {
+  for to in 101..=150 {
     period.counter(offer_by(:owner, 100, to, :by_half), sample_stay)
   }
 
@@ -80,5 +80,5 @@ test "a side that keeps revising its own offer can still be countered" {
     _ = period.counter(offer_by(:customer, 100, to, :not_at_all), sample_stay) catch _ { break }
   }
 
-  period.counter(offer_by(:owner, 100, 200, :in_full), sample_stay)
+  expect period.counter(offer_by(:owner, 100, 200, :in_full), sample_stay) succeeds
 }
