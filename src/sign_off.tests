@@ -63,6 +63,16 @@ test "a correction cancels a signature, and nobody signs before loading ends" wi
   })
 }
 
+test "a port call that has been signed can't be deleted, even after a correction" with scenarios {
+  play(() => {
+    (office, nils, id) = sample_port_call()
+    sign_as(nils, id)
+    correct_to(office, id, Details { ..sample_details(), rate: 36_000 })
+    deleting = Server.port_calls.delete(id, Seen.of(file_of(office, id).particulars()))
+    expect office.send(deleting) fails e and e.message.contains("stay on the record")
+  })
+}
+
 test "a last signature and a new period race, and exactly one wins" with scenarios {
   play(() => {
     (office, nils, id) = sample_port_call()

@@ -3,7 +3,7 @@ import test_tabs { css }
 import server/scenarios { wait }
 import ../main { play }
 import ../periods { as_seen, proposal, sample_dispute, ten_hours }
-import ../port_calls { Details, correct_to, sample_details }
+import ../port_calls { Details, correct_to, sample_details, sample_port_call }
 import ../sign_off { sign_as }
 
 test "the statement accounts for every minute, and leaves out open periods"
@@ -69,5 +69,21 @@ test "the customer sees every move and correction, and who acts for them"
 
     tab.click(css("a.lane"))
     expect tab.is_visible(css("#period-1"))
+  })
+}
+
+test "a canceled signature stays in the history" with scenarios, test_tabs {
+  play(() => {
+    (office, nils, id) = sample_port_call()
+    sign_as(office, id)
+    nils.send(Server.periods.propose(id, :rain, ten_hours(:by_half)))
+
+    tab = nils.open_tab("/port-calls/{id}")
+    tab.click("History")
+    expect tab.texts(css(".what"))[1..]
+      == ["Admin signed off $48,000.00.", "Admin entered the port call."]
+    expect tab.texts(css(".history .note"))
+      == ["A new period or a correction has since canceled this signature."]
+    expect tab.texts(css(".signatures small")) == ["Not signed", "Not signed"]
   })
 }
