@@ -14,7 +14,13 @@ pub data Entry { particulars: Particulars, by: Signature }
 // The signatures under the final charge. The second one closes the claim.
 pub data SignOff { charge: Usd, first: Signature, second: Signature? = none }
 
-// `earlier` has the entries that have since been corrected, oldest first.
-pub data PortCall { entry: Entry, earlier: List<Entry> = [], sign_off: SignOff? = none }
+// `earlier` has the entries that have since been corrected, and `canceled` the signatures that a
+// correction or a new period overtook. Both are oldest first.
+pub data PortCall {
+  entry: Entry,
+  earlier: List<Entry> = [],
+  sign_off: SignOff? = none,
+  canceled: List<SignOff> = [],
+}
 
 pub PortCall is Json

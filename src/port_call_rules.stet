@@ -28,7 +28,8 @@ fn office_deletes_untouched(before: State, after: State, tx: Tx) -> Bool {
   after.port_calls.all_changes(before.port_calls, (id, earlier, later) => {
     if later is not none { return true }
     was = inside(earlier else return true)
-    is_office(tx) and was.sign_off is none and before.has_nothing_under(id)
+    was_never_signed = was.sign_off is none and was.canceled.is_empty()
+    is_office(tx) and was_never_signed and before.has_nothing_under(id)
   })
 }
 
@@ -62,7 +63,20 @@ fn both_sides_sign(before: State, after: State, tx: Tx) -> Bool {
   })
 }
 
-// Otherwise a signature could be dropped quietly, and the port call then deleted as untouched.
+// A signature that stops standing is listed as canceled, and that list changes in no other way.
+fn canceled_signatures_are_kept(before: State, after: State) -> Bool {
+  after.port_calls.all_changes(before.port_calls, (_, earlier, later) => {
+    now = inside(later else return true)
+    was = inside(earlier else return now.canceled.is_empty())
+    if was.sign_off is some(signed) and now.sign_off?.first != signed.first {
+      now.canceled == was.canceled + [signed]
+    } else {
+      now.canceled == was.canceled
+    }
+  })
+}
+
+// Nobody can take a signature back while the claim stands as it was signed.
 fn signatures_stay(before: State, after: State) -> Bool {
   after.port_calls.all_changes(before.port_calls, (id, earlier, later) => {
     (was, now) = (inside(earlier else return true), inside(later else return true))

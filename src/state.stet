@@ -173,6 +173,12 @@ pub State is saved_state.Stored {
     )
     proved require kept_signatures
 
+    kept_canceled = tx.keeps_rule(
+      "every canceled signature stays on the record",
+      canceled_signatures_are_kept(before, after),
+    )
+    proved require kept_canceled
+
     kept_documents = tx.keeps_rule(
       "documents are only added, to an open claim",
       documents_are_added(before, after, tx),

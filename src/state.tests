@@ -278,11 +278,32 @@ test "only a correction or a new period cancels a signature" {
   expect broken_rule(begun, "nils", db => put_sign_off(edit db, instead))
     == "only a correction or a new period cancels a signature"
 
-  expect broken_rule(begun, "eleni", db => put_call(edit db, corrected(900))) is none
+  overtaken = PortCall { ..corrected(900), canceled: [owners_signature] }
+  expect broken_rule(begun, "eleni", db => put_call(edit db, overtaken)) is none
   expect broken_rule(begun, "nils", db => {
-    put_sign_off(edit db, none)
+    put_call(edit db, once_signed())
     put_period(edit db, rain())
   }) is none
+}
+
+fn once_signed() -> PortCall { PortCall { ..sample_call(), canceled: [owners_signature] } }
+
+test "every canceled signature stays on the record" {
+  rule = "every canceled signature stays on the record"
+  begun = state_with(owners_signature)
+  for canceled in [List<SignOff>(), [SignOff { ..owners_signature, charge: 1 }]] {
+    overtaken = PortCall { ..corrected(900), canceled }
+    expect broken_rule(begun, "eleni", db => put_call(edit db, overtaken)) == rule
+  }
+
+  var later = sample_state()
+  put_call(edit later, once_signed())
+  expect broken_rule(later, "eleni", db => put_call(edit db, sample_call())) == rule
+
+  // Nor can one be made up, whether the port call is new or not.
+  for before in [State {}, sample_state()] {
+    expect broken_rule(before, "eleni", db => put_call(edit db, once_signed())) == rule
+  }
 }
 
 test "a closed claim never changes, and nor do its periods" {
@@ -336,9 +357,10 @@ test "only the office deletes a port call, and only an untouched one" {
   expect broken_rule(sample_state(), each("nils", "amir"), db => db.port_calls.remove("call"))
     == rule
 
-  var attached = sample_state()
+  var attached = sample_state(), overtaken = sample_state()
   attached.documents.put(("call", 1), sample_paper())
-  for touched in [attached, state_with(owners_signature)] {
+  put_call(edit overtaken, once_signed())
+  for touched in [attached, overtaken, state_with(owners_signature)] {
     expect broken_rule(touched, "eleni", db => db.port_calls.remove("call")) == rule
   }
 }
