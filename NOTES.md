@@ -8,7 +8,7 @@ Each has the answer that the app uses until you say otherwise.
 3. **May the terms be corrected after a period is settled?** Yes, until both sides have signed off, since a mistyped rate would otherwise stand for ever. A settled period keeps its times and how it counts, but what it saves follows the new terms. Both sides see every correction.
 4. **What is a dispute worth?** The most that it could take off today's charge, on either side's latest offer. Each offer's own worth is shown too, with the gap between them. The total at stake doesn't try every mix of the two sides' offers, so where disputes overlap, making an earlier offer again can raise it.
 5. **Who vouches for a customer's people?** The office invites them, so it could invite an address of its own. To let the customer notice, each port call lists the names and addresses of everyone who can act for them.
-6. **Should a canceled signature stay on the record?** It doesn't. So if a customer has signed a port call that has no periods or documents, the office can correct it, which cancels the signature, and then delete it.
+6. **What if a port call is shared with the wrong customer?** The office can delete it only until someone proposes a period, attaches a document or signs. After that it stays, and that customer goes on seeing it. The alternative is a way for the office to void one, with a record that it did.
 
 ## Who may see and do what
 - **The office** (staff and admins) acts for the shipowner. It sees every port call, adds customers, invites their people, and enters, corrects and deletes port calls. Admins also choose who is in the office.
@@ -22,9 +22,9 @@ Each has the answer that the app uses until you say otherwise.
 3. Only settled periods change the charge, and settling one never raises it. The charge is never below zero.
 4. A period is settled only when both sides accept the same version. Making an offer is accepting it, so it takes someone else, on the other side, to settle it.
 5. A settled period is locked. Nobody can change or remove it, not even an admin.
-6. Nobody makes an offer, accepts one or signs in someone else's name, or for the other side. No offer is ever erased.
+6. Nobody makes an offer, accepts one or signs in someone else's name, or for the other side. No offer or signature is ever erased.
 7. Customers see and act on only their own port calls, and a port call never moves to another customer.
-8. Only the office enters, corrects or deletes a port call. One that has a period, a document or a signature can't be deleted.
+8. Only the office enters, corrects or deletes a port call. One that has a period, a document or a signature, even a canceled one, can't be deleted.
 9. Every open or settled period lies within the time in port.
 10. A claim is closed only when both sides sign off the same charge with no period open. After that, nothing on it changes.
 11. Both sides see the same charge. Every period and document is filed under the same customer as its port call.
@@ -39,7 +39,7 @@ Each has the answer that the app uses until you say otherwise.
 - A side may revise its own offer while it waits for an answer. An offer has to differ from the one on the table in its times or in how it counts.
 - Only the side that raised a period can withdraw it, and only while it's open. It stays on the record.
 - Open periods can overlap, or together use up the whole charge, so what's at stake in all may differ from the sum of each. It's what they would take off with each at its larger offer, or with each as it's on the table if that's more. So only a new offer or a correction can take the charge below "Could fall to".
-- A new period or a correction cancels a signature that's waiting for the other side's, which then leaves the history too. Nobody can sign off before loading has ended.
+- A new period or a correction cancels a signature that's waiting for the other side's, which stays in the history, marked as canceled. Nobody can sign off before loading has ended.
 - A person acts for one customer or for the office, and can't be moved between them. Disable them, and invite another address.
 - No two customers share a name. Renaming one shows on all its port calls, even closed ones.
 - A document can't be removed once it's attached.

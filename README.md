@@ -24,9 +24,9 @@ It shows these of every mutation, even one that's added later, and the server ch
 - A period is settled only when someone else, on the other side, accepts the offer that's on the table. After that it never changes, and nor does the time zone that it's shown in.
 - Only a port call's two sides change its periods. No offer is erased or made in another's name, and a side withdraws only what it raised.
 - Periods and documents are filed under their port call's customer. Neither a port call nor a person is moved to another customer.
-- Only the office manages customers, or enters, corrects and deletes port calls. A correction keeps the earlier entry. A port call that has a period, a document or a signature isn't deleted.
+- Only the office manages customers, or enters, corrects and deletes port calls. A correction keeps the earlier entry. A port call that has a period, a document or a signature, even a canceled one, isn't deleted.
 - Documents are only added, in the sender's name, and only to an open claim.
-- A claim closes only when both sides sign the same charge under the same terms. Neither it nor its periods change after that. Before that, only a correction or a new period cancels a signature.
+- A claim closes only when both sides sign the same charge under the same terms. Neither it nor its periods change after that. Before that, only a correction or a new period cancels a signature, which then stays on the record.
 
 ## What's only checked or tested
 Checked at each save, and not proved: periods lie within the stay, and a signed charge is the true one, with nothing open. A new release checks the filing and the signed charges of the saved rows too, and doesn't start if one is wrong.

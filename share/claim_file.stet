@@ -69,7 +69,8 @@ pub proof fn charge_never_rises(earlier: ClaimFile, later: ClaimFile) {
 
 // Whether it can be deleted without losing anything that either side has put on the record.
 pub fn ClaimFile.is_untouched(self) -> Bool {
-  @periods.is_empty() and @documents.is_empty() and @call.sign_off is none
+  was_never_signed = @call.sign_off is none and @call.canceled.is_empty()
+  @periods.is_empty() and @documents.is_empty() and was_never_signed
 }
 
 pub fn ClaimFile.is_closed(self) -> Bool { @call.sign_off?.second is not none }

@@ -151,6 +151,7 @@ fn corrected(file: ClaimFile, change: Edit<Details>, by: Signature) -> PortCall 
     identical(result.entry.by, by)
       and result.entry.particulars != file.particulars()
       and result.sign_off is none
+      and result.canceled == file.call.with_signature_canceled().canceled
       and result.earlier == file.call.earlier + [file.call.entry]
       and suit_periods(file, result.entry.particulars.terms)
   }
@@ -159,9 +160,9 @@ fn corrected(file: ClaimFile, change: Edit<Details>, by: Signature) -> PortCall 
   if particulars == file.particulars() { return file.call }
   check_periods_fit(file, particulars.terms)
   PortCall {
+    ..file.call.with_signature_canceled(),
     entry: Entry { particulars, by },
     earlier: file.call.earlier + [file.call.entry],
-    sign_off: none,
   }
 }
 

@@ -69,5 +69,5 @@ pub fn check_is_not_closed(file: ClaimFile) {
 pub fn cancel(edit db: State, file: ClaimFile) {
   check_is_not_closed(file)
   if file.call.sign_off is none { return }
-  db.port_calls.put(file.id, Private(file.customer_id, PortCall { ..file.call, sign_off: none }))
+  db.port_calls.put(file.id, Private(file.customer_id, file.call.with_signature_canceled()))
 }

@@ -69,9 +69,15 @@ fn moves(period: Period, clock: PortClock) -> List<Happening> {
 }
 
 fn signatures(call: PortCall) -> List<Happening> {
-  signed = call.sign_off else return []
+  var found = call.canceled.map(signed => Happening {
+    by: signed.first,
+    what: "signed off {dollars(signed.charge)}",
+    note: "A new period or a correction has since canceled this signature.",
+  })
+
+  signed = call.sign_off else return found
   what: Text = "signed off {dollars(signed.charge)}"
-  var found: List<Happening> = [Happening { by: signed.first, what }]
+  found.push(Happening { by: signed.first, what })
   if signed.second is some(by) {
     found.push(Happening { by, what: "{what}, which closed the claim" })
   }

@@ -51,6 +51,7 @@ data Model {
   contract: Contract = :original,
   disputes: List<Dispute> = [],
   signed: List<Side> = [],
+  times_signed: Int = 0,
   documents: Int = 0,
 }
 
@@ -93,6 +94,7 @@ fn Model.make(edit self, side: Side, move: Move, shown: Model) -> Bool {
       if shown.contract != @contract or shown.settled() != @settled() { return false }
       if @signed.has(side) or @disputes.any(it => it.ending is :open) { return false }
       @signed.push(side)
+      @times_signed += 1
     }
     :correct(contract) => {
       standing = @disputes.filter(it => it.ending is not :withdrawn)
@@ -105,7 +107,7 @@ fn Model.make(edit self, side: Side, move: Move, shown: Model) -> Bool {
     :delete => return side is :owner
       and shown.contract == @contract
       and @disputes.is_empty()
-      and @signed.is_empty()
+      and @times_signed == 0
       and @documents == 0
   }
 
@@ -168,6 +170,7 @@ fn expect_to_agree(person: TestClient, id: Str, model: Model) {
   expect file.open_periods().size == model.disputes.count(it => it.ending is :open)
   expect file.documents.size == model.documents
   expect Side.all.all(side => (file.signature_of(side) is not none) == model.signed.has(side))
+  expect file.call.canceled.size == model.times_signed - model.signed.size
   if file.call.sign_off is some(signed) { expect signed.charge == file.charge() }
 }
 
