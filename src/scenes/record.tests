@@ -87,3 +87,17 @@ test "a canceled signature stays in the history" with scenarios, test_tabs {
     expect tab.texts(css(".signatures small")) == ["Not signed", "Not signed"]
   })
 }
+
+test "a withdrawn period keeps its times when the time zone is corrected"
+    with scenarios, test_tabs {
+  play(() => {
+    (office, nils, id) = sample_dispute()
+    nils.send(Server.periods.withdraw(as_seen(nils, id)))
+    correct_to(office, id, Details { ..sample_details(), zone: "Asia/Tokyo" })
+
+    tab = nils.open_tab("/port-calls/{id}")
+    expect tab.has_text(css("#period-1"), "Tue 2 Feb 08:00 – 18:00")
+    tab.click("History")
+    expect tab.has_text(css(".history"), "proposed #1 Rain: Tue 2 Feb 08:00 – 18:00")
+  })
+}
