@@ -1,9 +1,12 @@
 // What's kept for later: the statement, and the history.
+import calls { Edit }
 import test_tabs { css }
-import server/scenarios { wait }
+import server/scenarios { TestClient, wait }
+import ../account
+import ../documents { attach_text }
 import ../main { play }
 import ../periods { as_seen, proposal, sample_dispute, ten_hours }
-import ../port_calls { Details, correct_to, sample_details, sample_port_call }
+import ../port_calls { Details, correct_to, file_of, sample_details, sample_port_call }
 import ../sign_off { sign_as }
 
 test "the statement accounts for every minute, and leaves out open periods"
@@ -99,5 +102,57 @@ test "a withdrawn period keeps its times when the time zone is corrected"
     expect tab.has_text(css("#period-1"), "Tue 2 Feb 08:00 – 18:00")
     tab.click("History")
     expect tab.has_text(css(".history"), "proposed #1 Rain: Tue 2 Feb 08:00 – 18:00")
+  })
+}
+
+// ## Drawn moves, each of which is allowed in any order
+
+table Port  | zone: Str {
+  constanta | "Europe/Bucharest"
+  mumbai    | "Asia/Kolkata"
+  santos    | "America/Sao_Paulo"
+}
+
+type Move = propose_and_withdraw | sign | attach | rename | correct_rate | correct_zone(Port)
+type Moves = List<Move> where it.size <= 12
+
+fn make(office: TestClient, nils: TestClient, id: Str, move: Move) {
+  (file, saved) = (file_of(nils, id), office.send(Server.port_calls.as_typed(id)))
+  match move {
+    :propose_and_withdraw => {
+      nils.send(Server.periods.propose(id, :rain, ten_hours(:by_half)))
+      nils.send(Server.periods.withdraw(as_seen(nils, id, file.periods.size + 1)))
+    }
+    :sign => if file.call.sign_off is none { sign_as(nils, id) }
+    :attach => attach_text(nils, id, "It rained.")
+    :rename => {
+      name = nils.send(Server.account.my_name())
+      _ = nils.send(Server.account.rename(Edit.of(name, "{name} II")))
+    }
+    :correct_rate => {
+      dearer = Details { ..saved, rate: saved.rate + 1 }
+      _ = office.send(Server.port_calls.correct(id, Edit.of(saved, dearer)))
+    }
+    :correct_zone(place) => {
+      moved = Details { ..saved, zone: place.zone }
+      _ = office.send(Server.port_calls.correct(id, Edit.of(saved, moved)))
+    }
+  }
+}
+
+test "whatever is done later, no line of the history changes or goes" (moves: Moves)
+    with scenarios, test_tabs {
+  set_time_limit(5m)
+  play(() => {
+    (office, nils, id) = sample_port_call()
+    tab = nils.open_tab("/port-calls/{id}")
+    tab.click("History")
+    for move in moves {
+      earlier = tab.texts(css(".what")).reversed()
+      make(office, nils, id, move)
+      wait(2s)
+      later = tab.texts(css(".what")).reversed()
+      expect later.size >= earlier.size and later[..earlier.size] == earlier
+    }
   })
 }
