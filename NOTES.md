@@ -37,7 +37,7 @@ Each has the answer that the app uses until you say otherwise.
 - The charge is rounded once, to the nearest cent, with half a cent going up. Nothing is paid for finishing early (no despatch).
 - A new period counts by half or not at all. A counter-offer may also say "in full", which is how to turn one down.
 - A side may revise its own offer while it waits for an answer. An offer has to differ from the one on the table in its times or in how it counts.
-- Only the side that raised a period can withdraw it, and only while it's open. It stays on the record.
+- Only the side that raised a period can withdraw it, and only while it's open. It stays on the record, with its times as they were typed, even if the time zone is then corrected.
 - Open periods can overlap, or together use up the whole charge, so what's at stake in all may differ from the sum of each. It's what they would take off with each at its larger offer, or with each as it's on the table if that's more. So only a new offer or a correction can take the charge below "Could fall to".
 - A new period or a correction cancels a signature that's waiting for the other side's, which stays in the history, marked as canceled. Nobody can sign off before loading has ended.
 - A person acts for one customer or for the office, and can't be moved between them. Disable them, and invite another address.

@@ -43,6 +43,17 @@ pub fn ClaimFile.settled(self) -> List<Stretch> {
   @periods.filter(period => period.outcome is :settled(_)).map(period => period.offer.stretch)
 }
 
+// The time zone that a period's offers were typed in. It may have been corrected since, but only
+// once the period was withdrawn.
+pub fn ClaimFile.zone_of(self, period: Period) -> Text {
+  if period.outcome is not :withdrawn(_) { return @terms().zone }
+  entries = @call.earlier + [@call.entry]
+
+  // The first entry applies even if the server's clock was set back after it.
+  entry = entries.last_where(it => it.by.at <= period.offer.by.at) else entries[0]
+  entry.particulars.terms.zone
+}
+
 pub fn ClaimFile.open_periods(self) -> List<Period> {
   @periods.filter(period => period.outcome is :open)
 }

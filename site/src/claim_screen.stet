@@ -76,9 +76,9 @@ view ClaimScreen(id: Text) at "/port-calls/{id}" in Shell {
         </tabs.Tabs>
         <tabs.Panel id="sections">
           match @section {
-            :periods => <Periods file={@file} clock={@clock}/>
+            :periods => <Periods file={@file}/>
             :documents => <DocumentList file={@file}/>
-            :history => <HistoryList file={@file} clock={@clock}/>
+            :history => <HistoryList file={@file}/>
           }
         </tabs.Panel>
       </div>
@@ -150,7 +150,7 @@ view Figures(file: ClaimFile, clock: PortClock) {
   </dl>
 }
 
-view Periods(file: ClaimFile, clock: PortClock) {
+view Periods(file: ClaimFile) {
   live in_order = file.periods.sorted_by(period => (rank(period.outcome), period.number))
 
   <div class="stack">
@@ -164,7 +164,7 @@ view Periods(file: ClaimFile, clock: PortClock) {
       </div>
     }
     for period in @in_order {
-      <PeriodCard file={file} clock={clock} period={period}/>
+      <PeriodCard file={file} clock={PortClock(file.zone_of(period))} period={period}/>
     }
   </div>
 }

@@ -9,9 +9,9 @@ import ../../share/wording { dollars, duration, timestamp }
 
 data Happening { by: Signature, what: Text, note: Text = "" }
 
-pub view HistoryList(file: ClaimFile, clock: PortClock) {
+pub view HistoryList(file: ClaimFile) {
   <ol class="history">
-    for i, happening in happenings(file, clock) key i {
+    for i, happening in happenings(file) key i {
       <li class="by-{happening.by.side.name}">
         <p class="what"><strong>{happening.by.name}</strong> " {happening.what}."</p>
         if not happening.note.is_blank() { <p class="note">{happening.note}</p> }
@@ -30,9 +30,9 @@ pub view CorrectionNotice(call: PortCall) {
   }
 }
 
-fn happenings(file: ClaimFile, clock: PortClock) -> List<Happening> {
+fn happenings(file: ClaimFile) -> List<Happening> {
   all = entries(file.call)
-    + file.periods.flat_map(period => moves(period, clock))
+    + file.periods.flat_map(period => moves(period, PortClock(file.zone_of(period))))
     + file.documents.map(paper => Happening { by: paper.by, what: "attached {paper.name}" })
     + signatures(file.call)
   all.sorted_by(happening => happening.by.at).reversed()

@@ -153,6 +153,7 @@ test "whatever is done later, no line of the history changes or goes" (moves: Mo
       wait(2s)
       later = tab.texts(css(".what")).reversed()
       expect later.size >= earlier.size and later[..earlier.size] == earlier
+      expect later.all(line => not line.contains("proposed") or line.contains("08:00 – 18:00"))
     }
   })
 }
