@@ -7,10 +7,15 @@ import ./people
 
 // Adds a customer with one person, and returns that person and the customer's id.
 pub fn customer_with(office: TestClient, company: Str, name: Str) -> (TestClient, Text) {
-  (id, since) = (office.send(Server.customers.add(company)), checkpoint())
-  office.send(Server.customers.invite(id, name, "{name.lower_ascii()}@example.com"))
+  id = office.send(Server.customers.add(company))
+  (contact_for(office, id, name), id)
+}
+
+pub fn contact_for(office: TestClient, customer_id: Str, name: Str) -> TestClient {
+  since = checkpoint()
+  office.send(Server.customers.invite(customer_id, name, "{name.lower_ascii()}@example.com"))
   anonymous().send(Server.reset.set_password(mailed_code(name, since), "a-password"))
-  (signed_in(name), id)
+  signed_in(name)
 }
 
 test "the office adds and renames customers, and no two share a name" with scenarios, test_tabs {
