@@ -11,4 +11,6 @@ pub table Side.other(self) -> Side {
 }
 
 // `name` is what the person was called at the time, so renaming an account rewrites no history.
-pub data Signature { side: Side, person_id: Text, name: Text, at: Moment }
+// People choose their own names, but `email` is an address that they've shown is theirs. It's empty
+// in what the first release saved.
+pub data Signature { side: Side, person_id: Text, name: Text, email: Text = "", at: Moment }

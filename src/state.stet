@@ -259,7 +259,9 @@ fn State.callers_side(self, tx: Tx, call_id: Str) -> Side? {
 }
 
 fn is_signed_by_caller(signature: Signature, tx: Tx, side: Side?) -> Bool {
-  signature.person_id == tx.user_id and signature.side == side
+  signature.person_id == tx.user_id
+    and signature.email == (tx.members.get(tx.user_id)?.name else "")
+    and signature.side == side
 }
 
 fn are_opposite(one: Signature, other: Signature) -> Bool {

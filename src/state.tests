@@ -161,8 +161,10 @@ test "no offer is forged or erased" {
   expect rule_against("eleni", rain(), none) == rule
   expect rule_against("eleni", none, rain(signed("eleni", :customer))) == rule
 
-  // Nora is on Nils's side, but can't use his name.
+  // Nora is on Nils's side, but can't use his account or his address.
   expect rule_against("nora", none, rain()) == rule
+  with_his_address = Signature { ..signed("nora", :customer), email: "nils@example.com" }
+  expect rule_against("nora", none, rain(with_his_address)) == rule
 
   // Nor can a period's past be made up, whether it's new or not.
   made_up =

@@ -1,11 +1,13 @@
 // People choose their own names, so a name alone doesn't show who did something.
 import calls { Edit }
-import test_tabs { css }
+import test_tabs { BrowserTab, css }
 import server/scenarios { TestClient }
 import ../account
 import ../customers { contact_for }
+import ../documents { attach_text }
 import ../main { play }
-import ../port_calls { file_of, sample_port_call }
+import ../periods { as_seen, ten_hours }
+import ../port_calls { Details, correct_to, file_of, sample_details, sample_port_call }
 import ../sign_off { sign_as }
 
 fn rename(person: TestClient, name: Str) {
@@ -22,5 +24,55 @@ test "someone who signs under a colleague's name is found out" with scenarios, t
 
     tab = nils.open_tab("/port-calls/{id}")
     expect tab.has_text(css(".signatures"), "nora@example.com")
+  })
+}
+
+// It leaves four periods, none of them open.
+fn make_every_move(office: TestClient, nils: TestClient, id: Str) {
+  correct_to(office, id, Details { ..sample_details(), rate: 36_000 })
+  for (one, other) in [(copy office, copy nils), (copy nils, copy office)] {
+    attach_text(one, id, "It rained.")
+    sign_as(one, id)
+    number = file_of(one, id).periods.size + 1
+    for _ in 0..2 {
+      one.send(Server.periods.propose(id, :rain, ten_hours(:not_at_all)))
+    }
+
+    other.send(Server.periods.counter(as_seen(other, id, number), ten_hours(:by_half)))
+    one.send(Server.periods.accept(as_seen(one, id, number)))
+    one.send(Server.periods.withdraw(as_seen(one, id, number + 1)))
+  }
+}
+
+fn expect_no_bare_name(tab: BrowserTab, name: Str, address: Str) {
+  screen = tab.texts(css("main")).join(" ")
+  expect screen.contains("{name} ({address})")
+  expect not screen.replace("{name} ({address})", "").contains(name)
+}
+
+test "wherever the record names someone, it gives their own address" with scenarios, test_tabs {
+  set_time_limit(120s)
+  (is_office, address) = each((true, "admin@example.com"), (false, "nils@example.com"))
+  play(() => {
+    (office, nils, id) = sample_port_call()
+    impostor = if is_office { copy office } else { copy nils }
+    rename(impostor, "Eleni")
+    make_every_move(office, nils, id)
+    nils.send(Server.periods.propose(id, :strike, ten_hours(:not_at_all)))
+    office.send(Server.periods.counter(as_seen(office, id, 5), ten_hours(:by_half)))
+
+    // This takes the name off the list of who acts for the customer.
+    rename(impostor, "Myself")
+    tab = nils.open_tab("/port-calls/{id}")
+    for section in ["Periods", "Documents", "History"] {
+      tab.click(section)
+      expect_no_bare_name(tab, "Eleni", address)
+    }
+
+    rename(impostor, "Eleni")
+    nils.send(Server.periods.accept(as_seen(nils, id, 5)))
+    for person in [office, nils] { sign_as(person, id) }
+    tab.visit("/port-calls/{id}/statement")
+    expect_no_bare_name(tab, "Eleni", address)
   })
 }
