@@ -7,7 +7,7 @@ Each has the answer that the app uses until you say otherwise.
 2. **Does "once on demurrage, always on demurrage" apply?** It isn't applied. A settled period counts as agreed even after the allowed hours have run out. Under such a contract, counter that the period counts in full.
 3. **May the terms be corrected after a period is settled?** Yes, until both sides have signed off, since a mistyped rate would otherwise stand for ever. A settled period keeps its times and how it counts, but what it saves follows the new terms. Both sides see every correction.
 4. **What is a dispute worth?** The most that it could take off today's charge, on either side's latest offer. Each offer's own worth is shown too, with the gap between them. The total at stake doesn't try every mix of the two sides' offers, so where disputes overlap, making an earlier offer again can raise it.
-5. **Who vouches for a customer's people?** The office invites them, so it could invite an address of its own. To let the customer notice, each port call lists the names and addresses of everyone who can act for them.
+5. **Who vouches for a customer's people?** The office invites them, so it could invite an address of its own, and then settle and sign for both sides. To let the customer notice, each port call lists everyone who can act for them, and each move shows the address that made it. So customers see the addresses of the office's people who act on their port calls.
 6. **What if a port call is shared with the wrong customer?** The office can delete it only until someone proposes a period, attaches a document or signs. After that it stays, and that customer goes on seeing it. The alternative is a way for the office to void one, with a record that it did.
 
 ## Who may see and do what
@@ -22,7 +22,7 @@ Each has the answer that the app uses until you say otherwise.
 3. Only settled periods change the charge, and settling one never raises it. The charge is never below zero.
 4. A period is settled only when both sides accept the same version. Making an offer is accepting it, so it takes someone else, on the other side, to settle it.
 5. A settled period is locked. Nobody can change or remove it, not even an admin.
-6. Nobody makes an offer, accepts one or signs in someone else's name, or for the other side. No offer or signature is ever erased.
+6. Nobody makes an offer, accepts one or signs as someone else, or for the other side. People choose their own names, so the record shows each one's email address too. No offer or signature is ever erased.
 7. Customers see and act on only their own port calls, and a port call never moves to another customer.
 8. Only the office enters, corrects or deletes a port call. One that has a period, a document or a signature, even a canceled one, can't be deleted.
 9. Every open or settled period lies within the time in port.

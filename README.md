@@ -22,10 +22,11 @@ It shows these of the queries and mutations that they name. One that's added lat
 
 It shows these of every mutation, even one that's added later, and the server checks them again at each save:
 - A period is settled only when someone else, on the other side, accepts the offer that's on the table. After that it never changes, and nor does the time zone that it's shown in.
-- Only a port call's two sides change its periods. No offer is erased or made in another's name, and a side withdraws only what it raised.
+- Only a port call's two sides change its periods. No offer is erased, and a side withdraws only what it raised.
+- Each entry, offer, answer, signature and document is saved with the account, the address and the side of whoever sent it. The name beside those is whatever they call themselves.
 - Periods and documents are filed under their port call's customer. Neither a port call nor a person is moved to another customer.
 - Only the office manages customers, or enters, corrects and deletes port calls. A correction keeps the earlier entry. A port call that has a period, a document or a signature, even a canceled one, isn't deleted.
-- Documents are only added, in the sender's name, and only to an open claim.
+- Documents are only added, and only to an open claim.
 - A claim closes only when both sides sign the same charge under the same terms. Neither it nor its periods change after that. Before that, only a correction or a new period cancels a signature, which then stays on the record.
 
 ## What's only checked or tested

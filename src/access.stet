@@ -149,5 +149,11 @@ pub fn document(db: State, user: User, call_id: Str, number: Int) -> Document {
 fn no_such_port_call() -> calls.CallError { calls.not_found("There's no such port call.") }
 
 pub fn signature(db: State, tx: Tx, side: Side) -> Signature {
-  Signature { side, person_id: tx.user_id, name: account.name_of(db, tx.user_id), at: tx.now }
+  Signature {
+    side,
+    person_id: tx.user_id,
+    name: account.name_of(db, tx.user_id),
+    email: tx.members.get(tx.user_id)?.name else panic("whoever is signed in is a member"),
+    at: tx.now,
+  }
 }

@@ -4,6 +4,7 @@ import uploads
 import ../../share/claim_file { ClaimFile }
 import ../../share/wording { timestamp }
 import ../../src/documents
+import ./signer { Signer }
 
 action attach(chosen: File, call_id: Text) {
   overlap if running
@@ -25,7 +26,9 @@ pub view DocumentList(file: ClaimFile) {
             <a href="/documents/{file.id}/{paper.number}" rel="external" target="_blank">
               {paper.name}
             </a>
-            <small>"{paper.by.name} ({paper.by.side.name}), {timestamp(paper.by.at)}"</small>
+            <small>
+              "{paper.by.side.title}: " <Signer by={paper.by}/> ", {timestamp(paper.by.at)}"
+            </small>
           </div>
         </li>
       }

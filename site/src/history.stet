@@ -6,6 +6,7 @@ import ../../share/port_call { Particulars, PortCall }
 import ../../share/port_clock { PortClock }
 import ../../share/sides { Signature }
 import ../../share/wording { dollars, duration, timestamp }
+import ./signer { Signer }
 
 data Happening { by: Signature, what: Text, note: Text = "" }
 
@@ -13,7 +14,7 @@ pub view HistoryList(file: ClaimFile) {
   <ol class="history">
     for i, happening in happenings(file) key i {
       <li class="by-{happening.by.side.name}">
-        <p class="what"><strong>{happening.by.name}</strong> " {happening.what}."</p>
+        <p class="what"><strong><Signer by={happening.by}/></strong> " {happening.what}."</p>
         if not happening.note.is_blank() { <p class="note">{happening.note}</p> }
         <small class="muted">"{happening.by.side.title} · {timestamp(happening.by.at)}"</small>
       </li>

@@ -12,6 +12,7 @@ import ../../share/stakes
 import ../../share/wording { dollars, duration }
 import ../../src/periods
 import ./offer_dialogs { CounterDialog }
+import ./signer { Signer }
 
 pub view PeriodCard(file: ClaimFile, clock: PortClock, period: Period) {
   live decision = calls.deciding_on(file.question(period))
@@ -95,13 +96,13 @@ pub view PeriodCard(file: ClaimFile, clock: PortClock, period: Period) {
       :settled(by) => {
         <OfferTerms offer={period.offer} clock={clock}/>
         <small class="muted">
-          "Offered by {period.offer.by.name}, and accepted by {by.name} "
+          "Offered by " <Signer by={period.offer.by}/> ", and accepted by " <Signer by={by}/> " "
           <RelativeTime at={by.at} is_past={true}/>
         </small>
       }
       :withdrawn(by) => {
         <small class="muted">
-          "{clock.span_text(period.offer.stretch.span)}, withdrawn by {by.name} "
+          "{clock.span_text(period.offer.stretch.span)}, withdrawn by " <Signer by={by}/> " "
           <RelativeTime at={by.at} is_past={true}/>
         </small>
       }
@@ -139,7 +140,7 @@ view Position(file: ClaimFile, clock: PortClock, period: Period, side: Side) {
     if period.latest_by(side) is some(offer) {
       <OfferTerms offer={offer} clock={clock}/>
       <small class="muted">
-        "{offer.by.name}, " <RelativeTime at={offer.by.at} is_past={true}/>
+        <Signer by={offer.by}/> ", " <RelativeTime at={offer.by.at} is_past={true}/>
       </small>
     } else {
       <p class="muted">"No answer yet."</p>

@@ -6,6 +6,7 @@ import ../../share/claim_file { ClaimFile }
 import ../../share/sides { Side }
 import ../../share/wording { dollars, timestamp }
 import ../../src/sign_off
+import ./signer { Signer }
 
 pub view SignOffCard(file: ClaimFile) {
   live decision = calls.deciding_on(file.final_account())
@@ -47,7 +48,8 @@ pub view Signatures(file: ClaimFile) {
         if file.signature_of(side) is some(signature) {
           <Icon name={icons.circle_check} class="success"/>
           <div>
-            "{side.title}: {signature.name}" <small>"Signed {timestamp(signature.at)}"</small>
+            "{side.title}: " <Signer by={signature}/>
+            <small>"Signed {timestamp(signature.at)}"</small>
           </div>
         } else {
           <Icon name={icons.circle_dashed} class="muted"/>

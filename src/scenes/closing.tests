@@ -29,8 +29,8 @@ test "both sides sign off, and the page then offers no way to change the claim"
     for tab in [owner, customer] {
       expect tab.is_visible("Closed at $38,000.00.")
       expect tab.texts(css(".signatures li")) == [
-        "Owner: Admin Signed 1 Mar 2027 09:00 UTC",
-        "Customer: Nils Signed 1 Mar 2027 09:00 UTC",
+        "Owner: Admin (admin@example.com) Signed 1 Mar 2027 09:00 UTC",
+        "Customer: Nils (nils@example.com) Signed 1 Mar 2027 09:00 UTC",
       ]
       expect not tab.is_visible("Propose a period") and not tab.is_visible("Change")
       expect tab.count(css(".selectable")) == 0

@@ -61,13 +61,13 @@ test "the customer sees every move and correction, and who acts for them"
 
     tab.click("History")
     expect tab.texts(css(".what")) == [
-      "Admin signed off $90,000.00, which closed the claim.",
-      "Nils signed off $90,000.00.",
-      "Nils accepted #1 Rain, which settled it.",
-      "Admin made a new offer on #1 Rain: Tue 2 Feb 08:00 – 18:00, counting by half.",
-      "Admin corrected {changes}.",
-      "Nils proposed #1 Rain: Tue 2 Feb 08:00 – 18:00, counting not at all.",
-      "Admin entered the port call.",
+      "Admin (admin@example.com) signed off $90,000.00, which closed the claim.",
+      "Nils (nils@example.com) signed off $90,000.00.",
+      "Nils (nils@example.com) accepted #1 Rain, which settled it.",
+      "Admin (admin@example.com) made a new offer on #1 Rain: Tue 2 Feb 08:00 – 18:00, counting by half.",
+      "Admin (admin@example.com) corrected {changes}.",
+      "Nils (nils@example.com) proposed #1 Rain: Tue 2 Feb 08:00 – 18:00, counting not at all.",
+      "Admin (admin@example.com) entered the port call.",
     ]
 
     tab.click(css("a.lane"))
@@ -83,8 +83,10 @@ test "a canceled signature stays in the history" with scenarios, test_tabs {
 
     tab = nils.open_tab("/port-calls/{id}")
     tab.click("History")
-    expect tab.texts(css(".what"))[1..]
-      == ["Admin signed off $48,000.00.", "Admin entered the port call."]
+    expect tab.texts(css(".what"))[1..] == [
+      "Admin (admin@example.com) signed off $48,000.00.",
+      "Admin (admin@example.com) entered the port call.",
+    ]
     expect tab.texts(css(".history .note"))
       == ["A new period or a correction has since canceled this signature."]
     expect tab.texts(css(".signatures small")) == ["Not signed", "Not signed"]

@@ -1,0 +1,1 @@
+.address { font-weight: normal; overflow-wrap: anywhere }
