@@ -1,4 +1,4 @@
-import calls { Seen }
+import calls { Edit, Seen }
 import test_tabs { css }
 import server/scenarios
 import ../../share/port_clock { wall_time }
@@ -62,5 +62,17 @@ test "only the office corrects or deletes a port call" with scenarios, test_tabs
     tab.click("Delete the port call")
     tab.click("Delete")
     expect tab.address() == "/" and tab.is_visible("No port calls yet")
+  })
+}
+
+test "the customer is warned when a rate that was lowered goes back up" with scenarios, test_tabs {
+  play(() => {
+    (office, nils, id) = sample_port_call()
+    lower = Details { ..sample_details(), rate: 12_000 }
+    correct_to(office, id, lower)
+    _ = office.send(Server.port_calls.correct(id, Edit.of(lower, sample_details())))
+    expect nils.open_tab("/port-calls/{id}").texts(css(".corrected")) == [
+      "The owner has corrected the daily rate from $24,000.00 to $12,000.00, then to $24,000.00.",
+    ]
   })
 }
