@@ -2,6 +2,7 @@ import calls { Edit, Seen }
 import test_tabs { css }
 import server/scenarios
 import ../../share/port_clock { wall_time }
+import ../../share/terms { Hours, Usd }
 import ../main { play }
 import ../periods { as_seen, sample_dispute }
 import ../port_calls { Details, correct_to, file_of, sample_details, sample_port_call }
@@ -74,5 +75,43 @@ test "the customer is warned when a rate that was lowered goes back up" with sce
     expect nils.open_tab("/port-calls/{id}").texts(css(".corrected")) == [
       "The owner has corrected the daily rate from $24,000.00 to $12,000.00, then to $24,000.00.",
     ]
+  })
+}
+
+// There are few values to draw from, so that corrections often go back to an earlier one.
+type Step = Int where 0 <= it <= 2
+type Corrections = List<(Step, Step)> where it.size <= 5
+
+// Whether the text has each value that differs from the one before it, in order.
+fn tells_of_each(text: Str, values: [Text]) -> Bool {
+  if values.all(value => value == values[0]) { return not text.contains(values[0]) }
+  var rest = text
+  for i, value in values {
+    if i == 0 or value != values[i - 1] { rest = rest.cut_text(value).1 else return false }
+  }
+
+  true
+}
+
+test "the warning tells of every rate and allowance that has applied" (corrections: Corrections)
+    with scenarios, test_tabs {
+  set_time_limit(5m)
+  play(() => {
+    (office, nils, id) = sample_port_call()
+    var saved = sample_details(), rates: List<Text> = ["$24,000.00"], hours: List<Text> = ["72h"]
+    for (dearer, longer) in corrections {
+      typed = Details {
+        ..saved,
+        rate: Usd.units((24 + dearer) * 1_000_00),
+        allowed: Hours.units((72 + longer) * 100),
+      }
+
+      saved = office.send(Server.port_calls.correct(id, Edit.of(saved, typed)))
+      rates.push("${24 + dearer},000.00")
+      hours.push("{72 + longer}h")
+    }
+
+    warning = nils.open_tab("/port-calls/{id}").texts(css(".corrected")).join("")
+    expect tells_of_each(warning, rates) and tells_of_each(warning, hours)
   })
 }
