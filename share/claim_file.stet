@@ -47,7 +47,7 @@ pub fn ClaimFile.settled(self) -> List<Stretch> {
 // once the period was withdrawn.
 pub fn ClaimFile.zone_of(self, period: Period) -> Text {
   if period.outcome is not :withdrawn(_) { return @terms().zone }
-  entries = @call.earlier + [@call.entry]
+  entries = @call.entries()
 
   // The first entry applies even if the server's clock was set back after it.
   entry = entries.last_where(it => it.by.at <= period.offer.by.at) else entries[0]

@@ -25,6 +25,8 @@ pub data PortCall {
 
 pub PortCall is Json
 
+pub fn PortCall.entries(self) -> List<Entry> { @earlier + [@entry] }
+
 pub fn PortCall.with_signature_canceled(self) -> PortCall {
   signed = @sign_off else return self
   PortCall { ..self, sign_off: none, canceled: @canceled + [signed] }

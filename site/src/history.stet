@@ -2,7 +2,7 @@
 // itself, so there's no separate log that could disagree with it.
 import ../../share/claim_file { ClaimFile }
 import ../../share/period { Offer, Period }
-import ../../share/port_call { Particulars, PortCall }
+import ../../share/port_call { Entry, Particulars, PortCall }
 import ../../share/port_clock { PortClock }
 import ../../share/sides { Signature }
 import ../../share/wording { dollars, duration, timestamp }
@@ -22,12 +22,10 @@ pub view HistoryList(file: ClaimFile) {
   </ol>
 }
 
-// This compares with the first entry, so that a small correction can't bury a large one.
+// This tells of every correction, so that a later one can't hide an earlier one.
 pub view CorrectionNotice(call: PortCall) {
-  if call.earlier.first() is some(first) and first.particulars != call.entry.particulars {
-    <p class="alert warning corrected">
-      "The owner has corrected {changes(first.particulars, call.entry.particulars)}."
-    </p>
+  if not call.earlier.is_empty() {
+    <p class="alert warning corrected">"The owner has corrected {changes(call.entries())}."</p>
   }
 }
 
@@ -40,10 +38,10 @@ fn happenings(file: ClaimFile) -> List<Happening> {
 }
 
 fn entries(call: PortCall) -> List<Happening> {
-  all = call.earlier + [call.entry]
+  all = call.entries()
   var found: List<Happening> = [Happening { by: all[0].by, what: "entered the port call" }]
   for i in 1..all.size {
-    what: Text = "corrected {changes(all[i - 1].particulars, all[i].particulars)}"
+    what: Text = "corrected {changes(all[i - 1..i + 1])}"
     found.push(Happening { by: all[i].by, what })
   }
 
@@ -86,11 +84,18 @@ fn signatures(call: PortCall) -> List<Happening> {
   found
 }
 
-fn changes(was: Particulars, now: Particulars) -> Text {
+// Each fact that changed in a run of entries, with the values that it has had.
+fn changes(run: [Entry]) -> Text {
+  versions = run.map(entry => facts(entry.particulars))
   var found = List<Text>()
-  new_facts = facts(now)
-  for i, (label, value) in facts(was) {
-    if value != new_facts[i].1 { found.push("the {label} from {value} to {new_facts[i].1}") }
+  for i, (label, first) in versions[0] {
+    var later = List<Text>()
+    for version in versions {
+      value = version[i].1
+      if value != (later.last() else first) { later.push(value) }
+    }
+
+    if not later.is_empty() { found.push("the {label} from {first} to {later.join(", then to ")}") }
   }
 
   found.join("; ")
