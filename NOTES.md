@@ -7,7 +7,7 @@ Each has the answer that the app uses until you say otherwise.
 2. **Does "once on demurrage, always on demurrage" apply?** It isn't applied. A settled period counts as agreed even after the allowed hours have run out. Under such a contract, counter that the period counts in full.
 3. **May the terms be corrected after a period is settled?** Yes, until both sides have signed off, since a mistyped rate would otherwise stand for ever. A settled period keeps its times and how it counts, but what it saves follows the new terms. Both sides see every correction, in a warning at the top of the port call. One doesn't reopen a settled period or end an offer that's on the table.
 4. **What is a dispute worth?** The most that it could take off today's charge, on either side's latest offer. Each offer's own worth is shown too, with the gap between them. The total at stake doesn't try every mix of the two sides' offers, so where disputes overlap, making an earlier offer again can raise it.
-5. **Who vouches for a customer's people?** The office invites them, so it could invite an address of its own, and then settle and sign for both sides. To let the customer notice, each port call lists everyone who can act for them, and each move shows the address that made it. So customers see the addresses of the office's people who act on their port calls.
+5. **Who vouches for a customer's people?** The office invites them, so it could invite an address of its own, and then settle and sign for both sides. To let the customer notice, each port call lists everyone who has been invited to act for them, marking those who are disabled or yet to join, and each move shows the address that made it. So customers see the addresses of the office's people who act on their port calls.
 6. **What if a port call is shared with the wrong customer?** The office can delete it only until someone proposes a period, attaches a document or signs. After that it stays, and that customer goes on seeing it. The alternative is a way for the office to void one, with a record that it did.
 
 ## Who may see and do what

@@ -118,6 +118,19 @@ fn attachment(document: Document) -> Attachment {
   Attachment { number: document.number, name: document.contents.name, by: document.by }
 }
 
+// The user ids of the people who act for a port call's customer.
+pub fn representative_ids(db: State, user: User, call_id: Str) -> List<Text> {
+  claim succeeds == may_see(db, user, call_id)
+  claim if succeeds {
+    every id: Text {
+      result.has(id) == (db.contacts.row(id)?.customer_id == db.port_calls.row(call_id)?.owner)
+    }
+  }
+
+  file = open_file(db, user, call_id)
+  db.contacts.all_with_key(it => it.customer, file.customer_id).keys()
+}
+
 pub fn file_to_correct(db: State, user: User, id: Str) -> ClaimFile {
   file = open_file(db, user, id)
   if file.side is not :owner {

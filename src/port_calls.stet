@@ -16,7 +16,7 @@ import ../share/terms { AllowedHours, DailyRate, Terms, Usd, max_stay_days }
 import ./access
 import ./account
 import ./sign_off
-import ./state { State }
+import ./state { database, State }
 
 // A port call as it's typed, with its times by the port's clock.
 pub data Details {
@@ -99,16 +99,22 @@ pub proof fn everyone_sees_the_same_charge(db: State, one: User, other: User, id
   }
 }
 
-pub data Representative { name: Text, key email: Text }
+pub data Representative { name: Text, key email: Text, is_invited: Bool, is_disabled: Bool }
 
-// The office chooses who acts for a customer, so the customer gets to check the list.
-export query representatives(user: User, db: State, id: Text) -> List<Representative> {
-  claim succeeds == access.may_see(db, user, id)
-
-  file = access.open_file(db, user, id)
-  db.contacts
-    .all_with_key(it => it.customer, file.customer_id)
-    .map(row => Representative { name: account.name_of(db, row.key()), email: row.value().email })
+// The office chooses who acts for a customer, so the customer gets to check the list. Someone who
+// is disabled stays on it, or the office could hide an account that it had used.
+export query representatives(user: User, id: Text) -> List<Representative> {
+  db = database.state()
+  access.representative_ids(db, user, id).map(person_id => {
+    contact = db.contacts.get(person_id) else panic("it was found among the contacts")
+    member = database.members().get(person_id) else panic("every contact is a member")
+    Representative {
+      name: account.name_of(db, person_id),
+      email: contact.email,
+      is_invited: member.invited,
+      is_disabled: member.disabled,
+    }
+  })
 }
 
 export mutation add(

@@ -13,6 +13,7 @@ import ../../share/port_clock { PortClock }
 import ../../share/stakes
 import ../../share/wording { dollars, duration }
 import ../../src/port_calls
+import ./account_badge { AccountBadge }
 import ./calculation { Calculation }
 import ./document_list { DocumentList }
 import ./history { CorrectionNotice, HistoryList }
@@ -190,6 +191,7 @@ view Representatives(file: ClaimFile) {
         <li>
           <Avatar name={person.name}/>
           <div class="who">{person.name} <small>{person.email}</small></div>
+          <AccountBadge is_invited={person.is_invited} is_disabled={person.is_disabled}/>
         </li>
       }
     </ul>

@@ -7,6 +7,7 @@ import widgets/menus
 import widgets/toasts
 import ../../src/customers { Contact, Customer }
 import ../../src/people
+import ./account_badge { AccountBadge }
 import ./layout { Field, Shell }
 
 view CustomersScreen() at "/customers" in Shell {
@@ -83,11 +84,7 @@ view ContactRow(customer_id: Str, person: Contact) {
   <li>
     <Avatar name={person.name}/>
     <div class="who">{person.name} <small>{person.email}</small></div>
-    if person.is_disabled {
-      <span class="badge danger">"Disabled"</span>
-    } else if person.is_invited {
-      <span class="badge">"Invited"</span>
-    }
+    <AccountBadge is_invited={person.is_invited} is_disabled={person.is_disabled}/>
     <menus.Menu class="ghost icon" aria-label="Manage {person.email}">
       view label() { <Icon name={icons.ellipsis}/> }
       if person.is_invited {
