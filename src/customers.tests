@@ -37,6 +37,15 @@ test "the office adds and renames customers, and no two share a name" with scena
   })
 }
 
+test "a doubled space doesn't make another name" with scenarios {
+  play(() => {
+    office = signed_in("admin")
+    _ = office.send(Server.customers.add("Atlas Cement"))
+    expect office.send(Server.customers.add("Atlas  Cement")) fails e
+      and e.message == "There's already a customer with that name."
+  })
+}
+
 test "the office invites a customer's person, and later disables them" with scenarios, test_tabs {
   play(() => {
     (office, since) = (signed_in("admin"), checkpoint())
