@@ -87,3 +87,40 @@ test "nobody can act for two companies, or for a customer and the office" with s
     expect office.send(Server.customers.list()).map(it => it.people.size) == [0, 1]
   })
 }
+
+// What typing or pasting can put in a name, and a reader can't see.
+table Gap        | text: Str {
+  space          | " "
+  tab            | "\t"
+  no_break_space | "\u{a0}"
+}
+
+table Unseen         | text: Str {
+  zero_width_space   | "\u{200b}"
+  soft_hyphen        | "\u{ad}"
+  left_to_right_mark | "\u{200e}"
+}
+
+type Gaps = List<Gap> where it.size <= 4
+type Unseens = List<Unseen> where it.size <= 4
+
+test "names clash just when they read the same" (
+  outside: Gaps,
+  between: Gaps,
+  unseen: Unseens,
+  is_shouted: Bool,
+) {
+  var db = State {}
+  db.customers.put("1", state.Customer { name: "Atlas Cement" })
+  (margin, gap) = (outside.map(it => it.text).join(""), between.map(it => it.text).join(""))
+  hidden = unseen.map(it => it.text).join("")
+  typed: Text = "{margin}At{hidden}las{gap}{hidden}{gap}Cement{hidden}{margin}"
+  name = if is_shouted { typed.upper_ascii() } else { typed }
+  if between.is_empty() {
+    expect check_name_is_free(db, "2", name) succeeds
+  } else {
+    expect check_name_is_free(db, "2", name) fails _
+  }
+
+  expect check_name_is_free(db, "1", name) succeeds
+}
