@@ -41,6 +41,6 @@ Each has the answer that the app uses until you say otherwise.
 - Open periods can overlap, or together use up the whole charge, so what's at stake in all may differ from the sum of each. It's what they would take off with each at its larger offer, or with each as it's on the table if that's more. So only a new offer or a correction can take the charge below "Could fall to".
 - A new period or a correction cancels a signature that's waiting for the other side's, which stays in the history, marked as canceled. Nobody can sign off before loading has ended.
 - A person acts for one customer or for the office, and can't be moved between them. Disable them, and invite another address.
-- No two customers share a name. Renaming one shows on all its port calls, even closed ones.
+- No two customers share a name, even in another case or with extra spaces or invisible characters. Renaming one shows on all its port calls, even closed ones.
 - A document can't be removed once it's attached.
 - Limits: the years 2000 to 2098, a stay of 366 days, $1,000,000 a day, 100 periods and 50 documents from each side on a port call, 50 offers from each side on a period, and 10 MB for a document.

@@ -57,11 +57,18 @@ export mutation rename(
 
 // With two customers of one name, a port call could be shown to the wrong one.
 fn check_name_is_free(db: State, id: Str, name: Str) {
+  wanted = as_it_reads(name)
   for row in db.customers.all() {
-    if row.key() != id and unicode.name_key(row.value().name) == unicode.name_key(name) {
+    if row.key() != id and as_it_reads(row.value().name) == wanted {
       fail calls.invalid("There's already a customer with that name.")
     }
   }
+}
+
+// Leaves out case, and what a reader can't see.
+fn as_it_reads(name: Str) -> Text {
+  visible = unicode.split_where(name, unicode.is_default_ignorable).join("")
+  unicode.name_key(unicode.words(visible).join(" "))
 }
 
 // Mails someone a link, by which they come to act for this customer. Until they've used it,
