@@ -82,11 +82,11 @@ pub fn Period.check_is_open(self) {
 
 // A side may also replace its own offer, as when it has mistyped a time.
 pub fn Period.counter(edit self, offer: Offer, stay: Span) {
-  // However many offers the other side has made, this side has fifty of its own.
-  spec made = (old @earlier + [old @offer]).count(it => it.by.side == offer.by.side)
-  spec is_in_port = stay.from <= offer.stretch.span.from and offer.stretch.span.to <= stay.to
-  claim if old @outcome is :open and is_in_port and offer.stretch != old @offer.stretch {
-    made >= 50 or succeeds
+  claim if may_counter(old self, offer, stay) { succeeds }
+  claim if succeeds {
+    old @outcome is :open
+      and offer.stretch != old @offer.stretch
+      and identical(self, Period { ..old self, earlier: old @earlier + [old @offer], offer })
   }
 
   @check_is_open()
@@ -98,6 +98,17 @@ pub fn Period.counter(edit self, offer: Offer, stay: Span) {
 
   @earlier.push(@offer)
   @offer = offer
+}
+
+// However many offers the other side has made, this side has fifty of its own.
+pub spec fn may_counter(period: Period, offer: Offer, stay: Span) -> Bool {
+  opaque
+
+  period.outcome is :open
+    and stay.from <= offer.stretch.span.from
+    and offer.stretch.span.to <= stay.to
+    and offer.stretch != period.offer.stretch
+    and (period.earlier + [period.offer]).count(it => it.by.side == offer.by.side) < 50
 }
 
 pub fn Period.accept(edit self, by: Signature) {
