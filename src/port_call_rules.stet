@@ -18,7 +18,8 @@ fn port_calls_keep_their_customers(before: State, after: State) -> Bool {
 
 fn corrections_are_kept(before: State, after: State) -> Bool {
   after.port_calls.all_changes(before.port_calls, (_, earlier, later) => {
-    (was, now) = (inside(earlier else return true), inside(later else return true))
+    now = inside(later else return true)
+    was = inside(earlier else return now.earlier.is_empty())
     now.earlier == was.earlier + [was.entry]
       or (now.entry == was.entry and now.earlier == was.earlier)
   })

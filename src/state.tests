@@ -75,6 +75,10 @@ test "every correction stays on the record" {
   expect broken_rule(sample_state(), "eleni", db => put_call(edit db, sample_call(minutes: 900)))
     == "every correction stays on the record"
 
+  // A new port call can't come with entries that nobody made.
+  expect broken_rule(State {}, "eleni", db => put_call(edit db, corrected(900)))
+    == "every correction stays on the record"
+
   var before = sample_state()
   put_call(edit before, corrected(900))
   expect broken_rule(before, "eleni", db => put_call(edit db, sample_call(minutes: 900)))
