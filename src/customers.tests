@@ -85,6 +85,13 @@ test "nobody can act for two companies, or for a customer and the office" with s
     office.send(Server.people.withdraw(amir_id))
     office.send(Server.customers.invite(titan, "Amir", "amir@example.com"))
     expect office.send(Server.customers.list()).map(it => it.people.size) == [0, 1]
+
+    // Someone who has joined can't be removed, and so can't be invited for another company.
+    _ = contact_for(office, atlas, "Anna")
+    anna_id = copy office.send(Server.customers.list())[0].people[0].id
+    expect office.send(Server.people.withdraw(anna_id)) fails e and e.code == "in_use"
+    expect office.send(Server.customers.invite(titan, "Anna", "anna@example.com")) fails e
+      and e.code == "taken"
   })
 }
 
