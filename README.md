@@ -18,13 +18,15 @@ It shows these of the queries and mutations that they name. One that's added lat
 - A port call comes with its saved terms, all of its own periods and documents, and no others. So both sides get the same charge.
 - Adding, changing or deleting another customer's port call makes no difference to the reply when a customer asks for one, even to a refusal. The same for its periods and documents, and for other replies, is only tested.
 - An answer goes through only if the version and the terms on the screen that sent it are still the saved ones. Accepting settles that very offer, and an up-to-date acceptance from someone on the other side is never refused.
+- A side has 50 offers on a period, however many the other side has made. That's shown of the period itself, and that the server passes such an offer on is only tested.
+- Looking up who acts for a customer finds all of its people and no others. The list that's made of them, which marks those who can't sign in, is only tested.
 - A signature goes under the particulars and the charge on the screen that sent it. For the second signature, that the charge is the same is checked on every call.
 
 It shows these of every mutation, even one that's added later, and the server checks them again at each save:
 - A period is settled only when someone else, on the other side, accepts the offer that's on the table. After that it never changes, and nor does the time zone that it's shown in.
 - Only a port call's two sides change its periods. No offer is erased, and a side withdraws only what it raised.
 - Each entry, offer, answer, signature and document is saved with the account, the address and the side of whoever sent it. The name beside those is whatever they call themselves.
-- Periods and documents are filed under their port call's customer. Neither a port call nor a person is moved to another customer.
+- Periods and documents are filed under their port call's customer. No change moves a port call or a person to another customer. That a customer's person can't join the office, or be removed and invited for another customer, is only tested.
 - Only the office manages customers, or enters, corrects and deletes port calls. A correction keeps the earlier entry. A port call that has a period, a document or a signature, even a canceled one, isn't deleted.
 - Documents are only added, and only to an open claim.
 - A claim closes only when both sides sign the same charge under the same terms. Neither it nor its periods change after that. Before that, only a correction or a new period cancels a signature, which then stays on the record.
@@ -32,7 +34,7 @@ It shows these of every mutation, even one that's added later, and the server ch
 ## What's only checked or tested
 Checked at each save, and not proved: periods lie within the stay, and a signed charge is the true one, with nothing open. A new release checks the filing and the signed charges of the saved rows too, and doesn't start if one is wrong.
 
-`stet test` covers the rest. That includes turning port time into minutes, that an offer is saved as it was typed, that fair requests of the other kinds go through, when demurrage starts, the limits, and that no reply tells one customer about another. The figures and the whole server are each compared with a plain model, on drawn negotiations. Nothing about the page is proved, not even that it shows these figures or sends back the version that it showed. The tests in src/scenes/ read back its figures and its timeline, and others try races, stale screens, lost replies and crashes.
+`stet test` covers the rest. That includes turning port time into minutes, that an offer is saved as it was typed, that fair requests of the other kinds go through, when demurrage starts, the limits, and that no reply tells one customer about another. The figures and the whole server are each compared with a plain model, on drawn negotiations. Nothing about the page is proved, not even that it shows these figures or sends back the version that it showed. The tests in src/scenes/ read back its figures, its timeline and its history, and others try races, stale screens, lost replies and crashes.
 
 ## The code
 - share/ has the counting (laytime.stet), the money (terms.stet and stakes.stet) and the negotiation (period.stet). The server and the page both use it.

@@ -127,7 +127,7 @@ export mutation add(
   _ = access.customer(db, staff, customer_id)
   entry = Entry { particulars: particulars_from(details), by: access.signature(db, tx, :owner) }
 
-  // The store's ids begin with a counter, which would tell one customer how busy the others are.
+  // The store's ids show when they were made, and in what order. This one shows nothing.
   id = codec.hex(sha256.sha256(tx.new_id())[..12])
   db.port_calls.insert(id, Private(customer_id, PortCall { entry }))
   id
