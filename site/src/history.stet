@@ -95,7 +95,9 @@ fn changes(run: [Entry]) -> Text {
       if value != (later.last() else first) { later.push(value) }
     }
 
-    if not later.is_empty() { found.push("the {label} from {first} to {later.join(", then to ")}") }
+    if not later.is_empty() {
+      found.push("the {label} from {first} to {later.join(", then to ")}")
+    }
   }
 
   found.join("; ")
