@@ -3,15 +3,9 @@
 ## Open questions for the owner
 Each has the answer that the app uses until you say otherwise.
 
-1. **Is the rate per day, and in dollars?** It's taken as US dollars a day, pro rata, as charter parties usually quote it.
-2. **Does "once on demurrage, always on demurrage" apply?** It isn't applied. A settled period counts as agreed even after the allowed hours have run out. Under such a contract, counter that the period counts in full.
-3. **May the terms be corrected after a period is settled?** Yes, until both sides have signed off, since a mistyped rate would otherwise stand for ever. A settled period keeps its times and how it counts, but what it saves follows the new terms. Both sides see every correction, in a warning at the top of the port call. One doesn't reopen a settled period or end an offer that's on the table.
-4. **What is a dispute worth?** The most that it could take off today's charge, on either side's latest offer. Each offer's own worth is shown too, with the gap between them. The total at stake doesn't try every mix of the two sides' offers, so where disputes overlap, making an earlier offer again can raise it, and accepting an offer can lower "Could fall to". The alternative is to take off both sides' offers together, which may be more than any agreement could.
-5. **Who vouches for a customer's people?** The office invites them, so it could invite an address of its own, and then settle and sign for both sides. To let the customer notice, each port call lists everyone who has been invited to act for them, marking those who are disabled or yet to join, and each move shows the address that made it. So customers see the addresses of the office's people who act on their port calls.
 6. **What if a port call is shared with the wrong customer?** The office can delete it only until someone proposes a period, attaches a document or signs. After that it stays, and that customer goes on seeing it. The alternative is a way for the office to void one, with a record that it did.
 7. **Which is meant, of the two hours that read the same on the night that the clocks go back?** Always the first, even in a drag along the timeline. So loading that ended in the second is counted an hour short, unless the port call is entered in a zone with no such change, such as UTC. The alternative is to ask which.
 8. **Should accepting a period be refused if another has just been settled?** It isn't, since the offer and the terms are the same. The charge is then lower than the confirmation said.
-9. **Should a new document cancel a signature?** It doesn't, since the charge is the same. So the second side can attach one and close the claim before the first has answered it.
 10. **Should a closed claim keep the name that its customer had?** It doesn't. Renaming a customer changes the name on all its statements, and the history doesn't say so.
 
 ## Who may see and do what
@@ -38,12 +32,18 @@ Each has the answer that the app uses until you say otherwise.
 ## Other rules that a user would notice
 - Times are the port's local time, to the minute, and the minutes counted are those that really passed, even if the clocks changed. A time that the clocks skipped is refused, and one that they showed twice means the first.
 - A period includes its first minute and not its last, so one that ends at 14:00 doesn't overlap one that starts then.
+- The rate is in US dollars a day, pro rata.
+- "Once on demurrage, always on demurrage" isn't applied, so a settled period counts as agreed even after the allowed hours have run out. Under such a contract, counter that the period counts in full.
 - The charge is rounded once, to the nearest cent, with half a cent going up. Nothing is paid for finishing early (no despatch).
 - A new period counts by half or not at all. A counter-offer may also say "in full", which is how to turn one down.
 - A side may revise its own offer while it waits for an answer. An offer has to differ from the one on the table in its times or in how it counts.
 - Only the side that raised a period can withdraw it, and only while it's open. It stays on the record, with its times as they were typed, even if the time zone is then corrected.
-- Open periods can overlap, or together use up the whole charge, so what's at stake in all may differ from the sum of each. It's what they would take off with each at its larger offer, or with each as it's on the table if that's more. So only a new offer or a correction can take the charge below "Could fall to".
+- A dispute is worth the most that it could take off today's charge, on either side's latest offer. Each offer's own worth is shown too, with the gap between them.
+- Open periods can overlap, or together use up the whole charge, so what's at stake in all may differ from the sum of each. It's what they would take off with each at its larger offer, or with each as it's on the table if that's more. So only a new offer or a correction can take the charge below "Could fall to". It doesn't try every mix of the two sides' offers, so where disputes overlap, making an earlier offer again can raise it, and accepting an offer can lower "Could fall to".
+- The office may correct the terms until both sides have signed off. A settled period keeps its times and how it counts, but what it saves follows the new terms, and an offer stays on the table. Both sides see every correction, in a warning at the top of the port call.
 - A new period or a correction cancels a signature that's waiting for the other side's, which stays in the history, marked as canceled. Nobody can sign off before loading has ended.
+- A new document doesn't cancel a signature. So the second side can attach one and close the claim before the first has answered it.
+- The office invites a customer's people, and nobody else vouches for them. Each port call lists everyone who has been invited to act for its customer, marking those who are disabled or yet to join, and each move shows the address that made it. So customers see the addresses of the office's people who act on their port calls.
 - A person acts for one customer or for the office, and can't be moved between them. Disable them, and invite another address.
 - No two customers share a name, even in another case or with extra spaces or invisible characters.
 - A document can't be removed once it's attached.

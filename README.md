@@ -6,6 +6,8 @@ A shared timeline on which a shipowner and a cargo customer agree the demurrage 
 
 Open http://127.0.0.1:8081 and sign in. Add a customer, invite one of its people, and enter a port call. With no mail settings, `stet run` prints each invitation's link. It needs Node 22.15 or later. Admins can demote or disable each other. Nobody is mailed about an offer, so look for "Your turn" in the list.
 
+**The customer has to check the list of who acts for it,** which is on each port call under "Acting for". The office chooses those people, and nothing stops it from inviting an address of its own and then settling and signing for both sides.
+
 ## What's proved
 The proofs are about calls that return, and take Stet's store and sign-in on trust. `stet prove` shows these of the figures, for every input:
 - The time sheet covers every minute in port exactly once, at the lowest rate of the periods that it's given.
