@@ -51,6 +51,7 @@ pub fn open_file(db: State, user: User, id: Str) -> ClaimFile {
       and db.side_of(user.id, user.role, row.owner) == result.side
       and reveal_to(db, user, row) is some(saved)
       and identical(saved, result.call)
+      and db.customer_on(saved, row.owner) == result.customer
   }
 
   // Whoever asks gets all of its periods and documents, and none of another port call's.
@@ -62,18 +63,10 @@ pub fn open_file(db: State, user: User, id: Str) -> ClaimFile {
   stored = db.port_calls.get(id) else fail no_such_port_call()
   side = db.side_of(user.id, user.role, stored.owner) else fail no_such_port_call()
   call = reveal_to(db, user, stored) else fail no_such_port_call()
-  company = db.customers.get(stored.owner) else panic("customers are never removed")
+  name = db.customer_on(call, stored.owner) else panic("customers are never removed")
   periods = rows_under(db, user, db.periods, id)
   documents = rows_under(db, user, db.documents, id).map(attachment)
-  ClaimFile {
-    id,
-    customer_id: stored.owner,
-    customer: company.name,
-    side,
-    call,
-    periods,
-    documents,
-  }
+  ClaimFile { id, customer_id: stored.owner, customer: name, side, call, periods, documents }
 }
 
 // A port call's rows in one table, leaving out any that the user may not see.

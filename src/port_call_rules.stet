@@ -48,6 +48,25 @@ fn changes_cancel_signatures(before: State, after: State) -> Bool {
   })
 }
 
+// A claim has its customer's name of the day as it closes, and no later change to the customer
+// shows on it.
+fn closed_claims_keep_their_names(before: State, after: State) -> Bool {
+  close_as_named = after.port_calls.all_changes(before.port_calls, (_, _, later) => {
+    stored = later else return true
+    after.customer_on(inside(stored), stored.owner) == after.customers.get(stored.owner)?.name
+  })
+
+  stay_as_named = after.customers.all_changes(before.customers, (id, earlier, later) => {
+    if earlier is none or later is none { return true }
+    before.port_calls.all_with_key(it => it.customer, id).values().all(stored => {
+      call = inside(stored)
+      call.sign_off?.second is none or after.customer_on(call, id) == before.customer_on(call, id)
+    })
+  })
+
+  close_as_named and stay_as_named
+}
+
 // Each signature is the caller's, and the second goes under just what the other side signed.
 fn both_sides_sign(before: State, after: State, tx: Tx) -> Bool {
   after.port_calls.all_changes(before.port_calls, (id, earlier, later) => {

@@ -73,6 +73,11 @@ pub fn State.side_of(self, user_id: Str, rank: Int, customer_id: Str) -> Side? {
   if @contacts.get(user_id)?.customer_id == customer_id { :customer } else { none }
 }
 
+// The name that a port call gives its customer.
+pub fn State.customer_on(self, _call: PortCall, customer_id: Str) -> Text? {
+  @customers.get(customer_id)?.name
+}
+
 pub const database = saved_state.Database<State>.new()
 
 // Users sign in with an email address that they've shown is theirs. Their session is in a cookie.
@@ -158,6 +163,12 @@ pub State is saved_state.Stored {
     kept_closed =
       tx.keeps_rule("a closed claim never changes", closed_claims_are_fixed(before, after))
     proved require kept_closed
+
+    kept_names = tx.keeps_rule(
+      "a closed claim keeps the name that its customer had",
+      closed_claims_keep_their_names(before, after),
+    )
+    proved require kept_names
 
     kept_signed =
       tx.keeps_rule("no period changes under a signature", changes_cancel_signatures(before, after))
