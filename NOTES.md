@@ -6,7 +6,6 @@ Each has the answer that the app uses until you say otherwise.
 6. **What if a port call is shared with the wrong customer?** The office can delete it only until someone proposes a period, attaches a document or signs. After that it stays, and that customer goes on seeing it. The alternative is a way for the office to void one, with a record that it did.
 7. **Which is meant, of the two hours that read the same on the night that the clocks go back?** Always the first, even in a drag along the timeline. So loading that ended in the second is counted an hour short, unless the port call is entered in a zone with no such change, such as UTC. The alternative is to ask which.
 8. **Should accepting a period be refused if another has just been settled?** It isn't, since the offer and the terms are the same. The charge is then lower than the confirmation said.
-10. **Should a closed claim keep the name that its customer had?** It doesn't. Renaming a customer changes the name on all its statements, and the history doesn't say so.
 
 ## Who may see and do what
 - **The office** (staff and admins) acts for the shipowner. It sees every port call, adds customers, invites their people, and enters, corrects and deletes port calls. Admins also choose who is in the office.
@@ -24,7 +23,7 @@ Each has the answer that the app uses until you say otherwise.
 7. Customers see and act on only their own port calls, and a port call never moves to another customer.
 8. Only the office enters, corrects or deletes a port call. One that has a period, a document or a signature, even a canceled one, can't be deleted.
 9. Every open or settled period lies within the time in port.
-10. A claim is closed only when both sides sign off the same charge with no period open. After that, nothing on it changes but the customer's name (question 10).
+10. A claim is closed only when both sides sign off the same charge with no period open. After that, nothing on it changes, not even its customer's name.
 11. Both sides see the same charge. Every period and document is filed under the same customer as its port call.
 12. An answer or a signature is refused if the offer or the terms have changed since the person saw them.
 13. The time zone can't be corrected while a period is open or settled, since that would change the times that it shows.
@@ -45,6 +44,7 @@ Each has the answer that the app uses until you say otherwise.
 - A new document doesn't cancel a signature. So the second side can attach one and close the claim before the first has answered it.
 - The office invites a customer's people, and nobody else vouches for them. Each port call lists everyone who has been invited to act for its customer, marking those who are disabled or yet to join, and each move shows the address that made it. So customers see the addresses of the office's people who act on their port calls.
 - A person acts for one customer or for the office, and can't be moved between them. Disable them, and invite another address.
+- A closed claim has the name that its customer had at the second signature. One that closed before names were saved keeps the name that it showed then. Other port calls follow a rename.
 - No two customers share a name, even in another case or with extra spaces or invisible characters.
 - A document can't be removed once it's attached.
 - Limits: the years 2000 to 2098, a stay of 366 days, $1,000,000 a day, 100 periods and 50 documents from each side on a port call, 50 offers from each side on a period, and 10 MB for a document.

@@ -32,6 +32,7 @@ It shows these of every mutation, even one that's added later, and the server ch
 - Only the office manages customers, or enters, corrects and deletes port calls. A correction keeps the earlier entry. A port call that has a period, a document or a signature, even a canceled one, isn't deleted.
 - Documents are only added, and only to an open claim.
 - A claim closes only when both sides sign the same charge under the same terms. Neither it nor its periods change after that. Before that, only a correction or a new period cancels a signature, which then stays on the record.
+- A claim closes under the name that its customer has then, and no later change to the customer alters that name.
 
 ## What's only checked or tested
 Checked at each save, and not proved: periods lie within the stay, and a signed charge is the true one, with nothing open. A new release checks the filing and the signed charges of the saved rows too, and doesn't start if one is wrong.

@@ -15,12 +15,14 @@ pub data Entry { particulars: Particulars, by: Signature }
 pub data SignOff { charge: Usd, first: Signature, second: Signature? = none }
 
 // `earlier` has the entries that have since been corrected, and `canceled` the signatures that a
-// correction or a new period overtook. Both are oldest first.
+// correction or a new period overtook. Both are oldest first. `closed_for` is the customer's name
+// as the claim closed, which earlier releases didn't save.
 pub data PortCall {
   entry: Entry,
   earlier: List<Entry> = [],
   sign_off: SignOff? = none,
   canceled: List<SignOff> = [],
+  closed_for: Text? = none,
 }
 
 pub PortCall is Json

@@ -49,9 +49,10 @@ export mutation rename(
   id: Text,
   change: Edit<CustomerName>,
 ) -> CustomerName {
-  name = change.over(access.customer(db, staff, id).name)
+  customer = access.customer(db, staff, id)
+  name = change.over(customer.name)
   check_name_is_free(db, id, name)
-  db.customers.put(id, state.Customer { name })
+  db.customers.put(id, state.Customer { name, renamed_from: customer.first_name() })
   name
 }
 

@@ -24,7 +24,9 @@ export mutation sign(user: User, edit db: State, edit tx: Tx, seen: Seen<FinalAc
   check_is_not_closed(file)
   charge = final_charge(file, seen, tx.now)
   sign_off = with_signature(file.call.sign_off, charge, access.signature(db, tx, file.side))
-  db.port_calls.put(file.id, Private(file.customer_id, PortCall { ..file.call, sign_off }))
+  closed_for = if sign_off.second is none { none } else { some(file.customer) }
+  call = PortCall { ..file.call, sign_off, closed_for }
+  db.port_calls.put(file.id, Private(file.customer_id, call))
 }
 
 fn final_charge(file: ClaimFile, seen: Seen<FinalAccount>, now: Moment) -> Usd {

@@ -21,8 +21,12 @@ pub type UserName = Text
 pub type CustomerName = Text
   where not it.is_blank() and it.char_count() <= 100, "Enter a company of up to 100 characters."
 
-// A company whose cargo the ships load.
-pub data Customer { name: CustomerName }
+// A company whose cargo the ships load. `renamed_from` is the name that it had until its first
+// rename, leaving out any that a release without this field made.
+pub data Customer { name: CustomerName, renamed_from: CustomerName? = none }
+
+// Its name on the claims that closed before a claim saved one of its own.
+pub fn Customer.first_name(self) -> CustomerName { @renamed_from else @name }
 
 // Someone who acts for a customer.
 pub data Contact { customer_id: Text, email: Text }
@@ -74,8 +78,10 @@ pub fn State.side_of(self, user_id: Str, rank: Int, customer_id: Str) -> Side? {
 }
 
 // The name that a port call gives its customer.
-pub fn State.customer_on(self, _call: PortCall, customer_id: Str) -> Text? {
-  @customers.get(customer_id)?.name
+pub fn State.customer_on(self, call: PortCall, customer_id: Str) -> Text? {
+  customer = try @customers.get(customer_id)
+  if call.sign_off?.second is none { return customer.name }
+  call.closed_for else customer.first_name()
 }
 
 pub const database = saved_state.Database<State>.new()

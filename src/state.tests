@@ -322,6 +322,29 @@ test "a closed claim never changes, and nor do its periods" {
     == "no period changes under a signature"
 }
 
+test "a closed claim keeps the name that its customer had" {
+  rule = "a closed claim keeps the name that its customer had"
+  renamed = Customer { name: "Baltic Grain", renamed_from: "Nordgrain" }
+  var begun = state_with(owners_signature)
+  begun.customers.put("nordgrain", renamed)
+  for closed_for in [some(Text("Baltic Grain")), some("Atlas"), none] {
+    closed = PortCall { ..sample_call(), sign_off: both_signatures, closed_for }
+    expect broken_rule(begun, "nils", db => put_call(edit db, closed))
+      == if closed_for == "Baltic Grain" { none } else { some(rule) }
+  }
+
+  // An earlier release closed this one, and saved no name.
+  var older = state_with(both_signatures)
+  older.customers.put("nordgrain", Customer { name: "Nordgrain" })
+  expect broken_rule(older, "eleni", db => db.customers.put("nordgrain", renamed)) is none
+  forgetful = Customer { name: "Baltic Grain" }
+  expect broken_rule(older, "eleni", db => db.customers.put("nordgrain", forgetful)) == rule
+
+  older.customers.put("nordgrain", renamed)
+  expect older.customer_on(PortCall { ..sample_call(), sign_off: both_signatures }, "nordgrain")
+    == "Nordgrain"
+}
+
 test "only the final charge is signed" {
   (period, charge) =
     each((rain(), Usd.units(350_00)), (accepted_by("eleni", :owner), Usd.units(400_00)))
