@@ -5,7 +5,6 @@ Each has the answer that the app uses until you say otherwise.
 
 6. **What if a port call is shared with the wrong customer?** The office can delete it only until someone proposes a period, attaches a document or signs. After that it stays, and that customer goes on seeing it. The alternative is a way for the office to void one, with a record that it did.
 7. **Which is meant, of the two hours that read the same on the night that the clocks go back?** Always the first, even in a drag along the timeline. So loading that ended in the second is counted an hour short, unless the port call is entered in a zone with no such change, such as UTC. The alternative is to ask which.
-8. **Should accepting a period be refused if another has just been settled?** It isn't, since the offer and the terms are the same. The charge is then lower than the confirmation said.
 
 ## Who may see and do what
 - **The office** (staff and admins) acts for the shipowner. It sees every port call, adds customers, invites their people, and enters, corrects and deletes port calls. Admins also choose who is in the office.
@@ -27,6 +26,7 @@ Each has the answer that the app uses until you say otherwise.
 11. Both sides see the same charge. Every period and document is filed under the same customer as its port call.
 12. An answer or a signature is refused if the offer or the terms have changed since the person saw them.
 13. The time zone can't be corrected while a period is open or settled, since that would change the times that it shows.
+14. A period locks only at the charge that the person who accepted it was shown. If accepting would leave another, they're told the new figure, and can accept again. If the figure is still right, it doesn't matter what else has been settled.
 
 ## Other rules that a user would notice
 - Times are the port's local time, to the minute, and the minutes counted are those that really passed, even if the clocks changed. A time that the clocks skipped is refused, and one that they showed twice means the first.

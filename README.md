@@ -19,7 +19,7 @@ It shows these of the queries and mutations that they name. One that's added lat
 - The office and a customer's people get that customer's port calls and documents, and anyone else is refused. The list has just those port calls, each with the same charge and stake as when it's opened.
 - A port call comes with its saved terms, all of its own periods and documents, and no others. So both sides get the same charge.
 - Adding, changing or deleting another customer's port call makes no difference to the reply when a customer asks for one, even to a refusal. The same for its periods and documents, and for other replies, is only tested.
-- An answer goes through only if the version and the terms on the screen that sent it are still the saved ones. Accepting settles that very offer, and an up-to-date acceptance from someone on the other side is never refused.
+- An answer goes through only if the version and the terms on the screen that sent it are still the saved ones. Accepting settles that very offer, and an acceptance from someone on the other side is never refused if it's up to date and has the right charge. That it leaves the charge that was sent with it is checked on every call.
 - A side has 50 offers on a period, however many the other side has made. That's shown of the period itself, and that the server passes such an offer on is only tested.
 - Looking up who acts for a customer finds all of its people and no others. The list that's made of them, which marks those who can't sign in, is only tested.
 - A signature goes under the particulars and the charge on the screen that sent it. For the second signature, that the charge is the same is checked on every call.
@@ -37,7 +37,7 @@ It shows these of every mutation, even one that's added later, and the server ch
 ## What's only checked or tested
 Checked at each save, and not proved: periods lie within the stay, and a signed charge is the true one, with nothing open. A new release checks the filing and the signed charges of the saved rows too, and doesn't start if one is wrong.
 
-`stet test` covers the rest. That includes turning port time into minutes, that an offer is saved as it was typed, that fair requests of the other kinds go through, when demurrage starts, the limits, and that no reply tells one customer about another. The figures and the whole server are each compared with a plain model, on drawn negotiations. Nothing about the page is proved, not even that it shows these figures or sends back the version that it showed. The tests in src/scenes/ read back its figures, its timeline and its history, and others try races, stale screens, lost replies and crashes.
+`stet test` covers the rest. That includes turning port time into minutes, that an offer is saved as it was typed, that fair requests of the other kinds go through, when demurrage starts, the limits, and that no reply tells one customer about another. The figures and the whole server are each compared with a plain model, on drawn negotiations. Nothing about the page is proved, not even that it shows these figures or sends back the version and the charge that it showed. The tests in src/scenes/ read back its figures, its timeline and its history, and others try races, stale screens, lost replies and crashes.
 
 ## The code
 - share/ has the counting (laytime.stet), the money (terms.stet and stakes.stet) and the negotiation (period.stet). The server and the page both use it.

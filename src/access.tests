@@ -7,7 +7,7 @@ import ./customers { customer_with }
 import ./documents { attach_text }
 import ./main { play }
 import ./people { invited }
-import ./periods { as_seen, sample_dispute, ten_hours }
+import ./periods { accept_as, as_seen, sample_dispute, ten_hours }
 import ./port_calls { Details, sample_details }
 import ./sign_off { sign_as }
 
@@ -85,7 +85,7 @@ fn negotiate(office: TestClient, customer: TestClient, id: Str) {
   customer.send(Server.periods.counter(as_seen(customer, id), ten_hours(:by_half)))
   customer.send(Server.periods.withdraw(as_seen(customer, id)))
   office.send(Server.periods.propose(id, :strike, ten_hours(:by_half)))
-  customer.send(Server.periods.accept(as_seen(customer, id, 2)))
+  accept_as(customer, id, 2)
   for cause in Cause.all {
     customer.send(Server.periods.propose(id, cause, ten_hours(:by_half)))
   }

@@ -2,10 +2,12 @@
 import calls { Seen }
 import server/backend { Tx, User }
 import server/private_rows { Private }
-import ../share/claim_file { ClaimFile, Question }
+import ../share/claim_file { ClaimFile, Question, settled_in }
 import ../share/laytime { Counts, Stretch }
 import ../share/period { Cause, Note, Offer, Period, Refusal }
 import ../share/port_clock { LocalTime, PortClock }
+import ../share/terms { Usd, cents_owed }
+import ../share/wording { dollars }
 import ./access
 import ./sign_off
 import ./state { State }
@@ -52,7 +54,9 @@ export mutation counter(
   answer(user, edit db, file, seen, period => period.counter(offer, file.terms().stay))
 }
 
-export mutation accept(user: User, edit db: State, edit tx: Tx, seen: Seen<Question>) {
+// `charge` is what the person was told that accepting would leave. It isn't part of the question,
+// since a change to it doesn't stop a counter-offer or a withdrawal.
+export mutation accept(user: User, edit db: State, edit tx: Tx, seen: Seen<Question>, charge: Usd) {
   spec id = seen.value.call_id
   spec number = seen.value.number
   claim if succeeds { is_as_shown(old db, seen.value) }
@@ -65,14 +69,28 @@ export mutation accept(user: User, edit db: State, edit tx: Tx, seen: Seen<Quest
       and db.periods.differs_only_at(old db.periods, (id, number))
   }
 
+  claim if succeeds {
+    access.open_file(db, user, id) returns after and after.charge() == charge
+  }
+
   // The rules would hold if it refused everything, so this says when it can't refuse.
-  claim if (old db).is_well_filed() and may_accept(old db, user, old tx.user_id, seen.value) {
+  claim if (old db).is_well_filed()
+      and may_accept(old db, user, old tx.user_id, seen.value)
+      and would_leave(old db, user, seen.value, charge) {
     succeeds
   }
 
   file = access.open_file(db, user, seen.value.call_id)
   signature = access.signature(db, tx, file.side)
   answer(user, edit db, file, seen, period => period.accept(signature))
+
+  // Failing undoes the answer.
+  left = access.open_file(db, user, file.id).charge()
+  if left != charge {
+    fail calls.invalid(
+      "Another period has been settled since you looked, so accepting this one would now leave a charge of {dollars(left)}. Accept it again if you agree."
+    )
+  }
 }
 
 export mutation withdraw(user: User, edit db: State, edit tx: Tx, seen: Seen<Question>) {
@@ -137,4 +155,12 @@ spec fn may_accept(db: State, user: User, person_id: Str, question: Question) ->
     and period.outcome is :open
     and period.offer.by.side != side
     and period.offer.by.person_id != person_id
+}
+
+// The charge is right for the periods that are settled by now, together with this one.
+spec fn would_leave(db: State, user: User, question: Question, charge: Usd) -> Bool {
+  access.open_file(db, user, question.call_id) returns file
+    and db.period_at(question.call_id, question.number) is some(period)
+    and charge.units
+      == cents_owed(question.terms, settled_in(file.periods) + [period.offer.stretch])
 }

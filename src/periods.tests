@@ -1,6 +1,7 @@
 import tasks
 import server/scenarios { TestClient }
 import ../share/port_clock { wall_time }
+import ../share/stakes
 import ./customers { customer_with }
 import ./main { play }
 import ./port_calls { file_of, sample_port_call }
@@ -19,6 +20,17 @@ pub fn as_seen(person: TestClient, id: Str, number: Int = 1) -> Seen<Question> {
   Seen.of(file.question(file.periods[number - 1]))
 }
 
+// Accepts a period at the charge that this person's screen would now say that it leaves.
+pub fn accept_as(person: TestClient, id: Str, number: Int = 1) {
+  file = file_of(person, id)
+  accept_on(person, file, file.periods[number - 1])
+}
+
+pub fn accept_on(person: TestClient, shown: ClaimFile, period: Period) {
+  charge = shown.charge() - stakes.saving(shown, [period.offer.stretch])
+  person.send(Server.periods.accept(Seen.of(shown.question(period)), charge))
+}
+
 // The sample port call, on which Nils has asked that ten hours of rain not count.
 pub fn sample_dispute() -> (TestClient, TestClient, Text) {
   (office, nils, id) = sample_port_call()
@@ -30,17 +42,16 @@ test "a period changes the charge once the other side accepts it, and then it's 
     with scenarios {
   play(() => {
     (office, nils, id) = sample_dispute()
-    expect nils.send(Server.periods.accept(as_seen(nils, id))) fails e
-      and e.message.contains("Only the other side")
+    expect accept_as(nils, id) fails e and e.message.contains("Only the other side")
     expect office.send(Server.periods.withdraw(as_seen(office, id))) fails e
       and e.message.contains("side that raised")
     expect file_of(nils, id).charge() == 48_000
-    office.send(Server.periods.accept(as_seen(office, id)))
+    accept_as(office, id)
 
     for person in [copy office, nils] {
       seen = as_seen(person, id)
       for answer in [
-        Server.periods.accept(seen),
+        Server.periods.accept(seen, 38_000),
         Server.periods.withdraw(seen),
         Server.periods.counter(seen, ten_hours(:by_half)),
       ] {
@@ -59,7 +70,7 @@ test "an offer that has been replaced can't be accepted, even if it has come bac
     first = as_seen(office, id)
     for counts in [Counts.by_half, Counts.not_at_all] {
       nils.send(Server.periods.counter(as_seen(nils, id), ten_hours(counts)))
-      expect office.send(Server.periods.accept(first)) fails e
+      expect office.send(Server.periods.accept(first, 38_000)) fails e
         and e.message.contains("another look")
     }
   })
@@ -70,7 +81,7 @@ test "when one side accepts as the other revises, exactly one of them succeeds" 
     (office, nils, id) = sample_dispute()
     seen = as_seen(office, id)
     moves = [
-      (copy office, Server.periods.accept(seen)),
+      (copy office, Server.periods.accept(seen, 38_000)),
       (nils, Server.periods.counter(seen, ten_hours(:by_half))),
     ]
     simulate(only: [], () => {
@@ -78,6 +89,23 @@ test "when one side accepts as the other revises, exactly one of them succeeds" 
       expect replies.count(reply => reply.status() == 200) == 1
       expect file_of(office, id).charge()
         == if replies[0].status() == 200 { 38_000 } else { 48_000 }
+    })
+  })
+}
+
+test "when two periods are accepted at once, just one locks, at its own figure" with scenarios {
+  play(() => {
+    (office, nils, id) = sample_dispute()
+    office.send(Server.periods.propose(id, :wind, proposal("03T08:00", "04T08:00", :not_at_all)))
+    moves = [
+      (copy office, Server.periods.accept(as_seen(office, id, 1), 38_000)),
+      (copy nils, Server.periods.accept(as_seen(nils, id, 2), 24_000)),
+    ]
+    simulate(only: [], () => {
+      replies = tasks.map_index(2, i => moves[i].0.post_call(moves[i].1))
+      expect replies.count(reply => reply.status() == 200) == 1
+      expect file_of(office, id).charge()
+        == if replies[0].status() == 200 { 38_000 } else { 24_000 }
     })
   })
 }
@@ -90,7 +118,7 @@ test "another customer can neither propose nor answer" with scenarios {
     attempts = [
       Server.periods.propose(id, :rain, ten_hours(:by_half)),
       Server.periods.counter(seen, ten_hours(:in_full)),
-      Server.periods.accept(seen),
+      Server.periods.accept(seen, 38_000),
       Server.periods.withdraw(seen),
     ]
 

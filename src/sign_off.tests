@@ -3,7 +3,7 @@ import server/scenarios { TestClient, wait }
 import ../share/port_clock { wall_time }
 import ./main { play }
 import ./people { invited }
-import ./periods { as_seen, sample_dispute, ten_hours }
+import ./periods { accept_as, sample_dispute, ten_hours }
 import ./port_calls { Details, correct_to, file_of, sample_details, sample_port_call }
 
 pub fn sign_as(person: TestClient, id: Str) {
@@ -33,7 +33,7 @@ test "nobody signs with a period open, or for a charge that they haven't seen" w
     (office, nils, id) = sample_dispute()
     behind = Seen.of(file_of(nils, id).final_account())
     expect sign_as(nils, id) fails e and e.message.contains("still open")
-    office.send(Server.periods.accept(as_seen(office, id)))
+    accept_as(office, id)
     expect nils.send(Server.sign_off.sign(behind)) fails e and e.message.contains("another look")
   })
 }

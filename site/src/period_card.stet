@@ -21,10 +21,11 @@ pub view PeriodCard(file: ClaimFile, clock: PortClock, period: Period) {
   var is_countering = false
 
   fn accept() {
-    stretch = period.offer.stretch
-    detail: Text = "{clock.span_text(stretch.span)} will count {stretch.counts.words}, and the charge will be {dollars(@charge_if_accepted)}. The period then locks for both sides."
+    // The figure may change while they read, and the server has to get the one that they were told.
+    (stretch, charge) = (period.offer.stretch, @charge_if_accepted)
+    detail: Text = "{clock.span_text(stretch.span)} will count {stretch.counts.words}, and the charge will be {dollars(charge)}. The period then locks for both sides."
     if await dialog.confirm("Settle {period.title()}?", detail: detail, accept: "Accept and lock") {
-      await Server.periods.accept(@decision.seen)
+      await Server.periods.accept(@decision.seen, charge)
       toasts.show("{period.title()} is settled.", kind: :success)
     }
   }

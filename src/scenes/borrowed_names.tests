@@ -6,7 +6,7 @@ import ../account
 import ../customers { contact_for }
 import ../documents { attach_text }
 import ../main { play }
-import ../periods { as_seen, ten_hours }
+import ../periods { accept_as, as_seen, ten_hours }
 import ../port_calls { Details, correct_to, file_of, sample_details, sample_port_call }
 import ../sign_off { sign_as }
 
@@ -39,7 +39,7 @@ fn make_every_move(office: TestClient, nils: TestClient, id: Str) {
     }
 
     other.send(Server.periods.counter(as_seen(other, id, number), ten_hours(:by_half)))
-    one.send(Server.periods.accept(as_seen(one, id, number)))
+    accept_as(one, id, number)
     one.send(Server.periods.withdraw(as_seen(one, id, number + 1)))
   }
 }
@@ -70,7 +70,7 @@ test "wherever the record names someone, it gives their own address" with scenar
     }
 
     rename(impostor, "Eleni")
-    nils.send(Server.periods.accept(as_seen(nils, id, 5)))
+    accept_as(nils, id, 5)
     for person in [office, nils] { sign_as(person, id) }
     tab.visit("/port-calls/{id}/statement")
     expect_no_bare_name(tab, "Eleni", address)

@@ -3,7 +3,7 @@ import server/scenarios { wait }
 import ../../share/port_clock { wall_time }
 import ../customers { customer_with }
 import ../main { play }
-import ../periods { as_seen, sample_dispute }
+import ../periods { accept_as, sample_dispute }
 import ../port_calls { Details, sample_details }
 import ../sign_off { sign_as }
 
@@ -13,7 +13,7 @@ test "both sides sign off, and the page then offers no way to change the claim"
     (office, nils, id) = sample_dispute()
     (owner, customer) = (office.open_tab("/port-calls/{id}"), nils.open_tab("/port-calls/{id}"))
     expect owner.is_visible("Settle or withdraw the 1 open period first.")
-    office.send(Server.periods.accept(as_seen(office, id)))
+    accept_as(office, id)
 
     wait(2s)
     owner.click("Sign off $38,000.00")

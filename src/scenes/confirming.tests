@@ -5,7 +5,7 @@ import ../../share/laytime { Counts }
 import ../../share/wording { dollars }
 import ../main { play }
 import ../people { invited }
-import ../periods { as_seen, proposal, sample_dispute }
+import ../periods { accept_as, proposal, sample_dispute }
 import ../port_calls { file_of }
 
 test "an acceptance is refused if its figure has changed, and the next one gives the new figure"
@@ -17,7 +17,7 @@ test "an acceptance is refused if its figure has changed, and the next one gives
     tab.click("Accept #1 Rain")
     expect tab.has_text(css("dialog"), "the charge will be $38,000.00.")
 
-    colleague.send(Server.periods.accept(as_seen(colleague, id, 2)))
+    accept_as(colleague, id, 2)
     wait(each(0s, 5s))
     tab.click("Accept and lock")
     expect file_of(office, id).periods[0].outcome is :open
@@ -41,7 +41,7 @@ test "an acceptance goes through if its figure is still right" with scenarios, t
     tab.click("Accept #1 Rain")
     expect tab.has_text(css("dialog"), "the charge will be $38,000.00.")
 
-    colleague.send(Server.periods.accept(as_seen(colleague, id, 2)))
+    accept_as(colleague, id, 2)
     expect file_of(office, id).charge() == 46_000
     wait(each(0s, 5s))
     tab.click("Accept and lock")
@@ -76,7 +76,7 @@ test "a period locks just when the charge that it leaves is the one in the confi
       (one, other) = if is_customers { (copy nils, copy office) } else { (copy office, copy nils) }
       counts = if is_half { Counts.by_half } else { Counts.not_at_all }
       one.send(Server.periods.propose(id, :wind, proposal(place.from, place.to, counts)))
-      other.send(Server.periods.accept(as_seen(other, id, i + 2)))
+      accept_as(other, id, i + 2)
     }
 
     if has_page_heard { wait(5s) }

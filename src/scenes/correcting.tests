@@ -4,7 +4,7 @@ import server/scenarios
 import ../../share/port_clock { wall_time }
 import ../../share/terms { Hours, Usd }
 import ../main { play }
-import ../periods { as_seen, sample_dispute }
+import ../periods { accept_as, as_seen, sample_dispute }
 import ../port_calls { Details, correct_to, file_of, sample_details, sample_port_call }
 
 test "the office corrects the rate, and an answer given under the old one is refused"
@@ -26,7 +26,7 @@ test "the office corrects the rate, and an answer given under the old one is ref
 test "a correction can't cut into a period, shift it or delete it" with scenarios {
   play(() => {
     (office, _, id) = sample_dispute()
-    office.send(Server.periods.accept(as_seen(office, id)))
+    accept_as(office, id)
     expect correct_to(office, id, Details {
       ..sample_details(),
       start: wall_time("2027-02-02T08:01"),

@@ -3,7 +3,7 @@ import test_tabs { BrowserTab, css, open_blank_tab }
 import server/scenarios { kill, start, wait }
 import ../account { sign_in_by_form }
 import ../main { play }
-import ../periods { as_seen, proposal, sample_dispute }
+import ../periods { accept_as, as_seen, proposal, sample_dispute }
 import ../port_calls { file_of, sample_port_call }
 
 fn figures(tab: BrowserTab) -> List<Text> { tab.texts(css(".stats dd")) }
@@ -112,8 +112,8 @@ test "the calculation takes each overlapping minute off once" with scenarios, te
   play(() => {
     (office, nils, id) = sample_dispute()
     office.send(Server.periods.propose(id, :strike, proposal("02T14:00", "03T01:01", :by_half)))
-    office.send(Server.periods.accept(as_seen(office, id, 1)))
-    nils.send(Server.periods.accept(as_seen(nils, id, 2)))
+    accept_as(office, id, 1)
+    accept_as(nils, id, 2)
     tab = nils.open_tab("/port-calls/{id}")
     expect tab.is_visible("Half of 7h 1m")
     expect tab.texts(css(".calculation dd"))[2..] == [
@@ -136,7 +136,7 @@ test "a period is turned down by countering in full, from any time zone" with sc
     owner.click("Send offer")
     expect owner.is_visible("$10,000.00 apart. If accepted, the charge is $48,000.00.")
 
-    nils.send(Server.periods.accept(as_seen(nils, id)))
+    accept_as(nils, id)
     wait(2s)
     expect owner.texts(css(".terms")) == ["10h, counting in full Tue 2 Feb 08:00 – 18:00"]
     expect figures(owner)[..2] == ["$48,000.00", "after 1 settled period"]

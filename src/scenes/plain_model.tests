@@ -10,7 +10,7 @@ import ../../share/terms { Usd }
 import ../customers { customer_with }
 import ../documents { attach_text }
 import ../main { play }
-import ../periods { Proposal, proposal }
+import ../periods { Proposal, accept_on, proposal }
 import ../port_calls { Details, file_of, sample_details, sample_port_call }
 import ../sign_off
 
@@ -73,6 +73,13 @@ fn Model.dollars(self) -> Int {
   max(0, half_hours - 72 * 2) * @contract.dollars_an_hour / 2
 }
 
+// The charge if one more period were settled.
+fn Model.dollars_with(self, at: Int) -> Int {
+  var later = copy self
+  later.disputes[at].ending = :settled
+  later.dollars()
+}
+
 // Returns false if the move is refused. `shown` is the claim as the person last saw it.
 fn Model.make(edit self, side: Side, move: Move, shown: Model) -> Bool {
   if @signed.size == 2 { return false }
@@ -88,6 +95,7 @@ fn Model.make(edit self, side: Side, move: Move, shown: Model) -> Bool {
         return false
       }
 
+      if answer is :accept and shown.dollars_with(at) != @dollars_with(at) { return false }
       return @disputes[at].take_answer(side, answer, shown.contract)
     }
     :sign => {
@@ -146,12 +154,13 @@ fn send(person: TestClient, move: Move, shown: ClaimFile, saved: Contract) {
   match move {
     :propose(ask) => person.send(Server.periods.propose(shown.id, :rain, ask.typed()))
     :answer(which, answer) => {
-      seen = Seen.of(shown.question(shown.periods[Int(which) % shown.periods.size]))
-      person.send(match answer {
-        :accept => Server.periods.accept(seen)
-        :counter(ask) => Server.periods.counter(seen, ask.typed())
-        :withdraw => Server.periods.withdraw(seen)
-      })
+      period = shown.periods[Int(which) % shown.periods.size]
+      seen = Seen.of(shown.question(period))
+      match answer {
+        :accept => accept_on(person, shown, period)
+        :counter(ask) => person.send(Server.periods.counter(seen, ask.typed()))
+        :withdraw => person.send(Server.periods.withdraw(seen))
+      }
     }
     :sign => person.send(Server.sign_off.sign(Seen.of(shown.final_account())))
     :correct(contract) =>
@@ -256,6 +265,25 @@ test "the server agrees with the model on two moves made from the same screen" w
     Step { by: :nils, move: :propose(Ask { window: :early, counts: :not_at_all }) },
     Step { by: each(Person.office, Person.nils), move: moves[each(0..5)] },
     Step { by: each(Person.office, Person.nils), move: moves[each(0..5)], is_behind: true },
+  ]
+
+  play(() => { _ = play_on_both(steps) })
+}
+
+test "the server agrees with the model on an answer that missed another period's settling"
+    with scenarios {
+  set_time_limit(5m)
+  other = Ask { window: each(Window.early, Window.last), counts: :by_half }
+  answer = each(Answer.accept, Answer.withdraw, Answer.counter(other))
+  steps = [
+    Step { by: :nils, move: :propose(Ask { window: :early, counts: :not_at_all }) },
+    Step { by: :nils, move: :propose(other) },
+    Step { by: :office, move: :answer(1, :accept) },
+    Step {
+      by: if answer is :withdraw { :nils } else { :office },
+      move: :answer(0, answer),
+      is_behind: true,
+    },
   ]
 
   play(() => { _ = play_on_both(steps) })

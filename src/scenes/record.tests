@@ -5,7 +5,7 @@ import server/scenarios { TestClient, wait }
 import ../account
 import ../documents { attach_text }
 import ../main { play }
-import ../periods { as_seen, proposal, sample_dispute, ten_hours }
+import ../periods { accept_as, as_seen, proposal, sample_dispute, ten_hours }
 import ../port_calls { Details, correct_to, file_of, sample_details, sample_port_call }
 import ../sign_off { sign_as }
 
@@ -16,9 +16,7 @@ test "the statement accounts for every minute, and leaves out open periods"
     (office, nils, id) = sample_dispute()
     nils.send(Server.periods.propose(id, :strike, proposal("02T14:00", "02T19:01", :by_half)))
     nils.send(Server.periods.propose(id, :wind, proposal("01T06:00", "06T06:00", :by_half)))
-    for number in [1, 2] {
-      office.send(Server.periods.accept(as_seen(office, id, number)))
-    }
+    for number in [1, 2] { accept_as(office, id, number) }
 
     tab = nils.open_tab("/port-calls/{id}")
     tab.click("Statement")
@@ -51,7 +49,7 @@ test "the customer sees every move and correction, and who acts for them"
     correct_to(office, id, Details { ..sample_details(), allowed: 70, rate: 48_000 })
     wait(1m)
     office.send(Server.periods.counter(as_seen(office, id), ten_hours(:by_half)))
-    nils.send(Server.periods.accept(as_seen(nils, id)))
+    accept_as(nils, id)
     for person in [copy nils, office] { sign_as(person, id) }
 
     tab = nils.open_tab("/port-calls/{id}")

@@ -2,7 +2,7 @@
 import test_tabs { BrowserTab, css }
 import server/scenarios
 import ../main { play }
-import ../periods { as_seen, proposal }
+import ../periods { accept_as, as_seen, proposal }
 import ../port_calls { sample_port_call }
 
 fn place(tab: BrowserTab, selector: Str) -> Text {
@@ -15,9 +15,7 @@ test "each piece of the stay and each offer is drawn where it belongs" with scen
     nils.send(Server.periods.propose(id, :rain, proposal("01T18:00", "02T06:00", :not_at_all)))
     nils.send(Server.periods.propose(id, :strike, proposal("02T00:00", "02T18:00", :by_half)))
     nils.send(Server.periods.propose(id, :wind, proposal("05T06:00", "06T06:00", :not_at_all)))
-    for number in [1, 2] {
-      office.send(Server.periods.accept(as_seen(office, id, number)))
-    }
+    for number in [1, 2] { accept_as(office, id, number) }
 
     office.send(
       Server.periods.counter(as_seen(office, id, 3), proposal("05T12:00", "05T18:00", :by_half))
