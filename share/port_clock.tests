@@ -1,4 +1,27 @@
+import time
+
 pub fn wall_time(text: Str) -> LocalTime { zone.LocalTime.read(text) else panic("that's a time") }
+
+// Each place's clocks went back at that moment. They do so by half an hour on Lord Howe Island, and
+// over midnight in Havana and Santiago.
+pub table Change | zone: Str             | at: Str {
+  athens         | "Europe/Athens"       | "2026-10-25T01:00:00Z"
+  london         | "Europe/London"       | "2026-10-25T01:00:00Z"
+  st_johns       | "America/St_Johns"    | "2026-11-01T04:30:00Z"
+  havana         | "America/Havana"      | "2026-11-01T05:00:00Z"
+  santiago       | "America/Santiago"    | "2026-04-05T03:00:00Z"
+  lord_howe      | "Australia/Lord_Howe" | "2026-04-04T15:00:00Z"
+}
+
+pub fn Change.minute(self) -> Int { minute_of(time.parse(@at) else panic("that's a moment")) }
+
+test "no two minutes around a change of the clocks are written alike" {
+  change = Change.all[each(0..Change.all.size)]
+  (clock, minutes) = (PortClock(change.zone), List.filled_by(240, i => change.minute() - 120 + i))
+  expect Set.of(minutes.map(minute => clock.text(minute))).size == 240
+  expect Set.of(minutes.map(minute => clock.full_text(minute))).size == 240
+  expect Set.of(minutes.map(to => clock.span_text(Span { from: minutes[0] - 1, to }))).size == 240
+}
 
 fn in_athens(from: Str, to: Str) -> Span {
   PortClock("Europe/Athens").span(wall_time(from), wall_time(to))

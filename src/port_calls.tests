@@ -1,5 +1,5 @@
 import server/scenarios { TestClient, anonymous }
-import ../share/port_clock { wall_time }
+import ../share/port_clock { Change, wall_time }
 import ./account { joined, signed_in }
 import ./customers { customer_with }
 import ./main { play }
@@ -63,4 +63,17 @@ test "a stay that can't be right is explained" {
   )
 
   expect particulars_from(details) fails e and e.message.contains(reason)
+}
+
+type Minutes = Int where 1 <= it <= 120
+
+test "a stay around a change of the clocks is saved again as the same moments" (
+  change: Change,
+  minutes_before: Minutes,
+  length: Minutes,
+) {
+  var saved = particulars_from(sample_details())
+  from = change.minute() - minutes_before
+  saved.terms = Terms { ..saved.terms, zone: change.zone, stay: Span { from, to: from + length } }
+  expect particulars_from(details_from(saved)) == saved
 }
