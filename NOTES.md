@@ -30,6 +30,7 @@ Each has the answer that the app uses until you say otherwise.
 
 ## Other rules that a user would notice
 - Times are the port's local time, to the minute, and the minutes counted are those that really passed, even if the clocks changed. A time that the clocks skipped is refused, and one that they showed twice means the first.
+- Wherever a time that the clocks showed twice is written out, its offset from UTC follows, as in 03:30 (UTC+2).
 - A period includes its first minute and not its last, so one that ends at 14:00 doesn't overlap one that starts then.
 - The rate is in US dollars a day, pro rata.
 - "Once on demurrage, always on demurrage" isn't applied, so a settled period counts as agreed even after the allowed hours have run out. Under such a contract, counter that the period counts in full.

@@ -43,9 +43,26 @@ fn moment_of(minute: Int) -> Moment { Moment.from_ms(minute * 60_000) }
 
 pub fn PortClock.local(self, minute: Int) -> LocalTime { @rules.to_local(moment_of(minute)) }
 
-// `pattern` is as for strftime.
+// Whether the clocks showed this minute's time twice, because they went back.
+pub fn PortClock.is_repeated(self, minute: Int) -> Bool {
+  @rules.to_moment(@local(minute)) is :ambiguous(_, _)
+}
+
+// `pattern` is as for strftime, and ends with the time of day. If that happened twice, its offset
+// from UTC says which this is.
 pub fn PortClock.format(self, pattern: Str, minute: Int) -> Text {
-  @rules.format(pattern, moment_of(minute))
+  written = @rules.format(pattern, moment_of(minute))
+  if @is_repeated(minute) { "{written} ({@offset_text(minute)})" } else { written }
+}
+
+fn PortClock.offset_text(self, minute: Int) -> Text {
+  ahead = @rules.offset_at(moment_of(minute)).seconds / 60
+  hours: Text = "UTC{if ahead < 0 { "-" } else { "+" }}{ahead.abs() / 60}"
+  if ahead % 60 == 0 { hours } else { "{hours}:{(ahead.abs() % 60).zero_pad(2)}" }
+}
+
+pub fn PortClock.day_text(self, minute: Int) -> Text {
+  @rules.format("%a %-d %b", moment_of(minute))
 }
 
 pub fn PortClock.text(self, minute: Int) -> Text { @format("%a %-d %b %H:%M", minute) }

@@ -23,6 +23,18 @@ test "no two minutes around a change of the clocks are written alike" {
   expect Set.of(minutes.map(to => clock.span_text(Span { from: minutes[0] - 1, to }))).size == 240
 }
 
+test "a time that happened twice is written with its offset, and its neighbors aren't" {
+  (change, back, expected) = each<(Change, Int, List<Text>)>(
+    (:athens, 60, ["02:59", "03:00 (UTC+3)", "03:00 (UTC+2)", "04:00"]),
+    (:london, 60, ["00:59", "01:00 (UTC+1)", "01:00 (UTC+0)", "02:00"]),
+    (:st_johns, 60, ["00:59", "01:00 (UTC-2:30)", "01:00 (UTC-3:30)", "02:00"]),
+    (:lord_howe, 30, ["01:29", "01:30 (UTC+11)", "01:30 (UTC+10:30)", "02:00"]),
+  )
+
+  clock = PortClock(change.zone)
+  expect [-back - 1, -back, 0, back].map(it => clock.format("%R", change.minute() + it)) == expected
+}
+
 fn in_athens(from: Str, to: Str) -> Span {
   PortClock("Europe/Athens").span(wall_time(from), wall_time(to))
 }

@@ -45,17 +45,20 @@ const max_ticks = 8
 
 // Marks whole hours on a short stay, and midnights on a longer one.
 pub fn ticks(stay: Span, clock: PortClock) -> List<Tick> {
-  (minutes, pattern) = if stay.minutes() <= 36 * 60 {
-    (clock.whole_hours(stay), "%a %H:%M")
-  } else {
-    (clock.midnights(stay), "%a %-d %b")
-  }
-
+  is_short = stay.minutes() <= 36 * 60
+  minutes = if is_short { clock.whole_hours(stay) } else { clock.midnights(stay) }
   step = max(1, minutes.size.ceil_div(max_ticks))
   var found = List<Tick>()
   for i in 0..minutes.size by step {
-    found.push(Tick { minute: minutes[i], label: clock.format(pattern, minutes[i]) })
+    minute = minutes[i]
+    label = if is_short { hour_label(clock, minute) } else { clock.day_text(minute) }
+    found.push(Tick { minute, label })
   }
 
   found
+}
+
+// An hour that happened twice comes with its offset, which leaves no room for its day.
+fn hour_label(clock: PortClock, minute: Int) -> Text {
+  clock.format(if clock.is_repeated(minute) { "%H:%M" } else { "%a %H:%M" }, minute)
 }
