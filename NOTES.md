@@ -4,7 +4,6 @@
 Each has the answer that the app uses until you say otherwise.
 
 6. **What if a port call is shared with the wrong customer?** The office can delete it only until someone proposes a period, attaches a document or signs. After that it stays, and that customer goes on seeing it. The alternative is a way for the office to void one, with a record that it did.
-7. **Which is meant, of the two hours that read the same on the night that the clocks go back?** Always the first, even in a drag along the timeline. So loading that ended in the second is counted an hour short, unless the port call is entered in a zone with no such change, such as UTC. The alternative is to ask which.
 
 ## Who may see and do what
 - **The office** (staff and admins) acts for the shipowner. It sees every port call, adds customers, invites their people, and enters, corrects and deletes port calls. Admins also choose who is in the office.
@@ -29,7 +28,8 @@ Each has the answer that the app uses until you say otherwise.
 14. A period locks only at the charge that the person who accepted it was shown. If accepting would leave another, they're told the new figure, and can accept again. If the figure is still right, it doesn't matter what else has been settled.
 
 ## Other rules that a user would notice
-- Times are the port's local time, to the minute, and the minutes counted are those that really passed, even if the clocks changed. A time that the clocks skipped is refused, and one that they showed twice means the first.
+- Times are the port's local time, to the minute, and the minutes counted are those that really passed, even if the clocks changed. A time that the clocks skipped is refused.
+- Where a typed time happened twice, the form asks which is meant, chooses neither, and is refused without an answer. Changing the time or the zone asks again. A form that opens on moments, whether they were saved, dragged over or suggested as the stay's first hour, keeps which they were.
 - Wherever a time that the clocks showed twice is written out, its offset from UTC follows, as in 03:30 (UTC+2).
 - A period includes its first minute and not its last, so one that ends at 14:00 doesn't overlap one that starts then.
 - The rate is in US dollars a day, pro rata.

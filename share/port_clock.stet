@@ -6,6 +6,11 @@ import ./laytime { Minute, Span }
 
 pub type LocalTime = zone.LocalTime
 
+pub type Occurrence = first | second
+
+// A time as it's typed. `which` only matters if the clocks showed it twice.
+pub data PortTime { at: LocalTime, which: Occurrence? = none }
+
 pub type PortClock { rules: zone.Zone }
 
 pub fn PortClock.find(zone_name: Str) -> PortClock? {
@@ -20,20 +25,26 @@ pub table BadTime | message: Str {
   out_of_range    | "Check the year. It has to be from 2000 to 2098."
   has_seconds     | "Enter times to the minute, with no seconds."
   skipped         | "The port's clocks went forward over that time, so it never happened there."
+  unanswered      | "The port's clocks went back, so that time happened twice. Choose which is meant."
   backward        | "The end has to come after the start."
 }
 
-pub fn PortClock.span(self, from: LocalTime, to: LocalTime) -> Span {
+pub fn PortClock.span(self, from: PortTime, to: PortTime) -> Span {
   (first, last) = (@minute(from), @minute(to))
   if last <= first { fail BadTime.backward }
   Span { from: first, to: last }
 }
 
-fn PortClock.minute(self, wall: LocalTime) -> Minute {
+fn PortClock.minute(self, typed: PortTime) -> Minute {
+  PortTime { at: wall, which } = typed
   if not (2000 <= wall.date.year <= 2098) { fail BadTime.out_of_range }
   if wall.time.second != 0 or wall.time.ms != 0 { fail BadTime.has_seconds }
   match @rules.to_moment(wall) {
-    :unique(moment) | :ambiguous(moment, _) => minute_of(moment)
+    :unique(moment) => minute_of(moment)
+    :ambiguous(first, second) => match which else fail BadTime.unanswered {
+      :first => minute_of(first)
+      :second => minute_of(second)
+    }
     :skipped(_, _) => fail BadTime.skipped
   }
 }
@@ -43,10 +54,19 @@ fn moment_of(minute: Int) -> Moment { Moment.from_ms(minute * 60_000) }
 
 pub fn PortClock.local(self, minute: Int) -> LocalTime { @rules.to_local(moment_of(minute)) }
 
-// Whether the clocks showed this minute's time twice, because they went back.
-pub fn PortClock.is_repeated(self, minute: Int) -> Bool {
-  @rules.to_moment(@local(minute)) is :ambiguous(_, _)
+// What a form has to hold to mean this minute.
+pub fn PortClock.typed(self, minute: Int) -> PortTime {
+  wall = @local(minute)
+  PortTime { at: wall, which: @occurrences(wall).first_where(it => it.1 == minute)?.0 }
 }
+
+// The two minutes that a time could mean, if the clocks showed it twice. It's empty for any other.
+pub fn PortClock.occurrences(self, wall: LocalTime) -> List<(Occurrence, Int)> {
+  :ambiguous(first, second) = @rules.to_moment(wall) else return []
+  [(:first, minute_of(first)), (:second, minute_of(second))]
+}
+
+pub fn PortClock.is_repeated(self, minute: Int) -> Bool { @typed(minute).which is not none }
 
 // `pattern` is as for strftime, and ends with the time of day. If that happened twice, its offset
 // from UTC says which this is.

@@ -1,6 +1,8 @@
 import time
 
-pub fn wall_time(text: Str) -> LocalTime { zone.LocalTime.read(text) else panic("that's a time") }
+pub fn wall_time(text: Str, which: Occurrence? = none) -> PortTime {
+  PortTime { at: zone.LocalTime.read(text) else panic("that's a time"), which }
+}
 
 // Each place's clocks went back at that moment. They do so by half an hour on Lord Howe Island, and
 // over midnight in Havana and Santiago.
@@ -44,8 +46,13 @@ test "a night when the clocks change has the minutes that really passed" {
   expect in_athens("2026-10-25T00:00", "2026-10-25T06:00").minutes() == 7 * 60
 }
 
-test "a time that the clocks showed twice means the first" {
-  expect in_athens("2026-10-25T00:00", "2026-10-25T03:30").minutes() == 210
+test "a time that the clocks showed twice means the one that's chosen, and no other time needs that" {
+  expect in_athens("2026-10-25T00:00", "2026-10-25T03:30") fails BadTime.unanswered
+  expect in_athens("2026-10-25T03:30", "2026-10-25T06:00") fails BadTime.unanswered
+
+  (which, minutes) = each((Occurrence.first, 210), (Occurrence.second, 270))
+  (midnight, twice) = (wall_time("2026-10-25T00:00", which), wall_time("2026-10-25T03:30", which))
+  expect PortClock("Europe/Athens").span(midnight, twice).minutes() == minutes
 }
 
 test "times that can't be right are refused" {

@@ -46,8 +46,22 @@ fieldset[name=code] { display: contents }
 
 /* Fields two to a row, where there's room. */
 .pairs { display: grid; grid-template-columns: repeat(2, minmax(0, 1fr)); gap: 1rem }
-.pairs input { width: 100% }
+.pairs input:not([type=radio]) { width: 100% }
 @media (max-width: 34rem) { .pairs { grid-template-columns: minmax(0, 1fr) } }
+
+/* Radio buttons, each in a box. */
+.choices { display: flex; flex-flow: row wrap; gap: 0.5rem; margin: 0; padding: 0; border: 0 }
+
+.choices label {
+  flex: 1;
+  padding: 0.6rem 0.75rem;
+  border: 1px solid var(--border);
+  border-radius: var(--radius);
+  white-space: nowrap;
+  cursor: pointer;
+}
+
+.choices label:has(:checked) { border-color: var(--primary); background: var(--accent) }
 
 /* A person's name over their address. */
 .who { flex: 1; min-width: 0; overflow-wrap: anywhere }

@@ -60,7 +60,9 @@ const only_for_admins = """
 fn set_up_users(name: Str) -> access_test.Customer {
   (signed_out, admin) = (joined("old-{name}"), signed_in("admin"))
   (user, customer_id) = customer_with(admin, "{name} Ltd", name)
-  adding = Server.port_calls.add(customer_id, Details { ..sample_details(), vessel: name })
+  var details = Details { ..sample_details(), vessel: name }
+  (details.start.which, details.end.which) = (:first, :second)
+  adding = Server.port_calls.add(customer_id, details)
   expect signed_out.post("/_calls/sign_out", "").status() == 204
   ((clerk, _), (leaver, leaver_id)) =
     (invited("clerk-{name}", :staff), invited("left-{name}", :staff))
@@ -78,7 +80,8 @@ fn set_up_users(name: Str) -> access_test.Customer {
   }
 }
 
-// The test can't make up an answer that fits an offer, so this shows it one of each kind.
+// The test can't make up an answer that fits an offer, or a time's `which`, so it's shown each
+// kind.
 fn negotiate(office: TestClient, customer: TestClient, id: Str) {
   attach_text(customer, id, "The log of {customer.name}")
   customer.send(Server.periods.propose(id, :rain, ten_hours(:not_at_all)))
@@ -86,7 +89,7 @@ fn negotiate(office: TestClient, customer: TestClient, id: Str) {
   customer.send(Server.periods.withdraw(as_seen(customer, id)))
   office.send(Server.periods.propose(id, :strike, ten_hours(:by_half)))
   accept_as(customer, id, 2)
-  for cause in Cause.all {
-    customer.send(Server.periods.propose(id, cause, ten_hours(:by_half)))
-  }
+  var proposal = ten_hours(:by_half)
+  (proposal.from.which, proposal.to.which) = (:first, :second)
+  for cause in Cause.all { customer.send(Server.periods.propose(id, cause, proposal)) }
 }

@@ -5,7 +5,7 @@ import server/private_rows { Private }
 import ../share/claim_file { ClaimFile, Question, settled_in }
 import ../share/laytime { Counts, Stretch }
 import ../share/period { Cause, Note, Offer, Period, Refusal }
-import ../share/port_clock { LocalTime, PortClock }
+import ../share/port_clock { PortClock, PortTime }
 import ../share/terms { Usd, cents_owed }
 import ../share/wording { dollars }
 import ./access
@@ -13,7 +13,7 @@ import ./sign_off
 import ./state { State }
 
 // An offer as it's typed, with its times by the port's clock.
-pub data Proposal { from: LocalTime, to: LocalTime, counts: Counts, note: Note }
+pub data Proposal { from: PortTime, to: PortTime, counts: Counts, note: Note }
 
 // Each side has its own limit, so that neither can use up the other's.
 const max_periods_per_side = 100

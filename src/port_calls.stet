@@ -9,7 +9,7 @@ import server/private_rows { Private }
 import ../share/claim_file { ClaimFile, Stage }
 import ../share/laytime { Span, Stretch }
 import ../share/port_call { Entry, Label, Particulars, PortCall }
-import ../share/port_clock { LocalTime, PortClock }
+import ../share/port_clock { PortClock, PortTime }
 import ../share/sides { Signature }
 import ../share/stakes
 import ../share/terms { AllowedHours, DailyRate, Terms, Usd, max_stay_days }
@@ -24,8 +24,8 @@ pub data Details {
   port_name: Label,
   cargo: Label,
   zone: Text?,
-  start: LocalTime,
-  end: LocalTime,
+  start: PortTime,
+  end: PortTime,
   allowed: AllowedHours,
   rate: DailyRate,
 }
@@ -210,7 +210,7 @@ spec fn suit_periods(file: ClaimFile, new_terms: Terms) -> Bool {
 fn details_from(particulars: Particulars) -> Details {
   Particulars { vessel, port_name, cargo, terms: Terms { stay, zone, allowed, rate } } = particulars
   clock = PortClock(zone)
-  (start, end) = (clock.local(stay.from), clock.local(stay.to))
+  (start, end) = (clock.typed(stay.from), clock.typed(stay.to))
   Details { vessel, port_name, cargo, zone, start, end, allowed, rate }
 }
 
@@ -221,7 +221,7 @@ fn particulars_from(details: Details) -> Particulars {
   Particulars { vessel, port_name, cargo, terms }
 }
 
-fn read_stay(zone: Str, start: LocalTime, end: LocalTime) -> Span {
+fn read_stay(zone: Str, start: PortTime, end: PortTime) -> Span {
   claim if succeeds { result.minutes() <= max_stay_days * 24 * 60 }
 
   clock =

@@ -5,11 +5,12 @@ import widgets/dialog
 import ../../share/claim_file { ClaimFile, Question }
 import ../../share/laytime { Counts, Span, Stretch }
 import ../../share/period { Cause, Period }
-import ../../share/port_clock { LocalTime, PortClock }
+import ../../share/port_clock { LocalTime, PortClock, PortTime }
 import ../../share/stakes
 import ../../share/wording { dollars, duration }
 import ../../src/periods { Proposal }
 import ./layout { Field }
+import ./which_time { WhichTime }
 
 // The times start out as `span`.
 pub view ProposeDialog(file: ClaimFile, clock: PortClock, span: Span, on.close) {
@@ -72,11 +73,49 @@ pub view CounterDialog(
 view OfferFields(file: ClaimFile, clock: PortClock, first: Stretch, choices: [Counts]) {
   var from: LocalTime? = clock.local(first.span.from)
   var to: LocalTime? = clock.local(first.span.to)
+  var which_from = clock.typed(first.span.from).which
+  var which_to = clock.typed(first.span.to).which
   var counts = first.counts
 
   <div class="pairs">
-    <Field label="From (port time)" name="from" type="datetime-local" value={edit @from} required/>
-    <Field label="To (port time)" name="to" type="datetime-local" value={edit @to} required/>
+    <Field
+      label="From (port time)"
+      name="from.at"
+      type="datetime-local"
+      value={edit @from}
+      on.input={@which_from = none}
+      required
+    />
+    <Field
+      label="To (port time)"
+      name="to.at"
+      type="datetime-local"
+      value={edit @to}
+      on.input={@which_to = none}
+      required
+    />
+    <WhichTime subject="start" clock={clock} wall={@from}>
+      view radio(which) {
+        <input
+          type="radio"
+          name="from.which"
+          value={which.name}
+          checked={@which_from == which}
+          on.change={@which_from = which}
+        />
+      }
+    </WhichTime>
+    <WhichTime subject="end" clock={clock} wall={@to}>
+      view radio(which) {
+        <input
+          type="radio"
+          name="to.which"
+          value={which.name}
+          checked={@which_to == which}
+          on.change={@which_to = which}
+        />
+      }
+    </WhichTime>
   </div>
   <fieldset class="choices">
     <legend>"This time should count"</legend>
@@ -102,9 +141,14 @@ view OfferFields(file: ClaimFile, clock: PortClock, first: Stretch, choices: [Co
     ></textarea>
   </label>
   if @from is some(start) and @to is some(end) {
-    <output class="alert">
-      {effect_of(file, clock, Proposal { from: start, to: end, counts: @counts, note: "" })}
-    </output>
+    proposal = Proposal {
+      from: PortTime { at: start, which: @which_from },
+      to: PortTime { at: end, which: @which_to },
+      counts: @counts,
+      note: "",
+    }
+
+    <output class="alert">{effect_of(file, clock, proposal)}</output>
   }
 }
 

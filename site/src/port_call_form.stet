@@ -4,9 +4,11 @@ import router
 import text_search
 import tzdata
 import widgets/combobox
+import ../../share/port_clock { PortClock }
 import ../../src/customers
 import ../../src/port_calls { Details }
 import ./layout { Field, Shell }
+import ./which_time { WhichTime }
 
 view NewPortCall() at "/new-port-call" in Shell {
   live companies = await Server.customers.list()
@@ -96,13 +98,41 @@ view DetailsFields(edit details: Draft<Details>, saved_zone: Text? = none) {
           saved={saved_zone.map(zone_option)}
           mode={:auto_highlight}
           on.search={@zone_search = value}
+          on.change={
+            @details.start.which.set(none)
+            @details.end.which.set(none)
+          }
           placeholder="Type a city, such as Athens"
           required
         />
       </label>
     </div>
-    <Field label="Start (port time)" type="datetime-local" value={edit @details.start} required/>
-    <Field label="End (port time)" type="datetime-local" value={edit @details.end} required/>
+    <Field
+      label="Start (port time)"
+      type="datetime-local"
+      value={edit @details.start.at}
+      on.input={@details.start.which.set(none)}
+      required
+    />
+    <Field
+      label="End (port time)"
+      type="datetime-local"
+      value={edit @details.end.at}
+      on.input={@details.end.which.set(none)}
+      required
+    />
+    if PortClock.find(@details.zone.text()) is some(clock) {
+      <WhichTime subject="start" clock={clock} wall={@details.start.at.value()}>
+        view radio(which) {
+          <input type="radio" value={which.name} checked={edit @details.start.which}/>
+        }
+      </WhichTime>
+      <WhichTime subject="end" clock={clock} wall={@details.end.at.value()}>
+        view radio(which) {
+          <input type="radio" value={which.name} checked={edit @details.end.which}/>
+        }
+      </WhichTime>
+    }
     <Field label="Allowed hours" inputmode="decimal" value={edit @details.allowed} required/>
     <Field label="Rate (US$ a day)" inputmode="decimal" value={edit @details.rate} required/>
   </div>

@@ -1,8 +1,8 @@
-import zone
+import ../../share/port_clock { wall_time }
 
 fn labels(from: Str, to: Str, zone_name: Str = "Asia/Kolkata") -> List<Text> {
   clock = PortClock(zone_name)
-  stay = clock.span(zone.LocalTime.read(from) else never, zone.LocalTime.read(to) else never)
+  stay = clock.span(wall_time(from), wall_time(to))
   ticks(stay, clock).map(tick => tick.label)
 }
 

@@ -1,0 +1,1 @@
+.which-time { grid-column: 1 / -1 }
