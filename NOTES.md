@@ -3,11 +3,11 @@
 ## Open questions for the owner
 Each has the answer that the app uses until you say otherwise.
 
-6. **What if a port call is shared with the wrong customer?** The office can delete it only until someone proposes a period, attaches a document or signs. After that it stays, and that customer goes on seeing it. The alternative is a way for the office to void one, with a record that it did.
+1. **Should a void port call keep the name that its customer had?** It doesn't. Only a closed claim does, so after a rename the office sees the new name on a void one, though nothing that's saved on it changes.
 
 ## Who may see and do what
-- **The office** (staff and admins) acts for the shipowner. It sees every port call, adds customers, invites their people, and enters, corrects and deletes port calls. Admins also choose who is in the office.
-- **A customer's people** see that customer's port calls, and nothing about any other customer.
+- **The office** (staff and admins) acts for the shipowner. It sees every port call, adds customers, invites their people, and enters, corrects, voids and deletes port calls. Admins also choose who is in the office.
+- **A customer's people** see that customer's port calls, and nothing about any other customer. Of a void one they see just a line in their list (rule 16).
 - **Both sides** propose, counter and accept periods, withdraw those that they raised, attach documents, and sign off the final charge.
 - **Anyone else** sees nothing. There's no joining without an invitation.
 
@@ -19,13 +19,15 @@ Each has the answer that the app uses until you say otherwise.
 5. A settled period is locked. Nobody can change or remove it, not even an admin.
 6. Nobody makes an offer, accepts one or signs as someone else, or for the other side. People choose their own names, so the record shows each one's email address too. No offer or signature is ever erased.
 7. Customers see and act on only their own port calls, and a port call never moves to another customer.
-8. Only the office enters, corrects or deletes a port call. One that has a period, a document or a signature, even a canceled one, can't be deleted.
+8. Only the office enters, corrects, voids or deletes a port call. One that is void, or has a period, a document or a signature, even a canceled one, can't be deleted.
 9. Every open or settled period lies within the time in port.
 10. A claim is closed only when both sides sign off the same charge with no period open. After that, nothing on it changes, not even its customer's name.
 11. Both sides see the same charge. Every period and document is filed under the same customer as its port call.
 12. An answer or a signature is refused if the offer or the terms have changed since the person saw them.
 13. The time zone can't be corrected while a period is open or settled, since that would change the times that it shows.
 14. A period locks only at the charge that the person who accepted it was shown. If accepting would leave another, they're told the new figure, and can accept again. If the figure is still right, it doesn't matter what else has been settled.
+15. A closed claim can't be voided, and nor can one with a settled period. Voiding is final: nothing on a void port call changes, and the office loses nothing from its record.
+16. Once a port call is void, its customer is sent nothing of it but one line: the vessel, "Void", who voided it and when. Its screen, statement and documents answer them as if it didn't exist.
 
 ## Other rules that a user would notice
 - Times are the port's local time, to the minute, and the minutes counted are those that really passed, even if the clocks changed. A time that the clocks skipped is refused.
@@ -47,5 +49,7 @@ Each has the answer that the app uses until you say otherwise.
 - A person acts for one customer or for the office, and can't be moved between them. Disable them, and invite another address.
 - A closed claim has the name that its customer had at the second signature. One that closed before names were saved keeps the name that it showed then. Other port calls follow a rename.
 - No two customers share a name, even in another case or with extra spaces or invisible characters.
+- Voiding takes a reason of 1 to 200 characters and a confirmation, and is refused if the port call has been corrected since the person saw it. The office sees it marked "Void" in the list, on its screen and on its statement, and its screen says who voided it, when and why.
+- A void port call is in none of the list's totals, and is nobody's turn. Its open periods and a waiting signature stay on the record as they were.
 - A document can't be removed once it's attached.
 - Limits: the years 2000 to 2098, a stay of 366 days, $1,000,000 a day, 100 periods and 50 documents from each side on a port call, 50 offers from each side on a period, and 10 MB for a document.
