@@ -81,10 +81,15 @@ pub proof fn charge_never_rises(earlier: ClaimFile, later: ClaimFile) {
 // Whether it can be deleted without losing anything that either side has put on the record.
 pub fn ClaimFile.is_untouched(self) -> Bool {
   was_never_signed = @call.sign_off is none and @call.canceled.is_empty()
-  @periods.is_empty() and @documents.is_empty() and was_never_signed
+  @periods.is_empty() and @documents.is_empty() and was_never_signed and not @is_void()
 }
 
 pub fn ClaimFile.is_closed(self) -> Bool { @call.sign_off?.second is not none }
+pub fn ClaimFile.is_void(self) -> Bool { @call.voided is not none }
+
+pub fn ClaimFile.has_settled_period(self) -> Bool {
+  @periods.any(period => period.outcome is :settled(_))
+}
 
 pub fn ClaimFile.signature_of(self, side: Side) -> Signature? {
   SignOff { first, second, .. } = try @call.sign_off
@@ -97,9 +102,11 @@ pub table Stage | title: Str {
   waiting       | "Waiting"
   nothing_open  | "Nothing open"
   closed        | "Closed"
+  void          | "Void"
 }
 
 pub fn ClaimFile.stage(self) -> Stage {
+  if @is_void() { return :void }
   if @is_closed() { return :closed }
   has_other_signed = @signature_of(@side.other()) is not none
   if has_other_signed or @periods.any(period => period.waits_for(@side)) { return :your_turn }

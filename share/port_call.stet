@@ -1,4 +1,5 @@
-// One ship's stay in one port. Both sides see all of this, so it has nothing that's private to one.
+// One ship's stay in one port. Both sides see all of this, until it's void and only the office
+// does.
 import json { Json }
 import ./sides { Signature }
 import ./terms { Terms, Usd }
@@ -14,6 +15,12 @@ pub data Entry { particulars: Particulars, by: Signature }
 // The signatures under the final charge. The second one closes the claim.
 pub data SignOff { charge: Usd, first: Signature, second: Signature? = none }
 
+pub type Reason = Text
+  where not it.is_blank() and it.char_count() <= 200, "Give a reason of up to 200 characters."
+
+// The office's taking back of a port call, which is final.
+pub data Voiding { by: Signature, reason: Reason }
+
 // `earlier` has the entries that have since been corrected, and `canceled` the signatures that a
 // correction or a new period overtook. Both are oldest first. `closed_for` is the customer's name
 // as the claim closed, which earlier releases didn't save.
@@ -23,6 +30,7 @@ pub data PortCall {
   sign_off: SignOff? = none,
   canceled: List<SignOff> = [],
   closed_for: Text? = none,
+  voided: Voiding? = none,
 }
 
 pub PortCall is Json

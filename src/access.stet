@@ -124,8 +124,17 @@ pub fn representative_ids(db: State, user: User, call_id: Str) -> List<Text> {
   db.contacts.all_with_key(it => it.customer, file.customer_id).keys()
 }
 
-pub fn file_to_correct(db: State, user: User, id: Str) -> ClaimFile {
+pub fn file_to_change(db: State, user: User, id: Str) -> ClaimFile {
   file = open_file(db, user, id)
+  if file.is_void() {
+    fail calls.invalid("This port call is void, so nothing on it can change.")
+  }
+
+  file
+}
+
+pub fn file_to_correct(db: State, user: User, id: Str) -> ClaimFile {
+  file = file_to_change(db, user, id)
   if file.side is not :owner {
     fail calls.forbidden("Only the shipowner can change a port call.")
   }

@@ -74,6 +74,7 @@ fn set_up_users(name: Str) -> access_test.Customer {
     staff_only: [
       "/_calls/people/*", "/_calls/customers/*", "/_calls/port_calls/add",
       "/_calls/port_calls/as_typed", "/_calls/port_calls/correct", "/_calls/port_calls/delete",
+      "/_calls/port_calls/void",
     ],
     refused: [(signed_out, "/_calls/account/my_name"), (clerk, only_for_admins)],
     leavers: [(leaver, admin.new_call(Server.people.set_disabled(leaver_id, true)))],

@@ -24,7 +24,7 @@ data NewDocument { call_id: Text, upload: Upload<10_000_000> }
 
 NewDocument is backend_uploads.Change {
   fn save(self, user: User, edit db: State, edit tx: Tx, contents: SavedFile) {
-    file = access.open_file(db, user, @call_id)
+    file = access.file_to_change(db, user, @call_id)
     sign_off.check_is_not_closed(file)
     if file.documents.count(it => it.by.side == file.side) >= max_documents_per_side {
       fail calls.invalid("A side can attach at most {max_documents_per_side} documents.")

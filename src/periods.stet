@@ -26,7 +26,7 @@ export mutation propose(
   cause: Cause,
   proposal: Proposal,
 ) {
-  file = access.open_file(db, user, id)
+  file = access.file_to_change(db, user, id)
   if file.periods.count(period => period.raised_by == file.side) >= max_periods_per_side {
     fail calls.invalid("A side can raise at most {max_periods_per_side} periods on a port call.")
   }
@@ -49,7 +49,7 @@ export mutation counter(
 ) {
   claim if succeeds { is_as_shown(old db, seen.value) }
 
-  file = access.open_file(db, user, seen.value.call_id)
+  file = access.file_to_change(db, user, seen.value.call_id)
   offer = offer_from(db, tx, file, proposal)
   answer(user, edit db, file, seen, period => period.counter(offer, file.terms().stay))
 }
@@ -80,7 +80,7 @@ export mutation accept(user: User, edit db: State, edit tx: Tx, seen: Seen<Quest
     succeeds
   }
 
-  file = access.open_file(db, user, seen.value.call_id)
+  file = access.file_to_change(db, user, seen.value.call_id)
   signature = access.signature(db, tx, file.side)
   answer(user, edit db, file, seen, period => period.accept(signature))
 
@@ -96,7 +96,7 @@ export mutation accept(user: User, edit db: State, edit tx: Tx, seen: Seen<Quest
 export mutation withdraw(user: User, edit db: State, edit tx: Tx, seen: Seen<Question>) {
   claim if succeeds { is_as_shown(old db, seen.value) }
 
-  file = access.open_file(db, user, seen.value.call_id)
+  file = access.file_to_change(db, user, seen.value.call_id)
   signature = access.signature(db, tx, file.side)
   answer(user, edit db, file, seen, period => period.withdraw(signature))
 }
@@ -148,6 +148,7 @@ spec fn may_accept(db: State, user: User, person_id: Str, question: Question) ->
     and db.side_of(user.id, user.role, row.owner) is some(side)
     and db.call_at(question.call_id) is some(call)
     and call.sign_off?.second is none
+    and call.voided is none
     and call.entry.particulars.terms == question.terms
     and db.period_at(question.call_id, question.number) is some(period)
     and period.number == question.number

@@ -127,3 +127,40 @@ fn documents_are_added(before: State, after: State, tx: Tx) -> Bool {
       and inside(call).sign_off?.second is none
   })
 }
+
+// ## Voiding
+
+fn void_calls_are_fixed(before: State, after: State) -> Bool {
+  after.port_calls.all_old_rows(before.port_calls, stored => inside(stored).voided is none)
+    and after.periods.all_changes(before.periods, ((id, _), _, _) => not after.is_void(id))
+    and after.documents.all_changes(before.documents, ((id, _), _, _) => not after.is_void(id))
+}
+
+fn State.is_void(self, call_id: Str) -> Bool {
+  @port_calls.get(call_id) is some(stored) and inside(stored).voided is not none
+}
+
+fn office_voids(before: State, after: State, tx: Tx) -> Bool {
+  after.port_calls.all_changes(before.port_calls, (_, earlier, later) => {
+    now = inside(later else return true)
+    voided = now.voided else return true
+    was = inside(earlier else return false)
+    is_office(tx)
+      and is_signed_by_caller(voided.by, tx, :owner)
+      and now == PortCall { ..was, voided }
+  })
+}
+
+fn settled_calls_are_not_voided(before: State, after: State) -> Bool {
+  after.port_calls.all_changes(before.port_calls, (id, _, later) => {
+    inside(later else return true).voided is none or before.has_nothing_settled(id)
+  })
+}
+
+fn State.has_nothing_settled(self, call_id: Str) -> Bool {
+  claim result == every number: Int {
+    if @period_at(call_id, number) is some(p) { p.outcome is not :settled(_) }
+  }
+
+  @periods_of(call_id).all(period => period.outcome is not :settled(_))
+}

@@ -1,4 +1,4 @@
-// Reading port calls, and entering, correcting and deleting them.
+// Reading port calls, and entering, correcting, voiding and deleting them.
 import calls { Edit, Seen }
 import codec
 import fields
@@ -8,7 +8,7 @@ import server/backend { Staff, Tx, User }
 import server/private_rows { Private }
 import ../share/claim_file { ClaimFile, Stage }
 import ../share/laytime { Span, Stretch }
-import ../share/port_call { Entry, Label, Particulars, PortCall }
+import ../share/port_call { Entry, Label, Particulars, PortCall, Reason, Voiding }
 import ../share/port_clock { PortClock, PortTime }
 import ../share/sides { Signature }
 import ../share/stakes
@@ -181,6 +181,28 @@ export mutation delete(user: User, edit db: State, id: Text, seen: Seen<Particul
 
   seen.check_unchanged(file.particulars())
   db.port_calls.remove(id)
+}
+
+// For one that shouldn't have been shared, and that has to stay on the record.
+export mutation void(
+  user: User,
+  edit db: State,
+  edit tx: Tx,
+  id: Text,
+  seen: Seen<Particulars>,
+  reason: Reason,
+) {
+  claim if succeeds { db.call_at(id)?.voided?.reason == reason }
+
+  file = access.file_to_correct(db, user, id)
+  sign_off.check_is_not_closed(file)
+  if file.has_settled_period() {
+    fail calls.invalid("A period on this port call is settled, so it can't be voided.")
+  }
+
+  seen.check_unchanged(file.particulars())
+  voided = Voiding { by: access.signature(db, tx, :owner), reason }
+  db.port_calls.put(id, Private(file.customer_id, PortCall { ..file.call, voided }))
 }
 
 // A correction mustn't cut into a period or shift its times, which would get around its lock.

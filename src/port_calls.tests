@@ -32,6 +32,11 @@ pub fn correct_to(person: TestClient, id: Str, details: Details) {
   _ = person.send(Server.port_calls.correct(id, Edit.of(sample_details(), details)))
 }
 
+pub fn void_as(person: TestClient, id: Str) {
+  seen = Seen.of(file_of(person, id).particulars())
+  person.send(Server.port_calls.void(id, seen, "Meant for Atlas"))
+}
+
 test "a port call is seen by the office and its customer, and by nobody else" with scenarios {
   play(() => {
     (office, nils, id) = sample_port_call()

@@ -20,7 +20,7 @@ export mutation sign(user: User, edit db: State, edit tx: Tx, seen: Seen<FinalAc
     }
   }
 
-  file = access.open_file(db, user, seen.value.call_id)
+  file = access.file_to_change(db, user, seen.value.call_id)
   check_is_not_closed(file)
   charge = final_charge(file, seen, tx.now)
   sign_off = with_signature(file.call.sign_off, charge, access.signature(db, tx, file.side))

@@ -213,11 +213,25 @@ pub State is saved_state.Stored {
     )
     proved require kept_deletions
 
+    kept_void = tx.keeps_rule("a void port call never changes", void_calls_are_fixed(before, after))
+    proved require kept_void
+
+    kept_voiding = tx.keeps_rule(
+      "only the office voids a port call, and that changes nothing else on it",
+      office_voids(before, after, tx),
+    )
+    proved require kept_voiding
+
+    settled_are_kept = settled_calls_are_not_voided(before, after)
+    tx.guard_rule("a port call with a settled period isn't voided", settled_are_kept)
+
     zones_are_kept = periods_keep_their_zones(before, after)
     tx.guard_rule("the time zone is fixed under an open or settled period", zones_are_kept)
 
-    // A correction can only keep that if it's shown every period, so the proof rests on the filing.
+    // A change can only keep those two if it's shown every period, so the proofs rest on the
+    // filing.
     if not tx.skips_proof {
+      proved require if before.is_well_filed() { settled_are_kept }
       proved require if before.is_well_filed() { zones_are_kept }
     }
   }

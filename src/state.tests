@@ -3,7 +3,7 @@
 import server/attachments
 import ../share/laytime { stretch }
 import ../share/period { Offer }
-import ../share/port_call { Entry, Particulars }
+import ../share/port_call { Entry, Particulars, Voiding }
 import ../share/terms { Usd, terms_for }
 
 fn signed(person_id: Str, side: Side) -> Signature {
@@ -392,6 +392,57 @@ test "only the office deletes a port call, and only an untouched one" {
   for touched in [attached, overtaken, state_with(owners_signature)] {
     expect broken_rule(touched, "eleni", db => db.port_calls.remove("call")) == rule
   }
+}
+
+// ## Voiding
+
+fn void_call(by: Signature = signed("eleni", :owner), call: PortCall = sample_call()) -> PortCall {
+  PortCall { ..call, voided: Voiding { by, reason: "Meant for Atlas" } }
+}
+
+test "only the office voids a port call, and that changes nothing else on it" {
+  rule = "only the office voids a port call, and that changes nothing else on it"
+  expect broken_rule(sample_state(), "eleni", db => put_call(edit db, void_call())) is none
+  for (user_id, call) in [
+    ("nils", void_call(signed("nils", :owner))),
+    ("eleni", void_call(signed("yannis", :owner))),
+    ("eleni", void_call(call: corrected(900))),
+  ] {
+    expect broken_rule(sample_state(), user_id, db => put_call(edit db, call)) == rule
+  }
+
+  expect broken_rule(State {}, "eleni", db => put_call(edit db, void_call())) == rule
+}
+
+test "a port call with a settled period isn't voided, and nor is a closed claim" {
+  var before = sample_state()
+  put_period(edit before, each(rain(), withdrawn_rain()))
+  expect broken_rule(before, "eleni", db => put_call(edit db, void_call())) is none
+  put_period(edit before, accepted_by("eleni", :owner))
+  expect broken_rule(before, "eleni", db => put_call(edit db, void_call()))
+    == "a port call with a settled period isn't voided"
+
+  closed = void_call(call: PortCall { ..sample_call(), sign_off: both_signatures })
+  expect broken_rule(state_with(both_signatures), "eleni", db => put_call(edit db, closed))
+    == "a closed claim never changes"
+}
+
+test "a void port call never changes" {
+  rule = "a void port call never changes"
+  var before = sample_state()
+  put_call(edit before, void_call())
+  expect broken_rule(before, "eleni", db => put_call(edit db, sample_call())) == rule
+  expect broken_rule(before, "eleni", db => db.port_calls.remove("call")) == rule
+  expect broken_rule(before, "nils", db => put_period(edit db, rain())) == rule
+  expect broken_rule(before, "nils", db => db.documents.put(("call", 1), sample_paper())) == rule
+
+  // Nor can a period be settled in the change that voids it.
+  var disputed = sample_state()
+  put_period(edit disputed, rain())
+  expect broken_rule(disputed, "eleni", db => {
+    put_call(edit db, void_call())
+    put_period(edit db, accepted_by("eleni", :owner))
+  }) == rule
 }
 
 // ## Filing
