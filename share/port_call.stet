@@ -21,6 +21,9 @@ pub type Reason = Text
 // The office's taking back of a port call, which is final.
 pub data Voiding { by: Signature, reason: Reason }
 
+// All that its customer is sent of a void port call.
+pub data VoidLine { vessel: Text, voided_by: Signature }
+
 // `earlier` has the entries that have since been corrected, and `canceled` the signatures that a
 // correction or a new period overtook. Both are oldest first. `closed_for` is the customer's name
 // as the claim closed, which earlier releases didn't save.

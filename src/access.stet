@@ -6,6 +6,7 @@ import server/private_rows { Private }
 import server/store
 import ../share/claim_file { Attachment, ClaimFile }
 import ../share/period { Period }
+import ../share/port_call { VoidLine }
 import ../share/sides { Side, Signature }
 import ./account
 import ./roles { Role }
@@ -16,7 +17,8 @@ pub fn customer(db: State, _: Staff, id: Str) -> Customer {
   db.customers.get(id) else fail calls.not_found("There's no such customer.")
 }
 
-// The only way for a query or a mutation to look inside a customer's row.
+// The only way for a query or a mutation to look inside a customer's row. It doesn't know which
+// port calls are void, so other files use the functions below.
 pub fn reveal_to<T>(db: State, user: User, stored: Private<T>) -> read T? {
   from stored
 
@@ -30,7 +32,36 @@ pub fn reveal_to<T>(db: State, user: User, stored: Private<T>) -> read T? {
 // The rule, for claims. It doesn't call `side_of`, so a slip there can't change it.
 pub spec fn may_see(db: State, user: User, call_id: Str) -> Bool {
   db.port_calls.row(call_id) is some(stored)
-    and (user.role >= Role.staff.rank() or db.contacts.row(user.id)?.customer_id == stored.owner)
+    and (user.role >= Role.staff.rank()
+      or (db.contacts.row(user.id)?.customer_id == stored.owner
+        and db.call_at(call_id)?.voided is none))
+}
+
+// The rule for the one line that a customer's people keep of a void port call.
+pub spec fn is_line_for(db: State, user: User, call_id: Str, line: VoidLine) -> Bool {
+  user.role < Role.staff.rank()
+    and db.port_calls.row(call_id) is some(stored)
+    and db.contacts.row(user.id)?.customer_id == stored.owner
+    and db.call_at(call_id) is some(call)
+    and call.entry.particulars.vessel == line.vessel
+    and call.voided?.by == line.voided_by
+}
+
+// What's left of a port call for its customer's people, if it's void.
+fn void_line(db: State, user: User, call_id: Str) -> VoidLine? {
+  if user.role >= Role.staff.rank() { return none }
+  stored = try db.port_calls.get(call_id)
+  call = try reveal_to(db, user, stored)
+  VoidLine { vessel: call.entry.particulars.vessel, voided_by: (try call.voided).by }
+}
+
+pub fn void_lines(db: State, user: User) -> List<VoidLine> {
+  ids_for_customer(db, user).filter_map(id => void_line(db, user, id))
+}
+
+fn ids_for_customer(db: State, user: User) -> List<Text> {
+  contact = db.contacts.get(user.id) else return []
+  db.port_calls.all_with_key(it => it.customer, contact.customer_id).keys()
 }
 
 // The ids of the port calls that the user may see.
@@ -38,11 +69,10 @@ pub fn port_call_ids(db: State, user: User) -> List<Text> {
   claim every id: Text { result.has(id) == may_see(db, user, id) }
 
   if user.role >= Role.staff.rank() { return db.port_calls.all().keys() }
-  contact = db.contacts.get(user.id) else return []
-  db.port_calls.all_with_key(it => it.customer, contact.customer_id).keys()
+  ids_for_customer(db, user).filter(id => void_line(db, user, id) is none)
 }
 
-// Another customer's port call gets the same answer as one that doesn't exist.
+// To a customer, another's port call or a void one gets the same answer as one that doesn't exist.
 pub fn open_file(db: State, user: User, id: Str) -> ClaimFile {
   claim if succeeds {
     result.id == id
@@ -63,6 +93,7 @@ pub fn open_file(db: State, user: User, id: Str) -> ClaimFile {
   stored = db.port_calls.get(id) else fail no_such_port_call()
   side = db.side_of(user.id, user.role, stored.owner) else fail no_such_port_call()
   call = reveal_to(db, user, stored) else fail no_such_port_call()
+  if side is :customer and call.voided is not none { fail no_such_port_call() }
   name = db.customer_on(call, stored.owner) else panic("customers are never removed")
   periods = rows_under(db, user, db.periods, id)
   documents = rows_under(db, user, db.documents, id).map(attachment)
@@ -143,7 +174,8 @@ pub fn file_to_correct(db: State, user: User, id: Str) -> ClaimFile {
 }
 
 pub fn period(db: State, user: User, call_id: Str, number: Int) -> Period {
-  if db.periods.get((call_id, number)) is some(stored)
+  if void_line(db, user, call_id) is none
+      and db.periods.get((call_id, number)) is some(stored)
       and reveal_to(db, user, stored) is some(found) {
     return found
   }
@@ -157,6 +189,7 @@ pub fn document(db: State, user: User, call_id: Str, number: Int) -> Document {
     succeeds == (may_see(db, user, call_id) and db.documents.has((call_id, number)))
   }
 
+  if void_line(db, user, call_id) is not none { fail calls.not_found() }
   stored = db.documents.get((call_id, number)) else fail calls.not_found()
   reveal_to(db, user, stored) else fail calls.not_found()
 }

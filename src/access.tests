@@ -1,14 +1,16 @@
+import calls { Seen }
 import server/access_test
-import server/scenarios { TestClient, anonymous }
+import server/scenarios { Reply, TestClient, anonymous }
 import server/two_worlds
 import ../share/period { Cause }
+import ../share/terms { DailyRate }
 import ./account { joined, signed_in }
 import ./customers { customer_with }
 import ./documents { attach_text }
 import ./main { play }
 import ./people { invited }
-import ./periods { accept_as, as_seen, sample_dispute, ten_hours }
-import ./port_calls { Details, sample_details }
+import ./periods { Proposal, accept_as, as_seen, sample_dispute, ten_hours }
+import ./port_calls { Details, file_of, sample_details, sample_port_call, void_as }
 import ./sign_off { sign_as }
 
 // This fails if a user can see or change what's another's, or use what's only for staff. It finds
@@ -50,6 +52,36 @@ test "one customer can't tell that another has a port call or a dispute" with sc
   })
 }
 
+test "a customer can't tell what was on a port call that's now void, or why it is" with scenarios {
+  set_time_limit(5m)
+  two_worlds.run(play, worlds => {
+    (office, nils, first_id) = sample_port_call()
+    nordgrain = file_of(office, first_id).customer_id
+    _ = worlds.secretly_either(
+      owner: office,
+      outsiders: [nils, anonymous()],
+      () => enter_and_void(office, nordgrain, "wheat", 24_000),
+      () => enter_and_void(office, nordgrain, "steel", 36_000),
+    )
+
+    // The test can't make up a final account, so Nils tries one that's right in the first world.
+    void_id = copy office.send(Server.port_calls.list()).first_where(it => it.stage is :void)?.id
+    var guess = file_of(office, first_id).final_account()
+    guess.call_id = void_id else panic("the office's list has it")
+    (guess.particulars.cargo, guess.particulars.port_name) = ("wheat", "Port wheat")
+    _ = nils.post_call(Server.sign_off.sign(Seen.of(guess)))
+  })
+}
+
+fn enter_and_void(office: TestClient, customer_id: Str, word: Str, rate: DailyRate) -> Reply {
+  details = Details { ..sample_details(), cargo: word, port_name: "Port {word}", rate }
+  id = office.send(Server.port_calls.add(customer_id, details))
+  office.send(Server.periods.propose(id, :rain, Proposal { ..ten_hours(:by_half), note: word }))
+  attach_text(office, id, "It rained on the {word}.")
+  seen = Seen.of(file_of(office, id).particulars())
+  office.post_call(Server.port_calls.void(id, seen, "It isn't their {word}."))
+}
+
 // List what a lower role may use after `except`, so that a route that's added later is refused too.
 const only_for_admins = """
   /_calls/people/* except /_calls/people/list /_calls/people/withdraw /_calls/people/set_disabled
@@ -68,6 +100,7 @@ fn set_up_users(name: Str) -> access_test.Customer {
     (invited("clerk-{name}", :staff), invited("left-{name}", :staff))
   negotiate(admin, user, admin.send(adding))
   sign_as(user, admin.send(adding))
+  void_as(admin, admin.send(adding))
   access_test.Customer {
     people: [user],
     staff: [copy admin, copy clerk],  // They may see every user's data.

@@ -8,7 +8,7 @@ import server/backend { Staff, Tx, User }
 import server/private_rows { Private }
 import ../share/claim_file { ClaimFile, Stage }
 import ../share/laytime { Span, Stretch }
-import ../share/port_call { Entry, Label, Particulars, PortCall, Reason, Voiding }
+import ../share/port_call { Entry, Label, Particulars, PortCall, Reason, VoidLine, Voiding }
 import ../share/port_clock { PortClock, PortTime }
 import ../share/sides { Signature }
 import ../share/stakes
@@ -61,6 +61,15 @@ export query list(user: User, db: State) -> List<Summary> {
   }
 
   access.port_call_ids(db, user).map(id => summarize(access.open_file(db, user, id)))
+}
+
+// The rest of a customer's list. The office has its void port calls in full, in the list above.
+export query void_lines(user: User, db: State) -> List<VoidLine> {
+  claim succeeds and every line: VoidLine {
+    result.has(line) == any id: Text { access.is_line_for(db, user, id, line) }
+  }
+
+  access.void_lines(db, user)
 }
 
 fn summarize(file: ClaimFile) -> Summary {

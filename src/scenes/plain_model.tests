@@ -36,7 +36,15 @@ table Contract | hours: Int | end: Str   | dollars_an_hour: Int | zone: Str {
 
 data Ask { window: Window, counts: Counts }
 type Answer = accept | counter(Ask) | withdraw
-type Move = propose(Ask) | answer(which: u8, Answer) | sign | correct(Contract) | attach | delete
+
+type Move =
+  | propose(Ask)
+  | answer(which: u8, Answer)
+  | sign
+  | correct(Contract)
+  | attach
+  | delete
+  | void
 
 // Someone who is behind hasn't seen the last change.
 data Step { by: Person, move: Move, is_behind: Bool = false }
@@ -53,6 +61,7 @@ data Model {
   signed: List<Side> = [],
   times_signed: Int = 0,
   documents: Int = 0,
+  is_void: Bool = false,
 }
 
 fn Dispute.ask(self) -> Ask { @asks[@asks.size - 1] }
@@ -82,7 +91,7 @@ fn Model.dollars_with(self, at: Int) -> Int {
 
 // Returns false if the move is refused. `shown` is the claim as the person last saw it.
 fn Model.make(edit self, side: Side, move: Move, shown: Model) -> Bool {
-  if @signed.size == 2 { return false }
+  if @signed.size == 2 or @is_void { return false }
   match move {
     :propose(ask) => {
       if ask.counts is :in_full or not ask.fits(@contract) { return false }
@@ -112,6 +121,13 @@ fn Model.make(edit self, side: Side, move: Move, shown: Model) -> Bool {
       @contract = contract
     }
     :attach => @documents += 1
+    :void => {
+      if side is :customer or shown.contract != @contract or not @settled().is_empty() {
+        return false
+      }
+
+      @is_void = true
+    }
     :delete => return side is :owner
       and shown.contract == @contract
       and @disputes.is_empty()
@@ -167,6 +183,8 @@ fn send(person: TestClient, move: Move, shown: ClaimFile, saved: Contract) {
       _ = person.send(Server.port_calls.correct(shown.id, Edit.of(saved.typed(), contract.typed())))
     :attach => attach_text(person, shown.id, "It rained.")
     :delete => person.send(Server.port_calls.delete(shown.id, Seen.of(shown.particulars())))
+    :void =>
+      person.send(Server.port_calls.void(shown.id, Seen.of(shown.particulars()), "A mistake"))
   }
 }
 
@@ -175,6 +193,7 @@ fn expect_to_agree(person: TestClient, id: Str, model: Model) {
   expect file.charge().units == model.dollars() * 100
   summary = listed.first_where(row => row.id == id) else panic("it's listed")
   expect summary.charge == file.charge() and (summary.stage is :closed) == (model.signed.size == 2)
+  expect (summary.stage is :void) == model.is_void
   expect file.periods.map(it => it.version()) == model.disputes.map(it => it.asks.size)
   expect file.open_periods().size == model.disputes.count(it => it.ending is :open)
   expect file.documents.size == model.documents
@@ -200,7 +219,7 @@ fn play_on_both(steps: [Step]) -> Model {
 
   people = [copy office, copy nils, stranger]
   var now = (Model {}, file_of(office, first_id))
-  var earlier = copy now
+  var earlier = copy now, void_calls = 0
   for Step { by, move, is_behind } in steps {
     (shown, screen) = if is_behind { copy earlier } else { copy now }
     if move is :answer(_, _) and shown.disputes.is_empty() { continue }
@@ -208,8 +227,9 @@ fn play_on_both(steps: [Step]) -> Model {
     var model = copy now.0
     is_allowed = by.side is some(side) and model.make(side, move, shown)
     if not is_allowed {
+      is_hidden = by is :stranger or (by is :nils and now.0.is_void)
       expect send(people[Int(by)], move, screen, now.0.contract) fails e
-        and if by is :stranger { e.kind is :not_found } else { e.kind is :invalid | :forbidden }
+        and if is_hidden { e.kind is :not_found } else { e.kind is :invalid | :forbidden }
     } else if move is :delete {
       send(office, move, screen, now.0.contract)
       expect nils.send(Server.port_calls.list()).is_empty()
@@ -221,7 +241,22 @@ fn play_on_both(steps: [Step]) -> Model {
       earlier = replace(edit now, (model, file_of(office, screen.id)))
     }
 
-    for person in people[..2] { expect_to_agree(person, now.1.id, now.0) }
+    expect_to_agree(office, now.1.id, now.0)
+    if not now.0.is_void {
+      expect_to_agree(nils, now.1.id, now.0)
+      continue
+    }
+
+    expect nils.send(Server.port_calls.list()).is_empty()
+    expect nils.send(Server.port_calls.void_lines()).size == void_calls + 1
+
+    // One more step is tried on a void port call, and the rest go on with a new one.
+    if not is_allowed {
+      void_calls += 1
+      id = office.send(Server.port_calls.add(screen.customer_id, sample_details()))
+      now = (Model {}, file_of(office, id))
+      earlier = now
+    }
   }
 
   kill()
@@ -230,9 +265,9 @@ fn play_on_both(steps: [Step]) -> Model {
   now.0
 }
 
-// Drawn steps seldom close a claim, so these follow them.
+// Drawn steps seldom close a claim, so these follow them. The first gets past a void port call.
 fn closing_steps(periods: Int) -> List<Step> {
-  var steps = List<Step>()
+  var steps: List<Step> = [Step { by: :stranger, move: :sign }]
   for by in [Person.office, :nils] {
     for which in 0..periods { steps.push(Step { by, move: :answer(u8(which), :accept) }) }
   }
@@ -260,11 +295,12 @@ test "the server agrees with the model on two moves made from the same screen" w
     :answer(0, :withdraw),
     :correct(:dearer),
     :sign,
+    :void,
   ]
   steps = [
     Step { by: :nils, move: :propose(Ask { window: :early, counts: :not_at_all }) },
-    Step { by: each(Person.office, Person.nils), move: moves[each(0..5)] },
-    Step { by: each(Person.office, Person.nils), move: moves[each(0..5)], is_behind: true },
+    Step { by: each(Person.office, Person.nils), move: moves[each(0..6)] },
+    Step { by: each(Person.office, Person.nils), move: moves[each(0..6)], is_behind: true },
   ]
 
   play(() => { _ = play_on_both(steps) })

@@ -1,8 +1,10 @@
 // Taking back a port call that went to the wrong customer.
 import calls { Seen }
 import tasks
-import server/scenarios
-import ../../share/port_call { Reason }
+import server/scenarios { TestClient, kill, start }
+import ../../share/claim_file { Question }
+import ../../share/port_call { Reason, VoidLine }
+import ../customers { customer_with }
 import ../documents { attach_text }
 import ../main { play }
 import ../periods { accept_as, as_seen, sample_dispute, ten_hours }
@@ -89,4 +91,47 @@ test "voiding races with an acceptance or a last signature, and exactly one wins
       expect file.is_void() != (file.is_closed() or file.has_settled_period())
     })
   })
+}
+
+test "the office keeps all of a void port call, and its customer gets one line" with scenarios {
+  play(() => {
+    (office, nils, id) = sample_dispute()
+    attach_text(nils, id, "It rained.")
+    (before, seen) = (file_of(office, id), as_seen(nils, id))
+    void_as(office, id)
+    if each(false, true) {
+      kill()
+      start([])
+    }
+
+    var after = file_of(office, id)
+    voided = after.call.voided.take() else panic("it's void")
+    expect after == before and voided.reason == "Meant for Atlas"
+    expect office.get("/documents/{id}/1").body == "It rained."
+
+    expect nils.send(Server.port_calls.list()).is_empty()
+    expect nils.send(Server.port_calls.void_lines())
+      == [VoidLine { vessel: "Agia Marina", voided_by: voided.by }]
+    for other in [customer_with(office, "Atlas", "Amir").0, copy office] {
+      expect other.send(Server.port_calls.void_lines()).is_empty()
+    }
+
+    expect replies_about(nils, id, seen.value) == replies_about(nils, "made-up", seen.value)
+    expect attach_text(nils, id, "Late") fails e and e.message == "There's no such port call."
+  })
+}
+
+fn replies_about(person: TestClient, id: Str, question: Question) -> List<(Int, Text)> {
+  seen = Seen.of(Question { ..question, call_id: id })
+  replies = [
+    person.post_call(Server.port_calls.get(id)),
+    person.post_call(Server.port_calls.representatives(id)),
+    person.post_call(Server.port_calls.as_typed(id)),
+    person.post_call(Server.periods.propose(id, :wind, ten_hours(:by_half))),
+    person.post_call(Server.periods.withdraw(seen)),
+    person.get("/documents/{id}/1"),
+  ]
+
+  expect replies.all(reply => reply.status() == 404)
+  replies.map(reply => (Int(reply.status()), Text(reply.body.utf8_lossy())))
 }
