@@ -75,6 +75,9 @@ fn both_sides_sign(before: State, after: State, tx: Tx) -> Bool {
     was = inside(earlier else return false)
     if now.entry != was.entry { return false }
 
+    // Voiding signs nothing, and leaves a waiting signature on the record.
+    if now.voided is not none and now.sign_off == was.sign_off { return true }
+
     side = before.callers_side(tx, id)
     closing = second else return is_signed_by_caller(first, tx, side)
     was.sign_off == SignOff { charge, first }

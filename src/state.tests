@@ -414,6 +414,14 @@ test "only the office voids a port call, and that changes nothing else on it" {
   expect broken_rule(State {}, "eleni", db => put_call(edit db, void_call())) == rule
 }
 
+test "voiding leaves a waiting signature as it was" {
+  by_nils = SignOff { charge: 400, first: signed("nils", :customer) }
+  voided = void_call(call: PortCall { ..sample_call(), sign_off: by_nils })
+  expect broken_rule(state_with(by_nils), "eleni", db => put_call(edit db, voided)) is none
+  expect broken_rule(sample_state(), "eleni", db => put_call(edit db, voided))
+    == "both sides sign the same charge"
+}
+
 test "a port call with a settled period isn't voided, and nor is a closed claim" {
   var before = sample_state()
   put_period(edit before, each(rain(), withdrawn_rain()))
