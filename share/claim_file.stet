@@ -86,6 +86,7 @@ pub fn ClaimFile.is_untouched(self) -> Bool {
 
 pub fn ClaimFile.is_closed(self) -> Bool { @call.sign_off?.second is not none }
 pub fn ClaimFile.is_void(self) -> Bool { @call.voided is not none }
+pub fn ClaimFile.can_change(self) -> Bool { not @is_closed() and not @is_void() }
 
 pub fn ClaimFile.has_settled_period(self) -> Bool {
   @periods.any(period => period.outcome is :settled(_))

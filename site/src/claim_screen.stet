@@ -23,6 +23,7 @@ import ./period_card { PeriodCard }
 import ./sign_off_card { SignOffCard }
 import ./stage_badge { StageBadge }
 import ./timeline { Timeline }
+import ./voiding { VoidDialog, VoidNotice }
 
 table Section | title: Str {
   periods     | "Periods"
@@ -48,7 +49,7 @@ view ClaimScreen(id: Text) at "/port-calls/{id}" in Shell {
         <a class="button ghost" href="/port-calls/{id}/statement">
           <Icon name={icons.file_text}/>"Statement"
         </a>
-        if not @file.is_closed() {
+        if @file.can_change() {
           if @file.side is :owner { <OfficeMenu file={@file}/> }
           <button class="primary" on.click={@proposing = first_hour(@file.terms().stay)}>
             <Icon name={icons.plus}/>"Propose a period"
@@ -56,6 +57,7 @@ view ClaimScreen(id: Text) at "/port-calls/{id}" in Shell {
         }
       </div>
     </header>
+    <VoidNotice call={@file.call}/>
     <CorrectionNotice call={@file.call}/>
     <Figures file={@file} clock={@clock}/>
     <Timeline
@@ -99,6 +101,7 @@ fn first_hour(stay: Span) -> Span { Span { from: stay.from, to: min(stay.from + 
 
 view OfficeMenu(file: ClaimFile) {
   live decision = calls.deciding_on(file.particulars())
+  var is_voiding = false
 
   fn delete() {
     if await dialog.confirm("Delete this port call?", accept: "Delete", is_destructive: true) {
@@ -110,10 +113,16 @@ view OfficeMenu(file: ClaimFile) {
   <menus.Menu class="ghost">
     view label() { <Icon name={icons.pencil}/> "Change" }
     <menus.MenuLink href="/port-calls/{file.id}/correct">"Correct the port call"</menus.MenuLink>
+    if not file.has_settled_period() {
+      <menus.MenuItem on.click={@is_voiding = true}>"Void the port call"</menus.MenuItem>
+    }
     if file.is_untouched() {
       <menus.MenuItem on.click={await delete()}>"Delete the port call"</menus.MenuItem>
     }
   </menus.Menu>
+  if @is_voiding {
+    <VoidDialog file={file} seen={@decision.seen} on.close={@is_voiding = false}/>
+  }
 }
 
 view Figures(file: ClaimFile, clock: PortClock) {

@@ -1,4 +1,4 @@
-// The documents on a port call, which either side can add to until the claim is closed.
+// The documents on a port call, which either side can add to until it's closed or void.
 import icons { Icon }
 import uploads
 import ../../share/claim_file { ClaimFile }
@@ -33,7 +33,7 @@ pub view DocumentList(file: ClaimFile) {
         </li>
       }
     </ul>
-    if not file.is_closed() {
+    if file.can_change() {
       <uploads.DropZone class="empty" on.files={for chosen in value { attach(chosen, file.id) }}>
         <p>
           "Drop the statement of facts, a deck log or a weather report here, up to 10 MB each. Both sides will see it, and it can't be removed."

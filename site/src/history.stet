@@ -34,6 +34,7 @@ fn happenings(file: ClaimFile) -> List<Happening> {
     + file.periods.flat_map(period => moves(period, PortClock(file.zone_of(period))))
     + file.documents.map(paper => Happening { by: paper.by, what: "attached {paper.name}" })
     + signatures(file.call)
+    + voiding(file.call)
   all.sorted_by(happening => happening.by.at).reversed()
 }
 
@@ -82,6 +83,11 @@ fn signatures(call: PortCall) -> List<Happening> {
   }
 
   found
+}
+
+fn voiding(call: PortCall) -> List<Happening> {
+  voided = call.voided else return []
+  [Happening { by: voided.by, what: "voided the port call", note: voided.reason }]
 }
 
 // Each fact that changed in a run of entries, with the values that it has had.

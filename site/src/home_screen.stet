@@ -42,7 +42,7 @@ view HomeScreen() at "/" in Shell {
 }
 
 view Totals(summaries: List<Summary>) {
-  live open = summaries.filter(call => call.stage is not :closed)
+  live open = summaries.filter(call => call.stage is not :closed and call.stage is not :void)
   live closed = summaries.filter(call => call.stage is :closed)
 
   <dl class="stats">

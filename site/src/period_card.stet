@@ -16,7 +16,7 @@ import ./signer { Signer }
 
 pub view PeriodCard(file: ClaimFile, clock: PortClock, period: Period) {
   live decision = calls.deciding_on(file.question(period))
-  live is_my_turn = period.waits_for(file.side)
+  live is_my_turn = period.waits_for(file.side) and not file.is_void()
   live charge_if_accepted = file.charge() - stakes.saving(file, [period.offer.stretch])
   var is_countering = false
 
@@ -50,7 +50,7 @@ pub view PeriodCard(file: ClaimFile, clock: PortClock, period: Period) {
   >
     <div class="row">
       <h3>{period.title()}</h3>
-      <OutcomeBadge period={period} side={file.side}/>
+      <OutcomeBadge file={file} period={period}/>
       if period.outcome is :open {
         <p class="worth end">"Worth " <strong>{dollars(stakes.worth(file, period))}</strong></p>
       }
@@ -69,29 +69,31 @@ pub view PeriodCard(file: ClaimFile, clock: PortClock, period: Period) {
             }
             "If accepted, the charge is {dollars(@charge_if_accepted)}."
           </p>
-          <div class="row end">
-            if period.raised_by == file.side {
-              <button
-                class="ghost"
-                aria-label="Withdraw {period.title()}"
-                on.click={await withdraw()}
-              >
-                "Withdraw"
-              </button>
-            }
-            if @is_my_turn {
-              <button aria-label="Counter {period.title()}" on.click={@is_countering = true}>
-                "Counter"
-              </button>
-              <button aria-label="Accept {period.title()}" on.click={await accept()}>
-                <Icon name={icons.check}/>"Accept"
-              </button>
-            } else {
-              <button aria-label="Revise {period.title()}" on.click={@is_countering = true}>
-                "Revise"
-              </button>
-            }
-          </div>
+          if not file.is_void() {
+            <div class="row end">
+              if period.raised_by == file.side {
+                <button
+                  class="ghost"
+                  aria-label="Withdraw {period.title()}"
+                  on.click={await withdraw()}
+                >
+                  "Withdraw"
+                </button>
+              }
+              if @is_my_turn {
+                <button aria-label="Counter {period.title()}" on.click={@is_countering = true}>
+                  "Counter"
+                </button>
+                <button aria-label="Accept {period.title()}" on.click={await accept()}>
+                  <Icon name={icons.check}/>"Accept"
+                </button>
+              } else {
+                <button aria-label="Revise {period.title()}" on.click={@is_countering = true}>
+                  "Revise"
+                </button>
+              }
+            </div>
+          }
         </div>
       }
       :settled(by) => {
@@ -120,10 +122,11 @@ pub view PeriodCard(file: ClaimFile, clock: PortClock, period: Period) {
   </article>
 }
 
-view OutcomeBadge(period: Period, side: Side) {
+view OutcomeBadge(file: ClaimFile, period: Period) {
   match period.outcome {
-    :open if period.waits_for(side) => <span class="badge warning">"Your turn"</span>
-    :open => <span class="badge">"With the {side.other().name}"</span>
+    :open if file.is_void() => <span class="badge">"Left open"</span>
+    :open if period.waits_for(file.side) => <span class="badge warning">"Your turn"</span>
+    :open => <span class="badge">"With the {file.side.other().name}"</span>
     :settled(_) => <span class="badge success"><Icon name={icons.lock}/>"Settled"</span>
     :withdrawn(_) => <span class="badge">"Withdrawn"</span>
   }

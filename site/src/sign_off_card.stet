@@ -25,6 +25,8 @@ pub view SignOffCard(file: ClaimFile) {
     <Signatures file={file}/>
     if file.is_closed() {
       <p class="alert success">"Closed at {dollars(file.charge())}."</p>
+    } else if file.is_void() {
+      <p class="muted">"This port call is void, so there's nothing to sign."</p>
     } else if @open_count > 0 {
       <p class="muted">
         "Settle or withdraw the {@open_count.with_noun("open period", "open periods")} first."

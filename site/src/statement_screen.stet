@@ -37,6 +37,8 @@ view StatementScreen(id: Text) at "/port-calls/{id}/statement" in Shell {
     </header>
     if @file.is_closed() {
       <p class="alert success">"Both sides have agreed demurrage of {dollars(@file.charge())}."</p>
+    } else if @file.is_void() {
+      <p class="alert danger">"Void. The shipowner claims nothing on this port call."</p>
     } else {
       <p class="alert warning">
         "This is provisional until both sides sign off. It counts only settled periods."

@@ -28,7 +28,7 @@ pub view Timeline(file: ClaimFile, clock: PortClock, on.select: Span, on.open) {
       <Axis stay={@stay} ticks={@ticks}/>
       <div class="lane">
         <p class="name"><strong>"Time counted"</strong></p>
-        if file.is_closed() {
+        if not file.can_change() {
           <CountedTime terms={file.terms()} settled={file.settled()}/>
         } else {
           <Selectable stay={@stay} clock={clock} on.select={on.select(value)}>
@@ -48,7 +48,7 @@ pub view Timeline(file: ClaimFile, clock: PortClock, on.select: Span, on.open) {
       <span><i class="bar replaced"></i>"Countered"</span>
       <span class="end hint">
         "Half height counts by half."
-        if not file.is_closed() { " Drag along the top lane to propose a period." }
+        if file.can_change() { " Drag along the top lane to propose a period." }
       </span>
     </div>
   </div>

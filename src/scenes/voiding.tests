@@ -1,6 +1,7 @@
 // Taking back a port call that went to the wrong customer.
 import calls { Seen }
 import tasks
+import test_tabs { css }
 import server/scenarios { TestClient, kill, start }
 import ../../share/claim_file { Question }
 import ../../share/port_call { Reason, VoidLine }
@@ -134,4 +135,73 @@ fn replies_about(person: TestClient, id: Str, question: Question) -> List<(Int, 
 
   expect replies.all(reply => reply.status() == 404)
   replies.map(reply => (Int(reply.status()), Text(reply.body.utf8_lossy())))
+}
+
+// ## On the page
+
+test "the office voids a port call, and then reads all of it but can press nothing"
+    with scenarios, test_tabs {
+  set_time_limit(120s)
+  play(() => {
+    (office, nils, id) = sample_dispute()
+    attach_text(nils, id, "It rained.")
+    tab = office.open_tab("/")
+    expect tab.texts(css(".stats dd:first-of-type")) == ["1", "$48,000.00", "$10,000.00", "$0.00"]
+    tab.click("Agia Marina")
+    tab.click("Change")
+    tab.click("Void the port call")
+    tab.type("Reason, for the office only", " ")
+    tab.click("Void it")
+    expect tab.is_visible("Give a reason of up to 200 characters.")
+      and not file_of(office, id).is_void()
+    tab.type("Reason, for the office only", "Meant for Atlas")
+    tab.click("Void it")
+
+    expect tab.texts(css(".stage")) == ["Void"]
+    expect tab.texts(css(".voided"))
+      == ["Voided by Admin (admin@example.com), 1 Mar 2027 09:00 UTC: Meant for Atlas"]
+    expect tab.texts(css(".terms")) == ["10h, counting not at all Tue 2 Feb 08:00 – 18:00"]
+    expect tab.texts(css("article .badge")) == ["Left open"]
+    expect tab.count(css(".selectable, .my-turn, dialog")) == 0
+    for section in ["Periods", "History", "Documents"] {
+      tab.click(section)
+      expect tab.texts(css("main button")) == ["Periods", "Documents", "History"]
+    }
+
+    expect tab.is_visible("log.txt")
+    tab.click("History")
+    expect tab.texts(css(".what"))[0] == "Admin (admin@example.com) voided the port call."
+    tab.click("Statement")
+    expect tab.texts(css(".alert")) == ["Void. The shipowner claims nothing on this port call."]
+
+    tab.visit("/")
+    expect tab.texts(css(".stats dd")) == [
+      "0", "to answer or sign", "$0.00", "in 0 open claims", "$0.00", "of that, in open periods",
+      "$0.00", "in 0 closed claims",
+    ]
+    expect tab.texts(css("tbody tr"))
+      == ["Agia Marina Constanța Nordgrain 1 Feb 2027 Void $10,000.00 $48,000.00"]
+  })
+}
+
+test "a void port call keeps a waiting signature, and asks for no other" with scenarios, test_tabs {
+  play(() => {
+    (office, nils, id) = sample_port_call()
+    sign_as(nils, id)
+    void_as(office, id)
+    tab = office.open_tab("/port-calls/{id}")
+    expect tab.has_text(css(".signatures"), "Customer: Nils")
+      and tab.texts(css(".stage")) == ["Void"]
+    expect tab.count(css("aside button")) == 0
+  })
+}
+
+test "voiding isn't offered once a period is settled" with scenarios, test_tabs {
+  play(() => {
+    (office, _, id) = sample_dispute()
+    accept_as(office, id)
+    tab = office.open_tab("/port-calls/{id}")
+    tab.click("Change")
+    expect tab.is_visible("Correct the port call") and not tab.is_visible("Void the port call")
+  })
 }

@@ -1,0 +1,1 @@
+.voided span { min-width: 0; overflow-wrap: anywhere }
