@@ -1,7 +1,6 @@
 // Reading port calls, and entering, correcting, voiding and deleting them.
 import calls { Edit, Seen }
 import codec
-import fields
 import sha256
 import time
 import server/backend { Staff, Tx, User }
@@ -45,8 +44,6 @@ pub data Summary {
   terms: Terms,
   settled: List<Stretch>,
 }
-
-pub Summary is fields.Fields
 
 export query list(user: User, db: State) -> List<Summary> {
   // It has just the port calls that the user may see, with the figures from each one's own screen.

@@ -1,17 +1,24 @@
 // The first screen lists the port calls that this person may see.
+import fields
 import icons { Icon }
+import time
 import zone
 import extra/data_table { DataTable }
 import ../../share/claim_file { Stage }
-import ../../share/wording { dollars }
+import ../../share/port_call { VoidLine }
+import ../../share/sides { Signature }
+import ../../share/terms { Usd }
+import ../../share/wording { dollars, timestamp }
 import ../../src/account
 import ../../src/port_calls { Summary }
 import ./layout { Shell }
+import ./signer { Signer }
 import ./stage_badge { StageBadge }
 import ./timeline { CountedTime }
 
 view HomeScreen() at "/" in Shell {
   live summaries = await Server.port_calls.list()
+  live void_lines = await Server.port_calls.void_lines()
   live is_office = await Server.account.is_staff()
 
   <title>"Port calls"</title>
@@ -22,7 +29,7 @@ view HomeScreen() at "/" in Shell {
         <a class="button primary" href="/new-port-call"><Icon name={icons.plus}/>"New port call"</a>
       }
     </header>
-    if @summaries.is_empty() {
+    if @summaries.is_empty() and @void_lines.is_empty() {
       <div class="empty">
         <Icon name={icons.ship}/>
         <h2>"No port calls yet"</h2>
@@ -36,7 +43,9 @@ view HomeScreen() at "/" in Shell {
       </div>
     } else {
       <Totals summaries={@summaries}/>
-      <div class="card"><PortCallTable summaries={@summaries} is_office={@is_office}/></div>
+      <div class="card">
+        <PortCallTable rows={rows_of(@summaries, @void_lines)} is_office={@is_office}/>
+      </div>
     }
   </main>
 }
@@ -69,7 +78,36 @@ view Totals(summaries: List<Summary>) {
   </dl>
 }
 
-view PortCallTable(summaries: List<Summary>, is_office: Bool) {
+// What the table sorts and searches by. A customer's line for a void port call has no `summary`.
+data Row {
+  id: Text,
+  vessel: Text,
+  stage: Stage,
+  port_name: Text = "",
+  customer: Text = "",
+  started: time.Date? = none,
+  at_stake: Usd? = none,
+  charge: Usd? = none,
+  summary: Summary? = none,
+  voided_by: Signature? = none,
+}
+
+Row is fields.Fields { writes_null = true }
+
+fn rows_of(summaries: [Summary], void_lines: [VoidLine]) -> List<Row> {
+  var rows = summaries.map(summary => {
+    Summary { id, vessel, stage, port_name, customer, started, at_stake, charge, .. } = summary
+    Row { id, vessel, stage, port_name, customer, started, at_stake, charge, summary }
+  })
+
+  for i, VoidLine { vessel, voided_by } in void_lines {
+    rows.push(Row { id: "void-{i}", vessel, stage: :void, voided_by })
+  }
+
+  rows
+}
+
+view PortCallTable(rows: List<Row>, is_office: Bool) {
   live stages =
     Stage.all.map(stage => data_table.FilterOption { value: stage.name, label: stage.title })
   live columns = [
@@ -81,24 +119,31 @@ view PortCallTable(summaries: List<Summary>, is_office: Bool) {
     data_table.column("at_stake", "At stake"),
     data_table.column("charge", "Charge"),
   ]
-  live table = data_table.table(summaries, call => call.id, @columns, default_sort: "-started")
+  live table = data_table.table(rows, row => row.id, @columns, default_sort: "-started")
 
   <DataTable table={@table} label="Port calls">
-    view cell(call, field) {
-      match field {
-        "vessel" => {
-          <a class="row-link" href="/port-calls/{call.id}">{call.vessel}</a>
-          <small class="muted port">{call.port_name}</small>
+    view cell(row, field) {
+      if row.summary is some(call) {
+        match field {
+          "vessel" => {
+            <a class="row-link" href="/port-calls/{call.id}">{call.vessel}</a>
+            <small class="muted port">{call.port_name}</small>
+          }
+          "timeline" => <div class="strip">
+            <CountedTime terms={call.terms} settled={call.settled}/>
+          </div>
+          "stage" => <StageBadge stage={call.stage}/>
+          "at_stake" if call.at_stake == 0 => "–"
+          "at_stake" => "{dollars(call.at_stake)}"
+          "started" => "{zone.format("%-d %b %Y", call.started.start_of_day())}"
+          "charge" => "{dollars(call.charge)}"
+          else => "{@table.cell_text(row, field)}"
         }
-        "timeline" => <div class="strip">
-          <CountedTime terms={call.terms} settled={call.settled}/>
-        </div>
-        "stage" => <StageBadge stage={call.stage}/>
-        "at_stake" if call.at_stake == 0 => "–"
-        "at_stake" => "{dollars(call.at_stake)}"
-        "started" => "{zone.format("%-d %b %Y", call.started.start_of_day())}"
-        "charge" => "{dollars(call.charge)}"
-        else => "{@table.cell_text(call, field)}"
+      } else if field == "stage" {
+        <StageBadge stage={row.stage}/>
+      } else if field == "vessel" and row.voided_by is some(by) {
+        {row.vessel}
+        <small class="muted port">"Voided by " <Signer by={by}/> ", {timestamp(by.at)}"</small>
       }
     }
   </DataTable>

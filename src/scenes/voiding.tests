@@ -2,7 +2,7 @@
 import calls { Seen }
 import tasks
 import test_tabs { css }
-import server/scenarios { TestClient, kill, start }
+import server/scenarios { TestClient, kill, start, wait }
 import ../../share/claim_file { Question }
 import ../../share/port_call { Reason, VoidLine }
 import ../customers { customer_with }
@@ -203,5 +203,29 @@ test "voiding isn't offered once a period is settled" with scenarios, test_tabs 
     tab = office.open_tab("/port-calls/{id}")
     tab.click("Change")
     expect tab.is_visible("Correct the port call") and not tab.is_visible("Void the port call")
+  })
+}
+
+test "the customer's screens lose a port call as it's voided, but for one line in the list"
+    with scenarios, test_tabs {
+  play(() => {
+    (office, nils, id) = sample_dispute()
+    (list, screen) = (nils.open_tab("/"), nils.open_tab("/port-calls/{id}"))
+    void_as(office, id)
+    wait(2s)
+    line = "Agia Marina Voided by Admin (admin@example.com), 1 Mar 2027 09:00 UTC Void"
+    expect list.texts(css("tbody tr")) == [line] and list.count(css("tbody a")) == 0
+    expect screen.texts(css("h1")) == ["There's no such port call."]
+    for path in ["{id}/statement", "made-up/statement"] {
+      screen.visit("/port-calls/{path}")
+      expect screen.texts(css("h1")) == ["There's no such port call."]
+    }
+
+    niki = Details { ..sample_details(), vessel: "Niki", allowed: 100 }
+    _ = office.send(Server.port_calls.add(file_of(office, id).customer_id, niki))
+    wait(2s)
+    expect list.texts(css("tbody tr"))
+      == ["Niki Constanța 1 Feb 2027 Nothing open – $20,000.00", line]
+    expect list.texts(css(".stats dd:first-of-type")) == ["0", "$20,000.00", "$0.00", "$0.00"]
   })
 }
