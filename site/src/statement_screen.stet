@@ -38,7 +38,7 @@ view StatementScreen(id: Text) at "/port-calls/{id}/statement" in Shell {
     if @file.is_closed() {
       <p class="alert success">"Both sides have agreed demurrage of {dollars(@file.charge())}."</p>
     } else if @file.is_void() {
-      <p class="alert danger">"Void. The shipowner claims nothing on this port call."</p>
+      <p class="alert danger">"Void. The shipowner has taken this port call back."</p>
     } else {
       <p class="alert warning">
         "This is provisional until both sides sign off. It counts only settled periods."

@@ -1,1 +1,2 @@
 .which-time { grid-column: 1 / -1 }
+.which-time label { flex-basis: auto }

@@ -172,7 +172,7 @@ test "the office voids a port call, and then reads all of it but can press nothi
     tab.click("History")
     expect tab.texts(css(".what"))[0] == "Admin (admin@example.com) voided the port call."
     tab.click("Statement")
-    expect tab.texts(css(".alert")) == ["Void. The shipowner claims nothing on this port call."]
+    expect tab.texts(css(".alert")) == ["Void. The shipowner has taken this port call back."]
 
     tab.visit("/")
     expect tab.texts(css(".stats dd")) == [
