@@ -74,15 +74,7 @@ pub fn port_call_ids(db: State, user: User) -> List<Text> {
 
 // To a customer, another's port call or a void one gets the same answer as one that doesn't exist.
 pub fn open_file(db: State, user: User, id: Str) -> ClaimFile {
-  claim if succeeds {
-    result.id == id
-      and db.port_calls.get(id) is some(row)
-      and row.owner == result.customer_id
-      and db.side_of(user.id, user.role, row.owner) == result.side
-      and reveal_to(db, user, row) is some(saved)
-      and identical(saved, result.call)
-      and db.customer_on(saved, row.owner) == result.customer
-  }
+  claim if succeeds { is_as_saved(db, user, id, result) }
 
   // Whoever asks gets all of its periods and documents, and none of another port call's.
   claim if succeeds and db.is_well_filed() { db.has_just(id, result.periods) }
@@ -98,6 +90,13 @@ pub fn open_file(db: State, user: User, id: Str) -> ClaimFile {
   periods = rows_under(db, user, db.periods, id)
   documents = rows_under(db, user, db.documents, id).map(attachment)
   ClaimFile { id, customer_id: stored.owner, customer: name, side, call, periods, documents }
+}
+
+spec fn is_as_saved(db: State, user: User, id: Str, file: ClaimFile) -> Bool {
+  file.id == id
+    and identical(db.port_calls.row(id), some(Private(file.customer_id, file.call)))
+    and db.side_of(user.id, user.role, file.customer_id) == file.side
+    and db.customer_on(file.call, file.customer_id) == file.customer
 }
 
 // A port call's rows in one table, leaving out any that the user may not see.
@@ -156,6 +155,12 @@ pub fn representative_ids(db: State, user: User, call_id: Str) -> List<Text> {
 }
 
 pub fn file_to_change(db: State, user: User, id: Str) -> ClaimFile {
+  claim if succeeds {
+    is_as_saved(db, user, id, result) and result.call.voided is none
+  }
+
+  claim if succeeds and db.is_well_filed() { db.has_just(id, result.periods) }
+
   file = open_file(db, user, id)
   if file.is_void() {
     fail calls.invalid("This port call is void, so nothing on it can change.")
@@ -165,6 +170,12 @@ pub fn file_to_change(db: State, user: User, id: Str) -> ClaimFile {
 }
 
 pub fn file_to_correct(db: State, user: User, id: Str) -> ClaimFile {
+  claim if succeeds {
+    is_as_saved(db, user, id, result) and result.call.voided is none and result.side is :owner
+  }
+
+  claim if succeeds and db.is_well_filed() { db.has_just(id, result.periods) }
+
   file = file_to_change(db, user, id)
   if file.side is not :owner {
     fail calls.forbidden("Only the shipowner can change a port call.")
@@ -174,6 +185,8 @@ pub fn file_to_correct(db: State, user: User, id: Str) -> ClaimFile {
 }
 
 pub fn period(db: State, user: User, call_id: Str, number: Int) -> Period {
+  claim if succeeds { identical(db.period_at(call_id, number), some(result)) }
+
   if void_line(db, user, call_id) is none
       and db.periods.get((call_id, number)) is some(stored)
       and reveal_to(db, user, stored) is some(found) {

@@ -6,6 +6,7 @@ import ../share/claim_file { ClaimFile, Question, settled_in }
 import ../share/laytime { Counts, Stretch }
 import ../share/period { Cause, Note, Offer, Period, Refusal }
 import ../share/port_clock { PortClock, PortTime }
+import ../share/sides { Signature }
 import ../share/terms { Usd, cents_owed }
 import ../share/wording { dollars }
 import ./access
@@ -49,6 +50,15 @@ export mutation counter(
 ) {
   claim if succeeds { is_as_shown(old db, seen.value) }
 
+  // It puts the caller's offer on the table, and changes nothing else.
+  claim identical(tx, old tx)
+  claim if succeeds {
+    only_period_changed(old db, db, seen.value) is some((was, now))
+      and is_callers(old db, user, tx, seen.value, now.offer.by)
+      and now.offer != was.offer
+      and identical(now, Period { ..was, earlier: was.earlier + [was.offer], offer: now.offer })
+  }
+
   file = access.file_to_change(db, user, seen.value.call_id)
   offer = offer_from(db, tx, file, proposal)
   answer(user, edit db, file, seen, period => period.counter(offer, file.terms().stay))
@@ -61,17 +71,19 @@ export mutation accept(user: User, edit db: State, edit tx: Tx, seen: Seen<Quest
   spec number = seen.value.number
   claim if succeeds { is_as_shown(old db, seen.value) }
 
-  // It settles that offer, and touches no other period.
+  // It settles that offer, and changes nothing else.
+  claim identical(tx, old tx)
   claim if succeeds {
-    db.period_at(id, number) is some(now)
-      and now.outcome is :settled(_)
-      and now.offer == (old db).period_at(id, number)?.offer
-      and db.periods.differs_only_at(old db.periods, (id, number))
+    only_period_changed(old db, db, seen.value) is some((was, now))
+      and now.outcome is :settled(by)
+      and is_callers(old db, user, tx, seen.value, by)
+      and by.side != was.offer.by.side
+      and by.person_id != was.offer.by.person_id
+      and identical(now, Period { ..was, outcome: now.outcome })
   }
 
-  claim if succeeds {
-    access.open_file(db, user, id) returns after and after.charge() == charge
-  }
+  // The charge is then the one that the person was told.
+  claim if succeeds and (old db).is_well_filed() { has_charge(db, user, id, charge) }
 
   // The rules would hold if it refused everything, so this says when it can't refuse.
   claim if (old db).is_well_filed()
@@ -82,11 +94,19 @@ export mutation accept(user: User, edit db: State, edit tx: Tx, seen: Seen<Quest
 
   file = access.file_to_change(db, user, seen.value.call_id)
   signature = access.signature(db, tx, file.side)
+  offered = access.period(db, user, file.id, seen.value.number).offer.stretch
   answer(user, edit db, file, seen, period => period.accept(signature))
 
-  // Failing undoes the answer.
-  left = access.open_file(db, user, file.id).charge()
-  if left != charge {
+  // Any other refusal comes first, and failing undoes the answer.
+  check_charge_left(file, offered, charge)
+  proof if (old db).is_well_filed() { settling_leaves_it(old db, db, user, file, number, charge) }
+}
+
+fn check_charge_left(file: ClaimFile, offered: Stretch, shown: Usd) {
+  claim succeeds == leaves(file, offered, shown)
+
+  left = file.terms().charge(file.settled() + [offered])
+  if left != shown {
     fail calls.invalid(
       "Another period has been settled since you looked, so accepting this one would now leave a charge of {dollars(left)}. Accept it again if you agree."
     )
@@ -95,6 +115,16 @@ export mutation accept(user: User, edit db: State, edit tx: Tx, seen: Seen<Quest
 
 export mutation withdraw(user: User, edit db: State, edit tx: Tx, seen: Seen<Question>) {
   claim if succeeds { is_as_shown(old db, seen.value) }
+
+  // It withdraws a period that the caller's side raised, and changes nothing else.
+  claim identical(tx, old tx)
+  claim if succeeds {
+    only_period_changed(old db, db, seen.value) is some((was, now))
+      and now.outcome is :withdrawn(by)
+      and is_callers(old db, user, tx, seen.value, by)
+      and by.side == was.raised_by
+      and identical(now, Period { ..was, outcome: now.outcome })
+  }
 
   file = access.file_to_change(db, user, seen.value.call_id)
   signature = access.signature(db, tx, file.side)
@@ -122,6 +152,9 @@ fn answer(
 }
 
 fn offer_from(db: State, tx: Tx, file: ClaimFile, proposal: Proposal) -> Offer {
+  // With this, the proofs of the store's rules needn't look into time zones.
+  claim if succeeds { identical(result.by, access.signature(db, tx, file.side)) }
+
   Proposal { from, to, counts, note } = proposal
   span = PortClock(file.terms().zone).span(from, to) catch bad { fail calls.invalid(bad.message) }
   Offer { stretch: Stretch { span, counts }, note, by: access.signature(db, tx, file.side) }
@@ -140,6 +173,24 @@ spec fn is_as_shown(db: State, question: Question) -> Bool {
       }
     }
   }
+}
+
+// The period before and after, if it was open on a port call that isn't signed or void, and nothing
+// else has changed. The store's rules are proved from this, since an answer's code is too long.
+spec fn only_period_changed(before: State, after: State, question: Question) -> (Period, Period)? {
+  Question { call_id, number, .. } = question
+  (call, was) = (try before.call_at(call_id), try before.period_at(call_id, number))
+  is_alone = identical(after, State { ..before, periods: after.periods })
+    and after.periods.differs_only_at(before.periods, (call_id, number))
+    and after.periods.row((call_id, number))?.owner == before.port_calls.row(call_id)?.owner
+  was_open = was.outcome is :open and call.sign_off is none and call.voided is none
+  if is_alone and was_open { (was, try after.period_at(call_id, number)) } else { none }
+}
+
+spec fn is_callers(db: State, user: User, tx: Tx, question: Question, by: Signature) -> Bool {
+  db.port_calls.row(question.call_id) is some(row)
+    and db.side_of(user.id, user.role, row.owner) is some(side)
+    and identical(by, access.signature(db, tx, side))
 }
 
 // The question is up to date, and is about an open offer from someone else, on the other side.
@@ -162,6 +213,55 @@ spec fn may_accept(db: State, user: User, person_id: Str, question: Question) ->
 spec fn would_leave(db: State, user: User, question: Question, charge: Usd) -> Bool {
   access.open_file(db, user, question.call_id) returns file
     and db.period_at(question.call_id, question.number) is some(period)
-    and charge.units
-      == cents_owed(question.terms, settled_in(file.periods) + [period.offer.stretch])
+    and leaves(file, period.offer.stretch, charge)
+}
+
+spec fn leaves(file: ClaimFile, offered: Stretch, charge: Usd) -> Bool {
+  opaque
+
+  charge.units
+    == cents_owed(file.call.entry.particulars.terms, settled_in(file.periods) + [offered])
+}
+
+spec fn has_charge(db: State, user: User, id: Str, charge: Usd) -> Bool {
+  opaque
+
+  if access.open_file(db, user, id) returns file { file.charge() == charge }
+}
+
+// Working the charge out with one more stretch gives what it is once that period is settled.
+proof fn settling_leaves_it(
+  before: State,
+  after: State,
+  user: User,
+  file: ClaimFile,
+  number: Int,
+  charge: Usd,
+) {
+  require after.is_well_filed() and before.has_just(file.id, file.periods)
+  require after.call_at(file.id) == file.call
+  require after.periods.differs_only_at(before.periods, (file.id, number))
+  require before.period_at(file.id, number) is some(was)
+    and after.period_at(file.id, number) is some(now)
+    and now.outcome is :settled(_)
+    and now.offer == was.offer
+    and leaves(file, was.offer.stretch, charge)
+  claim has_charge(after, user, file.id, charge)
+
+  if access.open_file(after, user, file.id) returns later
+      and before.period_at(file.id, number) is some(was) {
+    (stay, expected) = (file.terms().stay, settled_in(file.periods) + [was.offer.stretch])
+    prove later.terms() == file.terms()
+    prove every p in later.periods {
+      if p.outcome is :settled(_) { expected.has(p.offer.stretch) }
+    }
+
+    prove later.settled().has(was.offer.stretch)
+    prove every p in file.periods {
+      if p.outcome is :settled(_) { later.settled().has(p.offer.stretch) }
+    }
+
+    laytime.more_periods_count_no_more(stay.from, stay.to, expected, later.settled())
+    laytime.more_periods_count_no_more(stay.from, stay.to, later.settled(), expected)
+  }
 }

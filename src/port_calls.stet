@@ -53,7 +53,10 @@ export query list(user: User, db: State) -> List<Summary> {
 
   claim succeeds and every row in result {
     if access.open_file(db, user, row.id) returns file {
-      row.charge == file.charge() and row.at_stake == stakes.total(file)
+      row.charge == file.charge()
+        and row.at_stake == stakes.total(file)
+        and row.customer == file.customer
+        and (row.stage is :void) == (file.call.voided is not none)
     }
   }
 
@@ -163,6 +166,7 @@ fn corrected(file: ClaimFile, change: Edit<Details>, by: Signature) -> PortCall 
     identical(result.entry.by, by)
       and result.entry.particulars != file.particulars()
       and result.sign_off is none
+      and result.voided == file.call.voided
       and result.canceled == file.call.with_signature_canceled().canceled
       and result.earlier == file.call.earlier + [file.call.entry]
       and suit_periods(file, result.entry.particulars.terms)
