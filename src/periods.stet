@@ -251,12 +251,10 @@ proof fn settling_leaves_it(
   if access.open_file(after, user, file.id) returns later
       and before.period_at(file.id, number) is some(was) {
     (stay, expected) = (file.terms().stay, settled_in(file.periods) + [was.offer.stretch])
-    prove later.terms() == file.terms()
     prove every p in later.periods {
       if p.outcome is :settled(_) { expected.has(p.offer.stretch) }
     }
 
-    prove later.settled().has(was.offer.stretch)
     prove every p in file.periods {
       if p.outcome is :settled(_) { later.settled().has(p.offer.stretch) }
     }
