@@ -47,7 +47,7 @@ Each has the answer that the app uses until you say otherwise.
 - A new document doesn't cancel a signature. So the second side can attach one and close the claim before the first has answered it.
 - The office invites a customer's people, and nobody else vouches for them. Each port call lists everyone who has been invited to act for its customer, marking those who are disabled or yet to join, and each move shows the address that made it. So customers see the addresses of the office's people who act on their port calls.
 - A person acts for one customer or for the office, and can't be moved between them. Disable them, and invite another address.
-- A closed claim has the name that its customer had at the second signature. One that closed before names were saved keeps the name that it showed then. Other port calls follow a rename.
+- A closed claim has the name that its customer had at the second signature. One that closed before names were saved keeps the name that it had at that upgrade. Other port calls follow a rename. The list of who acts for the customer isn't part of a claim, and stays up to date.
 - No two customers share a name, even in another case or with extra spaces or invisible characters.
 - Voiding takes a reason of 1 to 200 characters and a confirmation, and is refused if the port call has been corrected since the person saw it. The office sees it marked "Void" in the list, on its screen and on its statement, and its screen says who voided it, when and why.
 - A void port call is in none of the list's totals, and is nobody's turn. Its open periods and a waiting signature stay on the record as they were.

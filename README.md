@@ -8,6 +8,8 @@ Open http://127.0.0.1:8081 and sign in. Add a customer, invite one of its people
 
 **The customer has to check the list of who acts for it,** which is on each port call under "Acting for". The office chooses those people, and nothing stops it from inviting an address of its own and then settling and signing for both sides.
 
+If a port call went to the wrong customer, the office can void it, under Change. That customer then keeps one line in its list, and the office keeps the whole record. **A closed claim can't be voided, and nor can one with a settled period,** so its customer goes on seeing it. Voiding is final, and can't take back what the customer has already read or downloaded.
+
 ## What's proved
 The proofs are about calls that return, and take Stet's store and sign-in on trust. `stet prove` shows these of the figures, for every input:
 - The time sheet covers every minute in port exactly once, at the lowest rate of the periods that it's given.
@@ -16,10 +18,11 @@ The proofs are about calls that return, and take Stet's store and sign-in on tru
 - What's at stake in all is as NOTES.md defines it. It's no more than the charge, and no less than any one dispute's worth, or than accepting every offer on the table would take off.
 
 It shows these of the queries and mutations that they name. One that's added later needs claims of its own.
-- The office and a customer's people get that customer's port calls and documents, and anyone else is refused. The list has just those port calls, each with the same charge and stake as when it's opened.
+- The office and a customer's people get that customer's port calls and documents, and anyone else is refused. Once one is void, only the office gets them. The list has just those port calls, each with the same customer's name, charge and stake as when it's opened, and marked if it's void.
+- A customer's people get a line for each of its void port calls, and for no other. It has the vessel, and who voided it and when.
 - A port call comes with its saved terms, all of its own periods and documents, and no others. So both sides get the same charge.
-- Adding, changing or deleting another customer's port call makes no difference to the reply when a customer asks for one, even to a refusal. The same for its periods and documents, and for other replies, is only tested.
-- An answer goes through only if the version and the terms on the screen that sent it are still the saved ones. Accepting settles that very offer, and an acceptance from someone on the other side is never refused if it's up to date and has the right charge. That it leaves the charge that was sent with it is checked on every call.
+- Adding, changing or deleting another customer's port call, or a void one, makes no difference to the reply when a customer asks for one, even to a refusal. The same for its periods and documents, and for other replies, is only tested.
+- An answer goes through only if the version and the terms on the screen that sent it are still the saved ones. Accepting settles that very offer, and leaves just the charge that was sent with it. Unless the port call is void, an acceptance from someone on the other side is never refused if it's up to date and has the right charge.
 - A side has 50 offers on a period, however many the other side has made. That's shown of the period itself, and that the server passes such an offer on is only tested.
 - Looking up who acts for a customer finds all of its people and no others. The list that's made of them, which marks those who can't sign in, is only tested.
 - A signature goes under the particulars and the charge on the screen that sent it. For the second signature, that the charge is the same is checked on every call.
@@ -27,9 +30,10 @@ It shows these of the queries and mutations that they name. One that's added lat
 It shows these of every mutation, even one that's added later, and the server checks them again at each save:
 - A period is settled only when someone else, on the other side, accepts the offer that's on the table. After that it never changes, and nor does the time zone that it's shown in.
 - Only a port call's two sides change its periods. No offer is erased, and a side withdraws only what it raised.
-- Each entry, offer, answer, signature and document is saved with the account, the address and the side of whoever sent it. The name beside those is whatever they call themselves.
+- Each entry, offer, answer, signature, document and voiding is saved with the account, the address and the side of whoever sent it. The name beside those is whatever they call themselves.
 - Periods and documents are filed under their port call's customer. No change moves a port call or a person to another customer. That a customer's person can't join the office, or be removed and invited for another customer, is only tested.
-- Only the office manages customers, or enters, corrects and deletes port calls. A correction keeps the earlier entry. A port call that has a period, a document or a signature, even a canceled one, isn't deleted.
+- Only the office manages customers, or enters, corrects, voids and deletes port calls. A correction keeps the earlier entry. A port call that has a period, a document or a signature, even a canceled one, isn't deleted.
+- A closed claim isn't voided, and nor is one with a settled period. Voiding changes nothing else on a port call. After it, the port call, its periods and its documents never change, and aren't deleted.
 - Documents are only added, and only to an open claim.
 - A claim closes only when both sides sign the same charge under the same terms. Neither it nor its periods change after that. Before that, only a correction or a new period cancels a signature, which then stays on the record.
 - A claim closes under the name that its customer has then, and no later change to the customer alters that name.
@@ -37,7 +41,7 @@ It shows these of every mutation, even one that's added later, and the server ch
 ## What's only checked or tested
 Checked at each save, and not proved: periods lie within the stay, and a signed charge is the true one, with nothing open. A new release checks the filing and the signed charges of the saved rows too, and doesn't start if one is wrong.
 
-`stet test` covers the rest. That includes turning port time into minutes, that an offer is saved as it was typed, that fair requests of the other kinds go through, when demurrage starts, the limits, and that no reply tells one customer about another. The figures and the whole server are each compared with a plain model, on drawn negotiations. Nothing about the page is proved, not even that it shows these figures or sends back the version and the charge that it showed. The tests in src/scenes/ read back its figures, its timeline and its history, and others try races, stale screens, lost replies and crashes.
+`stet test` covers the rest. That includes turning port time into minutes and back, even where the clocks showed it twice, that an offer is saved as it was typed, that fair requests of the other kinds go through, when demurrage starts, the limits, that a void port call is nobody's turn and in no total, and that no reply tells one customer about another, or more of a void port call than its line. The figures and the whole server are each compared with a plain model, on drawn negotiations. Nothing about the page is proved, not even that it shows these figures or sends back the version and the charge that it showed. The tests in src/scenes/ read back its figures, its timeline and its history, and others try races, stale screens, lost replies and crashes.
 
 ## The code
 - share/ has the counting (laytime.stet), the money (terms.stet and stakes.stet) and the negotiation (period.stet). The server and the page both use it.
