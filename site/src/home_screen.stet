@@ -134,9 +134,9 @@ view PortCallTable(rows: List<Row>, is_office: Bool) {
           </div>
           "stage" => <StageBadge stage={call.stage}/>
           "at_stake" if call.at_stake == 0 => "–"
-          "at_stake" => "{dollars(call.at_stake)}"
+          "at_stake" => <Amount amount={call.at_stake} stage={call.stage}/>
           "started" => "{zone.format("%-d %b %Y", call.started.start_of_day())}"
-          "charge" => "{dollars(call.charge)}"
+          "charge" => <Amount amount={call.charge} stage={call.stage}/>
           else => "{@table.cell_text(row, field)}"
         }
       } else if field == "stage" {
@@ -147,4 +147,8 @@ view PortCallTable(rows: List<Row>, is_office: Bool) {
       }
     }
   </DataTable>
+}
+
+view Amount(amount: Usd, stage: Stage) {
+  if stage is :void { <s class="muted">{dollars(amount)}</s> } else { {dollars(amount)} }
 }

@@ -67,7 +67,7 @@ pub view PeriodCard(file: ClaimFile, clock: PortClock, period: Period) {
             if period.latest_by(period.raised_by.other()) is not none {
               "{dollars(stakes.gap(file, period))} apart. "
             }
-            "If accepted, the charge is {dollars(@charge_if_accepted)}."
+            if not file.is_void() { "If accepted, the charge is {dollars(@charge_if_accepted)}." }
           </p>
           if not file.is_void() {
             <div class="row end">

@@ -147,7 +147,9 @@ test "the office voids a port call, and then reads all of it but can press nothi
     attach_text(nils, id, "It rained.")
     tab = office.open_tab("/")
     expect tab.texts(css(".stats dd:first-of-type")) == ["1", "$48,000.00", "$10,000.00", "$0.00"]
+    expect tab.count(css("tbody s")) == 0
     tab.click("Agia Marina")
+    expect tab.has_text(css("main"), "If accepted")
     tab.click("Change")
     tab.click("Void the port call")
     tab.type("Reason, for the office only", " ")
@@ -162,6 +164,7 @@ test "the office voids a port call, and then reads all of it but can press nothi
       == ["Voided by Admin (admin@example.com), 1 Mar 2027 09:00 UTC: Meant for Atlas"]
     expect tab.texts(css(".terms")) == ["10h, counting not at all Tue 2 Feb 08:00 – 18:00"]
     expect tab.texts(css("article .badge")) == ["Left open"]
+    expect not tab.has_text(css("main"), "If accepted")
     expect tab.count(css(".selectable, .my-turn, dialog")) == 0
     for section in ["Periods", "History", "Documents"] {
       tab.click(section)
@@ -181,6 +184,7 @@ test "the office voids a port call, and then reads all of it but can press nothi
     ]
     expect tab.texts(css("tbody tr"))
       == ["Agia Marina Constanța Nordgrain 1 Feb 2027 Void $10,000.00 $48,000.00"]
+    expect tab.texts(css("tbody s")) == ["$10,000.00", "$48,000.00"]
   })
 }
 
