@@ -1,5 +1,6 @@
 // A port's local time. Both sides read and write times by the port's clock, wherever they are, and
 // what's saved is the instant, so that a change of the clocks neither adds nor drops an hour.
+import time
 import tzdata
 import zone
 import ./laytime { Minute, Span }
@@ -110,3 +111,38 @@ pub fn PortClock.whole_hours(self, span: Span) -> List<Int> {
 
   found
 }
+
+// The parts of a span in which what the clock shows passes a test. The test's answer may change
+// only at midnight, or at one of the times of day in `turns`.
+pub fn PortClock.spans_where(
+  self,
+  span: Span,
+  turns: [time.TimeOfDay],
+  passes: fn(LocalTime) -> Bool,
+) -> List<Span> {
+  var found = List<Span>(), from = span.from
+  while from < span.to {
+    to = min(span.to, @next_turn(from, turns))
+    if passes(@local(from)) {
+      if found.last()?.to == from {
+        found[found.size - 1].to = to
+      } else {
+        found.push(Span { from, to })
+      }
+    }
+
+    from = to
+  }
+
+  found
+}
+
+// The next minute at which the clock shows midnight or one of `turns`, or is changed.
+fn PortClock.next_turn(self, minute: Int, turns: [time.TimeOfDay]) -> Int {
+  now = minutes_into_day(@local(minute).time)
+  next = turns.map(minutes_into_day).filter(turn => turn > now).min() else (24 * 60)
+  change = @rules.next_change(moment_of(minute)) else return minute + next - now
+  min(minute + next - now, change.ms().ceil_div(60_000))
+}
+
+fn minutes_into_day(shown: time.TimeOfDay) -> Int { shown.hour * 60 + shown.minute }
