@@ -18,8 +18,9 @@ pub table Counts | seconds: Int | words: Str {
   not_at_all     | 0            | "not at all"
 }
 
-// A span of time, and how each of its minutes counts.
-pub data Stretch { span: Span, counts: Counts }
+// A span of time, and how each of its minutes counts. An offer may be marked "also on demurrage",
+// which only terms.stet looks at.
+pub data Stretch { span: Span, counts: Counts, is_marked: Bool = false }
 
 pub fn Stretch.seconds(self) -> Int { @span.minutes() * @counts.seconds }
 
@@ -77,12 +78,6 @@ pub fn time_sheet(stay: Span, periods: [Stretch]) -> List<Stretch> {
   pieces
 }
 
-pub fn counted_seconds(stay: Span, periods: [Stretch]) -> Int {
-  claim result == seconds_between(stay.from, stay.to, periods)
-
-  time_sheet(stay, periods).sum(piece => piece.seconds())
-}
-
 pub spec fn follows_rule(piece: Stretch, periods: [Stretch]) -> Bool {
   every minute in piece.span.from..piece.span.to {
     seconds_for(minute, periods) == piece.counts.seconds
@@ -126,23 +121,4 @@ proof fn piece_adds_up(start: Int, from: Int, to: Int, counts: Counts, periods: 
   decreases to - from
 
   if from < to { piece_adds_up(start, from, to - 1, counts, periods) }
-}
-
-// However the periods overlap, the count is never below zero or above the time in port.
-pub proof fn count_is_within_the_stay(from: Int, to: Int, periods: [Stretch]) {
-  require from <= to
-  claim 0 <= seconds_between(from, to, periods) <= (to - from) * 60
-  decreases to - from
-
-  if from < to { count_is_within_the_stay(from, to - 1, periods) }
-}
-
-// More periods never count more time. It follows that their order makes no difference, and that
-// the same rain, agreed twice, is only taken off once.
-pub proof fn more_periods_count_no_more(from: Int, to: Int, fewer: [Stretch], more: [Stretch]) {
-  require every period in fewer { more.has(period) }
-  claim seconds_between(from, to, more) <= seconds_between(from, to, fewer)
-  decreases to - from
-
-  if from < to { more_periods_count_no_more(from, to - 1, fewer, more) }
 }

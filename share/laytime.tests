@@ -4,6 +4,10 @@ pub fn stretch(from: Minute, to: Minute, counts: Counts) -> Stretch {
 
 const sample_stay = Span { from: 100, to: 200 }
 
+fn counted_seconds(stay: Span, periods: [Stretch]) -> Int {
+  time_sheet(stay, periods).sum(piece => piece.seconds())
+}
+
 test "with no periods, the whole stay counts in full" {
   expect time_sheet(sample_stay, []) == [stretch(100, 200, :in_full)]
 }

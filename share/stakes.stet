@@ -74,7 +74,7 @@ fn largest_offer(file: ClaimFile, period: Period) -> Stretch {
   claim result == larger_of_two(file, period)
 
   latest = Side.all.filter_map(side => period.latest_by(side)?.stretch)
-  latest.min_by(stretch => laytime.counted_seconds(file.terms().stay, file.settled() + [stretch]))
+  latest.min_by(stretch => file.terms().counted_seconds(file.settled() + [stretch]))
     else panic("a period always has an offer")
 }
 
@@ -97,8 +97,8 @@ pub spec fn larger_of_two(file: ClaimFile, period: Period) -> Stretch {
 }
 
 spec fn seconds_with(file: ClaimFile, offered: Stretch) -> Int {
-  stay = file.call.entry.particulars.terms.stay
-  laytime.seconds_between(stay.from, stay.to, settled_in(file.periods) + [offered])
+  contract = file.call.entry.particulars.terms
+  terms.counted_before(contract, contract.stay.to, settled_in(file.periods) + [offered])
 }
 
 proof fn larger_offer_covers_both(file: ClaimFile, period: Period, offered: [Stretch]) {
@@ -107,7 +107,7 @@ proof fn larger_offer_covers_both(file: ClaimFile, period: Period, offered: [Str
     cents_offered(file, period, side) <= cents_saved(file, offered)
   }
 
-  (stay, settled) = (file.call.entry.particulars.terms.stay, settled_in(file.periods))
+  (contract, settled) = (file.call.entry.particulars.terms, settled_in(file.periods))
   alone = settled + [larger_of_two(file, period)]
-  laytime.more_periods_count_no_more(stay.from, stay.to, alone, settled + offered)
+  terms.more_periods_count_no_more(contract, contract.stay.to, alone, settled + offered)
 }

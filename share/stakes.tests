@@ -1,4 +1,5 @@
-import ./laytime { Counts }
+import ./calendar { Excepted }
+import ./laytime { Counts, Span }
 import ./period { Offer, offer_by, signed_for }
 import ./port_call { Entry, Particulars, PortCall }
 import ./terms { Hours, Terms, terms_for }
@@ -64,12 +65,14 @@ test "a smaller offer is what's at stake if another dispute covers most of the l
 
 // The stay is twelve slots of five minutes, so that offers often overlap, touch and tie.
 type Slot = Int where 0 <= it < 12
-data DrawnOffer { side: Side, one: Slot, other: Slot, counts: Counts }
+data DrawnOffer { side: Side, one: Slot, other: Slot, counts: Counts, is_marked: Bool }
 type Ending = open | settled | withdrawn
 data DrawnPeriod { earlier: List<DrawnOffer>, last: DrawnOffer, ending: Ending }
 
 fn DrawnOffer.offer(self) -> Offer {
-  offer_by(@side, min(@one, @other) * 5, max(@one, @other) * 5 + 5, @counts)
+  var offer = offer_by(@side, min(@one, @other) * 5, max(@one, @other) * 5 + 5, @counts)
+  offer.stretch.is_marked = @is_marked
+  offer
 }
 
 fn DrawnPeriod.period(self) -> Period {
@@ -91,7 +94,13 @@ fn DrawnPeriod.period(self) -> Period {
 fn plain_charge(contract: Terms, offers: [DrawnOffer]) -> Usd {
   var half_minutes = 0
   for minute in 0..60 {
-    covering = offers.filter(it => min(it.one, it.other) <= minute / 5 <= max(it.one, it.other))
+    var covering = offers.filter(it => min(it.one, it.other) <= minute / 5 <= max(it.one, it.other))
+    if contract.has_clause and half_minutes * 30 >= contract.allowed.units * 36 {
+      covering.retain(it => it.is_marked)
+    } else if contract.excepted.any(it => it.span.has(minute)) {
+      continue
+    }
+
     if covering.any(it => it.counts is :not_at_all) { continue }
     half_minutes += if covering.any(it => it.counts is :by_half) { 1 } else { 2 }
   }
@@ -104,8 +113,16 @@ test "each figure agrees with counting a minute at a time" (
   drawn: List<DrawnPeriod>,
   allowed: Slot,
   cents_a_day: u16,
+  day_off: Slot?,
+  has_clause: Bool,
 ) {
-  contract = terms_for(60, Hours.units(allowed * 5), Usd.units(Int(cents_a_day) + 10_000))
+  var contract = terms_for(60, Hours.units(allowed * 5), Usd.units(Int(cents_a_day) + 10_000))
+  contract.has_clause = has_clause
+  if day_off is some(slot) {
+    span = Span { from: slot * 5, to: min(60, slot * 5 + 15) }
+    contract.excepted.push(Excepted { span, reason: :weekend })
+  }
+
   file = file_with(drawn.map(it => it.period()), contract: contract)
   settled = drawn.filter(it => it.ending is :settled).map(it => it.last)
   charge = plain_charge(contract, settled)
@@ -133,7 +150,7 @@ test "each figure agrees with counting a minute at a time" (
 test "accepting every offer on the table takes off no more than was at stake" (
   drawn: List<DrawnPeriod>,
 ) {
-  contract = terms_for(60, 0, 1_440)
+  contract = each(terms_for(60, 0, 1_440), Terms { ..terms_for(60, 0.25, 1_440), has_clause: true })
   file = file_with(drawn.map(it => it.period()), contract: contract)
   accepted = drawn.filter(it => it.ending is not :withdrawn).map(it => it.last)
   expect plain_charge(contract, accepted) >= file.charge() - total(file)

@@ -1,5 +1,7 @@
 // What the contract says about one port call, and the charge that follows from it.
-import ./laytime { Span, Stretch }
+import ./calendar { Excepted, Holidays, Weekend }
+import ./laytime { Minute, Span, Stretch }
+import ./port_clock { PortClock }
 
 pub type Usd = Decimal(2)
 
@@ -12,21 +14,102 @@ pub type AllowedHours = Hours where 0 <= it <= 8_784, "Enter from 0 to 8,784 hou
 pub const max_stay_days = 366
 const seconds_per_day = 86_400
 
-// `zone` is the port's time zone, such as Europe/Athens.
-pub data Terms { stay: Span, zone: Text, allowed: AllowedHours, rate: DailyRate }
+pub const clause_title = "Once on demurrage, always on demurrage"
+
+// `zone` is the port's time zone, such as Europe/Athens, and `has_clause` is about the clause
+// above. `excepted` is where the weekend and the holidays fall in the stay. It's saved, so that a
+// release with other rules for the zone can't change a charge that has been signed.
+pub data Terms {
+  stay: Span,
+  zone: Text,
+  allowed: AllowedHours,
+  rate: DailyRate,
+  weekend: Weekend? = none,
+  holidays: Holidays = [],
+  has_clause: Bool = false,
+  excepted: List<Excepted> = [],
+}
+
+// What `excepted` has to be, whenever terms are entered or corrected.
+pub fn Terms.find_excepted(self) -> List<Excepted> {
+  calendar.excepted_time(PortClock(@zone), @stay, @weekend, @holidays)
+}
 
 // A hundredth of an hour is 36 seconds.
 pub fn Terms.allowed_seconds(self) -> Int { @allowed.units * 36 }
 
+// How each piece of the stay really counts, if just these periods apply.
+pub fn Terms.time_sheet(self, periods: [Stretch]) -> List<Stretch> {
+  (all, cut) = (@with_excepted(periods), @clause_applies_from(periods))
+  var pieces = List<Stretch>()
+  if @stay.from < cut {
+    pieces += laytime.time_sheet(Span { from: @stay.from, to: cut }, all)
+  }
+
+  if cut < @stay.to {
+    // The others still start and end a piece, so that a statement can name them.
+    marked = all.map(it => if it.is_marked { it } else { Stretch { ..it, counts: :in_full } })
+    pieces += laytime.time_sheet(Span { from: cut, to: @stay.to }, marked)
+  }
+
+  pieces
+}
+
+// The first minute from which only marked periods take anything off, or else the end of the stay.
+pub fn Terms.clause_applies_from(self, periods: [Stretch]) -> Minute {
+  if not @has_clause { return @stay.to }
+  var seconds_left = @allowed_seconds()
+  if seconds_left == 0 { return @stay.from }
+  for piece in laytime.time_sheet(@stay, @with_excepted(periods)) {
+    if piece.seconds() >= seconds_left {
+      return piece.span.from + seconds_left.ceil_div(piece.counts.seconds)
+    }
+
+    seconds_left -= piece.seconds()
+  }
+
+  @stay.to
+}
+
+// Excepted time counts just as an unmarked period would.
+fn Terms.with_excepted(self, periods: [Stretch]) -> List<Stretch> {
+  @excepted.map(it => Stretch { span: it.span, counts: :not_at_all }) + periods
+}
+
+pub fn Terms.counted_seconds(self, periods: [Stretch]) -> Int {
+  claim result == counted_before(self, @stay.to, periods)
+
+  @time_sheet(periods).sum(piece => piece.seconds())
+}
+
 // The counted time beyond what's allowed, which the trade calls time on demurrage.
 pub fn Terms.seconds_over(self, periods: [Stretch]) -> Int {
-  max(0, laytime.counted_seconds(@stay, periods) - @allowed_seconds())
+  max(0, @counted_seconds(periods) - @allowed_seconds())
+}
+
+// The rule for one minute, given the time that has counted before it.
+pub spec fn seconds_after(terms: Terms, counted: Int, minute: Int, periods: [Stretch]) -> Int {
+  if terms.has_clause and counted * 100 >= terms.allowed.units * 3_600 {
+    return laytime.seconds_for(minute, periods.filter(p => p.is_marked))
+  }
+
+  if any it in terms.excepted { it.span.from <= minute < it.span.to } { return 0 }
+  laytime.seconds_for(minute, periods)
+}
+
+// That rule, added up a minute at a time from the start of the stay.
+pub spec fn counted_before(terms: Terms, minute: Int, periods: [Stretch]) -> Int {
+  decreases max(0, minute - terms.stay.from)
+
+  if minute <= terms.stay.from { return 0 }
+  counted = counted_before(terms, minute - 1, periods)
+  counted + seconds_after(terms, counted, minute - 1, periods)
 }
 
 // The rule for the charge, which the claims about each figure are stated in. It shares nothing with
 // the code below.
 pub spec fn cents_owed(terms: Terms, periods: [Stretch]) -> Int {
-  counted = laytime.seconds_between(terms.stay.from, terms.stay.to, periods)
+  counted = counted_before(terms, terms.stay.to, periods)
   over = max(0, counted - terms.allowed.units * 3_600 / 100)
   (over * terms.rate.units + 43_200) / 86_400
 }
@@ -34,7 +117,7 @@ pub spec fn cents_owed(terms: Terms, periods: [Stretch]) -> Int {
 // The demurrage if just these periods apply.
 pub fn Terms.charge(self, periods: [Stretch]) -> Usd {
   // It's the daily rate for the time over, to the nearest cent.
-  spec counted = laytime.seconds_between(@stay.from, @stay.to, periods)
+  spec counted = counted_before(self, @stay.to, periods)
   spec over = max(0, counted - @allowed.units * 3_600 / 100)
   claim -43_200 < result.units * 86_400 - over * @rate.units <= 43_200
   claim result.units == cents_owed(self, periods)
@@ -50,13 +133,33 @@ pub proof fn more_periods_cost_no_more(terms: Terms, fewer: [Stretch], more: [St
   require every period in fewer { more.has(period) }
   claim terms.charge(more) <= terms.charge(fewer)
 
-  laytime.more_periods_count_no_more(terms.stay.from, terms.stay.to, fewer, more)
+  more_periods_count_no_more(terms, terms.stay.to, fewer, more)
+}
+
+// More periods never count more time, though they may put off the moment that it runs out. It
+// follows that the same rain, agreed twice, is only taken off once.
+pub proof fn more_periods_count_no_more(terms: Terms, to: Int, fewer: [Stretch], more: [Stretch]) {
+  require every period in fewer { more.has(period) }
+  claim counted_before(terms, to, more) <= counted_before(terms, to, fewer)
+  decreases max(0, to - terms.stay.from)
+
+  if terms.stay.from < to { more_periods_count_no_more(terms, to - 1, fewer, more) }
+}
+
+// However the periods and the excepted time overlap, the count is never below zero or above the
+// time in port.
+pub proof fn count_is_within_the_stay(terms: Terms, to: Int, periods: [Stretch]) {
+  require terms.stay.from <= to
+  claim 0 <= counted_before(terms, to, periods) <= (to - terms.stay.from) * 60
+  decreases to - terms.stay.from
+
+  if terms.stay.from < to { count_is_within_the_stay(terms, to - 1, periods) }
 }
 
 // The first minute that's charged for, even in part.
 pub fn Terms.demurrage_starts(self, periods: [Stretch]) -> Int? {
   var seconds_left = @allowed_seconds()
-  for piece in laytime.time_sheet(@stay, periods) {
+  for piece in @time_sheet(periods) {
     if piece.seconds() > seconds_left {
       return piece.span.from + seconds_left / piece.counts.seconds
     }

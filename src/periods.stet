@@ -259,7 +259,7 @@ proof fn settling_leaves_it(
       if p.outcome is :settled(_) { later.settled().has(p.offer.stretch) }
     }
 
-    laytime.more_periods_count_no_more(stay.from, stay.to, expected, later.settled())
-    laytime.more_periods_count_no_more(stay.from, stay.to, later.settled(), expected)
+    terms.more_periods_count_no_more(file.terms(), stay.to, expected, later.settled())
+    terms.more_periods_count_no_more(file.terms(), stay.to, later.settled(), expected)
   }
 }

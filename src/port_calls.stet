@@ -240,7 +240,8 @@ spec fn suit_periods(file: ClaimFile, new_terms: Terms) -> Bool {
 }
 
 fn details_from(particulars: Particulars) -> Details {
-  Particulars { vessel, port_name, cargo, terms: Terms { stay, zone, allowed, rate } } = particulars
+  Particulars { vessel, port_name, cargo, terms: Terms { stay, zone, allowed, rate, .. } } =
+    particulars
   clock = PortClock(zone)
   (start, end) = (clock.typed(stay.from), clock.typed(stay.to))
   Details { vessel, port_name, cargo, zone, start, end, allowed, rate }

@@ -6,7 +6,7 @@ import ../../share/wording { dollars, duration }
 
 pub view Calculation(file: ClaimFile, clock: PortClock) {
   live terms = file.terms()
-  live sheet = laytime.time_sheet(@terms.stay, file.settled())
+  live sheet = @terms.time_sheet(file.settled())
   live halved = seconds_that_count(@sheet, :by_half)
 
   <div class="card stack calculation">

@@ -14,7 +14,7 @@ Line is fields.Fields
 
 fn lines_of(file: ClaimFile) -> List<Line> {
   var lines = List<Line>(), seconds_so_far = 0
-  for piece in laytime.time_sheet(file.terms().stay, file.settled()) {
+  for piece in file.terms().time_sheet(file.settled()) {
     seconds_so_far += piece.seconds()
     covering = file.periods.filter(
       period => period.outcome is :settled(_) and period.offer.stretch.span.contains(piece.span)

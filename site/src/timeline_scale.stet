@@ -24,7 +24,7 @@ pub data Band { span: Span, counts: Counts, is_over: Bool }
 pub fn bands(terms: Terms, settled: [Stretch]) -> List<Band> {
   limit = terms.demurrage_starts(settled) else terms.stay.to
   var found = List<Band>()
-  for piece in laytime.time_sheet(terms.stay, settled) {
+  for piece in terms.time_sheet(settled) {
     (Span { from, to }, counts) = (piece.span, piece.counts)
     cut = limit.clamp(from, to)
     if from < cut {
