@@ -1,6 +1,8 @@
 // Figures as both sides read them. They don't follow the reader's locale, so that two people on the
 // phone are looking at the same digits.
+import time
 import zone
+import ./calendar { WeekTime, Weekend }
 import ./terms { Usd }
 
 pub fn dollars(amount: Usd) -> Text {
@@ -22,3 +24,17 @@ expect duration(0) == "0h" and duration(90) == "1m 30s" and duration(100 * 3_600
 
 // When someone did something, for the record.
 pub fn timestamp(at: Moment) -> Text { zone.format("%-d %b %Y %H:%M UTC", at) }
+
+pub fn weekend_text(weekend: Weekend?) -> Text {
+  Weekend { from, to } = weekend else return "none"
+  "{week_time_text(from)} – {week_time_text(to)}"
+}
+
+fn week_time_text(shown: WeekTime) -> Text {
+  "{shown.day.title} {shown.at.hour.zero_pad(2)}:{shown.at.minute.zero_pad(2)}"
+}
+
+pub fn holidays_text(dates: [time.Date]) -> Text {
+  if dates.is_empty() { return "none" }
+  dates.map(date => zone.format("%-d %b %Y", date.start_of_day())).join(", ")
+}

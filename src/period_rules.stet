@@ -72,6 +72,16 @@ fn periods_keep_their_zones(before: State, after: State) -> Bool {
   })
 }
 
+// An offer that was made without the clause was meant to apply on demurrage too.
+fn offers_keep_their_meaning(before: State, after: State) -> Bool {
+  after.port_calls.all_changes(before.port_calls, (id, earlier, later) => {
+    (was, now) = (inside(earlier else return true), inside(later else return true))
+    was.entry.particulars.terms.has_clause
+      or not now.entry.particulars.terms.has_clause
+      or before.has_only_withdrawn(id)
+  })
+}
+
 fn State.has_only_withdrawn(self, call_id: Str) -> Bool {
   claim result == every number: Int {
     if @period_at(call_id, number) is some(p) { p.outcome is :withdrawn(_) }

@@ -14,6 +14,14 @@ pub fn proposal(from: Str, to: Str, counts: Counts, note: Note = "") -> Proposal
 // In the sample port call, these ten hours cost $10,000 if they count in full.
 pub fn ten_hours(counts: Counts) -> Proposal { proposal("02T08:00", "02T18:00", counts) }
 
+// The times are in February 2026, for the Niki.
+pub fn niki_proposal(from: Str, to: Str, counts: Counts = :not_at_all) -> Proposal {
+  Proposal { from: wall_time("2026-02-{from}"), to: wall_time("2026-02-{to}"), counts, note: "" }
+}
+
+pub fn thursday_rain() -> Proposal { niki_proposal("05T08:00", "05T11:00") }
+pub fn monday_wind() -> Proposal { niki_proposal("09T08:00", "09T14:00") }
+
 // A period as this person's screen would show it now.
 pub fn as_seen(person: TestClient, id: Str, number: Int = 1) -> Seen<Question> {
   file = file_of(person, id)

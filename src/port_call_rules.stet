@@ -25,6 +25,15 @@ fn corrections_are_kept(before: State, after: State) -> Bool {
   })
 }
 
+// Only a new entry is tested, since an older one keeps what was found under the zone's rules then.
+fn excepted_time_follows_entries(before: State, after: State) -> Bool {
+  after.port_calls.all_changes(before.port_calls, (_, earlier, later) => {
+    entry = inside(later else return true).entry
+    if earlier is some(stored) and inside(stored).entry == entry { return true }
+    entry.particulars.terms.excepted == entry.particulars.terms.find_excepted()
+  })
+}
+
 fn office_deletes_untouched(before: State, after: State, tx: Tx) -> Bool {
   after.port_calls.all_changes(before.port_calls, (id, earlier, later) => {
     if later is not none { return true }

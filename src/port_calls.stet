@@ -5,6 +5,7 @@ import sha256
 import time
 import server/backend { Staff, Tx, User }
 import server/private_rows { Private }
+import ../share/calendar { Holidays, Weekend, max_holidays }
 import ../share/claim_file { ClaimFile, Stage }
 import ../share/laytime { Span, Stretch }
 import ../share/port_call { Entry, Label, Particulars, PortCall, Reason, VoidLine, Voiding }
@@ -27,7 +28,13 @@ pub data Details {
   end: PortTime,
   allowed: AllowedHours,
   rate: DailyRate,
+  weekend: Weekend? = none,
+  holidays: List<HolidayRow> = [],
+  has_clause: Bool = false,
 }
+
+// `id` tells the form's rows apart, and isn't saved.
+pub data HolidayRow { key id: Int, date: time.Date }
 
 // A row of the list of port calls.
 pub data Summary {
@@ -215,7 +222,8 @@ export mutation void(
   db.port_calls.put(id, Private(file.customer_id, PortCall { ..file.call, voided }))
 }
 
-// A correction mustn't cut into a period or shift its times, which would get around its lock.
+// A correction mustn't cut into a period, shift its times or change what it offered, which would
+// get around its lock.
 fn check_periods_fit(file: ClaimFile, new_terms: Terms) {
   claim succeeds == suit_periods(file, new_terms)
 
@@ -223,6 +231,13 @@ fn check_periods_fit(file: ClaimFile, new_terms: Terms) {
     if period.outcome is :withdrawn(_) { continue }
     if new_terms.zone != file.terms().zone {
       fail calls.invalid("The time zone can't change now that there are periods in it.")
+    }
+
+    if new_terms.has_clause and not file.terms().has_clause {
+      fail calls.invalid(
+        "The clause can't be switched on while a period is open or settled, since that would change what was offered.",
+        field: "has_clause",
+      )
     }
 
     if not new_terms.stay.contains(period.offer.stretch.span) {
@@ -235,23 +250,49 @@ spec fn suit_periods(file: ClaimFile, new_terms: Terms) -> Bool {
   every period in file.periods {
     period.outcome is :withdrawn(_)
       or (new_terms.zone == file.terms().zone
+        and (file.terms().has_clause or not new_terms.has_clause)
         and new_terms.stay.contains(period.offer.stretch.span))
   }
 }
 
 fn details_from(particulars: Particulars) -> Details {
-  Particulars { vessel, port_name, cargo, terms: Terms { stay, zone, allowed, rate, .. } } =
-    particulars
+  Particulars { vessel, port_name, cargo, terms } = particulars
+  Terms { stay, zone, allowed, rate, weekend, has_clause, .. } = terms
   clock = PortClock(zone)
   (start, end) = (clock.typed(stay.from), clock.typed(stay.to))
-  Details { vessel, port_name, cargo, zone, start, end, allowed, rate }
+  holidays = terms.holidays.map(date => HolidayRow { id: date.day_number(), date })
+  Details {
+    vessel,
+    port_name,
+    cargo,
+    zone,
+    start,
+    end,
+    allowed,
+    rate,
+    weekend,
+    holidays,
+    has_clause,
+  }
 }
 
 fn particulars_from(details: Details) -> Particulars {
-  Details { vessel, port_name, cargo, start, end, allowed, rate, .. } = details
+  Details { vessel, port_name, cargo, start, end, allowed, rate, weekend, has_clause, .. } = details
   zone = details.zone else ""
-  terms = Terms { stay: read_stay(zone, start, end), zone, allowed, rate }
+  (stay, holidays) = (read_stay(zone, start, end), read_holidays(details.holidays))
+  var terms = Terms { stay, zone, allowed, rate, weekend, holidays, has_clause }
+  terms.excepted = terms.find_excepted()
   Particulars { vessel, port_name, cargo, terms }
+}
+
+// They're saved in order and once each, so that repeating or moving one isn't a correction.
+fn read_holidays(rows: [HolidayRow]) -> Holidays {
+  var dates = List<time.Date>()
+  for date in rows.map(row => row.date).sorted() {
+    if dates.last() != date { dates.push(date) }
+  }
+
+  Holidays.of(dates) else fail calls.invalid("Enter up to {max_holidays} different holidays.")
 }
 
 fn read_stay(zone: Str, start: PortTime, end: PortTime) -> Span {

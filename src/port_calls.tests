@@ -1,4 +1,5 @@
 import server/scenarios { TestClient, anonymous }
+import ../share/calendar { date, usual_weekend }
 import ../share/port_clock { Change, wall_time }
 import ./account { joined, signed_in }
 import ./customers { customer_with }
@@ -19,17 +20,42 @@ pub fn sample_details() -> Details {
 }
 
 // Returns the office, Nils of Nordgrain, and the id of Nordgrain's port call.
-pub fn sample_port_call() -> (TestClient, TestClient, Text) {
+pub fn sample_port_call(details: Details = sample_details()) -> (TestClient, TestClient, Text) {
   office = signed_in("admin")
   (nils, nordgrain) = customer_with(office, "Nordgrain", "Nils")
-  id = office.send(Server.port_calls.add(nordgrain, sample_details()))
+  id = office.send(Server.port_calls.add(nordgrain, details))
   (office, nils, id)
+}
+
+// 144 hours from Wednesday 4 February 2026 and 72 allowed, at $1,000 an hour, with a weekend from
+// Saturday 12:00 to Monday 08:00 and the clause. With no periods, that's $72,000.
+pub fn niki_details() -> Details {
+  Details {
+    ..sample_details(),
+    vessel: "Niki",
+    port_name: "Volos",
+    zone: "Europe/Athens",
+    start: wall_time("2026-02-04T10:00"),
+    end: wall_time("2026-02-10T10:00"),
+    weekend: usual_weekend(),
+    has_clause: true,
+  }
+}
+
+pub fn holiday_rows(dates: [Str]) -> List<HolidayRow> {
+  List.filled_by(dates.size, id => HolidayRow { id, date: date(dates[id]) })
 }
 
 pub fn file_of(person: TestClient, id: Str) -> ClaimFile { person.send(Server.port_calls.get(id)) }
 
 pub fn correct_to(person: TestClient, id: Str, details: Details) {
   _ = person.send(Server.port_calls.correct(id, Edit.of(sample_details(), details)))
+}
+
+// Corrects it from what's saved now.
+pub fn correct_again(person: TestClient, id: Str, details: Details) {
+  saved = person.send(Server.port_calls.as_typed(id))
+  _ = person.send(Server.port_calls.correct(id, Edit.of(saved, details)))
 }
 
 pub fn void_as(person: TestClient, id: Str) {
@@ -68,6 +94,17 @@ test "a stay that can't be right is explained" {
   )
 
   expect particulars_from(details) fails e and e.message.contains(reason)
+}
+
+test "there may be 30 different holidays, however often they're repeated and in any order" {
+  march = List.filled_by(31, id => HolidayRow { id, date: date("2026-03-{(id + 1).zero_pad(2)}") })
+  expect particulars_from(Details { ..niki_details(), holidays: march }) fails e
+    and e.message == "Enter up to 30 different holidays."
+
+  saved =
+    particulars_from(Details { ..niki_details(), holidays: march[..30].reversed() + march[..30] })
+  expect saved.terms.holidays == march[..30].map(row => row.date)
+  expect particulars_from(details_from(saved)) == saved
 }
 
 type Minutes = Int where 1 <= it <= 120

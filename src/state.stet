@@ -207,6 +207,11 @@ pub State is saved_state.Stored {
       periods_fit_their_stays(before, after),
     )
 
+    tx.guard_rule(
+      "the excepted time is where the weekend and the holidays fall",
+      excepted_time_follows_entries(before, after),
+    )
+
     kept_deletions = tx.keeps_rule(
       "only the office deletes a port call, and only an untouched one",
       office_deletes_untouched(before, after, tx),
@@ -228,11 +233,15 @@ pub State is saved_state.Stored {
     zones_are_kept = periods_keep_their_zones(before, after)
     tx.guard_rule("the time zone is fixed under an open or settled period", zones_are_kept)
 
-    // A change can only keep those two if it's shown every period, so the proofs rest on the
+    offers_are_kept = offers_keep_their_meaning(before, after)
+    tx.guard_rule("the clause isn't switched on under an open or settled period", offers_are_kept)
+
+    // A change can only keep those three if it's shown every period, so the proofs rest on the
     // filing.
     if not tx.skips_proof {
       proved require if before.is_well_filed() { settled_are_kept }
       proved require if before.is_well_filed() { zones_are_kept }
+      proved require if before.is_well_filed() { offers_are_kept }
     }
   }
 

@@ -1,6 +1,7 @@
 // These tests break each rule in `State.rules` on purpose. The mutations never do, so nothing else
 // would notice if a rule were weakened or removed.
 import server/attachments
+import ../share/calendar { date }
 import ../share/laytime { stretch }
 import ../share/period { Offer }
 import ../share/port_call { Entry, Particulars, Voiding }
@@ -240,6 +241,43 @@ test "the time zone is fixed under an open or settled period" {
   put_period(edit before, period)
   in_rome.entry.particulars.terms.zone = "Europe/Rome"
   expect broken_rule(before, "eleni", db => put_call(edit db, in_rome)) == expected
+}
+
+test "the clause isn't switched on under an open or settled period, but can be switched off" {
+  rule: Text = "the clause isn't switched on under an open or settled period"
+  (period, expected) = each<(Period?, Text?)>(
+    (accepted_by("eleni", :owner), rule),
+    (rain(), rule),
+    (withdrawn_rain(), none),
+    (none, none),
+  )
+
+  var before = sample_state(), with_clause = corrected(1_000)
+  put_period(edit before, period)
+  with_clause.entry.particulars.terms.has_clause = true
+  expect broken_rule(before, "eleni", db => put_call(edit db, with_clause)) == expected
+
+  put_call(edit before, with_clause)
+  var later = PortCall { ..sample_call(minutes: 900), earlier: with_clause.entries() }
+  later.entry.particulars.terms.has_clause = each(false, true)
+  expect broken_rule(before, "eleni", db => put_call(edit db, later)) is none
+}
+
+test "the excepted time is where the weekend and the holidays fall" {
+  rule = "the excepted time is where the weekend and the holidays fall"
+  var before = sample_state(), call = corrected(1_000)
+  if each(false, true) { (before, call) = (State {}, sample_call()) }
+  before.customers.put("nordgrain", Customer { name: "Nordgrain" })
+  call.entry.particulars.terms.holidays = [date("1970-01-01")]
+  expect broken_rule(before, "eleni", db => put_call(edit db, call)) == rule
+  call.entry.particulars.terms.excepted = call.entry.particulars.terms.find_excepted()
+  expect broken_rule(before, "eleni", db => put_call(edit db, call)) is none
+  call.entry.particulars.terms.holidays = []
+  expect broken_rule(before, "eleni", db => put_call(edit db, call)) == rule
+
+  // One that was found under other rules for the zone stays as it is.
+  put_call(edit before, call)
+  expect broken_rule(before, "eleni", db => put_call(edit db, void_call(call: call))) is none
 }
 
 // ## Signing off

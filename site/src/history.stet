@@ -5,7 +5,8 @@ import ../../share/period { Offer, Period }
 import ../../share/port_call { Entry, Particulars, PortCall }
 import ../../share/port_clock { PortClock }
 import ../../share/sides { Signature }
-import ../../share/wording { dollars, duration, timestamp }
+import ../../share/terms { clause_title }
+import ../../share/wording { dollars, duration, holidays_text, timestamp, weekend_text }
 import ./signer { Signer }
 
 data Happening { by: Signature, what: Text, note: Text = "" }
@@ -121,5 +122,8 @@ fn facts(particulars: Particulars) -> List<(Text, Text)> {
     ("end", clock.full_text(terms.stay.to)),
     ("allowed time", duration(terms.allowed_seconds())),
     ("daily rate", dollars(terms.rate)),
+    ("weekend", weekend_text(terms.weekend)),
+    ("holidays", holidays_text(terms.holidays)),
+    ("clause \"{clause_title}\"", if terms.has_clause { "on" } else { "off" }),
   ]
 }
