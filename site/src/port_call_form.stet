@@ -7,6 +7,7 @@ import widgets/combobox
 import ../../share/port_clock { PortClock }
 import ../../src/customers
 import ../../src/port_calls { Details }
+import ./contract_fields { ContractFields }
 import ./layout { Field, Shell }
 import ./which_time { WhichTime }
 
@@ -136,6 +137,7 @@ view DetailsFields(edit details: Draft<Details>, saved_zone: Text? = none) {
     <Field label="Allowed hours" inputmode="decimal" value={edit @details.allowed} required/>
     <Field label="Rate (US$ a day)" inputmode="decimal" value={edit @details.rate} required/>
   </div>
+  <ContractFields details={edit @details}/>
 }
 
 fn zone_option(name: Text) -> combobox.Option {
