@@ -24,6 +24,10 @@ pub data Stretch { span: Span, counts: Counts, is_marked: Bool = false }
 
 pub fn Stretch.seconds(self) -> Int { @span.minutes() * @counts.seconds }
 
+pub fn Stretch.words(self) -> Text {
+  if @is_marked { "{@counts.words}, also on demurrage" } else { Text(@counts.words) }
+}
+
 // The rule itself: how many seconds one minute counts for. The code below is proved against this,
 // and shares nothing with it.
 pub spec fn seconds_for(minute: Int, periods: [Stretch]) -> Int {

@@ -1,8 +1,9 @@
 // A period that one side wants counted at less than the full rate, and the offers and answers by
 // which it's settled. Both sides see all of it.
 import json { Json }
-import ./laytime { Span, Stretch }
+import ./laytime { Stretch }
 import ./sides { Side, Signature }
+import ./terms { Terms }
 
 pub table Cause   | title: Str {
   rain            | "Rain"
@@ -43,6 +44,7 @@ pub table Refusal | message: Str {
   withdrawn       | "That period has been withdrawn."
   outside_stay    | "A period has to lie within the time in port."
   no_reduction    | "A new period has to count by half or not at all."
+  no_clause       | "This port call isn't under the clause, so an offer can't be marked."
   same_offer      | "That's the offer on the table. Change its times or how it counts."
   own_offer       | "That's your own side's offer. Only the other side can accept it."
   not_raised      | "Only the side that raised a period can withdraw it."
@@ -66,10 +68,15 @@ pub fn Period.latest_by(self, side: Side) -> Offer? {
   if @offer.by.side == side { @offer } else { @earlier.last_where(offer => offer.by.side == side) }
 }
 
-pub fn Period.new(number: Int, cause: Cause, offer: Offer, stay: Span) -> Period {
-  if not stay.contains(offer.stretch.span) { fail Refusal.outside_stay }
+pub fn Period.new(number: Int, cause: Cause, offer: Offer, terms: Terms) -> Period {
+  check_suits(offer.stretch, terms)
   if offer.stretch.counts is :in_full { fail Refusal.no_reduction }
   Period { number, cause, raised_by: offer.by.side, offer }
+}
+
+fn check_suits(offered: Stretch, terms: Terms) {
+  if not terms.stay.contains(offered.span) { fail Refusal.outside_stay }
+  if offered.is_marked and not terms.has_clause { fail Refusal.no_clause }
 }
 
 pub fn Period.check_is_open(self) {
@@ -81,8 +88,8 @@ pub fn Period.check_is_open(self) {
 }
 
 // A side may also replace its own offer, as when it has mistyped a time.
-pub fn Period.counter(edit self, offer: Offer, stay: Span) {
-  claim if may_counter(old self, offer, stay) { succeeds }
+pub fn Period.counter(edit self, offer: Offer, terms: Terms) {
+  claim if may_counter(old self, offer, terms) { succeeds }
   claim if succeeds {
     old @outcome is :open
       and offer.stretch != old @offer.stretch
@@ -90,8 +97,11 @@ pub fn Period.counter(edit self, offer: Offer, stay: Span) {
   }
 
   @check_is_open()
-  if not stay.contains(offer.stretch.span) { fail Refusal.outside_stay }
-  if offer.stretch == @offer.stretch { fail Refusal.same_offer }
+  check_suits(offer.stretch, terms)
+
+  // A mark that's left from when there was a clause makes no difference, so nor does dropping it.
+  on_table = Stretch { ..@offer.stretch, is_marked: @offer.stretch.is_marked and terms.has_clause }
+  if offer.stretch == on_table { fail Refusal.same_offer }
   if @offers().count(it => it.by.side == offer.by.side) >= max_offers_per_side {
     fail Refusal.too_many
   }
@@ -101,13 +111,17 @@ pub fn Period.counter(edit self, offer: Offer, stay: Span) {
 }
 
 // However many offers the other side has made, this side has fifty of its own.
-pub spec fn may_counter(period: Period, offer: Offer, stay: Span) -> Bool {
+pub spec fn may_counter(period: Period, offer: Offer, terms: Terms) -> Bool {
   opaque
 
+  (now, was) = (offer.stretch, period.offer.stretch)
   period.outcome is :open
-    and stay.from <= offer.stretch.span.from
-    and offer.stretch.span.to <= stay.to
-    and offer.stretch != period.offer.stretch
+    and terms.stay.from <= now.span.from
+    and now.span.to <= terms.stay.to
+    and (terms.has_clause or not now.is_marked)
+    and (now.span != was.span
+      or now.counts != was.counts
+      or (terms.has_clause and now.is_marked != was.is_marked))
     and (period.earlier + [period.offer]).count(it => it.by.side == offer.by.side) < 50
 }
 

@@ -45,18 +45,18 @@ test "disputes that overlap are worth less together, and a withdrawn one nothing
 
 test "a period that's been turned down is still at stake, until its own side comes down" {
   var period = asked(0, 100, :not_at_all)
-  stay = file_with([]).terms().stay
-  period.counter(offer_by(:owner, 0, 100, :in_full), stay)
+  contract = copy file_with([]).terms()
+  period.counter(offer_by(:owner, 0, 100, :in_full), contract)
   expect total(file_with([period])) == 100 and gap(file_with([period]), period) == 100
 
-  period.counter(offer_by(:customer, 0, 80, :not_at_all), stay)
-  period.counter(offer_by(:owner, 0, 60, :by_half), stay)
+  period.counter(offer_by(:customer, 0, 80, :not_at_all), contract)
+  period.counter(offer_by(:owner, 0, 60, :by_half), contract)
   expect total(file_with([period])) == 80 and gap(file_with([period]), period) == 50
 }
 
 test "a smaller offer is what's at stake if another dispute covers most of the larger" {
   var period = asked(0, 20, :not_at_all)
-  period.counter(offer_by(:owner, 0, 30, :by_half), file_with([]).terms().stay)
+  period.counter(offer_by(:owner, 0, 30, :by_half), file_with([]).terms())
   file = file_with([period, asked(0, 15, :not_at_all)])
   expect worth(file, file.periods[0]) == 20 and total(file) == 22.50
 }

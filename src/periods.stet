@@ -14,7 +14,13 @@ import ./sign_off
 import ./state { State }
 
 // An offer as it's typed, with its times by the port's clock.
-pub data Proposal { from: PortTime, to: PortTime, counts: Counts, note: Note }
+pub data Proposal {
+  from: PortTime,
+  to: PortTime,
+  counts: Counts,
+  is_marked: Bool = false,
+  note: Note,
+}
 
 // Each side has its own limit, so that neither can use up the other's.
 const max_periods_per_side = 100
@@ -33,7 +39,7 @@ export mutation propose(
   }
 
   offer = offer_from(db, tx, file, proposal)
-  period = Period(file.periods.size + 1, cause, offer, file.terms().stay) catch refusal {
+  period = Period(file.periods.size + 1, cause, offer, file.terms()) catch refusal {
     fail calls.invalid(refusal.message)
   }
 
@@ -61,7 +67,7 @@ export mutation counter(
 
   file = access.file_to_change(db, user, seen.value.call_id)
   offer = offer_from(db, tx, file, proposal)
-  answer(user, edit db, file, seen, period => period.counter(offer, file.terms().stay))
+  answer(user, edit db, file, seen, period => period.counter(offer, file.terms()))
 }
 
 // `charge` is what the person was told that accepting would leave. It isn't part of the question,
@@ -155,9 +161,13 @@ fn offer_from(db: State, tx: Tx, file: ClaimFile, proposal: Proposal) -> Offer {
   // With this, the proofs of the store's rules needn't look into time zones.
   claim if succeeds { identical(result.by, access.signature(db, tx, file.side)) }
 
-  Proposal { from, to, counts, note } = proposal
+  Proposal { from, to, counts, is_marked, note } = proposal
   span = PortClock(file.terms().zone).span(from, to) catch bad { fail calls.invalid(bad.message) }
-  Offer { stretch: Stretch { span, counts }, note, by: access.signature(db, tx, file.side) }
+  Offer {
+    stretch: Stretch { span, counts, is_marked },
+    note,
+    by: access.signature(db, tx, file.side),
+  }
 }
 
 // ## What the claims above mean

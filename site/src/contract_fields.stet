@@ -21,7 +21,12 @@ pub view ContractFields(edit details: Draft<Details>) {
     <legend>"Holidays"</legend>
     for i, row in @details.holidays {
       <div class="row holiday">
-        <input type="date" aria-label="Holiday {i + 1}" value={edit @details.holidays[i].date} required/>
+        <input
+          type="date"
+          aria-label="Holiday {i + 1}"
+          value={edit @details.holidays[i].date}
+          required
+        />
         <button
           type="button"
           class="ghost icon"

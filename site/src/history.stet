@@ -55,7 +55,7 @@ fn moves(period: Period, clock: PortClock) -> List<Happening> {
   for i, Offer { stretch, note, by } in period.offers() {
     verb = if i == 0 { "proposed" } else { "made a new offer on" }
     what: Text =
-      "{verb} {period.title()}: {clock.span_text(stretch.span)}, counting {stretch.counts.words}"
+      "{verb} {period.title()}: {clock.span_text(stretch.span)}, counting {stretch.words()}"
     found.push(Happening { by, what, note })
   }
 

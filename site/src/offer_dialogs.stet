@@ -59,7 +59,7 @@ pub view CounterDialog(
     >
       <h2>"New offer on {period.title()}"</h2>
       <p class="muted">
-        "On the table: {clock.span_text(period.offer.stretch.span)}, counting {period.offer.stretch.counts.words}."
+        "On the table: {clock.span_text(period.offer.stretch.span)}, counting {period.offer.stretch.words()}."
       </p>
       <OfferFields file={file} clock={clock} first={period.offer.stretch} choices={Counts.all}/>
       <footer>
@@ -76,6 +76,7 @@ view OfferFields(file: ClaimFile, clock: PortClock, first: Stretch, choices: [Co
   var which_from = clock.typed(first.span.from).which
   var which_to = clock.typed(first.span.to).which
   var counts = first.counts
+  var is_marked = first.is_marked
 
   <div class="pairs">
     <Field
@@ -132,6 +133,16 @@ view OfferFields(file: ClaimFile, clock: PortClock, first: Stretch, choices: [Co
       </label>
     }
   </fieldset>
+  if file.terms().has_clause {
+    <div>
+      <label>
+        <input type="checkbox" name="is_marked" checked={edit @is_marked}/>"Also on demurrage"
+      </label>
+      <small class="muted">
+        "For a delay that stops demurrage too, such as the ship's breakdown."
+      </small>
+    </div>
+  }
   <label>
     "Reason or evidence"
     <textarea
@@ -145,6 +156,7 @@ view OfferFields(file: ClaimFile, clock: PortClock, first: Stretch, choices: [Co
       from: PortTime { at: start, which: @which_from },
       to: PortTime { at: end, which: @which_to },
       counts: @counts,
+      is_marked: @is_marked,
       note: "",
     }
 
@@ -160,7 +172,8 @@ fn effect_of(file: ClaimFile, clock: PortClock, proposal: Proposal) -> Text {
   }
 
   length = duration(span.minutes() * 60)
-  saving = stakes.saving(file, [Stretch { span, counts: proposal.counts }])
+  saving =
+    stakes.saving(file, [Stretch { span, counts: proposal.counts, is_marked: proposal.is_marked }])
   if saving == 0 {
     return "If accepted, this {length} period leaves the charge at {dollars(file.charge())}."
   }

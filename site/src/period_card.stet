@@ -23,7 +23,7 @@ pub view PeriodCard(file: ClaimFile, clock: PortClock, period: Period) {
   fn accept() {
     // The figure may change while they read, and the server has to get the one that they were told.
     (stretch, charge) = (period.offer.stretch, @charge_if_accepted)
-    detail: Text = "{clock.span_text(stretch.span)} will count {stretch.counts.words}, and the charge will be {dollars(charge)}. The period then locks for both sides."
+    detail: Text = "{clock.span_text(stretch.span)} will count {stretch.words()}, and the charge will be {dollars(charge)}. The period then locks for both sides."
     if await dialog.confirm("Settle {period.title()}?", detail: detail, accept: "Accept and lock") {
       await Server.periods.accept(@decision.seen, charge)
       toasts.show("{period.title()} is settled.", kind: :success)
@@ -156,7 +156,7 @@ view OfferTerms(offer: Offer, clock: PortClock) {
   <div>
     <p class="terms">
       <strong>
-        "{duration(offer.stretch.span.minutes() * 60)}, counting {offer.stretch.counts.words}"
+        "{duration(offer.stretch.span.minutes() * 60)}, counting {offer.stretch.words()}"
       </strong>
       " "
       <span>{clock.span_text(offer.stretch.span)}</span>

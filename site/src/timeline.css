@@ -41,6 +41,7 @@ a .track { overflow: hidden }
 
 .bar.settled { border-color: var(--settled); background: var(--settled); color: var(--card) }
 .bar.replaced { border-style: dashed; background: none; color: transparent }
+.bar.marked { border-bottom: 4px solid var(--demurrage) }
 
 .track .bar {
   position: absolute;

@@ -46,6 +46,7 @@ pub view Timeline(file: ClaimFile, clock: PortClock, on.select: Span, on.open) {
       <span><i class="bar settled"></i>"Settled"</span>
       <span><i class="bar"></i>"On the table"</span>
       <span><i class="bar replaced"></i>"Countered"</span>
+      if file.terms().has_clause { <span><i class="bar marked"></i>"Also on demurrage"</span> }
       <span class="end hint">
         "Half height counts by half."
         if file.can_change() { " Drag along the top lane to propose a period." }
@@ -144,9 +145,10 @@ view PeriodLane(file: ClaimFile, clock: PortClock, period: Period, ...a) {
 view Bar(stay: Span, clock: PortClock, offer: Offer, ...span) {
   <span
     class="bar {offer.stretch.counts.name}"
+    class.marked={offer.stretch.is_marked}
     style.left="{percent_at(stay, offer.stretch.span.from)}%"
     style.width="{percent_of(stay, offer.stretch.span)}%"
-    data-tip="{offer.by.side.title}: {clock.span_text(offer.stretch.span)}, counting {offer.stretch.counts.words}"
+    data-tip="{offer.by.side.title}: {clock.span_text(offer.stretch.span)}, counting {offer.stretch.words()}"
     ...
   >
     match offer.stretch.counts {
