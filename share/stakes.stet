@@ -70,6 +70,14 @@ pub fn gap(file: ClaimFile, period: Period) -> Usd {
   (offered_by(file, period, :customer) - offered_by(file, period, :owner)).abs()
 }
 
+// The first minute of an offer that would take nothing off for want of the mark, once it's settled.
+// One that counts in full has none, since no other period could make it take anything off.
+pub fn first_idle_minute(file: ClaimFile, offered: Stretch) -> Int? {
+  if offered.is_marked or offered.counts is :in_full { return none }
+  first = max(offered.span.from, file.terms().clause_applies_from(file.settled() + [offered]))
+  if first < min(offered.span.to, file.terms().stay.to) { first } else { none }
+}
+
 fn largest_offer(file: ClaimFile, period: Period) -> Stretch {
   claim result == larger_of_two(file, period)
 

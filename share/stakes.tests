@@ -61,6 +61,25 @@ test "a smaller offer is what's at stake if another dispute covers most of the l
   expect worth(file, file.periods[0]) == 20 and total(file) == 22.50
 }
 
+test "an offer is idle from where the allowed time would run out once it's settled" {
+  contract = Terms { ..terms_for(1_000, 10, 1_440), has_clause: true }
+  (from, to, counts, expected) = each<(Int, Int, Counts, Int?)>(
+    (599, 700, :not_at_all, none),
+    (600, 700, :not_at_all, 600),
+    (800, 900, :by_half, 800),
+    (550, 650, :by_half, none),
+    (550, 651, :by_half, 650),
+    (800, 900, :in_full, none),
+    (900, 1_100, :by_half, 900),
+    (1_000, 1_100, :by_half, none),
+  )
+
+  (file, offered) = (file_with([], contract: contract), asked(from, to, counts).offer.stretch)
+  expect first_idle_minute(file, offered) == expected
+  expect first_idle_minute(file, Stretch { ..offered, is_marked: true }) is none
+  expect first_idle_minute(file_with([]), offered) is none
+}
+
 // ## Drawn negotiations, against a count of one minute at a time
 
 // The stay is twelve slots of five minutes, so that offers often overlap, touch and tie.

@@ -172,11 +172,20 @@ fn effect_of(file: ClaimFile, clock: PortClock, proposal: Proposal) -> Text {
   }
 
   length = duration(span.minutes() * 60)
-  saving =
-    stakes.saving(file, [Stretch { span, counts: proposal.counts, is_marked: proposal.is_marked }])
-  if saving == 0 {
-    return "If accepted, this {length} period leaves the charge at {dollars(file.charge())}."
+  offered = Stretch { span, counts: proposal.counts, is_marked: proposal.is_marked }
+  saving = stakes.saving(file, [offered])
+  effect: Text = if saving == 0 {
+    "If accepted, this {length} period leaves the charge at {dollars(file.charge())}."
+  } else {
+    "If accepted, this {length} period takes {dollars(saving)} off, leaving {dollars(file.charge() - saving)}."
   }
 
-  "If accepted, this {length} period takes {dollars(saving)} off, leaving {dollars(file.charge() - saving)}."
+  if idle_notice(file, clock, offered) is some(notice) { "{effect} {notice}" } else { effect }
+}
+
+// Warns that an offer which saves nothing on demurrage today may still do so later.
+pub fn idle_notice(file: ClaimFile, clock: PortClock, offered: Stretch) -> Text? {
+  if not file.can_change() { return none }
+  first = try stakes.first_idle_minute(file, offered)
+  "Its minutes from {clock.text(first)} come after the allowed time has run out. They take nothing off now, but may if other periods are settled."
 }

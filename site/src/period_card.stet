@@ -11,7 +11,7 @@ import ../../share/sides { Side }
 import ../../share/stakes
 import ../../share/wording { dollars, duration }
 import ../../src/periods
-import ./offer_dialogs { CounterDialog }
+import ./offer_dialogs { CounterDialog, idle_notice }
 import ./signer { Signer }
 
 pub view PeriodCard(file: ClaimFile, clock: PortClock, period: Period) {
@@ -23,7 +23,8 @@ pub view PeriodCard(file: ClaimFile, clock: PortClock, period: Period) {
   fn accept() {
     // The figure may change while they read, and the server has to get the one that they were told.
     (stretch, charge) = (period.offer.stretch, @charge_if_accepted)
-    detail: Text = "{clock.span_text(stretch.span)} will count {stretch.words()}, and the charge will be {dollars(charge)}. The period then locks for both sides."
+    var detail: Text = "{clock.span_text(stretch.span)} will count {stretch.words()}, and the charge will be {dollars(charge)}. The period then locks for both sides."
+    if idle_notice(file, clock, stretch) is some(notice) { detail.add(" {notice}") }
     if await dialog.confirm("Settle {period.title()}?", detail: detail, accept: "Accept and lock") {
       await Server.periods.accept(@decision.seen, charge)
       toasts.show("{period.title()} is settled.", kind: :success)
@@ -97,7 +98,7 @@ pub view PeriodCard(file: ClaimFile, clock: PortClock, period: Period) {
         </div>
       }
       :settled(by) => {
-        <OfferTerms offer={period.offer} clock={clock}/>
+        <OfferTerms file={file} offer={period.offer} clock={clock}/>
         <small class="muted">
           "Offered by " <Signer by={period.offer.by}/> ", and accepted by " <Signer by={by}/> " "
           <RelativeTime at={by.at} is_past={true}/>
@@ -142,7 +143,7 @@ view Position(file: ClaimFile, clock: PortClock, period: Period, side: Side) {
       <span class="end saving">"{dollars(stakes.offered_by(file, period, side))} off"</span>
     </p>
     if period.latest_by(side) is some(offer) {
-      <OfferTerms offer={offer} clock={clock}/>
+      <OfferTerms file={file} offer={offer} clock={clock}/>
       <small class="muted">
         <Signer by={offer.by}/> ", " <RelativeTime at={offer.by.at} is_past={true}/>
       </small>
@@ -152,7 +153,7 @@ view Position(file: ClaimFile, clock: PortClock, period: Period, side: Side) {
   </div>
 }
 
-view OfferTerms(offer: Offer, clock: PortClock) {
+view OfferTerms(file: ClaimFile, offer: Offer, clock: PortClock) {
   <div>
     <p class="terms">
       <strong>
@@ -161,6 +162,7 @@ view OfferTerms(offer: Offer, clock: PortClock) {
       " "
       <span>{clock.span_text(offer.stretch.span)}</span>
     </p>
+    if idle_notice(file, clock, offer.stretch) is some(notice) { <p class="idle">{notice}</p> }
     if not offer.note.is_blank() { <p class="note">{offer.note}</p> }
   </div>
 }

@@ -1,10 +1,11 @@
 // Negotiating under the clause. The Niki's allowed time runs out at 10:00 on Saturday, two hours
 // before the weekend, and the charge is $72,000.
-import test_tabs { css }
+import test_tabs { BrowserTab, css }
 import server/scenarios { wait }
 import ../main { play }
-import ../periods { Proposal, accept_as, niki_proposal, thursday_rain }
-import ../port_calls { Details, correct_again, file_of, niki_details, sample_port_call }
+import ../periods { Proposal, accept_as, monday_wind, niki_proposal, thursday_rain }
+import ../port_calls { Details, correct_again, file_of, niki_details, sample_port_call, void_as }
+import ../sign_off { sign_as }
 
 fn sunday() -> Proposal { niki_proposal("08T06:00", "08T18:00") }
 
@@ -82,5 +83,73 @@ test "without the clause a mark can't be chosen, and makes no difference"
     tab.click("by half")
     tab.click("Send offer")
     expect tab.texts(css(".saving")) == ["$12,000.00 off", "$6,000.00 off"]
+  })
+}
+
+const idle_wind = "Its minutes from Mon 9 Feb 08:00 come after the allowed time has run out. They take nothing off now, but may if other periods are settled."
+
+// Returns the confirmation.
+fn settle(tab: BrowserTab, title: Str) -> Text {
+  tab.click("Accept {title}")
+  confirmation = tab.texts(css("dialog")).join("")
+  tab.click("Accept and lock")
+  confirmation
+}
+
+fn charge_and_worths(tab: BrowserTab) -> List<Text> {
+  [tab.texts(css(".stats dd"))[0]] + tab.texts(css(".worth strong"))
+}
+
+test "the wind saves nothing until the rain is settled, and either order leaves the same"
+    with scenarios, test_tabs {
+  set_time_limit(120s)
+  play(() => {
+    (office, nils, id) = sample_port_call(details: niki_details())
+    nils.send(Server.periods.propose(id, :rain, thursday_rain()))
+    nils.send(Server.periods.propose(id, :wind, monday_wind()))
+    listed = nils.send(Server.port_calls.list())[0]
+    expect listed.charge == 72_000 and listed.at_stake == 53_000
+
+    tab = office.open_tab("/port-calls/{id}")
+    expect charge_and_worths(tab) == ["$72,000.00", "$47,000.00", "$0.00"]
+    expect tab.texts(css(".stats dd"))[3..5] == ["from Sat 7 Feb 10:00", "$53,000.00"]
+    expect tab.count(css(".idle")) == 1 and tab.texts(css("#period-2 .idle")) == [idle_wind]
+    if each(true, false) {
+      expect settle(tab, "#2 Wind or swell").contains(idle_wind)
+      expect charge_and_worths(tab) == ["$72,000.00", "$53,000.00"]
+      expect tab.texts(css(".idle")) == [idle_wind]
+      expect not settle(tab, "#1 Rain").contains("nothing off now")
+    } else {
+      _ = settle(tab, "#1 Rain")
+      expect charge_and_worths(tab) == ["$25,000.00", "$6,000.00"] and tab.count(css(".idle")) == 0
+      expect not settle(tab, "#2 Wind or swell").contains("nothing off now")
+    }
+
+    expect charge_and_worths(tab) == ["$19,000.00"] and tab.count(css(".idle")) == 0
+  })
+}
+
+test "whoever makes an idle offer is warned too, and nobody is once the claim is closed or void"
+    with scenarios, test_tabs {
+  play(() => {
+    (office, nils, id) = sample_port_call(details: niki_details())
+    tab = office.open_tab("/port-calls/{id}")
+    tab.click("Propose a period")
+    tab.type("From (port time)", "2026-02-09T08:00")
+    tab.type("To (port time)", "2026-02-09T14:00")
+    expect tab.is_visible(
+      "If accepted, this 6h period leaves the charge at $72,000.00. {idle_wind}"
+    )
+    tab.click("Send proposal")
+    expect tab.count(css(".idle")) == 1
+    if each(true, false) {
+      void_as(office, id)
+    } else {
+      accept_as(nils, id)
+      for person in [office, nils] { sign_as(person, id) }
+    }
+
+    wait(2s)
+    expect tab.count(css(".idle")) == 0
   })
 }
