@@ -1,5 +1,5 @@
 // What the contract says about one port call, and the charge that follows from it.
-import ./calendar { Excepted, Holidays, Weekend }
+import ./calendar { DayOff, Excepted, Holidays, Weekend }
 import ./laytime { Minute, Span, Stretch }
 import ./port_clock { PortClock }
 
@@ -34,6 +34,13 @@ pub data Terms {
 pub fn Terms.find_excepted(self) -> List<Excepted> {
   calendar.excepted_time(PortClock(@zone), @stay, @weekend, @holidays)
 }
+
+// What covers a piece of the time sheet.
+pub fn Terms.days_off_over(self, piece: Span) -> List<DayOff> {
+  @excepted.filter(it => it.span.contains(piece)).map(it => it.reason)
+}
+
+pub fn Terms.has_days_off(self) -> Bool { @weekend is not none or not @holidays.is_empty() }
 
 // A hundredth of an hour is 36 seconds.
 pub fn Terms.allowed_seconds(self) -> Int { @allowed.units * 36 }

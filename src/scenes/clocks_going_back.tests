@@ -122,10 +122,12 @@ test "the statement and the spreadsheet say which time it is" with scenarios, te
     tab = nils.open_tab("/port-calls/{id}/statement")
     expect tab.texts(css(".calculation dd"))[..3]
       == ["21 Oct 2026 03:30", "25 Oct 2026 03:30 (UTC+2)", "97h"]
-    expect tab.texts(css("tbody tr:has(td)"))
-      == ["Wed 21 Oct 03:30 – Sun 25 Oct 03:30 (UTC+2) in full 97h 97h"]
+    expect tab.texts(css("tbody tr:has(td)")) == [
+      "Wed 21 Oct 03:30 – Sat 24 Oct 03:30 in full 72h 72h",
+      "Sat 24 Oct 03:30 – Sun 25 Oct 03:30 (UTC+2) On demurrage in full 25h 97h",
+    ]
     tab.click("Spreadsheet")
-    expect tab.downloads()[0].text().contains("2026-10-21 03:30,2026-10-25 03:30 (UTC+2),")
+    expect tab.downloads()[0].text().contains("2026-10-24 03:30,2026-10-25 03:30 (UTC+2),")
   })
 }
 

@@ -26,13 +26,14 @@ test "the statement accounts for every minute, and leaves out open periods"
       "Tue 2 Feb 08:00 – 14:00 #1 Rain not at all 0h 26h",
       "Tue 2 Feb 14:00 – 18:00 #1 Rain, #2 Strike not at all 0h 26h",
       "Tue 2 Feb 18:00 – 19:01 #2 Strike by half 30m 30s 26h 30m 30s",
-      "Tue 2 Feb 19:01 – Sat 6 Feb 06:00 in full 82h 59m 109h 29m 30s",
+      "Tue 2 Feb 19:01 – Thu 4 Feb 16:30 in full 45h 29m 71h 59m 30s",
+      "Thu 4 Feb 16:30 – Sat 6 Feb 06:00 On demurrage in full 37h 30m 109h 29m 30s",
     ]
 
     tab.click("Spreadsheet")
     rows = tab.downloads()[0].text().lines().map(row => Text(row))
-    expect rows.size == 6
-      and rows[4] == `"2027-02-02 18:00","2027-02-02 19:01","#2 Strike","by half","61","30.5"`
+    expect rows.size == 7
+      and rows[4] == `"2027-02-02 18:00","2027-02-02 19:01","#2 Strike","by half","61","30.5","",""`
 
     nils.send(Server.periods.withdraw(as_seen(nils, id, 3)))
     for person in [office, nils] { sign_as(person, id) }
