@@ -15,6 +15,7 @@ import ../../share/wording { dollars, duration }
 import ../../src/port_calls
 import ./account_badge { AccountBadge }
 import ./calculation { Calculation }
+import ./contract_card { ContractCard }
 import ./document_list { DocumentList }
 import ./history { CorrectionNotice, HistoryList }
 import ./layout { Shell }
@@ -86,6 +87,7 @@ view ClaimScreen(id: Text) at "/port-calls/{id}" in Shell {
         </tabs.Panel>
       </div>
       <aside class="stack">
+        <ContractCard contract={@particulars.terms}/>
         <Calculation file={@file} clock={@clock}/>
         <SignOffCard file={@file}/>
         <Representatives file={@file}/>
@@ -167,7 +169,11 @@ view Periods(file: ClaimFile) {
     if file.periods.is_empty() {
       <div class="empty">
         <Icon name={icons.cloud_rain}/>
-        <h3>"Every minute counts in full so far"</h3>
+        if file.terms().excepted.is_empty() {
+          <h3>"Every minute counts in full so far"</h3>
+        } else {
+          <h3>"No periods so far"</h3>
+        }
         <p>
           "If rain or a breakdown stopped the loading, propose that it count by half or not at all."
         </p>

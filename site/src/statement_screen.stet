@@ -5,6 +5,7 @@ import ../../share/port_clock { PortClock }
 import ../../share/wording { dollars }
 import ../../src/port_calls
 import ./calculation { Calculation }
+import ./contract_card { ContractCard }
 import ./layout { Shell }
 import ./sign_off_card { Signatures }
 import ./time_sheet { TimeSheet }
@@ -44,6 +45,7 @@ view StatementScreen(id: Text) at "/port-calls/{id}/statement" in Shell {
         "This is provisional until both sides sign off. It counts only settled periods."
       </p>
     }
+    <ContractCard contract={@particulars.terms}/>
     <div class="card stack">
       <h2>"Time sheet, in {@particulars.terms.zone} time"</h2>
       <TimeSheet file={@file} clock={@clock}/>

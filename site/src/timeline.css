@@ -15,7 +15,8 @@
 
 .lane { display: grid; grid-template-columns: var(--names) minmax(0, 1fr); color: inherit }
 div.lane { margin-bottom: 0.5rem }
-a.lane { border-top: 1px solid color-mix(in srgb, var(--border) 55%, transparent); text-decoration: none }
+div.lane.days-off { margin-bottom: 0 }
+a.lane, .days-off { border-top: 1px solid color-mix(in srgb, var(--border) 55%, transparent); text-decoration: none }
 a.lane:hover { background: var(--muted) }
 .name { display: flex; align-items: center; justify-content: space-between; gap: 0.5rem; padding-right: 1rem }
 .name small { color: var(--muted-foreground); font-variant-numeric: tabular-nums }
@@ -42,6 +43,11 @@ a .track { overflow: hidden }
 .bar.settled { border-color: var(--settled); background: var(--settled); color: var(--card) }
 .bar.replaced { border-style: dashed; background: none; color: transparent }
 .bar.marked { border-bottom: 4px solid var(--demurrage) }
+
+.bar.excepted {
+  border-color: var(--muted-foreground);
+  background: repeating-linear-gradient(135deg, var(--muted-foreground) 0 1px, var(--muted) 1px 5px);
+}
 
 .track .bar {
   position: absolute;

@@ -1,6 +1,7 @@
 // The stay from left to right. The top lane shows how each minute counts today, by its height, and
-// each period has a lane below that.
+// the weekend, the holidays and each period have a lane below that.
 import icons { Icon }
+import ../../share/calendar { DayOff }
 import ../../share/claim_file { ClaimFile }
 import ../../share/laytime { Span, Stretch }
 import ../../share/period { Offer, Period }
@@ -36,6 +37,9 @@ pub view Timeline(file: ClaimFile, clock: PortClock, on.select: Span, on.open) {
           </Selectable>
         }
       </div>
+      for reason in DayOff.all {
+        <ExceptedLane terms={file.terms()} clock={clock} reason={reason}/>
+      }
       for period in @periods {
         <PeriodLane file={file} clock={clock} period={period} on.click={on.open()}/>
       }
@@ -43,6 +47,9 @@ pub view Timeline(file: ClaimFile, clock: PortClock, on.select: Span, on.open) {
     <div class="row legend">
       <span><i class="band"></i>"Allowed time"</span>
       <span><i class="band over"></i>"On demurrage"</span>
+      if not file.terms().excepted.is_empty() {
+        <span><i class="bar excepted"></i>"Excepted"</span>
+      }
       <span><i class="bar settled"></i>"Settled"</span>
       <span><i class="bar"></i>"On the table"</span>
       <span><i class="bar replaced"></i>"Countered"</span>
@@ -113,6 +120,27 @@ view Selectable(stay: Span, clock: PortClock, children: view(), on.select: Span)
       <span class="readout">{clock.span_text(span)}</span>
     }
   </div>
+}
+
+// It's drawn even where the clause makes it count, which the top lane shows.
+view ExceptedLane(terms: Terms, clock: PortClock, reason: DayOff) {
+  live spans = terms.excepted.filter(it => it.reason == reason).map(it => it.span)
+
+  if not @spans.is_empty() {
+    <div class="lane days-off">
+      <span class="name">{reason.title}</span>
+      <span class="track">
+        for span in @spans key span.from {
+          <span
+            class="bar excepted"
+            style.left="{percent_at(terms.stay, span.from)}%"
+            style.width="{percent_of(terms.stay, span)}%"
+            data-tip="{reason.title}: {clock.span_text(span)}"
+          ></span>
+        }
+      </span>
+    </div>
+  }
 }
 
 view PeriodLane(file: ClaimFile, clock: PortClock, period: Period, ...a) {

@@ -103,3 +103,26 @@ test "on demurrage it's the marked period that comes off, and not the weekend un
     ]
   })
 }
+
+test "the screen and the statement give the terms, if there are any" with scenarios, test_tabs {
+  set_time_limit(120s)
+  (details, expected) = each<(Details, List<Text>)>(
+    (
+      with_holidays(),
+      ["Saturday 12:00 – Monday 08:00", "6 Feb 2026, 8 Feb 2026, 25 Mar 2026", "applies"],
+    ),
+    (
+      Details { ..niki_details(), has_clause: false },
+      ["Saturday 12:00 – Monday 08:00", "none", "doesn't apply"],
+    ),
+    (Details { ..niki_details(), weekend: none }, ["none", "none", "applies"]),
+    (Details { ..niki_details(), weekend: none, has_clause: false }, []),
+  )
+
+  play(() => {
+    tab = statement_with(details, [])
+    expect tab.texts(css(".contract dd")) == expected
+    tab.click("Back")
+    expect tab.texts(css(".contract dd")) == expected
+  })
+}

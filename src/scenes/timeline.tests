@@ -1,9 +1,10 @@
 // The sample stay lasts 120 hours from 06:00 on the 1st, so six hours is 5% of the timeline.
 import test_tabs { BrowserTab, css }
 import server/scenarios
+import ../../share/port_clock { wall_time }
 import ../main { play }
 import ../periods { accept_as, as_seen, proposal }
-import ../port_calls { sample_port_call }
+import ../port_calls { Details, holiday_rows, niki_details, sample_port_call }
 
 fn place(tab: BrowserTab, selector: Str) -> Text {
   (tab.attribute(css(selector), "style") else "").replace(" ", "")
@@ -42,6 +43,26 @@ test "each piece of the stay and each offer is drawn where it belongs" with scen
 
     tab.visit("/")
     expect place(tab, ".strip .over") == "left:75%;width:25%;"
+  })
+}
+
+test "the weekend and a holiday have a lane each, and the top lane shows which came off"
+    with scenarios, test_tabs {
+  play(() => {
+    // 120 hours from noon on Thursday, of which 18 are allowed. Those end at 06:00 on Saturday.
+    (start, end) = (wall_time("2026-02-05T12:00"), wall_time("2026-02-10T12:00"))
+    holidays = holiday_rows(["2026-02-06"])
+    (_, nils, id) =
+      sample_port_call(details: Details { ..niki_details(), start, end, holidays, allowed: 18 })
+    tab = nils.open_tab("/port-calls/{id}")
+    expect tab.texts(css(".days-off .name")) == ["Weekend", "Holiday"]
+    expect place(tab, `[data-tip="Holiday: Fri 6 Feb 00:00 – Sat 7 Feb 00:00"]`)
+      == "left:10%;width:20%;"
+    expect place(tab, `[data-tip="Weekend: Sat 7 Feb 12:00 – Mon 9 Feb 08:00"]`)
+      .starts_with("left:40%;width:36.66")
+    expect tab.count(css(".counted .not_at_all")) == 1
+    expect place(tab, ".counted .not_at_all") == "left:10%;width:20%;"
+    expect not tab.is_visible("Every minute counts in full so far")
   })
 }
 
