@@ -80,7 +80,7 @@ pub view TimeSheet(file: ClaimFile, clock: PortClock) {
       match field {
         "when" => {
           "{clock.span_text(line.piece.span)}"
-          if line.is_over { " " <span class="badge danger">"On demurrage"</span> }
+          if line.is_over { " " <small class="over">"On demurrage"</small> }
         }
         "reason" => "{line.reason()}"
         "counts" => "{line.piece.counts.words}"

@@ -1,0 +1,1 @@
+.over { display: block; color: var(--demurrage); font-weight: 600 }
