@@ -2,6 +2,7 @@
 // see a fair request that's refused, or an offer that's saved with other times than were typed.
 import calls { Edit, Seen }
 import server/scenarios { TestClient, kill, start }
+import ../../share/calendar { Weekend, date, week_time }
 import ../../share/claim_file { ClaimFile }
 import ../../share/laytime { Counts }
 import ../../share/port_clock { wall_time }
@@ -11,7 +12,7 @@ import ../customers { customer_with }
 import ../documents { attach_text }
 import ../main { play }
 import ../periods { Proposal, accept_on, proposal }
-import ../port_calls { Details, file_of, sample_details, sample_port_call }
+import ../port_calls { Details, HolidayRow, file_of, sample_details, sample_port_call }
 import ../sign_off
 
 table Person | side: Side? {
@@ -32,9 +33,17 @@ table Contract | hours: Int | end: Str   | dollars_an_hour: Int | zone: Str {
   dearer       | 120        | "06T06:00" | 1_500                | "Europe/Bucharest"
   shorter      | 96         | "05T06:00" | 1_000                | "Europe/Bucharest"
   in_rome      | 120        | "06T06:00" | 1_000                | "Europe/Rome"
+  days_off     | 120        | "06T06:00" | 1_000                | "Europe/Bucharest"
+  with_clause  | 120        | "06T06:00" | 1_000                | "Europe/Bucharest"
 }
 
-data Ask { window: Window, counts: Counts }
+// Two contracts have a weekend from Thursday 12:00 to Friday 02:00, which starts six hours after
+// the allowed time would run out. One of them has a holiday on the Saturday too.
+fn Contract.excepts(self, hour: Int) -> Bool {
+  (self is :days_off | :with_clause and 78 <= hour < 92) or (self is :days_off and hour >= 114)
+}
+
+data Ask { window: Window, counts: Counts, is_marked: Bool = false }
 type Answer = accept | counter(Ask) | withdraw
 
 type Move =
@@ -68,6 +77,16 @@ fn Dispute.ask(self) -> Ask { @asks[@asks.size - 1] }
 fn Ask.has(self, hour: Int) -> Bool { @window.first_hour <= hour < @window.first_hour + 10 }
 fn Ask.fits(self, contract: Contract) -> Bool { @window.first_hour + 10 <= contract.hours }
 
+fn Ask.is_allowed(self, contract: Contract) -> Bool {
+  @fits(contract) and (contract is :with_clause or not @is_marked)
+}
+
+fn Ask.differs(self, other: Ask, contract: Contract) -> Bool {
+  @window != other.window
+    or @counts != other.counts
+    or (contract is :with_clause and @is_marked != other.is_marked)
+}
+
 fn Model.settled(self) -> List<Ask> {
   @disputes.filter(it => it.ending is :settled).map(it => it.ask())
 }
@@ -75,7 +94,11 @@ fn Model.settled(self) -> List<Ask> {
 fn Model.dollars(self) -> Int {
   var half_hours = 0
   for hour in 0..@contract.hours {
-    rates = @settled().filter(ask => ask.has(hour)).map(ask => ask.counts)
+    has_run_out = @contract is :with_clause and half_hours >= 72 * 2
+    if @contract.excepts(hour) and not has_run_out { continue }
+    rates = @settled()
+      .filter(ask => ask.has(hour) and (ask.is_marked or not has_run_out))
+      .map(ask => ask.counts)
     half_hours += if rates.has(:not_at_all) { 0 } else if rates.has(:by_half) { 1 } else { 2 }
   }
 
@@ -94,7 +117,7 @@ fn Model.make(edit self, side: Side, move: Move, shown: Model) -> Bool {
   if @signed.size == 2 or @is_void { return false }
   match move {
     :propose(ask) => {
-      if ask.counts is :in_full or not ask.fits(@contract) { return false }
+      if ask.counts is :in_full or not ask.is_allowed(@contract) { return false }
       @disputes.push(Dispute { raised_by: side, offered_by: side, asks: [ask] })
       @signed.clear()
     }
@@ -117,6 +140,10 @@ fn Model.make(edit self, side: Side, move: Move, shown: Model) -> Bool {
       standing = @disputes.filter(it => it.ending is not :withdrawn)
       is_harmless = standing.all(it => it.ask().fits(contract) and contract.zone == @contract.zone)
       if side is :customer or not is_harmless { return false }
+      if contract is :with_clause and @contract is not :with_clause and not standing.is_empty() {
+        return false
+      }
+
       if contract != @contract { @signed.clear() }
       @contract = contract
     }
@@ -143,7 +170,7 @@ fn Dispute.take_answer(edit self, side: Side, answer: Answer, contract: Contract
   match answer {
     :accept if side != @offered_by => @ending = :settled
     :withdraw if side == @raised_by => @ending = :withdrawn
-    :counter(ask) if ask != @ask() and ask.fits(contract) => {
+    :counter(ask) if ask.differs(@ask(), contract) and ask.is_allowed(contract) => {
       @asks.push(ask)
       @offered_by = side
     }
@@ -155,14 +182,25 @@ fn Dispute.take_answer(edit self, side: Side, answer: Answer, contract: Contract
 
 // ## The server
 
-fn Ask.typed(self) -> Proposal { proposal(@window.from, @window.to, @counts) }
+fn Ask.typed(self) -> Proposal {
+  Proposal { ..proposal(@window.from, @window.to, @counts), is_marked: @is_marked }
+}
 
 fn Contract.typed(self) -> Details {
+  saturday = date("2027-02-06")
+  weekend = Weekend { from: week_time(:thursday, 12), to: week_time(:friday, 2) }
   Details {
     ..sample_details(),
     end: wall_time("2027-02-{@end}"),
     rate: Usd.units(@dollars_an_hour * 24 * 100),
     zone: @zone,
+    weekend: if self is :days_off | :with_clause { weekend } else { none },
+    holidays: if self is :days_off {
+      [HolidayRow { id: saturday.day_number(), date: saturday }]
+    } else {
+      []
+    },
+    has_clause: self is :with_clause,
   }
 }
 
@@ -283,6 +321,19 @@ test "the server agrees with a plain model, and any claim can be closed" (
   play(() => {
     closing = closing_steps(steps.count(step => step.move is :propose(_)))
     expect play_on_both(steps + closing + [too_late]).signed.size == 2
+  })
+}
+
+// Drawn steps seldom switch the clause on in time, or settle several periods under it.
+type Asks = List<Ask> where it.size <= 4
+
+test "the server agrees with the model under the clause" (asks: Asks, steps: Steps) with scenarios {
+  set_time_limit(5m)
+  opening = [Step { by: :office, move: :correct(:with_clause) }]
+    + asks.map(ask => Step { by: :nils, move: :propose(ask) })
+  play(() => {
+    closing = closing_steps(asks.size + steps.count(step => step.move is :propose(_)))
+    expect play_on_both(opening + steps + closing).signed.size == 2
   })
 }
 
