@@ -1,7 +1,8 @@
-import calls { Seen }
+import calls { Edit, Seen }
 import server/access_test
 import server/scenarios { Reply, TestClient, anonymous }
 import server/two_worlds
+import ../share/calendar { usual_weekend }
 import ../share/period { Cause }
 import ../share/terms { DailyRate }
 import ./account { joined, signed_in }
@@ -10,7 +11,9 @@ import ./documents { attach_text }
 import ./main { play }
 import ./people { invited }
 import ./periods { Proposal, accept_as, as_seen, sample_dispute, ten_hours }
-import ./port_calls { Details, file_of, sample_details, sample_port_call, void_as }
+import ./port_calls {
+  Details, file_of, holiday_rows, niki_details, sample_details, sample_port_call, void_as,
+}
 import ./sign_off { sign_as }
 
 // This fails if a user can see or change what's another's, or use what's only for staff. It finds
@@ -31,10 +34,12 @@ test "only staff can tell what a member's email address is" with scenarios {
     (admin, (bo, _)) = (signed_in("admin"), invited("bo"))
     _ = worlds.secretly_either(
       owner: admin,
-      outsiders: [bo, anonymous()],
+      outsiders: [copy bo, anonymous()],
       () => admin.post_call(Server.people.invite("Ann", "ann@example.com", :member)),
       () => admin.post_call(Server.people.invite("Ann", "amy@example.com", :member)),
     )
+
+    try_entering(bo, "made-up", "made-up")
   })
 }
 
@@ -44,12 +49,25 @@ test "one customer can't tell that another has a port call or a dispute" with sc
   two_worlds.run(play, worlds => {
     (office, nils, _) = sample_dispute()
     (amir, atlas) = customer_with(office, "Atlas", "Amir")
-    _ = worlds.secretly(owner: amir, outsiders: [nils, anonymous()], () => {
+    var id = "made-up"
+    _ = worlds.secretly(owner: amir, outsiders: [copy nils, anonymous()], () => {
       id = office.send(Server.port_calls.add(atlas, Details { ..sample_details(), vessel: "Niki" }))
       attach_text(amir, id, "It rained.")
       amir.post_call(Server.periods.propose(id, :strike, ten_hours(:by_half)))
     })
+
+    try_entering(nils, atlas, id)
   })
+}
+
+// The test can't make up a weekend, so the outsiders try the two routes that take one.
+fn try_entering(customer: TestClient, customer_id: Str, call_id: Str) {
+  for person in [customer, anonymous()] {
+    _ = person.post_call(Server.port_calls.add(customer_id, niki_details()))
+    _ = person.post_call(
+      Server.port_calls.correct(call_id, Edit.of(sample_details(), niki_details()))
+    )
+  }
 }
 
 test "a customer can't tell what was on a port call that's now void, or why it is" with scenarios {
@@ -70,6 +88,7 @@ test "a customer can't tell what was on a port call that's now void, or why it i
     guess.call_id = void_id else panic("the office's list has it")
     (guess.particulars.cargo, guess.particulars.port_name) = ("wheat", "Port wheat")
     _ = nils.post_call(Server.sign_off.sign(Seen.of(guess)))
+    try_entering(nils, nordgrain, guess.call_id)
   })
 }
 
@@ -94,6 +113,8 @@ fn set_up_users(name: Str) -> access_test.Customer {
   (user, customer_id) = customer_with(admin, "{name} Ltd", name)
   var details = Details { ..sample_details(), vessel: name }
   (details.start.which, details.end.which) = (:first, :second)
+  (details.weekend, details.holidays) = (usual_weekend(), holiday_rows(["2027-02-03"]))
+  details.has_clause = true
   adding = Server.port_calls.add(customer_id, details)
   expect signed_out.post("/_calls/sign_out", "").status() == 204
   ((clerk, _), (leaver, leaver_id)) =
@@ -124,6 +145,6 @@ fn negotiate(office: TestClient, customer: TestClient, id: Str) {
   office.send(Server.periods.propose(id, :strike, ten_hours(:by_half)))
   accept_as(customer, id, 2)
   var proposal = ten_hours(:by_half)
-  (proposal.from.which, proposal.to.which) = (:first, :second)
+  (proposal.from.which, proposal.to.which, proposal.is_marked) = (:first, :second, true)
   for cause in Cause.all { customer.send(Server.periods.propose(id, cause, proposal)) }
 }
