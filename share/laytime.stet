@@ -1,5 +1,5 @@
-// Counts the time in port, which the trade calls laytime. Every minute is counted exactly once, at
-// the lowest rate that applies to it.
+// The time in port, which the trade calls laytime, and the lowest rate that applies to each minute
+// of it. terms.stet adds the minutes up.
 
 // Minutes since 1970 began in UTC, up to the year 2100.
 pub type Minute = Int where 0 <= it <= 68_374_080
@@ -41,47 +41,6 @@ pub spec fn seconds_for(minute: Int, periods: [Stretch]) -> Int {
   60
 }
 
-// The rule, added up a minute at a time.
-pub spec fn seconds_between(from: Int, to: Int, periods: [Stretch]) -> Int {
-  decreases max(0, to - from)
-
-  if to <= from {
-    0
-  } else {
-    seconds_between(from, to - 1, periods) + seconds_for(to - 1, periods)
-  }
-}
-
-// Cuts the stay wherever a period starts or ends, and says how each piece counts.
-pub fn time_sheet(stay: Span, periods: [Stretch]) -> List<Stretch> {
-  // The pieces run from the first minute to the last, with no gap and no overlap.
-  claim result.size > 0 and result[0].span.from == stay.from
-  claim result[result.size - 1].span.to == stay.to
-  claim every i in 1..result.size { result[i - 1].span.to == result[i].span.from }
-
-  claim every piece in result { follows_rule(piece, periods) }
-  claim result.sum(piece => piece.seconds()) == seconds_between(stay.from, stay.to, periods)
-
-  var pieces = List<Stretch>(), from = stay.from
-  while from < stay.to {
-    invariant if pieces.is_empty() {
-      from == stay.from
-    } else {
-      pieces[0].span.from == stay.from and pieces[pieces.size - 1].span.to == from
-    }
-
-    // The pieces so far add up to what the rule gives for the minutes that they cover.
-    invariant pieces.sum(piece => piece.seconds()) == seconds_between(stay.from, from, periods)
-
-    next = first_piece(Span { from, to: stay.to }, periods)
-    proof piece_adds_up(stay.from, from, next.span.to, next.counts, periods)
-    from = next.span.to
-    pieces.push(next)
-  }
-
-  pieces
-}
-
 pub spec fn follows_rule(piece: Stretch, periods: [Stretch]) -> Bool {
   every minute in piece.span.from..piece.span.to {
     seconds_for(minute, periods) == piece.counts.seconds
@@ -89,7 +48,7 @@ pub spec fn follows_rule(piece: Stretch, periods: [Stretch]) -> Bool {
 }
 
 // The part of `rest` that comes before any period starts or ends.
-fn first_piece(rest: Span, periods: [Stretch]) -> Stretch {
+pub fn first_piece(rest: Span, periods: [Stretch]) -> Stretch {
   claim result.span.from == rest.from and result.span.to <= rest.to
   claim follows_rule(result, periods)
 
@@ -115,14 +74,4 @@ fn lowest_at(minute: Int, periods: [Stretch]) -> Counts {
   }
 
   lowest
-}
-
-proof fn piece_adds_up(start: Int, from: Int, to: Int, counts: Counts, periods: [Stretch]) {
-  require start <= from <= to
-  require every minute in from..to { seconds_for(minute, periods) == counts.seconds }
-  claim seconds_between(start, to, periods)
-    == seconds_between(start, from, periods) + (to - from) * counts.seconds
-  decreases to - from
-
-  if from < to { piece_adds_up(start, from, to - 1, counts, periods) }
 }

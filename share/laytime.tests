@@ -1,8 +1,14 @@
+import ./terms { Terms }
+
 pub fn stretch(from: Minute, to: Minute, counts: Counts) -> Stretch {
   Stretch { span: Span { from, to }, counts }
 }
 
 const sample_stay = Span { from: 100, to: 200 }
+
+fn time_sheet(stay: Span, periods: [Stretch]) -> List<Stretch> {
+  Terms { stay, zone: "UTC", allowed: 0, rate: 1 }.time_sheet(periods)
+}
 
 fn counted_seconds(stay: Span, periods: [Stretch]) -> Int {
   time_sheet(stay, periods).sum(piece => piece.seconds())

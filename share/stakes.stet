@@ -5,27 +5,44 @@ import ./claim_file { ClaimFile, settled_in }
 import ./laytime { Stretch }
 import ./period { Period, last_offer }
 import ./sides { Side }
+import ./tally { Tally }
 import ./terms { Usd, cents_owed }
 
-// How far today's charge would fall if these were settled too.
-pub fn saving(file: ClaimFile, offered: [Stretch]) -> Usd {
-  claim result.units == cents_saved(file, offered)
-  claim 0 <= result <= file.charge()
+// A claim with its settled periods counted, so that each offer is quick to price. A screen makes
+// one, and passes it to all of its parts.
+pub type Stakes { pub readonly file: ClaimFile, pub readonly charge: Usd, tally: Tally }
 
-  settled = file.settled()
-  together = settled + offered
+pub fn Stakes.new(file: ClaimFile) -> Stakes {
+  tally = Tally(file.terms(), file.settled())
+  Stakes { file, charge: file.terms().charge_for(tally.count().seconds), tally }
+}
+
+// How far today's charge would fall if this were settled too.
+pub fn Stakes.saving(self, offered: Stretch) -> Usd {
+  claim result.units == cents_saved(@file, [offered])
+  claim 0 <= result <= @file.charge()
 
   // This is why the difference is never negative.
-  proof terms.more_periods_cost_no_more(file.terms(), settled, together)
-  file.terms().charge(settled) - file.terms().charge(together)
+  proof terms.more_periods_cost_no_more(@tally.contract, @tally.settled, @tally.settled + [offered])
+  @charge - @tally.contract.charge_for(@tally.count_with(offered).seconds)
+}
+
+// The same, for several at once.
+fn Stakes.saving_together(self, offered: [Stretch]) -> Usd {
+  claim result.units == cents_saved(@file, offered)
+  claim 0 <= result <= @file.charge()
+
+  together = @tally.settled + offered
+  proof terms.more_periods_cost_no_more(@tally.contract, @tally.settled, together)
+  @charge - @tally.contract.charge(together)
 }
 
 // The most that one open period could take off the charge, on either side's latest offer.
-pub fn worth(file: ClaimFile, period: Period) -> Usd {
+pub fn Stakes.worth(self, period: Period) -> Usd {
   claim result.units
-    == max(cents_offered(file, period, :owner), cents_offered(file, period, :customer))
+    == max(cents_offered(@file, period, :owner), cents_offered(@file, period, :customer))
 
-  saving(file, [largest_offer(file, period)])
+  max(@offered_by(period, :owner), @offered_by(period, :customer))
 }
 
 // What all the open periods would take off together, with no minute taken off twice. That's with
@@ -42,8 +59,8 @@ pub fn total(file: ClaimFile) -> Usd {
     every side: Side { cents_offered(file, p, side) <= result.units }
   }
 
-  open = file.open_periods()
-  largest = open.map(period => largest_offer(file, period))
+  (stakes, open) = (Stakes(file), file.open_periods())
+  largest = open.map(period => stakes.largest_offer(period))
   on_the_table = open.map(period => period.offer.stretch)
   prove every p in disputes {
     every side: Side { cents_offered(file, p, side) <= cents_saved(file, largest) }
@@ -51,38 +68,38 @@ pub fn total(file: ClaimFile) -> Usd {
     larger_offer_covers_both(file, p, largest)
   }
 
-  max(saving(file, largest), saving(file, on_the_table))
+  max(stakes.saving_together(largest), stakes.saving_together(on_the_table))
 }
 
 // What one side's latest offer would take off. A side that hasn't made one has conceded nothing.
-pub fn offered_by(file: ClaimFile, period: Period, side: Side) -> Usd {
-  claim result.units == cents_offered(file, period, side)
+pub fn Stakes.offered_by(self, period: Period, side: Side) -> Usd {
+  claim result.units == cents_offered(@file, period, side)
 
   offer = period.latest_by(side) else return 0
-  saving(file, [offer.stretch])
+  @saving(offer.stretch)
 }
 
-pub fn gap(file: ClaimFile, period: Period) -> Usd {
-  spec owners = cents_offered(file, period, :owner)
-  spec customers = cents_offered(file, period, :customer)
+pub fn Stakes.gap(self, period: Period) -> Usd {
+  spec owners = cents_offered(@file, period, :owner)
+  spec customers = cents_offered(@file, period, :customer)
   claim result.units == max(owners, customers) - min(owners, customers)
 
-  (offered_by(file, period, :customer) - offered_by(file, period, :owner)).abs()
+  (@offered_by(period, :customer) - @offered_by(period, :owner)).abs()
 }
 
 // The first minute of an offer that would take nothing off for want of the mark, once it's settled.
 // One that counts in full has none, since no other period could make it take anything off.
-pub fn first_idle_minute(file: ClaimFile, offered: Stretch) -> Int? {
+pub fn Stakes.first_idle_minute(self, offered: Stretch) -> Int? {
   if offered.is_marked or offered.counts is :in_full { return none }
-  first = max(offered.span.from, file.terms().clause_applies_from(file.settled() + [offered]))
-  if first < min(offered.span.to, file.terms().stay.to) { first } else { none }
+  first = max(offered.span.from, @tally.count_with(offered).clause_from)
+  if first < min(offered.span.to, @file.terms().stay.to) { first } else { none }
 }
 
-fn largest_offer(file: ClaimFile, period: Period) -> Stretch {
-  claim result == larger_of_two(file, period)
+fn Stakes.largest_offer(self, period: Period) -> Stretch {
+  claim result == larger_of_two(@file, period)
 
   latest = Side.all.filter_map(side => period.latest_by(side)?.stretch)
-  latest.min_by(stretch => file.terms().counted_seconds(file.settled() + [stretch]))
+  latest.min_by(stretch => @tally.count_with(stretch).seconds)
     else panic("a period always has an offer")
 }
 

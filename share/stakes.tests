@@ -28,18 +28,18 @@ fn agreed(from: Int, to: Int, counts: Counts) -> Period {
 test "a dispute is worth only what settled periods haven't already taken off" {
   file =
     file_with([agreed(0, 20, :not_at_all), agreed(20, 60, :by_half), asked(0, 100, :not_at_all)])
-  expect file.charge() == 360 and worth(file, file.periods[2]) == 60
+  expect file.charge() == 360 and Stakes(file).worth(file.periods[2]) == 60
 }
 
 test "a dispute isn't worth more than the charge" {
   file = file_with([asked(0, 1_000, :not_at_all)])
-  expect worth(file, file.periods[0]) == 400
+  expect Stakes(file).worth(file.periods[0]) == 400
 }
 
 test "disputes that overlap are worth less together, and a withdrawn one nothing" {
   dropped = Period { ..asked(500, 600, :not_at_all), outcome: :withdrawn(signed_for(:customer)) }
   file = file_with([asked(0, 100, :not_at_all), asked(60, 160, :by_half), dropped])
-  expect file.open_periods().map(period => worth(file, period)) == [100, 50]
+  expect file.open_periods().map(period => Stakes(file).worth(period)) == [100, 50]
   expect total(file) == 130 and file.charge() == 400
 }
 
@@ -47,18 +47,18 @@ test "a period that's been turned down is still at stake, until its own side com
   var period = asked(0, 100, :not_at_all)
   contract = copy file_with([]).terms()
   period.counter(offer_by(:owner, 0, 100, :in_full), contract)
-  expect total(file_with([period])) == 100 and gap(file_with([period]), period) == 100
+  expect total(file_with([period])) == 100 and Stakes(file_with([period])).gap(period) == 100
 
   period.counter(offer_by(:customer, 0, 80, :not_at_all), contract)
   period.counter(offer_by(:owner, 0, 60, :by_half), contract)
-  expect total(file_with([period])) == 80 and gap(file_with([period]), period) == 50
+  expect total(file_with([period])) == 80 and Stakes(file_with([period])).gap(period) == 50
 }
 
 test "a smaller offer is what's at stake if another dispute covers most of the larger" {
   var period = asked(0, 20, :not_at_all)
   period.counter(offer_by(:owner, 0, 30, :by_half), file_with([]).terms())
   file = file_with([period, asked(0, 15, :not_at_all)])
-  expect worth(file, file.periods[0]) == 20 and total(file) == 22.50
+  expect Stakes(file).worth(file.periods[0]) == 20 and total(file) == 22.50
 }
 
 test "an offer is idle from where the allowed time would run out once it's settled" {
@@ -75,9 +75,9 @@ test "an offer is idle from where the allowed time would run out once it's settl
   )
 
   (file, offered) = (file_with([], contract: contract), asked(from, to, counts).offer.stretch)
-  expect first_idle_minute(file, offered) == expected
-  expect first_idle_minute(file, Stretch { ..offered, is_marked: true }) is none
-  expect first_idle_minute(file_with([]), offered) is none
+  expect Stakes(file).first_idle_minute(offered) == expected
+  expect Stakes(file).first_idle_minute(Stretch { ..offered, is_marked: true }) is none
+  expect Stakes(file_with([])).first_idle_minute(offered) is none
 }
 
 // ## Drawn negotiations, against a count of one minute at a time
@@ -155,12 +155,12 @@ test "each figure agrees with counting a minute at a time" (
     }
 
     period = dispute.period()
-    expect offered_by(file, period, :owner) == by_owner
-    expect offered_by(file, period, :customer) == by_customer
-    expect worth(file, period) == max(by_owner, by_customer)
-    expect gap(file, period) == max(by_owner, by_customer) - min(by_owner, by_customer)
-    expect worth(file, period) <= total(file) <= charge
-    if file.open_periods().size == 1 { expect total(file) == worth(file, period) }
+    expect Stakes(file).offered_by(period, :owner) == by_owner
+    expect Stakes(file).offered_by(period, :customer) == by_customer
+    expect Stakes(file).worth(period) == max(by_owner, by_customer)
+    expect Stakes(file).gap(period) == max(by_owner, by_customer) - min(by_owner, by_customer)
+    expect Stakes(file).worth(period) <= total(file) <= charge
+    if file.open_periods().size == 1 { expect total(file) == Stakes(file).worth(period) }
   }
 
   if file.open_periods().is_empty() { expect total(file) == 0 }

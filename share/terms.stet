@@ -1,6 +1,6 @@
 // What the contract says about one port call, and the charge that follows from it.
 import ./calendar { DayOff, Excepted, Holidays, Weekend }
-import ./laytime { Minute, Span, Stretch }
+import ./laytime { Counts, Span, Stretch }
 import ./port_clock { PortClock }
 
 pub type Usd = Decimal(2)
@@ -45,42 +45,50 @@ pub fn Terms.has_days_off(self) -> Bool { @weekend is not none or not @holidays.
 // A hundredth of an hour is 36 seconds.
 pub fn Terms.allowed_seconds(self) -> Int { @allowed.units * 36 }
 
-// How each piece of the stay really counts, if just these periods apply.
-pub fn Terms.time_sheet(self, periods: [Stretch]) -> List<Stretch> {
-  (all, cut) = (@with_excepted(periods), @clause_applies_from(periods))
-  var pieces = List<Stretch>()
-  if @stay.from < cut {
-    pieces += laytime.time_sheet(Span { from: @stay.from, to: cut }, all)
-  }
+// A span in which nothing starts or ends. It counts as `usual` until the clause applies, if it ever
+// does, and as `marked` from then on.
+pub data Piece { span: Span, usual: Counts, marked: Counts }
 
-  if cut < @stay.to {
-    // The others still start and end a piece, so that a statement can name them.
-    marked = all.map(it => if it.is_marked { it } else { Stretch { ..it, counts: :in_full } })
-    pieces += laytime.time_sheet(Span { from: cut, to: @stay.to }, marked)
+// Cuts the stay wherever a period or excepted time starts or ends.
+pub fn Terms.pieces(self, periods: [Stretch]) -> List<Piece> {
+  all = @excepted.map(it => Stretch { span: it.span, counts: :not_at_all }) + periods
+  marked_periods = periods.filter(period => period.is_marked)
+  var pieces = List<Piece>(), from = @stay.from
+  while from < @stay.to {
+    usual = laytime.first_piece(Span { from, to: @stay.to }, all)
+    marked = laytime.first_piece(usual.span, marked_periods)
+    pieces.push(Piece { span: marked.span, usual: usual.counts, marked: marked.counts })
+    from = marked.span.to
   }
 
   pieces
 }
 
-// The first minute from which only marked periods take anything off, or else the end of the stay.
-pub fn Terms.clause_applies_from(self, periods: [Stretch]) -> Minute {
-  if not @has_clause { return @stay.to }
-  var seconds_left = @allowed_seconds()
-  if seconds_left == 0 { return @stay.from }
-  for piece in laytime.time_sheet(@stay, @with_excepted(periods)) {
-    if piece.seconds() >= seconds_left {
-      return piece.span.from + seconds_left.ceil_div(piece.counts.seconds)
-    }
-
-    seconds_left -= piece.seconds()
-  }
-
-  @stay.to
+// How many of the next minutes come before the clause applies, if they would count as `usual`.
+pub fn Terms.minutes_as_usual(self, counted: Int, minutes: Int, usual: Counts) -> Int {
+  if not @has_clause { return minutes }
+  seconds_left = @allowed_seconds() - counted
+  if seconds_left <= 0 { return 0 }
+  if usual is :not_at_all { minutes } else { min(minutes, seconds_left.ceil_div(usual.seconds)) }
 }
 
-// Excepted time counts just as an unmarked period would.
-fn Terms.with_excepted(self, periods: [Stretch]) -> List<Stretch> {
-  @excepted.map(it => Stretch { span: it.span, counts: :not_at_all }) + periods
+// How each piece of the stay really counts, if just these periods apply.
+pub fn Terms.time_sheet(self, periods: [Stretch]) -> List<Stretch> {
+  var sheet = List<Stretch>(), counted = 0
+  for Piece { span: Span { from, to }, usual, marked } in @pieces(periods) {
+    cut = from + @minutes_as_usual(counted, to - from, usual)
+    if from < cut {
+      sheet.push(Stretch { span: Span { from, to: cut }, counts: usual })
+    }
+
+    if cut < to {
+      sheet.push(Stretch { span: Span { from: cut, to }, counts: marked })
+    }
+
+    counted += (cut - from) * usual.seconds + (to - cut) * marked.seconds
+  }
+
+  sheet
 }
 
 pub fn Terms.counted_seconds(self, periods: [Stretch]) -> Int {
@@ -132,7 +140,12 @@ pub fn Terms.charge(self, periods: [Stretch]) -> Usd {
   // The shipowner never owes the customer.
   claim result >= 0
 
-  Usd.units((@seconds_over(periods) * @rate.units + seconds_per_day / 2) / seconds_per_day)
+  @charge_for(@counted_seconds(periods))
+}
+
+pub fn Terms.charge_for(self, counted: Int) -> Usd {
+  over = max(0, counted - @allowed_seconds())
+  Usd.units((over * @rate.units + seconds_per_day / 2) / seconds_per_day)
 }
 
 // Agreeing to more periods never costs the customer anything.

@@ -1,6 +1,7 @@
 import ./calendar { date, usual_weekend, week_time }
-import ./laytime { Counts, stretch }
+import ./laytime { Counts, Minute, stretch }
 import ./port_clock { wall_time }
+import ./tally { Count, Tally }
 
 pub fn terms_for(minutes: Minute, allowed: AllowedHours, rate: DailyRate) -> Terms {
   Terms { stay: Span { from: 0, to: minutes }, zone: "UTC", allowed, rate }
@@ -140,7 +141,12 @@ test "under any terms, the time sheet agrees with counting a minute at a time" (
 
   expect terms.counted_seconds(periods) == counted
   expect terms.demurrage_starts(periods) == first_over
-  expect terms.clause_applies_from(periods) == run_out
+  expected = Count { seconds: counted, clause_from: run_out }
+  expect Tally(terms, periods).count() == expected
+  if periods.first() is some(offered) {
+    expect Tally(terms, periods[1..]).count_with(offered) == expected
+  }
+
   expect terms.charge(periods.reversed()) == terms.charge(periods)
   for done in 0..periods.size {
     expect terms.charge(periods[..done + 1]) <= terms.charge(periods[..done])

@@ -1,7 +1,7 @@
 import tasks
 import server/scenarios { TestClient }
 import ../share/port_clock { wall_time }
-import ../share/stakes
+import ../share/stakes { Stakes }
 import ./customers { customer_with }
 import ./main { play }
 import ./port_calls { file_of, sample_port_call }
@@ -35,7 +35,7 @@ pub fn accept_as(person: TestClient, id: Str, number: Int = 1) {
 }
 
 pub fn accept_on(person: TestClient, shown: ClaimFile, period: Period) {
-  charge = shown.charge() - stakes.saving(shown, [period.offer.stretch])
+  charge = shown.charge() - Stakes(shown).saving(period.offer.stretch)
   person.send(Server.periods.accept(Seen.of(shown.question(period)), charge))
 }
 

@@ -2,13 +2,15 @@
 import ../../share/claim_file { ClaimFile }
 import ../../share/laytime { Counts, Stretch }
 import ../../share/port_clock { PortClock }
+import ../../share/tally { Tally }
 import ../../share/terms { Terms }
 import ../../share/wording { dollars, duration }
 
 pub view Calculation(file: ClaimFile, clock: PortClock) {
   live terms = file.terms()
   live sheet = @terms.time_sheet(file.settled())
-  live excepted = seconds_excepted(@terms, @sheet, @terms.clause_applies_from(file.settled()))
+  live excepted =
+    seconds_excepted(@terms, @sheet, Tally(@terms, file.settled()).count().clause_from)
   live halved = seconds_that_count(@sheet, :by_half)
 
   <div class="card stack calculation">

@@ -10,7 +10,7 @@ import ../../share/claim_file { ClaimFile }
 import ../../share/laytime { Span }
 import ../../share/period { Outcome }
 import ../../share/port_clock { PortClock }
-import ../../share/stakes
+import ../../share/stakes { Stakes }
 import ../../share/wording { dollars, duration }
 import ../../src/port_calls
 import ./account_badge { AccountBadge }
@@ -36,6 +36,7 @@ view ClaimScreen(id: Text) at "/port-calls/{id}" in Shell {
   live file = await Server.port_calls.get(id)
   live particulars = @file.particulars()
   live clock = PortClock(@particulars.terms.zone)
+  live prices = Stakes(@file)
   var proposing: Span? = none
   var section = Section.periods
 
@@ -63,6 +64,7 @@ view ClaimScreen(id: Text) at "/port-calls/{id}" in Shell {
     <Figures file={@file} clock={@clock}/>
     <Timeline
       file={@file}
+      prices={@prices}
       clock={@clock}
       on.select={@proposing = value}
       on.open={@section = :periods}
@@ -80,7 +82,7 @@ view ClaimScreen(id: Text) at "/port-calls/{id}" in Shell {
         </tabs.Tabs>
         <tabs.Panel id="sections">
           match @section {
-            :periods => <Periods file={@file}/>
+            :periods => <Periods file={@file} prices={@prices} clock={@clock}/>
             :documents => <DocumentList file={@file}/>
             :history => <HistoryList file={@file}/>
           }
@@ -94,7 +96,13 @@ view ClaimScreen(id: Text) at "/port-calls/{id}" in Shell {
       </aside>
     </div>
     if @proposing is some(span) {
-      <ProposeDialog file={@file} clock={@clock} span={span} on.close={@proposing = none}/>
+      <ProposeDialog
+        file={@file}
+        prices={@prices}
+        clock={@clock}
+        span={span}
+        on.close={@proposing = none}
+      />
     }
   </main>
 }
@@ -162,7 +170,7 @@ view Figures(file: ClaimFile, clock: PortClock) {
   </dl>
 }
 
-view Periods(file: ClaimFile) {
+view Periods(file: ClaimFile, prices: Stakes, clock: PortClock) {
   live in_order = file.periods.sorted_by(period => (rank(period.outcome), period.number))
 
   <div class="stack">
@@ -180,7 +188,14 @@ view Periods(file: ClaimFile) {
       </div>
     }
     for period in @in_order {
-      <PeriodCard file={file} clock={PortClock(file.zone_of(period))} period={period}/>
+      // Loading a zone for each of 200 periods is slow.
+      zone = file.zone_of(period)
+      <PeriodCard
+        file={file}
+        prices={prices}
+        clock={if zone == file.terms().zone { clock } else { PortClock(zone) }}
+        period={period}
+      />
     }
   </div>
 }

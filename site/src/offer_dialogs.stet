@@ -6,14 +6,14 @@ import ../../share/claim_file { ClaimFile, Question }
 import ../../share/laytime { Counts, Span, Stretch }
 import ../../share/period { Cause, Period }
 import ../../share/port_clock { LocalTime, PortClock, PortTime }
-import ../../share/stakes
+import ../../share/stakes { Stakes }
 import ../../share/wording { dollars, duration }
 import ../../src/periods { Proposal }
 import ./layout { Field }
 import ./which_time { WhichTime }
 
 // The times start out as `span`.
-pub view ProposeDialog(file: ClaimFile, clock: PortClock, span: Span, on.close) {
+pub view ProposeDialog(file: ClaimFile, prices: Stakes, clock: PortClock, span: Span, on.close) {
   <dialog.AlertDialog aria-label="Propose a period" class="offer" on.close={on.close()}>
     // allow(unchecked-edit): it only adds a period, and the times that it starts with are a hint.
     <form
@@ -30,7 +30,7 @@ pub view ProposeDialog(file: ClaimFile, clock: PortClock, span: Span, on.close) 
         </select>
       </label>
       <OfferFields
-        file={file}
+        prices={prices}
         clock={clock}
         first={Stretch { span, counts: :not_at_all }}
         choices={[Counts.by_half, Counts.not_at_all]}
@@ -44,7 +44,7 @@ pub view ProposeDialog(file: ClaimFile, clock: PortClock, span: Span, on.close) 
 }
 
 pub view CounterDialog(
-  file: ClaimFile,
+  prices: Stakes,
   clock: PortClock,
   period: Period,
   seen: Seen<Question>,
@@ -61,7 +61,7 @@ pub view CounterDialog(
       <p class="muted">
         "On the table: {clock.span_text(period.offer.stretch.span)}, counting {period.offer.stretch.words()}."
       </p>
-      <OfferFields file={file} clock={clock} first={period.offer.stretch} choices={Counts.all}/>
+      <OfferFields prices={prices} clock={clock} first={period.offer.stretch} choices={Counts.all}/>
       <footer>
         <button type="button" on.click={on.close()}>"Cancel"</button>
         <button class="primary">"Send offer"</button>
@@ -70,7 +70,7 @@ pub view CounterDialog(
   </dialog.AlertDialog>
 }
 
-view OfferFields(file: ClaimFile, clock: PortClock, first: Stretch, choices: [Counts]) {
+view OfferFields(prices: Stakes, clock: PortClock, first: Stretch, choices: [Counts]) {
   var from: LocalTime? = clock.local(first.span.from)
   var to: LocalTime? = clock.local(first.span.to)
   var which_from = clock.typed(first.span.from).which
@@ -133,7 +133,7 @@ view OfferFields(file: ClaimFile, clock: PortClock, first: Stretch, choices: [Co
       </label>
     }
   </fieldset>
-  if file.terms().has_clause {
+  if prices.file.terms().has_clause {
     <div>
       <label>
         <input type="checkbox" name="is_marked" checked={edit @is_marked}/>"Also on demurrage"
@@ -160,12 +160,12 @@ view OfferFields(file: ClaimFile, clock: PortClock, first: Stretch, choices: [Co
       note: "",
     }
 
-    <output class="alert">{effect_of(file, clock, proposal)}</output>
+    <output class="alert">{effect_of(prices, clock, proposal)}</output>
   }
 }
 
-fn effect_of(file: ClaimFile, clock: PortClock, proposal: Proposal) -> Text {
-  stay = file.terms().stay
+fn effect_of(prices: Stakes, clock: PortClock, proposal: Proposal) -> Text {
+  stay = prices.file.terms().stay
   span = clock.span(proposal.from, proposal.to) catch bad { return bad.message }
   if not stay.contains(span) {
     return "That's outside the time in port, {clock.span_text(stay)}."
@@ -173,19 +173,19 @@ fn effect_of(file: ClaimFile, clock: PortClock, proposal: Proposal) -> Text {
 
   length = duration(span.minutes() * 60)
   offered = Stretch { span, counts: proposal.counts, is_marked: proposal.is_marked }
-  saving = stakes.saving(file, [offered])
+  saving = prices.saving(offered)
   effect: Text = if saving == 0 {
-    "If accepted, this {length} period leaves the charge at {dollars(file.charge())}."
+    "If accepted, this {length} period leaves the charge at {dollars(prices.charge)}."
   } else {
-    "If accepted, this {length} period takes {dollars(saving)} off, leaving {dollars(file.charge() - saving)}."
+    "If accepted, this {length} period takes {dollars(saving)} off, leaving {dollars(prices.charge - saving)}."
   }
 
-  if idle_notice(file, clock, offered) is some(notice) { "{effect} {notice}" } else { effect }
+  if idle_notice(prices, clock, offered) is some(notice) { "{effect} {notice}" } else { effect }
 }
 
 // Warns that an offer which saves nothing on demurrage today may still do so later.
-pub fn idle_notice(file: ClaimFile, clock: PortClock, offered: Stretch) -> Text? {
-  if not file.can_change() { return none }
-  first = try stakes.first_idle_minute(file, offered)
+pub fn idle_notice(prices: Stakes, clock: PortClock, offered: Stretch) -> Text? {
+  if not prices.file.can_change() { return none }
+  first = try prices.first_idle_minute(offered)
   "Its minutes from {clock.text(first)} come after the allowed time has run out. They take nothing off now, but may if other periods are settled."
 }

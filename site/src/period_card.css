@@ -1,4 +1,8 @@
 .period { --gap: 0.75rem; scroll-margin-top: 5rem }
+
+/* With 200 periods, laying out those that are off the screen took a third of a second. */
+.period:nth-child(n + 11) { content-visibility: auto; contain-intrinsic-height: auto 14rem }
+
 .period.my-turn { border-inline-start: 3px solid var(--disputed) }
 .period:target { outline: 2px solid var(--primary) }
 .worth { color: var(--muted-foreground) }

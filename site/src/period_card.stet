@@ -8,23 +8,23 @@ import ../../share/claim_file { ClaimFile }
 import ../../share/period { Offer, Period }
 import ../../share/port_clock { PortClock }
 import ../../share/sides { Side }
-import ../../share/stakes
+import ../../share/stakes { Stakes }
 import ../../share/wording { dollars, duration }
 import ../../src/periods
 import ./offer_dialogs { CounterDialog, idle_notice }
 import ./signer { Signer }
 
-pub view PeriodCard(file: ClaimFile, clock: PortClock, period: Period) {
+pub view PeriodCard(file: ClaimFile, prices: Stakes, clock: PortClock, period: Period) {
   live decision = calls.deciding_on(file.question(period))
   live is_my_turn = period.waits_for(file.side) and not file.is_void()
-  live charge_if_accepted = file.charge() - stakes.saving(file, [period.offer.stretch])
+  live charge_if_accepted = prices.charge - prices.saving(period.offer.stretch)
   var is_countering = false
 
   fn accept() {
     // The figure may change while they read, and the server has to get the one that they were told.
     (stretch, charge) = (period.offer.stretch, @charge_if_accepted)
     var detail: Text = "{clock.span_text(stretch.span)} will count {stretch.words()}, and the charge will be {dollars(charge)}. The period then locks for both sides."
-    if idle_notice(file, clock, stretch) is some(notice) { detail.add(" {notice}") }
+    if idle_notice(prices, clock, stretch) is some(notice) { detail.add(" {notice}") }
     if await dialog.confirm("Settle {period.title()}?", detail: detail, accept: "Accept and lock") {
       await Server.periods.accept(@decision.seen, charge)
       toasts.show("{period.title()} is settled.", kind: :success)
@@ -53,20 +53,20 @@ pub view PeriodCard(file: ClaimFile, clock: PortClock, period: Period) {
       <h3>{period.title()}</h3>
       <OutcomeBadge file={file} period={period}/>
       if period.outcome is :open {
-        <p class="worth end">"Worth " <strong>{dollars(stakes.worth(file, period))}</strong></p>
+        <p class="worth end">"Worth " <strong>{dollars(prices.worth(period))}</strong></p>
       }
     </div>
     match period.outcome {
       :open => {
         <div class="pairs">
           for side in [period.raised_by, period.raised_by.other()] {
-            <Position file={file} clock={clock} period={period} side={side}/>
+            <Position prices={prices} clock={clock} period={period} side={side}/>
           }
         </div>
         <div class="row">
           <p class="muted effect">
             if period.latest_by(period.raised_by.other()) is not none {
-              "{dollars(stakes.gap(file, period))} apart. "
+              "{dollars(prices.gap(period))} apart. "
             }
             if not file.is_void() { "If accepted, the charge is {dollars(@charge_if_accepted)}." }
           </p>
@@ -98,7 +98,7 @@ pub view PeriodCard(file: ClaimFile, clock: PortClock, period: Period) {
         </div>
       }
       :settled(by) => {
-        <OfferTerms file={file} offer={period.offer} clock={clock}/>
+        <OfferTerms prices={prices} offer={period.offer} clock={clock}/>
         <small class="muted">
           "Offered by " <Signer by={period.offer.by}/> ", and accepted by " <Signer by={by}/> " "
           <RelativeTime at={by.at} is_past={true}/>
@@ -113,7 +113,7 @@ pub view PeriodCard(file: ClaimFile, clock: PortClock, period: Period) {
     }
     if @is_countering {
       <CounterDialog
-        file={file}
+        prices={prices}
         clock={clock}
         period={period}
         seen={@decision.seen}
@@ -134,16 +134,16 @@ view OutcomeBadge(file: ClaimFile, period: Period) {
 }
 
 // One side's latest offer.
-view Position(file: ClaimFile, clock: PortClock, period: Period, side: Side) {
+view Position(prices: Stakes, clock: PortClock, period: Period, side: Side) {
   <div class="position" class.on-table={period.offer.by.side == side}>
     <p class="row side">
       <span>
         {side.title} if period.offer.by.side == side { " · on the table" }
       </span>
-      <span class="end saving">"{dollars(stakes.offered_by(file, period, side))} off"</span>
+      <span class="end saving">"{dollars(prices.offered_by(period, side))} off"</span>
     </p>
     if period.latest_by(side) is some(offer) {
-      <OfferTerms file={file} offer={offer} clock={clock}/>
+      <OfferTerms prices={prices} offer={offer} clock={clock}/>
       <small class="muted">
         <Signer by={offer.by}/> ", " <RelativeTime at={offer.by.at} is_past={true}/>
       </small>
@@ -153,7 +153,7 @@ view Position(file: ClaimFile, clock: PortClock, period: Period, side: Side) {
   </div>
 }
 
-view OfferTerms(file: ClaimFile, offer: Offer, clock: PortClock) {
+view OfferTerms(prices: Stakes, offer: Offer, clock: PortClock) {
   <div>
     <p class="terms">
       <strong>
@@ -162,7 +162,7 @@ view OfferTerms(file: ClaimFile, offer: Offer, clock: PortClock) {
       " "
       <span>{clock.span_text(offer.stretch.span)}</span>
     </p>
-    if idle_notice(file, clock, offer.stretch) is some(notice) { <p class="idle">{notice}</p> }
+    if idle_notice(prices, clock, offer.stretch) is some(notice) { <p class="idle">{notice}</p> }
     if not offer.note.is_blank() { <p class="note">{offer.note}</p> }
   </div>
 }

@@ -17,6 +17,7 @@
 div.lane { margin-bottom: 0.5rem }
 div.lane.days-off { margin-bottom: 0 }
 a.lane, .days-off { border-top: 1px solid color-mix(in srgb, var(--border) 55%, transparent); text-decoration: none }
+a.lane:nth-child(n + 41) { content-visibility: auto; contain-intrinsic-height: auto 2.1rem }
 a.lane:hover { background: var(--muted) }
 .name { display: flex; align-items: center; justify-content: space-between; gap: 0.5rem; padding-right: 1rem }
 .name small { color: var(--muted-foreground); font-variant-numeric: tabular-nums }

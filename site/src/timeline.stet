@@ -6,14 +6,14 @@ import ../../share/claim_file { ClaimFile }
 import ../../share/laytime { Span, Stretch }
 import ../../share/period { Offer, Period }
 import ../../share/port_clock { PortClock }
-import ../../share/stakes
+import ../../share/stakes { Stakes }
 import ../../share/terms { Terms }
 import ../../share/wording { dollars }
 import ./timeline_scale { Tick, bands, minute_at, percent_at, percent_of }
 
 // `on.select` gets a span that the person has dragged out. `on.open` is sent as they follow a lane
 // to its period.
-pub view Timeline(file: ClaimFile, clock: PortClock, on.select: Span, on.open) {
+pub view Timeline(file: ClaimFile, prices: Stakes, clock: PortClock, on.select: Span, on.open) {
   live stay = file.terms().stay
   live ticks = timeline_scale.ticks(@stay, clock)
   live periods = file.periods
@@ -41,7 +41,7 @@ pub view Timeline(file: ClaimFile, clock: PortClock, on.select: Span, on.open) {
         <ExceptedLane terms={file.terms()} clock={clock} reason={reason}/>
       }
       for period in @periods {
-        <PeriodLane file={file} clock={clock} period={period} on.click={on.open()}/>
+        <PeriodLane file={file} prices={prices} clock={clock} period={period} on.click={on.open()}/>
       }
     </div>
     <div class="row legend">
@@ -143,14 +143,14 @@ view ExceptedLane(terms: Terms, clock: PortClock, reason: DayOff) {
   }
 }
 
-view PeriodLane(file: ClaimFile, clock: PortClock, period: Period, ...a) {
+view PeriodLane(file: ClaimFile, prices: Stakes, clock: PortClock, period: Period, ...a) {
   live stay = file.terms().stay
 
   <a class="lane" href="#period-{period.number}" ...>
     <span class="name">
       <span>{period.title()}</span>
       if period.outcome is :open {
-        <small>{dollars(stakes.worth(file, period))}</small>
+        <small>{dollars(prices.worth(period))}</small>
       } else {
         <Icon name={icons.lock}/>
       }
