@@ -1,0 +1,145 @@
+#!/usr/bin/env node
+// Gives the built server a stay of 366 days with a weekend, 30 holidays, the clause and 200 periods.
+// Chromium opens its screen and its statement, whose charge has to match a count by Node's own time
+// zones. It's skipped if there's no Chromium.
+import assert from "node:assert/strict";
+import { spawn, spawnSync } from "node:child_process";
+import { once } from "node:events";
+import { writeFileSync } from "node:fs";
+import { setTimeout as sleep } from "node:timers/promises";
+import { log, password, post, send, signIn, site, start, until } from "./server.mjs";
+
+// A screen has to open in a second, which LIMIT_MS=1000 checks on a quiet machine. The default
+// leaves room for a busy one, and still fails if each offer counts the stay afresh.
+const limit = Number(process.env.LIMIT_MS ?? 3_000);
+
+if (spawnSync("chromium", ["--version"]).status !== 0) {
+  writeFileSync(process.env.SKIP_FILE, "There's no chromium on the PATH.");
+  process.exit(0);
+}
+
+// ## The server
+
+await start();
+const office = await signIn("admin@example.com");
+const customer_id = await send(office, "customers/add", { name: "Nord" });
+await send(office, "customers/invite", { customer_id, name: "Nils", email: "nils@example.com" });
+const [, code] = await until(() => log.match(/http:\S+#([\w.-]+)/));
+await send("", "reset/set_password", { code, password });
+const nils = await signIn("nils@example.com");
+
+const day = (n) => new Date(Date.UTC(2024, 0, 1 + n)).toISOString().slice(0, 10);
+const holidays = Array.from({ length: 30 }, (_, id) => ({ id, date: day(id * 12 + 2) }));
+
+// The periods are out of order, and each lasts about `days`. Those that aren't settled are countered.
+async function enter({ settled, allowed, days }) {
+  const details = {
+    vessel: "Niki", port_name: "Volos", cargo: "Wheat", zone: "Europe/Athens", allowed, rate: 24_000,
+    start: { at: `${day(0)}T00:00:00` }, end: { at: `${day(366)}T00:00:00` }, holidays, has_clause: true,
+    weekend: { from: { day: "saturday", at: "12:00:00" }, to: { day: "monday", at: "08:00:00" } },
+  };
+
+  const id = await send(office, "port_calls/add", { customer_id, details });
+  const { terms } = (await send(office, "port_calls/get", { id })).call.entry.particulars;
+  for (let i = 0; i < 200; i++) {
+    const [one, other] = i < 100 ? [nils, office] : [office, nils];
+    const first = (i * 149) % (365 - days);
+    const proposal = {
+      from: { at: `${day(first)}T09:0${i % 10}:00` }, to: { at: `${day(first + days)}T15:0${i % 7}:00` },
+      counts: days > 0 || i % 3 ? "by_half" : "not_at_all", is_marked: i % 4 === 0, note: "",
+    };
+
+    await send(one, "periods/propose", { id, cause: "rain", proposal });
+    const seen = { call_id: id, number: i + 1, version: 1, terms };
+    if (i < settled) {
+      // The refusal of a wrong charge gives the right one.
+      const refusal = await (await post(other, "periods/accept", { seen, charge: -1 })).text();
+      const charge = Number(refusal.match(/\$([\d,]+\.\d\d)/)[1].replaceAll(",", ""));
+      await send(other, "periods/accept", { seen, charge });
+    } else {
+      await send(other, "periods/counter", { seen, proposal: { ...proposal, is_marked: !proposal.is_marked } });
+    }
+  }
+
+  return send(office, "port_calls/get", { id });
+}
+
+const athens = new Intl.DateTimeFormat("sv", { timeZone: "Europe/Athens", dateStyle: "short", timeStyle: "short" });
+
+function plainCharge(file) {
+  const { stay, allowed } = file.call.entry.particulars.terms;
+  const settled = file.periods.filter((it) => it.outcome !== "open").map((it) => it.offer.stretch);
+  let counted = 0;
+  for (let hour = stay.from; hour < stay.to; hour += 60) {
+    const shown = athens.format(hour * 60_000);
+    const inWeek = ((new Date(shown.slice(0, 10)).getUTCDay() + 6) % 7) * 24 + Number(shown.slice(11, 13));
+    const isExcepted = inWeek >= 5 * 24 + 12 || inWeek < 8 || holidays.some((it) => shown.startsWith(it.date));
+    const near = settled.filter(({ span }) => span.from < hour + 60 && hour < span.to);
+    for (let minute = hour; minute < hour + 60; minute++) {
+      const hasRunOut = counted >= allowed * 3_600;
+      if (isExcepted && !hasRunOut) continue;
+      const covering = near.filter((it) => it.span.from <= minute && minute < it.span.to && (it.is_marked || !hasRunOut));
+      counted += Math.min(60, ...covering.map((it) => (it.counts === "by_half" ? 30 : 0)));
+    }
+  }
+
+  const dollars = (Math.max(0, counted - allowed * 3_600) * 24_000) / 86_400;
+  return dollars.toLocaleString("en-US", { style: "currency", currency: "USD" });
+}
+
+// ## The browser
+
+const flags = ["--headless", "--no-sandbox", "--remote-debugging-pipe", "--user-data-dir=profile"];
+const chromium = spawn("chromium", flags, { stdio: ["ignore", "ignore", "ignore", "pipe", "pipe"] });
+process.on("exit", () => chromium.kill());
+let unread = "";
+let lastId = 0;
+
+async function ask(method, params, sessionId) {
+  const id = ++lastId;
+  chromium.stdio[3].write(JSON.stringify({ id, method, params, sessionId }) + "\0");
+  for (;;) {
+    while (!unread.includes("\0")) unread += await once(chromium.stdio[4], "data");
+    const message = JSON.parse(unread.slice(0, unread.indexOf("\0")));
+    unread = unread.slice(unread.indexOf("\0") + 1);
+    if (message.id === id) return message.result;
+  }
+}
+
+const { targetId } = await ask("Target.createTarget", { url: "about:blank", width: 1280, height: 900, newWindow: true });
+const { sessionId } = await ask("Target.attachToTarget", { targetId, flatten: true });
+for (const [name, value] of office.split("; ").map((cookie) => cookie.split("="))) {
+  await ask("Network.setCookie", { name, value, url: site }, sessionId);
+}
+
+// Gives the charge that's shown, and the milliseconds from asking for the page until it's laid out.
+async function open(path) {
+  await ask("Page.navigate", { url: "about:blank" }, sessionId);
+  await sleep(300);
+  await ask("Page.navigate", { url: site + path }, sessionId);
+  const expression = `document.querySelector(".total dd") && [document.querySelector(".total dd").innerText, performance.now()]`;
+  return until(async () => (await ask("Runtime.evaluate", { expression, returnByValue: true }, sessionId))?.result.value);
+}
+
+for (const shape of [
+  { settled: 0, allowed: 72, days: 0 },
+  { settled: 100, allowed: 4_500, days: 0 },
+  { settled: 100, allowed: 2_500, days: 180 },
+  { settled: 200, allowed: 2_500, days: 0 },
+]) {
+  const file = await enter(shape);
+  const expected = plainCharge(file);
+  for (const screen of ["", "/statement"]) {
+    let took = Infinity;
+    for (let tries = 0; tries < 3 && took >= limit; tries++) {
+      let shown;
+      [shown, took] = await open(`/port-calls/${file.id}${screen}`);
+      assert.equal(shown, expected);
+    }
+
+    console.log(`${JSON.stringify(shape)}${screen} opened in ${Math.round(took)} ms`);
+    assert(took < limit);
+  }
+}
+
+process.exit(0);
