@@ -4,7 +4,7 @@ import ./laytime { Stretch }
 import ./period { Period }
 import ./port_call { Particulars, PortCall, SignOff }
 import ./sides { Side, Signature }
-import ./terms { Terms, Usd, cents_owed }
+import ./terms { Terms, Usd, cents_owed, counted_before }
 
 // A document, without its contents.
 pub data Attachment { key number: Int, name: Text, by: Signature }
@@ -76,6 +76,51 @@ pub proof fn charge_never_rises(earlier: ClaimFile, later: ClaimFile) {
   claim later.charge() <= earlier.charge()
 
   terms.more_periods_cost_no_more(earlier.terms(), earlier.settled(), later.settled())
+}
+
+// Settling one period leaves the charge that was worked out with its offer added.
+pub proof fn settling_adds_its_offer(
+  contract: Terms,
+  earlier: [Period],
+  later: [Period],
+  was: Period,
+  now: Period,
+) {
+  require later.has(now) and now.outcome is :settled(_) and now.offer == was.offer
+  require every p in later { p == now or earlier.has(p) }
+  require every p in earlier { p == was or later.has(p) }
+  claim cents_owed(contract, settled_in(later))
+    == cents_owed(contract, settled_in(earlier) + [was.offer.stretch])
+
+  expected = settled_in(earlier) + [was.offer.stretch]
+  prove every p in later {
+    if p.outcome is :settled(_) { expected.has(p.offer.stretch) }
+  }
+
+  prove every p in earlier {
+    if p.outcome is :settled(_) { settled_in(later).has(p.offer.stretch) }
+  }
+
+  terms.more_periods_owe_no_more(contract, expected, settled_in(later))
+  terms.more_periods_owe_no_more(contract, settled_in(later), expected)
+}
+
+// Under the clause, once the allowed time has run out, every later minute counts in full, unless
+// both sides have settled a marked period over it.
+pub proof fn always_on_demurrage(file: ClaimFile, ran_out: Int, later: Int) {
+  spec contract = file.call.entry.particulars.terms
+  spec settled = settled_in(file.periods)
+
+  require contract.has_clause and contract.stay.from <= ran_out <= later
+  require counted_before(contract, ran_out, settled) >= contract.allowed.units * 36
+  require every p in file.periods {
+    not (p.outcome is :settled(_) and p.offer.stretch.is_marked and p.offer.stretch.span.has(later))
+  }
+
+  claim counted_before(contract, later + 1, settled)
+    == counted_before(contract, later, settled) + 60
+
+  terms.count_never_falls(contract, ran_out, later, settled)
 }
 
 // Whether it can be deleted without losing anything that either side has put on the record.

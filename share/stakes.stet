@@ -11,8 +11,13 @@ import ./terms { Usd, cents_owed }
 // A claim with its settled periods counted, so that each offer is quick to price. A screen makes
 // one, and passes it to all of its parts.
 pub type Stakes { pub readonly file: ClaimFile, pub readonly charge: Usd, tally: Tally }
+  claim identical(@tally.contract, @file.call.entry.particulars.terms)
+  claim @tally.settled == settled_in(@file.periods)
+  claim @charge.units == cents_owed(@tally.contract, @tally.settled)
 
 pub fn Stakes.new(file: ClaimFile) -> Stakes {
+  claim identical(result.file, file) and result.charge == file.charge()
+
   tally = Tally(file.terms(), file.settled())
   Stakes { file, charge: file.terms().charge_for(tally.count().seconds), tally }
 }
@@ -20,20 +25,20 @@ pub fn Stakes.new(file: ClaimFile) -> Stakes {
 // How far today's charge would fall if this were settled too.
 pub fn Stakes.saving(self, offered: Stretch) -> Usd {
   claim result.units == cents_saved(@file, [offered])
-  claim 0 <= result <= @file.charge()
+  claim 0 <= result <= @charge
 
   // This is why the difference is never negative.
-  proof terms.more_periods_cost_no_more(@tally.contract, @tally.settled, @tally.settled + [offered])
+  proof terms.more_periods_owe_no_more(@tally.contract, @tally.settled, @tally.settled + [offered])
   @charge - @tally.contract.charge_for(@tally.count_with(offered).seconds)
 }
 
 // The same, for several at once.
 fn Stakes.saving_together(self, offered: [Stretch]) -> Usd {
   claim result.units == cents_saved(@file, offered)
-  claim 0 <= result <= @file.charge()
+  claim 0 <= result <= @charge
 
   together = @tally.settled + offered
-  proof terms.more_periods_cost_no_more(@tally.contract, @tally.settled, together)
+  proof terms.more_periods_owe_no_more(@tally.contract, @tally.settled, together)
   @charge - @tally.contract.charge(together)
 }
 
@@ -90,6 +95,11 @@ pub fn Stakes.gap(self, period: Period) -> Usd {
 // The first minute of an offer that would take nothing off for want of the mark, once it's settled.
 // One that counts in full has none, since no other period could make it take anything off.
 pub fn Stakes.first_idle_minute(self, offered: Stretch) -> Int? {
+  claim if result is some(first) { is_idle(@file, offered, first) }
+  claim every minute: Int {
+    if is_idle(@file, offered, minute) { result is some(first) and first <= minute }
+  }
+
   if offered.is_marked or offered.counts is :in_full { return none }
   first = max(offered.span.from, @tally.count_with(offered).clause_from)
   if first < min(offered.span.to, @file.terms().stay.to) { first } else { none }
@@ -121,6 +131,16 @@ pub spec fn larger_of_two(file: ClaimFile, period: Period) -> Stretch {
   if seconds_with(file, customers) < seconds_with(file, owners) { customers } else { owners }
 }
 
+spec fn is_idle(file: ClaimFile, offered: Stretch, minute: Int) -> Bool {
+  contract = file.call.entry.particulars.terms
+  counted = terms.counted_before(contract, minute, settled_in(file.periods) + [offered])
+  not offered.is_marked
+    and offered.counts is not :in_full
+    and offered.span.from <= minute < offered.span.to
+    and contract.stay.from <= minute < contract.stay.to
+    and terms.clause_applies(contract, counted)
+}
+
 spec fn seconds_with(file: ClaimFile, offered: Stretch) -> Int {
   contract = file.call.entry.particulars.terms
   terms.counted_before(contract, contract.stay.to, settled_in(file.periods) + [offered])
@@ -134,5 +154,18 @@ proof fn larger_offer_covers_both(file: ClaimFile, period: Period, offered: [Str
 
   (contract, settled) = (file.call.entry.particulars.terms, settled_in(file.periods))
   alone = settled + [larger_of_two(file, period)]
-  terms.more_periods_count_no_more(contract, contract.stay.to, alone, settled + offered)
+  terms.more_periods_owe_no_more(contract, alone, settled + offered)
+  prove every side: Side {
+    cents_offered(file, period, side) <= cents_saved(file, [larger_of_two(file, period)])
+  } by {
+    if last_offer(period, side) is some(offer) {
+      terms.less_time_costs_no_more(
+        contract,
+        seconds_with(file, larger_of_two(file, period)),
+        seconds_with(file, offer.stretch),
+      )
+    } else {
+      terms.more_periods_owe_no_more(contract, settled, alone)
+    }
+  }
 }

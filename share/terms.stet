@@ -1,4 +1,6 @@
 // What the contract says about one port call, and the charge that follows from it.
+part counting_rules
+
 import ./calendar { DayOff, Excepted, Holidays, Weekend }
 import ./laytime { Counts, Span, Stretch }
 import ./port_clock { PortClock }
@@ -51,10 +53,24 @@ pub data Piece { span: Span, usual: Counts, marked: Counts }
 
 // Cuts the stay wherever a period or excepted time starts or ends.
 pub fn Terms.pieces(self, periods: [Stretch]) -> List<Piece> {
+  claim are_pieces_of(self, result, periods)
+
   all = @excepted.map(it => Stretch { span: it.span, counts: :not_at_all }) + periods
   marked_periods = periods.filter(period => period.is_marked)
   var pieces = List<Piece>(), from = @stay.from
   while from < @stay.to {
+    invariant if pieces.is_empty() {
+      from == @stay.from
+    } else {
+      pieces[0].span.from == @stay.from and pieces[pieces.size - 1].span.to == from
+    }
+
+    invariant every i in 1..pieces.size { pieces[i - 1].span.to == pieces[i].span.from }
+    invariant every it in pieces {
+      @stay.contains(it.span)
+        and counts_as(self, it.span.from, it.span.to, it.usual, it.marked, periods)
+    }
+
     usual = laytime.first_piece(Span { from, to: @stay.to }, all)
     marked = laytime.first_piece(usual.span, marked_periods)
     pieces.push(Piece { span: marked.span, usual: usual.counts, marked: marked.counts })
@@ -66,6 +82,8 @@ pub fn Terms.pieces(self, periods: [Stretch]) -> List<Piece> {
 
 // How many of the next minutes come before the clause applies, if they would count as `usual`.
 pub fn Terms.minutes_as_usual(self, counted: Int, minutes: Int, usual: Counts) -> Int {
+  claim if minutes >= 0 { splits_at(self, counted, minutes, usual, result) }
+
   if not @has_clause { return minutes }
   seconds_left = @allowed_seconds() - counted
   if seconds_left <= 0 { return 0 }
@@ -74,9 +92,29 @@ pub fn Terms.minutes_as_usual(self, counted: Int, minutes: Int, usual: Counts) -
 
 // How each piece of the stay really counts, if just these periods apply.
 pub fn Terms.time_sheet(self, periods: [Stretch]) -> List<Stretch> {
+  // The pieces run from the first minute to the last, with no gap and no overlap.
+  claim result.size > 0 and result[0].span.from == @stay.from
+  claim result[result.size - 1].span.to == @stay.to
+  claim every i in 1..result.size { result[i - 1].span.to == result[i].span.from }
+
+  claim every piece in result { follows_terms(self, piece, periods) }
+  claim result.sum(piece => piece.seconds()) == counted_before(self, @stay.to, periods)
+
+  pieces = @pieces(periods)
   var sheet = List<Stretch>(), counted = 0
-  for Piece { span: Span { from, to }, usual, marked } in @pieces(periods) {
+  for done, Piece { span: Span { from, to }, usual, marked } in pieces {
+    spec reached = if done == 0 { @stay.from } else { pieces[done - 1].span.to }
+
+    invariant sheet.is_empty() == (done == 0)
+    invariant done == 0
+      or (sheet[0].span.from == @stay.from and sheet[sheet.size - 1].span.to == reached)
+    invariant every i in 1..sheet.size { sheet[i - 1].span.to == sheet[i].span.from }
+    invariant every piece in sheet { follows_terms(self, piece, periods) }
+    invariant counted == counted_before(self, reached, periods)
+    invariant counted == sheet.sum(piece => piece.seconds())
+
     cut = from + @minutes_as_usual(counted, to - from, usual)
+    proof piece_adds_up(self, from, cut, to, usual, marked, periods)
     if from < cut {
       sheet.push(Stretch { span: Span { from, to: cut }, counts: usual })
     }
@@ -102,33 +140,6 @@ pub fn Terms.seconds_over(self, periods: [Stretch]) -> Int {
   max(0, @counted_seconds(periods) - @allowed_seconds())
 }
 
-// The rule for one minute, given the time that has counted before it.
-pub spec fn seconds_after(terms: Terms, counted: Int, minute: Int, periods: [Stretch]) -> Int {
-  if terms.has_clause and counted * 100 >= terms.allowed.units * 3_600 {
-    return laytime.seconds_for(minute, periods.filter(p => p.is_marked))
-  }
-
-  if any it in terms.excepted { it.span.from <= minute < it.span.to } { return 0 }
-  laytime.seconds_for(minute, periods)
-}
-
-// That rule, added up a minute at a time from the start of the stay.
-pub spec fn counted_before(terms: Terms, minute: Int, periods: [Stretch]) -> Int {
-  decreases max(0, minute - terms.stay.from)
-
-  if minute <= terms.stay.from { return 0 }
-  counted = counted_before(terms, minute - 1, periods)
-  counted + seconds_after(terms, counted, minute - 1, periods)
-}
-
-// The rule for the charge, which the claims about each figure are stated in. It shares nothing with
-// the code below.
-pub spec fn cents_owed(terms: Terms, periods: [Stretch]) -> Int {
-  counted = counted_before(terms, terms.stay.to, periods)
-  over = max(0, counted - terms.allowed.units * 3_600 / 100)
-  (over * terms.rate.units + 43_200) / 86_400
-}
-
 // The demurrage if just these periods apply.
 pub fn Terms.charge(self, periods: [Stretch]) -> Usd {
   // It's the daily rate for the time over, to the nearest cent.
@@ -144,36 +155,10 @@ pub fn Terms.charge(self, periods: [Stretch]) -> Usd {
 }
 
 pub fn Terms.charge_for(self, counted: Int) -> Usd {
+  claim result.units == cents_for(self, counted)
+
   over = max(0, counted - @allowed_seconds())
   Usd.units((over * @rate.units + seconds_per_day / 2) / seconds_per_day)
-}
-
-// Agreeing to more periods never costs the customer anything.
-pub proof fn more_periods_cost_no_more(terms: Terms, fewer: [Stretch], more: [Stretch]) {
-  require every period in fewer { more.has(period) }
-  claim terms.charge(more) <= terms.charge(fewer)
-
-  more_periods_count_no_more(terms, terms.stay.to, fewer, more)
-}
-
-// More periods never count more time, though they may put off the moment that it runs out. It
-// follows that the same rain, agreed twice, is only taken off once.
-pub proof fn more_periods_count_no_more(terms: Terms, to: Int, fewer: [Stretch], more: [Stretch]) {
-  require every period in fewer { more.has(period) }
-  claim counted_before(terms, to, more) <= counted_before(terms, to, fewer)
-  decreases max(0, to - terms.stay.from)
-
-  if terms.stay.from < to { more_periods_count_no_more(terms, to - 1, fewer, more) }
-}
-
-// However the periods and the excepted time overlap, the count is never below zero or above the
-// time in port.
-pub proof fn count_is_within_the_stay(terms: Terms, to: Int, periods: [Stretch]) {
-  require terms.stay.from <= to
-  claim 0 <= counted_before(terms, to, periods) <= (to - terms.stay.from) * 60
-  decreases to - terms.stay.from
-
-  if terms.stay.from < to { count_is_within_the_stay(terms, to - 1, periods) }
 }
 
 // The first minute that's charged for, even in part.

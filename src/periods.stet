@@ -236,7 +236,9 @@ spec fn leaves(file: ClaimFile, offered: Stretch, charge: Usd) -> Bool {
 spec fn has_charge(db: State, user: User, id: Str, charge: Usd) -> Bool {
   opaque
 
-  if access.open_file(db, user, id) returns file { file.charge() == charge }
+  if access.open_file(db, user, id) returns file {
+    cents_owed(file.call.entry.particulars.terms, settled_in(file.periods)) == charge.units
+  }
 }
 
 // Working the charge out with one more stretch gives what it is once that period is settled.
@@ -259,17 +261,15 @@ proof fn settling_leaves_it(
   claim has_charge(after, user, file.id, charge)
 
   if access.open_file(after, user, file.id) returns later
-      and before.period_at(file.id, number) is some(was) {
-    (stay, expected) = (file.terms().stay, settled_in(file.periods) + [was.offer.stretch])
-    prove every p in later.periods {
-      if p.outcome is :settled(_) { expected.has(p.offer.stretch) }
-    }
-
-    prove every p in file.periods {
-      if p.outcome is :settled(_) { later.settled().has(p.offer.stretch) }
-    }
-
-    terms.more_periods_count_no_more(file.terms(), stay.to, expected, later.settled())
-    terms.more_periods_count_no_more(file.terms(), stay.to, later.settled(), expected)
+      and before.period_at(file.id, number) is some(was)
+      and after.period_at(file.id, number) is some(now) {
+    prove every p in later.periods { p == now or file.periods.has(p) }
+    prove every p in file.periods { p == was or later.periods.has(p) }
+    prove later.periods.has(now)
+    claim_file.settling_adds_its_offer(
+      file.call.entry.particulars.terms, file.periods, later.periods, was, now,
+    )
+    prove identical(later.call.entry.particulars.terms, file.call.entry.particulars.terms)
+    prove cents_owed(later.call.entry.particulars.terms, settled_in(later.periods)) == charge.units
   }
 }
