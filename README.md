@@ -8,13 +8,17 @@ Open http://127.0.0.1:8081 and sign in. Add a customer, invite one of its people
 
 **The customer has to check the list of who acts for it,** which is on each port call under "Acting for". The office chooses those people, and nothing stops it from inviting an address of its own and then settling and signing for both sides.
 
+A port call can have the contract's weekend, up to 30 holidays, and the clause "Once on demurrage, always on demurrage". Weekends and holidays then come off by themselves. Under the clause, once the allowed time has run out, only settled periods that are marked "also on demurrage" take anything off. **The clause can't be switched on while a period is open or settled,** since that would change what was offered, so tick it when you enter the port call. It can be switched off. **"Unless used" and despatch aren't covered:** excepted time comes off even if the ship loaded in it, and nothing is paid for finishing early.
+
 If a port call went to the wrong customer, the office can void it, under Change. That customer then keeps one line in its list, and the office keeps the whole record. **A closed claim can't be voided, and nor can one with a settled period,** so its customer goes on seeing it. Voiding is final, and can't take back what the customer has already read or downloaded.
 
 ## What's proved
 The proofs are about calls that return, and take Stet's store and sign-in on trust. `stet prove` shows these of the figures, for every input:
-- The time sheet covers every minute in port exactly once, at the lowest rate of the periods that it's given.
-- A claim's charge is the daily rate for the counted time beyond the allowed hours, to the nearest cent, under its latest terms and its settled periods alone. It's never negative, and settling a period never raises it.
+- Under any terms, the time sheet covers every minute in port exactly once, at the rate that NOTES.md gives it from the periods, the clause and the port call's saved excepted time. Finding the minutes that a weekend and holidays except is only tested.
+- Under the clause, once the allowed time has run out, every later minute counts in full unless both sides have settled a marked period over it.
+- A claim's charge is the daily rate for the counted time beyond the allowed hours, to the nearest cent, under its latest terms and its settled periods alone. It's never negative, settling a period never raises it, and the order of settling makes no difference to it.
 - An offer saves exactly what settling it would take off the charge. A dispute is worth the larger saving of the two sides' latest offers, and the gap is their difference.
+- The first minute of an unmarked offer that would come after the allowed time has run out is found just when there is one, unless the offer counts in full. The notice that's made of it is only tested.
 - What's at stake in all is as NOTES.md defines it. It's no more than the charge, and no less than any one dispute's worth, or than accepting every offer on the table would take off.
 
 It shows these of the queries and mutations that they name. One that's added later needs claims of its own.
@@ -28,7 +32,8 @@ It shows these of the queries and mutations that they name. One that's added lat
 - A signature goes under the particulars and the charge on the screen that sent it. For the second signature, that the charge is the same is checked on every call.
 
 It shows these of every mutation, even one that's added later, and the server checks them again at each save:
-- A period is settled only when someone else, on the other side, accepts the offer that's on the table. After that it never changes, and nor does the time zone that it's shown in.
+- A period is settled only when someone else, on the other side, accepts the offer that's on the table. After that it never changes, and nor do its mark or the time zone that it's shown in.
+- The clause isn't switched on while a period is open or settled.
 - Only a port call's two sides change its periods. No offer is erased, and a side withdraws only what it raised.
 - Each entry, offer, answer, signature, document and voiding is saved with the account, the address and the side of whoever sent it. The name beside those is whatever they call themselves.
 - Periods and documents are filed under their port call's customer. No change moves a port call or a person to another customer. That a customer's person can't join the office, or be removed and invited for another customer, is only tested.
@@ -39,16 +44,18 @@ It shows these of every mutation, even one that's added later, and the server ch
 - A claim closes under the name that its customer has then, and no later change to the customer alters that name.
 
 ## What's only checked or tested
-Checked at each save, and not proved: periods lie within the stay, and a signed charge is the true one, with nothing open. A new release checks the filing and the signed charges of the saved rows too, and doesn't start if one is wrong.
+Checked at each save, and not proved: periods lie within the stay, new terms are saved with the excepted time that was found for them, and a signed charge is the true one, with nothing open. A new release checks the filing and the signed charges of the saved rows too, and doesn't start if one is wrong.
 
-`stet test` covers the rest. That includes turning port time into minutes and back, even where the clocks showed it twice, that an offer is saved as it was typed, that fair requests of the other kinds go through, when demurrage starts, the limits, that a void port call is nobody's turn and in no total, and that no reply tells one customer about another, or more of a void port call than its line. The figures and the whole server are each compared with a plain model, on drawn negotiations. Nothing about the page is proved, not even that it shows these figures or sends back the version and the charge that it showed. The tests in src/scenes/ read back its figures, its timeline and its history, and others try races, stale screens, lost replies and crashes.
+`stet test` covers the rest. That includes turning port time into minutes and back, even where the clocks showed it twice, that terms and offers are saved as they were typed, that a mark is refused without the clause, that fair requests of the other kinds go through, when demurrage starts, the limits, that a void port call is nobody's turn and in no total, and that no reply tells one customer about another, or more of a void port call than its line. The figures and the whole server are each compared with a plain model, on drawn negotiations. Nothing about the page is proved, not even that it shows these figures or sends back the version and the charge that it showed. The tests in src/scenes/ read back its figures, its timeline and its history, and others try races, stale screens, lost replies and crashes.
+
+`stet test --scripts` also starts the built server on data from before there were weekends, and opens a stay of 366 days with 200 periods in Chromium. That took 0.7 to 0.95 s here. It fails at 3 s, so that a busy machine passes, or at one second with LIMIT_MS=1000.
 
 ## The code
-- share/ has the counting (laytime.stet), the money (terms.stet and stakes.stet) and the negotiation (period.stet). The server and the page both use it.
+- share/ has the excepted time (calendar.stet), the counting and the charge (terms.stet, with its rules in counting_rules.stet), what offers are worth (stakes.stet) and the negotiation (period.stet). The server and the page both use it.
 - src/ is the server. Start at state.stet, for the data and its rules, and access.stet, for who may see what.
 - site/ is the page, which starts in site/src/app.stet.
 
-The page uses Stet's look, data table, dialogs, tabs, menus, toasts, tooltips, combobox, uploads and icons. It leaves out extra/zoomable, which would scale the timeline's labels and take the drag that proposes a period; widgets/range_slider, which is too coarse for minutes over several days; and extra/diff_view, since a correction is a few fields and not a text.
+The page uses Stet's look, data table, dialogs, tabs, menus, toasts, tooltips, combobox, uploads and icons. It leaves out extra/zoomable, which would scale the timeline's labels and take the drag that proposes a period; widgets/range_slider, which is too coarse for minutes over several days; extra/diff_view, since a correction is a few fields and not a text; and the combobox's MultiSelect for holidays, which takes text and has no calendar.
 
 ## Putting it online
 Stet's pages are experimental, and `stet doc KNOWN.pages` lists their known bugs.
