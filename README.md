@@ -48,7 +48,7 @@ Checked at each save, and not proved: periods lie within the stay, new terms are
 
 `stet test` covers the rest. That includes turning port time into minutes and back, even where the clocks showed it twice, that terms and offers are saved as they were typed, that a mark is refused without the clause, that fair requests of the other kinds go through, when demurrage starts, the limits, that a void port call is nobody's turn and in no total, and that no reply tells one customer about another, or more of a void port call than its line. The figures and the whole server are each compared with a plain model, on drawn negotiations. Nothing about the page is proved, not even that it shows these figures or sends back the version and the charge that it showed. The tests in src/scenes/ read back its figures, its timeline and its history, and others try races, stale screens, lost replies and crashes.
 
-`stet test --scripts` also starts the built server on data from before there were weekends, and opens a stay of 366 days with 200 periods in Chromium. That took 0.7 to 0.95 s here. It fails at 3 s, so that a busy machine passes, or at one second with LIMIT_MS=1000.
+`stet test --scripts` also starts the built server on data from before there were weekends, and opens a stay of 366 days with 200 periods in Chromium. That has taken 0.5 to 0.95 s. It fails at 3 s, so that a busy machine passes, and slow/opens_in_a_second.sh holds it to one second.
 
 ## The code
 - share/ has the excepted time (calendar.stet), the counting and the charge (terms.stet, with its rules in counting_rules.stet), what offers are worth (stakes.stet) and the negotiation (period.stet). The server and the page both use it.

@@ -9,7 +9,7 @@ import { writeFileSync } from "node:fs";
 import { setTimeout as sleep } from "node:timers/promises";
 import { log, password, post, send, signIn, site, start, until } from "./server.mjs";
 
-// A screen has to open in a second, which LIMIT_MS=1000 checks on a quiet machine. The default
+// A screen has to open in a second, which slow/opens_in_a_second.sh checks. The default
 // leaves room for a busy one, and still fails if each offer counts the stay afresh.
 const limit = Number(process.env.LIMIT_MS ?? 3_000);
 
