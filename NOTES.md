@@ -3,8 +3,7 @@
 ## Open questions for the owner
 Each has the answer that the app uses until you say otherwise.
 
-1. **Should an unmarked offer to count in full say that it may take something off later?** It doesn't, since it never could, and the customer might lock it in that hope. Every other unmarked offer with minutes after the allowed time has run out says so.
-2. **Where both sides' offers would take off the same today, which is the larger for "At stake"?** The owner's, as before. The clause makes that common, since both are often worth $0. So in the ticket's case 3, countering the wind with "in full" lowers what's at stake from $53,000 to $47,000, though the customer hasn't given way.
+1. **If one offer in an "Accept all" changes while its confirmation is open, should the rest still be accepted?** They aren't, even if a colleague has only accepted that one. Periods lock for good, so it's all that the person read or nothing, and they can open it again.
 
 ## Who may see and do what
 - **The office** (staff and admins) acts for the shipowner. It sees every port call, adds customers, invites their people, and enters, corrects, voids and deletes port calls. Admins also choose who is in the office.
@@ -31,6 +30,7 @@ Each has the answer that the app uses until you say otherwise.
 16. Once a port call is void, its customer is sent nothing of it but one line: the vessel, "Void", who voided it and when. Its screen, statement and documents answer them as if it didn't exist.
 17. Under the clause "Once on demurrage, always on demurrage", the allowed time has run out for a minute if the time counted before it is at least the allowed time. Every such minute counts in full, unless both sides have settled a period over it that's marked "also on demurrage". The lowest rate among those then applies.
 18. The clause can't be switched on while a period is open or settled, since that would change what was offered. It can be switched off.
+19. Accepting all leaves the same charge, and the same settled periods, as accepting those offers one at a time in any order. Rule 12 holds for each of them, and rule 14 for the charge that they leave together.
 
 ## Other rules that a user would notice
 - Times are the port's local time, to the minute, and the minutes counted are those that really passed, even if the clocks changed. A time that the clocks skipped is refused.
@@ -40,7 +40,7 @@ Each has the answer that the app uses until you say otherwise.
 - The rate is in US dollars a day, pro rata.
 - A port call may have a weekend, holidays and the clause. A weekend runs from one weekday and time to a different one, to the minute. Holidays are kept in order and once each, so only different dates count toward the limit, and one outside the stay does nothing.
 - A minute is excepted if the port's clock then shows a holiday's date, or a time from the weekend's start up to, but not including, its end. So a time that the clocks showed twice is excepted both times. The minutes are found when the terms are entered or corrected, and saved, so a later change to a time zone's rules doesn't move them.
-- The moment at which the allowed time runs out follows the settled periods, so a period that saves nothing today may save something later. If an unmarked offer would have minutes after that moment once it's settled, its card, its confirmation and the form for making it say so, until the claim is closed or void.
+- The moment at which the allowed time runs out follows the settled periods, so a period that saves nothing today may save something later. If an unmarked offer would have minutes after that moment once it's settled, its card, its confirmation and the form for making it say so, until the claim is closed or void. An offer to count in full has no such notice, since it could never take anything off.
 - Under the clause any offer may be marked. The form for a new period starts unmarked, and the one for a counter-offer starts as the offer on the table. Without the clause a marked offer is refused, and a mark from before it was switched off is still shown, but makes no difference.
 - The time sheet and the spreadsheet name "Weekend" or "Holiday" on each line that it covers, with the rate that really counted. They start a line at the first minute that's charged for, even in part, and label every line from there "On demurrage".
 - Where there's a weekend or a holiday, the calculation has a line for the excepted time that was taken off. A minute that a period also covers goes in that line alone. Once the allowed time has run out under the clause, whatever comes off is a marked period's.
@@ -48,8 +48,11 @@ Each has the answer that the app uses until you say otherwise.
 - A new period counts by half or not at all. A counter-offer may also say "in full", which is how to turn one down.
 - A side may revise its own offer while it waits for an answer. An offer has to differ from the one on the table in its times, in how it counts or, under the clause, in its mark.
 - Only the side that raised a period can withdraw it, and only while it's open. It stays on the record, with its times as they were typed, even if the time zone is then corrected.
+- When two or more open periods are waiting for a side's answer, and the port call isn't void, that side has a button above the periods, such as "Accept all 18". Its confirmation lists them by number, each with its title, its times, how it counts and any mark, and gives today's charge and the charge afterwards. An offer there has the notice about minutes that take nothing off only if that would still apply with all of them settled.
+- Accepting all settles each period under the person who confirmed, with its own line in the history, and a message says how many. It signs nothing.
+- That confirmation stays as it was when it opened, and settles just the offers that it lists, so one that arrives meanwhile stays open. If any of them has been replaced, withdrawn or settled by then, none is accepted, and the person is told which.
 - A dispute is worth the most that it could take off today's charge, on either side's latest offer. Each offer's own worth is shown too, with the gap between them.
-- Open periods can overlap, together use up the whole charge, or put off the moment at which the allowed time runs out, so what's at stake in all may differ from the sum of each. It's what they would take off with each at its larger offer, or with each as it's on the table if that's more. So only a new offer or a correction can take the charge below "Could fall to". It doesn't try every mix of the two sides' offers, so where disputes overlap, making an earlier offer again can raise it, and accepting an offer can lower "Could fall to".
+- Open periods can overlap, together use up the whole charge, or put off the moment at which the allowed time runs out, so what's at stake in all may differ from the sum of each. It's what they would take off with each at its larger offer, or with each as it's on the table if that's more. The larger of the two sides' offers is the one that would leave less time counted, or the customer's if they'd leave the same. Only a new offer or a correction can take the charge below "Could fall to". It doesn't try every mix of the two sides' offers, so where disputes overlap, making an earlier offer again can raise it, and accepting an offer can lower "Could fall to".
 - The office may correct the terms until both sides have signed off. A settled period keeps its times and how it counts, but what it saves follows the new terms, and an offer stays on the table. Both sides see every correction, in a warning at the top of the port call.
 - A new period or a correction cancels a signature that's waiting for the other side's, which stays in the history, marked as canceled. Nobody can sign off before loading has ended.
 - A new document doesn't cancel a signature. So the second side can attach one and close the claim before the first has answered it.
