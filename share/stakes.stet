@@ -108,7 +108,8 @@ pub fn Stakes.first_idle_minute(self, offered: Stretch) -> Int? {
 fn Stakes.largest_offer(self, period: Period) -> Stretch {
   claim result == larger_of_two(@file, period)
 
-  latest = Side.all.filter_map(side => period.latest_by(side)?.stretch)
+  // The first wins a tie, so that turning a request down doesn't look like its being dropped.
+  latest = [Side.customer, Side.owner].filter_map(side => period.latest_by(side)?.stretch)
   latest.min_by(stretch => @tally.count_with(stretch).seconds)
     else panic("a period always has an offer")
 }
@@ -124,11 +125,11 @@ pub spec fn cents_offered(file: ClaimFile, period: Period, side: Side) -> Int {
   if last_offer(period, side) is some(offer) { cents_saved(file, [offer.stretch]) } else { 0 }
 }
 
-// Of the two sides' last offers, the one that leaves less time counted, or the owner's if they tie.
+// Of the two sides' last offers, the one that leaves less time counted, or the customer's on a tie.
 pub spec fn larger_of_two(file: ClaimFile, period: Period) -> Stretch {
   owners = last_offer(period, :owner)?.stretch else return period.offer.stretch
   customers = last_offer(period, :customer)?.stretch else return period.offer.stretch
-  if seconds_with(file, customers) < seconds_with(file, owners) { customers } else { owners }
+  if seconds_with(file, owners) < seconds_with(file, customers) { owners } else { customers }
 }
 
 spec fn is_idle(file: ClaimFile, offered: Stretch, minute: Int) -> Bool {

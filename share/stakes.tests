@@ -61,6 +61,15 @@ test "a smaller offer is what's at stake if another dispute covers most of the l
   expect Stakes(file).worth(file.periods[0]) == 20 and total(file) == 22.50
 }
 
+test "of two offers that leave the same time counted, the customer's is at stake, whoever began" {
+  // Either takes off 20 minutes alone, but only the customer's adds to the other dispute.
+  offers = [offer_by(:customer, 100, 120, :not_at_all), offer_by(:owner, 0, 20, :not_at_all)]
+  first = each(0, 1)
+  var period = Period(1, :rain, offers[first], file_with([]).terms())
+  period.counter(offers[1 - first], file_with([]).terms())
+  expect total(file_with([period, asked(0, 20, :not_at_all)])) == 40
+}
+
 test "an offer is idle from where the allowed time would run out once it's settled" {
   contract = Terms { ..terms_for(1_000, 10, 1_440), has_clause: true }
   (from, to, counts, expected) = each<(Int, Int, Counts, Int?)>(

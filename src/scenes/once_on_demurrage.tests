@@ -129,6 +129,29 @@ test "the wind saves nothing until the rain is settled, and either order leaves 
   })
 }
 
+test "turning the wind down leaves it at stake, and that offer has no notice"
+    with scenarios, test_tabs {
+  play(() => {
+    (office, nils, id) = sample_port_call(details: niki_details())
+    nils.send(Server.periods.propose(id, :rain, thursday_rain()))
+    nils.send(Server.periods.propose(id, :wind, monday_wind()))
+    tab = office.open_tab("/port-calls/{id}")
+    tab.click("Counter #2 Wind or swell")
+    tab.click("in full")
+    expect tab.texts(css("output"))
+      == ["If accepted, this 6h period leaves the charge at $72,000.00."]
+    tab.click("Send offer")
+
+    expect tab.texts(css(".stats dt"))[2..] == ["At stake", "Could fall to"]
+    expect tab.texts(css(".stats dd"))[4..7] == ["$53,000.00", "in 2 open periods", "$19,000.00"]
+    expect tab.texts(css("#period-2 .on-table .terms strong")) == ["6h, counting in full"]
+    expect tab.texts(css(".idle")) == [idle_wind] and tab.count(css(".on-table .idle")) == 0
+    for person in [office, nils] {
+      expect person.open_tab("/").has_text(css("tbody"), "$53,000.00")
+    }
+  })
+}
+
 test "whoever makes an idle offer is warned too, and nobody is once the claim is closed or void"
     with scenarios, test_tabs {
   play(() => {
