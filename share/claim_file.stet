@@ -58,6 +58,12 @@ pub fn ClaimFile.open_periods(self) -> List<Period> {
   @periods.filter(period => period.outcome is :open)
 }
 
+// The periods that this person's side can answer now, in order of number.
+pub fn ClaimFile.waiting_periods(self) -> List<Period> {
+  if @is_void() { return [] }
+  @periods.filter(period => period.waits_for(@side))
+}
+
 // What's owed under the latest terms, for the settled periods and no others.
 pub fn ClaimFile.charge(self) -> Usd {
   claim result.units == cents_owed(@call.entry.particulars.terms, settled_in(@periods))
@@ -164,6 +170,19 @@ pub data Question { call_id: Text, number: Int, version: Int, terms: Terms }
 
 pub fn ClaimFile.question(self, period: Period) -> Question {
   Question { call_id: @id, number: period.number, version: period.version(), terms: @terms() }
+}
+
+// Several questions about one port call, with the terms only once, since they can be long.
+pub data Questions { call_id: Text, offers: List<OfferId>, terms: Terms }
+pub data OfferId { number: Int, version: Int }
+
+pub fn ClaimFile.questions(self, periods: [Period]) -> Questions {
+  offers = periods.map(period => OfferId { number: period.number, version: period.version() })
+  Questions { call_id: @id, offers, terms: @terms() }
+}
+
+pub fn Questions.about(self, offer: OfferId) -> Question {
+  Question { call_id: @call_id, number: offer.number, version: offer.version, terms: @terms }
 }
 
 // What someone is signing off.

@@ -10,7 +10,7 @@ import ./customers { customer_with }
 import ./documents { attach_text }
 import ./main { play }
 import ./people { invited }
-import ./periods { Proposal, accept_as, as_seen, sample_dispute, ten_hours }
+import ./periods { Proposal, accept_as, accepting_all, as_seen, sample_dispute, ten_hours }
 import ./port_calls {
   Details, file_of, holiday_rows, niki_details, sample_details, sample_port_call, void_as,
 }
@@ -144,6 +144,11 @@ fn negotiate(office: TestClient, customer: TestClient, id: Str) {
   customer.send(Server.periods.withdraw(as_seen(customer, id)))
   office.send(Server.periods.propose(id, :strike, ten_hours(:by_half)))
   accept_as(customer, id, 2)
+  for _ in 0..2 {
+    office.send(Server.periods.propose(id, :strike, ten_hours(:by_half)))
+  }
+
+  customer.send(accepting_all(file_of(customer, id)))
   var proposal = ten_hours(:by_half)
   (proposal.from.which, proposal.to.which, proposal.is_marked) = (:first, :second, true)
   for cause in Cause.all { customer.send(Server.periods.propose(id, cause, proposal)) }

@@ -1,8 +1,8 @@
 // Proposing periods, and answering them. share/period.stet decides which answers are allowed.
-import calls { Seen }
+import calls { CallError, Seen }
 import server/backend { Tx, User }
 import server/private_rows { Private }
-import ../share/claim_file { ClaimFile, Question, settled_in }
+import ../share/claim_file { ClaimFile, Question, Questions, settled_in }
 import ../share/laytime { Counts, Stretch }
 import ../share/period { Cause, Note, Offer, Period, Refusal }
 import ../share/port_clock { PortClock, PortTime }
@@ -104,17 +104,46 @@ export mutation accept(user: User, edit db: State, edit tx: Tx, seen: Seen<Quest
   answer(user, edit db, file, seen, period => period.accept(signature))
 
   // Any other refusal comes first, and failing undoes the answer.
-  check_charge_left(file, offered, charge)
+  check_charge_left(file, [offered], charge)
   proof if (old db).is_well_filed() { settling_leaves_it(old db, db, user, file, number, charge) }
 }
 
-fn check_charge_left(file: ClaimFile, offered: Stretch, shown: Usd) {
+// Accepts every offer that the person was shown, or none. `charge` is what they were told that
+// those would leave together.
+export mutation accept_all(
+  user: User,
+  edit db: State,
+  edit tx: Tx,
+  seen: Seen<Questions>,
+  charge: Usd,
+) {
+  file = access.file_to_change(db, user, seen.value.call_id)
+  signature = access.signature(db, tx, file.side)
+  var offered = List<Stretch>()
+  for listed in seen.value.offers {
+    shown = access.period(db, user, file.id, listed.number)
+    question = Seen.of(seen.value.about(listed))
+    answer(user, edit db, file, question, period => period.accept(signature)) catch refusal {
+      fail CallError {
+        ..refusal,
+        message: "Nothing was accepted. {shown.title()}: {refusal.message}",
+      }
+    }
+
+    offered.push(shown.offer.stretch)
+  }
+
+  check_charge_left(file, offered, charge)
+}
+
+fn check_charge_left(file: ClaimFile, offered: [Stretch], shown: Usd) {
   claim succeeds == leaves(file, offered, shown)
 
-  left = file.terms().charge(file.settled() + [offered])
+  left = file.terms().charge(file.settled() + offered)
   if left != shown {
+    (these, them) = if offered.size == 1 { ("this one", "it") } else { ("these", "them") }
     fail calls.invalid(
-      "Another period has been settled since you looked, so accepting this one would now leave a charge of {dollars(left)}. Accept it again if you agree."
+      "Another period has been settled since you looked, so accepting {these} would now leave a charge of {dollars(left)}. Accept {them} again if you agree."
     )
   }
 }
@@ -223,14 +252,13 @@ spec fn may_accept(db: State, user: User, person_id: Str, question: Question) ->
 spec fn would_leave(db: State, user: User, question: Question, charge: Usd) -> Bool {
   access.open_file(db, user, question.call_id) returns file
     and db.period_at(question.call_id, question.number) is some(period)
-    and leaves(file, period.offer.stretch, charge)
+    and leaves(file, [period.offer.stretch], charge)
 }
 
-spec fn leaves(file: ClaimFile, offered: Stretch, charge: Usd) -> Bool {
+spec fn leaves(file: ClaimFile, offered: [Stretch], charge: Usd) -> Bool {
   opaque
 
-  charge.units
-    == cents_owed(file.call.entry.particulars.terms, settled_in(file.periods) + [offered])
+  charge.units == cents_owed(file.call.entry.particulars.terms, settled_in(file.periods) + offered)
 }
 
 spec fn has_charge(db: State, user: User, id: Str, charge: Usd) -> Bool {
@@ -257,7 +285,7 @@ proof fn settling_leaves_it(
     and after.period_at(file.id, number) is some(now)
     and now.outcome is :settled(_)
     and now.offer == was.offer
-    and leaves(file, was.offer.stretch, charge)
+    and leaves(file, [was.offer.stretch], charge)
   claim has_charge(after, user, file.id, charge)
 
   if access.open_file(after, user, file.id) returns later

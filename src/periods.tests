@@ -39,6 +39,13 @@ pub fn accept_on(person: TestClient, shown: ClaimFile, period: Period) {
   person.send(Server.periods.accept(Seen.of(shown.question(period)), charge))
 }
 
+// Accepts all that's waiting on this screen, at the charge that it says that they'd leave.
+pub fn accepting_all(shown: ClaimFile) -> calls.ExportCall<()> {
+  waiting = shown.waiting_periods()
+  charge = shown.terms().charge(shown.settled() + waiting.map(period => period.offer.stretch))
+  Server.periods.accept_all(Seen.of(shown.questions(waiting)), charge)
+}
+
 // The sample port call, on which Nils has asked that ten hours of rain not count.
 pub fn sample_dispute() -> (TestClient, TestClient, Text) {
   (office, nils, id) = sample_port_call()
@@ -120,13 +127,14 @@ test "when two periods are accepted at once, just one locks, at its own figure" 
 
 test "another customer can neither propose nor answer" with scenarios {
   play(() => {
-    (office, _, id) = sample_dispute()
+    (office, nils, id) = sample_dispute()
     office.send(Server.periods.counter(as_seen(office, id), ten_hours(:by_half)))
     ((amir, _), seen) = (customer_with(office, "Atlas", "Amir"), as_seen(office, id))
     attempts = [
       Server.periods.propose(id, :rain, ten_hours(:by_half)),
       Server.periods.counter(seen, ten_hours(:in_full)),
       Server.periods.accept(seen, 38_000),
+      accepting_all(file_of(nils, id)),
       Server.periods.withdraw(seen),
     ]
 

@@ -53,6 +53,7 @@ test "nothing on a void port call changes" with scenarios {
     (file, refusal) = (file_of(office, id), "This port call is void, so nothing on it can change.")
     for attempt in [
       Server.periods.accept(as_seen(office, id), 38_000),
+      Server.periods.accept_all(Seen.of(file.questions(file.periods[..1])), 38_000),
       Server.periods.counter(as_seen(office, id), ten_hours(:by_half)),
       Server.periods.withdraw(as_seen(office, id, 2)),
       Server.periods.propose(id, :wind, ten_hours(:by_half)),
