@@ -2,9 +2,10 @@
 import calls { Seen }
 import tasks
 import server/scenarios { TestClient }
+import ../../share/laytime { Counts }
 import ../main { play }
 import ../people { invited }
-import ../periods { accept_as, accepting_all, as_seen, niki_proposal, thursday_rain }
+import ../periods { Proposal, accept_as, accepting_all, as_seen, niki_proposal, thursday_rain }
 import ../port_calls { Details, correct_again, file_of, niki_details, sample_port_call }
 
 // The Niki with no weekend and no clause. With no periods, that's $72,000.
@@ -140,5 +141,48 @@ test "all are settled or none, even if the server crashes or its disk fails" wit
     expect settled_numbers(office, id).size is 0 | 3
     same_call.send(accepting)
     expect settled_numbers(office, id) == [1, 2, 3]
+  })
+}
+
+// ## Drawn offers, on two port calls that are alike
+
+// The stay has 24 slots of six hours. `turn` puts the offers in the order that they're accepted in.
+type Slot = Int where 0 <= it < 24
+data Drawn { one: Slot, other: Slot, is_half: Bool, is_marked: Bool, is_offices: Bool, turn: u8 }
+type DrawnOffers = List<Drawn> where it.size <= 6
+
+fn slot_time(slot: Int) -> Text {
+  hour = 4 * 24 + 10 + slot * 6
+  "{(hour / 24).zero_pad(2)}T{(hour % 24).zero_pad(2)}:00"
+}
+
+fn Drawn.typed(self, has_clause: Bool) -> Proposal {
+  (from, to) = (slot_time(min(@one, @other)), slot_time(max(@one, @other) + 1))
+  counts = if @is_half { Counts.by_half } else { Counts.not_at_all }
+  Proposal { ..niki_proposal(from, to, counts: counts), is_marked: @is_marked and has_clause }
+}
+
+test "accepting all leaves what accepting one at a time does, in any order" (
+  drawn: DrawnOffers,
+  has_clause: Bool,
+) with scenarios {
+  set_time_limit(5m)
+  play(() => {
+    details = Details { ..niki_details(), has_clause }
+    (office, nils, together) = sample_port_call(details: details)
+    apart = office.send(Server.port_calls.add(file_of(office, together).customer_id, details))
+    for id in [copy together, copy apart] {
+      for offer in drawn {
+        proposer = if offer.is_offices { copy office } else { copy nils }
+        proposer.send(Server.periods.propose(id, :rain, offer.typed(has_clause)))
+      }
+    }
+
+    office.send(accepting_all(file_of(office, together)))
+    waiting = List.filled_by(drawn.size, at => at).filter(at => not drawn[at].is_offices)
+    for at in waiting.sorted_by(at => drawn[at].turn) { accept_as(office, apart, at + 1) }
+    expect settled_numbers(nils, together) == settled_numbers(nils, apart)
+    expect file_of(nils, together).settled() == file_of(nils, apart).settled()
+    expect file_of(nils, together).charge() == file_of(nils, apart).charge()
   })
 }

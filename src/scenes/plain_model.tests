@@ -11,7 +11,7 @@ import ../../share/terms { Usd }
 import ../customers { customer_with }
 import ../documents { attach_text }
 import ../main { play }
-import ../periods { Proposal, accept_on, proposal }
+import ../periods { Proposal, accept_on, accepting_all, proposal }
 import ../port_calls { Details, HolidayRow, file_of, sample_details, sample_port_call }
 import ../sign_off
 
@@ -49,6 +49,7 @@ type Answer = accept | counter(Ask) | withdraw
 type Move =
   | propose(Ask)
   | answer(which: u8, Answer)
+  | accept_all
   | sign
   | correct(Contract)
   | attach
@@ -105,11 +106,17 @@ fn Model.dollars(self) -> Int {
   max(0, half_hours - 72 * 2) * @contract.dollars_an_hour / 2
 }
 
-// The charge if one more period were settled.
-fn Model.dollars_with(self, at: Int) -> Int {
+// The charge if these periods were settled too.
+fn Model.dollars_with(self, positions: [Int]) -> Int {
   var later = copy self
-  later.disputes[at].ending = :settled
+  for at in positions { later.disputes[at].ending = :settled }
   later.dollars()
+}
+
+fn Model.waiting_for(self, side: Side) -> List<Int> {
+  List
+    .filled_by(@disputes.size, at => at)
+    .filter(at => @disputes[at].ending is :open and @disputes[at].offered_by != side)
 }
 
 // Returns false if the move is refused. `shown` is the claim as the person last saw it.
@@ -127,8 +134,17 @@ fn Model.make(edit self, side: Side, move: Move, shown: Model) -> Bool {
         return false
       }
 
-      if answer is :accept and shown.dollars_with(at) != @dollars_with(at) { return false }
+      if answer is :accept and shown.dollars_with([at]) != @dollars_with([at]) { return false }
       return @disputes[at].take_answer(side, answer, shown.contract)
+    }
+    :accept_all => {
+      listed = shown.waiting_for(side)
+      if shown.contract != @contract or listed.any(at => shown.disputes[at] != @disputes[at]) {
+        return false
+      }
+
+      if shown.dollars_with(listed) != @dollars_with(listed) { return false }
+      for at in listed { @disputes[at].ending = :settled }
     }
     :sign => {
       if shown.contract != @contract or shown.settled() != @settled() { return false }
@@ -216,6 +232,7 @@ fn send(person: TestClient, move: Move, shown: ClaimFile, saved: Contract) {
         :withdraw => person.send(Server.periods.withdraw(seen))
       }
     }
+    :accept_all => person.send(accepting_all(shown))
     :sign => person.send(Server.sign_off.sign(Seen.of(shown.final_account())))
     :correct(contract) =>
       _ = person.send(Server.port_calls.correct(shown.id, Edit.of(saved.typed(), contract.typed())))
@@ -234,6 +251,8 @@ fn expect_to_agree(person: TestClient, id: Str, model: Model) {
   expect (summary.stage is :void) == model.is_void
   expect file.periods.map(it => it.version()) == model.disputes.map(it => it.asks.size)
   expect file.open_periods().size == model.disputes.count(it => it.ending is :open)
+  expect file.periods.map(it => it.outcome is :settled(_))
+    == model.disputes.map(it => it.ending is :settled)
   expect file.documents.size == model.documents
   expect Side.all.all(side => (file.signature_of(side) is not none) == model.signed.has(side))
   expect file.call.canceled.size == model.times_signed - model.signed.size
@@ -259,8 +278,10 @@ fn play_on_both(steps: [Step]) -> Model {
   var now = (Model {}, file_of(office, first_id))
   var earlier = copy now, void_calls = 0
   for Step { by, move, is_behind } in steps {
-    (shown, screen) = if is_behind { copy earlier } else { copy now }
+    (shown, offices_screen) = if is_behind { copy earlier } else { copy now }
+    screen = ClaimFile { ..offices_screen, side: by.side else :customer }
     if move is :answer(_, _) and shown.disputes.is_empty() { continue }
+    if move is :accept_all and shown.waiting_for(screen.side).is_empty() { continue }
 
     var model = copy now.0
     is_allowed = by.side is some(side) and model.make(side, move, shown)
@@ -344,14 +365,15 @@ test "the server agrees with the model on two moves made from the same screen" w
     :answer(0, :accept),
     :answer(0, :counter(Ask { window: :later, counts: :by_half })),
     :answer(0, :withdraw),
+    :accept_all,
     :correct(:dearer),
     :sign,
     :void,
   ]
   steps = [
     Step { by: :nils, move: :propose(Ask { window: :early, counts: :not_at_all }) },
-    Step { by: each(Person.office, Person.nils), move: moves[each(0..6)] },
-    Step { by: each(Person.office, Person.nils), move: moves[each(0..6)], is_behind: true },
+    Step { by: each(Person.office, Person.nils), move: moves[each(0..7)] },
+    Step { by: each(Person.office, Person.nils), move: moves[each(0..7)], is_behind: true },
   ]
 
   play(() => { _ = play_on_both(steps) })
@@ -373,5 +395,18 @@ test "the server agrees with the model on an answer that missed another period's
     },
   ]
 
+  play(() => { _ = play_on_both(steps) })
+}
+
+// Drawn steps seldom leave several offers waiting.
+test "the server agrees with the model on accepting all from a screen that missed a step" (
+  asks: Asks,
+  has_clause: Bool,
+  missed: Step,
+) with scenarios {
+  set_time_limit(5m)
+  steps = [Step { by: :office, move: :correct(if has_clause { :with_clause } else { :days_off }) }]
+    + asks.map(ask => Step { by: :nils, move: :propose(ask) })
+    + [missed, Step { by: :office, move: :accept_all, is_behind: true }]
   play(() => { _ = play_on_both(steps) })
 }
