@@ -5,7 +5,7 @@ import ./claim_file { ClaimFile, settled_in }
 import ./laytime { Stretch }
 import ./period { Period, last_offer }
 import ./sides { Side }
-import ./tally { Tally }
+import ./tally { Count, Tally }
 import ./terms { Usd, cents_owed }
 
 // A claim with its settled periods counted, so that each offer is quick to price. A screen makes
@@ -93,15 +93,34 @@ pub fn Stakes.gap(self, period: Period) -> Usd {
 }
 
 // The first minute of an offer that would take nothing off for want of the mark, once it's settled.
-// One that counts in full has none, since no other period could make it take anything off.
 pub fn Stakes.first_idle_minute(self, offered: Stretch) -> Int? {
-  claim if result is some(first) { is_idle(@file, offered, first) }
-  claim every minute: Int {
-    if is_idle(@file, offered, minute) { result is some(first) and first <= minute }
+  claim is_first_idle(@file, [offered], offered, result)
+
+  @first_idle_in(offered, @tally.count_with(offered))
+}
+
+// What several offers would leave once they're all settled. `first_idle_minutes` has an item for
+// each, in the same order.
+pub data Outlook { charge: Usd, first_idle_minutes: List<Int?> }
+
+pub fn Stakes.outlook(self, offered: [Stretch]) -> Outlook {
+  claim result.charge.units == @charge.units - cents_saved(@file, offered)
+  claim result.first_idle_minutes.size == offered.size
+  claim every i, it in offered {
+    is_first_idle(@file, offered, it, result.first_idle_minutes[i])
   }
 
+  count = Tally(@tally.contract, @tally.settled + offered).count()
+  Outlook {
+    charge: @tally.contract.charge_for(count.seconds),
+    first_idle_minutes: offered.map(it => @first_idle_in(it, count)),
+  }
+}
+
+// One that counts in full has none, since no other period could make it take anything off.
+fn Stakes.first_idle_in(self, offered: Stretch, count: Count) -> Int? {
   if offered.is_marked or offered.counts is :in_full { return none }
-  first = max(offered.span.from, @tally.count_with(offered).clause_from)
+  first = max(offered.span.from, count.clause_from)
   if first < min(offered.span.to, @file.terms().stay.to) { first } else { none }
 }
 
@@ -132,9 +151,16 @@ pub spec fn larger_of_two(file: ClaimFile, period: Period) -> Stretch {
   if seconds_with(file, owners) < seconds_with(file, customers) { owners } else { customers }
 }
 
-spec fn is_idle(file: ClaimFile, offered: Stretch, minute: Int) -> Bool {
+// `added` is all that would be settled, including the offer itself.
+spec fn is_first_idle(file: ClaimFile, added: [Stretch], offered: Stretch, found: Int?) -> Bool {
+  (if found is some(first) { is_idle(file, added, offered, first) }) and every minute: Int {
+    if is_idle(file, added, offered, minute) { found is some(first) and first <= minute }
+  }
+}
+
+spec fn is_idle(file: ClaimFile, added: [Stretch], offered: Stretch, minute: Int) -> Bool {
   contract = file.call.entry.particulars.terms
-  counted = terms.counted_before(contract, minute, settled_in(file.periods) + [offered])
+  counted = terms.counted_before(contract, minute, settled_in(file.periods) + added)
   not offered.is_marked
     and offered.counts is not :in_full
     and offered.span.from <= minute < offered.span.to

@@ -89,6 +89,18 @@ test "an offer is idle from where the allowed time would run out once it's settl
   expect Stakes(file_with([])).first_idle_minute(offered) is none
 }
 
+test "offers that are settled together put off one another's idle minutes" {
+  file = file_with([], contract: Terms { ..terms_for(1_000, 10, 1_440), has_clause: true })
+  offered = [asked(620, 700, :by_half), asked(0, 30, :not_at_all), asked(610, 620, :by_half)].map(
+    period => period.offer.stretch
+  )
+  expect offered.map(it => Stakes(file).first_idle_minute(it)) == [620, none, 610]
+
+  // 580 minutes have counted by 610, so it takes 40 more by half to run out.
+  expect Stakes(file).outlook(offered)
+    == Outlook { charge: 350, first_idle_minutes: [650, none, none] }
+}
+
 // ## Drawn negotiations, against a count of one minute at a time
 
 // The stay is twelve slots of five minutes, so that offers often overlap, touch and tie.
@@ -172,6 +184,9 @@ test "each figure agrees with counting a minute at a time" (
     if file.open_periods().size == 1 { expect total(file) == Stakes(file).worth(period) }
   }
 
+  on_the_table = drawn.filter(it => it.ending is :open).map(it => it.last)
+  expect Stakes(file).outlook(on_the_table.map(it => it.offer().stretch)).charge
+    == plain_charge(contract, settled + on_the_table)
   if file.open_periods().is_empty() { expect total(file) == 0 }
 }
 

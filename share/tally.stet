@@ -22,7 +22,7 @@ pub fn Tally.new(contract: Terms, settled: [Stretch]) -> Tally {
 
 // The count as it stands, which an offer to count in full leaves as it is.
 pub fn Tally.count(self) -> Count {
-  claim result.seconds == counted_before(@contract, @contract.stay.to, @settled)
+  claim is_count_until(result, @contract, @contract.stay.to, @settled)
 
   no_change = Stretch { span: @contract.stay, counts: :in_full }
   proof in_full_changes_nothing(@contract, @contract.stay.to, @settled, no_change)
@@ -127,7 +127,10 @@ proof fn offer_lowers_piece(
 
 proof fn in_full_changes_nothing(contract: Terms, to: Int, settled: [Stretch], offered: Stretch) {
   require offered.counts is :in_full
-  claim counted_before(contract, to, settled + [offered]) == counted_before(contract, to, settled)
+  claim every minute in contract.stay.from..=to {
+    counted_before(contract, minute, settled + [offered]) == counted_before(contract, minute, settled)
+  }
+
   decreases max(0, to - contract.stay.from)
 
   if contract.stay.from < to { in_full_changes_nothing(contract, to - 1, settled, offered) }
