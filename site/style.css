@@ -34,6 +34,9 @@ hgroup { min-width: 0; overflow-wrap: anywhere }
 /* What someone wrote with an offer. */
 .note { margin-top: 0.3rem; color: var(--muted-foreground); white-space: pre-line; overflow-wrap: anywhere }
 
+/* The notice about an offer's minutes that take nothing off. */
+.idle { margin-top: 0.3rem; padding-left: 0.5rem; border-left: 3px solid var(--demurrage); font-size: 0.85rem }
+
 .sign-in { width: 100%; max-width: 24rem; margin-inline: auto; border-top: 4px solid var(--primary) }
 main > .sign-in { margin-top: 10vh }
 .sign-in h1 { display: flex; align-items: center; gap: 0.5rem; color: var(--primary-text) }

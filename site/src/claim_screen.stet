@@ -13,6 +13,7 @@ import ../../share/port_clock { PortClock }
 import ../../share/stakes { Stakes }
 import ../../share/wording { dollars, duration }
 import ../../src/port_calls
+import ./accept_all { AcceptAll }
 import ./account_badge { AccountBadge }
 import ./calculation { Calculation }
 import ./contract_card { ContractCard }
@@ -187,6 +188,7 @@ view Periods(file: ClaimFile, prices: Stakes, clock: PortClock) {
         </p>
       </div>
     }
+    <AcceptAll prices={prices}/>
     for period in @in_order {
       // Loading a zone for each of 200 periods is slow.
       zone = file.zone_of(period)

@@ -186,6 +186,9 @@ fn effect_of(prices: Stakes, clock: PortClock, proposal: Proposal) -> Text {
 // Warns that an offer which saves nothing on demurrage today may still do so later.
 pub fn idle_notice(prices: Stakes, clock: PortClock, offered: Stretch) -> Text? {
   if not prices.file.can_change() { return none }
-  first = try prices.first_idle_minute(offered)
+  idle_wording(clock, try prices.first_idle_minute(offered))
+}
+
+pub fn idle_wording(clock: PortClock, first: Int) -> Text {
   "Its minutes from {clock.text(first)} come after the allowed time has run out. They take nothing off now, but may if other periods are settled."
 }

@@ -23,4 +23,3 @@
 .on-table .side { color: var(--primary-text) }
 .terms { display: flex; flex-wrap: wrap; column-gap: 0.75rem }
 .position .terms { flex-direction: column }
-.idle { margin-top: 0.3rem; padding-left: 0.5rem; border-left: 3px solid var(--demurrage); font-size: 0.85rem }

@@ -86,7 +86,7 @@ test "without the clause a mark can't be chosen, and makes no difference"
   })
 }
 
-const idle_wind = "Its minutes from Mon 9 Feb 08:00 come after the allowed time has run out. They take nothing off now, but may if other periods are settled."
+pub const idle_wind = "Its minutes from Mon 9 Feb 08:00 come after the allowed time has run out. They take nothing off now, but may if other periods are settled."
 
 // Returns the confirmation.
 fn settle(tab: BrowserTab, title: Str) -> Text {
