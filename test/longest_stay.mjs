@@ -1,7 +1,7 @@
 #!/usr/bin/env node
 // Gives the built server a stay of 366 days with a weekend, 30 holidays, the clause and 200 periods.
 // Chromium opens its screen and its statement, whose charge has to match a count by Node's own time
-// zones. It's skipped if there's no Chromium.
+// zones, and then accepts 200 offers at once. It's skipped if there's no Chromium.
 import assert from "node:assert/strict";
 import { spawn, spawnSync } from "node:child_process";
 import { once } from "node:events";
@@ -31,8 +31,9 @@ const nils = await signIn("nils@example.com");
 const day = (n) => new Date(Date.UTC(2024, 0, 1 + n)).toISOString().slice(0, 10);
 const holidays = Array.from({ length: 30 }, (_, id) => ({ id, date: day(id * 12 + 2) }));
 
-// The periods are out of order, and each lasts about `days`. Those that aren't settled are countered.
-async function enter({ settled, allowed, days }) {
+// The periods are out of order, and each lasts about `days`. Those that aren't settled are countered,
+// unless that would take them from the office when all are to wait for it.
+async function enter({ settled, allowed, days, allForOffice = false }) {
   const details = {
     vessel: "Niki", port_name: "Volos", cargo: "Wheat", zone: "Europe/Athens", allowed, rate: 24_000,
     start: { at: `${day(0)}T00:00:00` }, end: { at: `${day(366)}T00:00:00` }, holidays, has_clause: true,
@@ -56,7 +57,7 @@ async function enter({ settled, allowed, days }) {
       const refusal = await (await post(other, "periods/accept", { seen, charge: -1 })).text();
       const charge = Number(refusal.match(/\$([\d,]+\.\d\d)/)[1].replaceAll(",", ""));
       await send(other, "periods/accept", { seen, charge });
-    } else {
+    } else if (!allForOffice || other === nils) {
       await send(other, "periods/counter", { seen, proposal: { ...proposal, is_marked: !proposal.is_marked } });
     }
   }
@@ -117,8 +118,22 @@ async function open(path) {
   await ask("Page.navigate", { url: "about:blank" }, sessionId);
   await sleep(300);
   await ask("Page.navigate", { url: site + path }, sessionId);
-  const expression = `document.querySelector(".total dd") && [document.querySelector(".total dd").innerText, performance.now()]`;
+  return found(`document.querySelector(".total dd") && [document.querySelector(".total dd").innerText, performance.now()]`);
+}
+
+function found(expression) {
   return until(async () => (await ask("Runtime.evaluate", { expression, returnByValue: true }, sessionId))?.result.value);
+}
+
+// Presses a button, and gives what `expression` finds once it finds anything.
+async function press(label, expression) {
+  const began = performance.now();
+  await found(`[...document.querySelectorAll("button")].find((it) => it.textContent.trim() === "${label}").click(), true`);
+  const result = await found(expression);
+  const took = performance.now() - began;
+  console.log(`"${label}" took ${Math.round(took)} ms`);
+  assert(took < limit);
+  return result;
 }
 
 for (const shape of [
@@ -141,5 +156,13 @@ for (const shape of [
     assert(took < limit);
   }
 }
+
+const { id } = await enter({ settled: 0, allowed: 2_500, days: 0, allForOffice: true });
+await open(`/port-calls/${id}`);
+const promised = await press("Accept all 200", `document.querySelector("dialog > p strong")?.innerText`);
+const left = await press("Accept and lock", `!document.querySelector(".my-turn") && document.querySelector(".total dd").innerText`);
+const accepted = await send(nils, "port_calls/get", { id });
+assert(accepted.periods.every((it) => it.outcome !== "open"));
+assert.deepEqual([promised, left], [plainCharge(accepted), plainCharge(accepted)]);
 
 process.exit(0);
