@@ -128,7 +128,8 @@ proof fn offer_lowers_piece(
 proof fn in_full_changes_nothing(contract: Terms, to: Int, settled: [Stretch], offered: Stretch) {
   require offered.counts is :in_full
   claim every minute in contract.stay.from..=to {
-    counted_before(contract, minute, settled + [offered]) == counted_before(contract, minute, settled)
+    counted_before(contract, minute, settled + [offered])
+      == counted_before(contract, minute, settled)
   }
 
   decreases max(0, to - contract.stay.from)

@@ -21,6 +21,8 @@ pub view AcceptAll(prices: Stakes) {
   fn accept(shown: ClaimFile, charge: Usd) {
     questions = shown.questions(shown.waiting_periods())
     @confirming = none
+
+    // allow(unchecked-edit): this is the confirmation's own copy, which no refresh changes.
     await Server.periods.accept_all(Seen.of(questions), charge)
     toasts.show("{questions.offers.size} periods are settled.", kind: :success)
   }
