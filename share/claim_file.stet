@@ -177,6 +177,9 @@ pub data Questions { call_id: Text, offers: List<OfferId>, terms: Terms }
 pub data OfferId { number: Int, version: Int }
 
 pub fn ClaimFile.questions(self, periods: [Period]) -> Questions {
+  claim result.offers.size == periods.size
+  claim every i, period in periods { result.about(result.offers[i]) == @question(period) }
+
   offers = periods.map(period => OfferId { number: period.number, version: period.version() })
   Questions { call_id: @id, offers, terms: @terms() }
 }

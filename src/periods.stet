@@ -1,8 +1,10 @@
 // Proposing periods, and answering them. share/period.stet decides which answers are allowed.
+part accept_all_rules
+
 import calls { CallError, Seen }
 import server/backend { Tx, User }
 import server/private_rows { Private }
-import ../share/claim_file { ClaimFile, Question, Questions, settled_in }
+import ../share/claim_file { ClaimFile, OfferId, Question, Questions, settled_in }
 import ../share/laytime { Counts, Stretch }
 import ../share/period { Cause, Note, Offer, Period, Refusal }
 import ../share/port_clock { PortClock, PortTime }
@@ -117,23 +119,80 @@ export mutation accept_all(
   seen: Seen<Questions>,
   charge: Usd,
 ) {
+  spec id = seen.value.call_id
+  spec offers = seen.value.offers
+  claim if succeeds {
+    every it in offers { is_as_shown(old db, seen.value.about(it)) }
+  }
+
+  // It settles those offers, and changes nothing else.
+  claim identical(tx, old tx)
+  claim if succeeds {
+    callers_signature(old db, user, tx, id) is some(by)
+      and only_these_settled(old db, db, id, offers, by)
+  }
+
+  // The figure that the person was told is right for those offers, and is then the charge.
+  claim if succeeds { would_all_leave(old db, user, seen.value, charge) }
+  claim if succeeds and (old db).is_well_filed() { has_charge(db, user, id, charge) }
+
+  // It can't refuse offers that could each be accepted alone, if none is listed twice.
+  claim if (old db).is_well_filed()
+      and may_accept_all(old db, user, old tx.user_id, seen.value)
+      and would_all_leave(old db, user, seen.value, charge) {
+    succeeds
+  }
+
   file = access.file_to_change(db, user, seen.value.call_id)
   signature = access.signature(db, tx, file.side)
   var offered = List<Stretch>()
-  for listed in seen.value.offers {
-    shown = access.period(db, user, file.id, listed.number)
-    question = Seen.of(seen.value.about(listed))
-    answer(user, edit db, file, question, period => period.accept(signature)) catch refusal {
-      fail CallError {
-        ..refusal,
-        message: "Nothing was accepted. {shown.title()}: {refusal.message}",
-      }
-    }
+  for done, listed in seen.value.offers {
+    invariant only_these_settled(old db, db, id, offers[..done], signature)
+    invariant every it in offers[..done] { is_as_shown(old db, seen.value.about(it)) }
+    invariant offered == on_the_table(old db, id, offers[..done])
 
-    offered.push(shown.offer.stretch)
+    offered.push(accept_listed(user, edit db, file, seen.value.about(listed), signature))
   }
 
   check_charge_left(file, offered, charge)
+  proof if (old db).is_well_filed() {
+    settling_all_leaves_it(old db, db, user, id, file, offers, signature, charge)
+  }
+}
+
+// Returns the offer that it settled. A refusal names the period, since the person listed several.
+fn accept_listed(
+  user: User,
+  edit db: State,
+  file: ClaimFile,
+  question: Question,
+  by: Signature,
+) -> Stretch {
+  spec key = (file.id, question.number)
+  proved require question.call_id == file.id and file.call.voided is none
+  proved require identical(db.port_calls.row(file.id), some(Private(file.customer_id, file.call)))
+
+  claim if succeeds {
+    is_as_shown(old db, question)
+      and identical(db, State { ..old db, periods: db.periods })
+      and db.periods.differs_only_at(old db.periods, key)
+      and is_newly_settled(old db, db, file.id, question.number, by)
+      and (old db).period_at(file.id, question.number)?.offer.stretch == result
+  }
+
+  claim if may_accept(old db, user, by.person_id, question)
+      and (old db).side_of(user.id, user.role, file.customer_id) == by.side
+      and (old db).periods.row(key)?.owner == file.customer_id {
+    succeeds
+  }
+
+  listed = access.period(db, user, file.id, question.number)
+  answer(user, edit db, file, Seen.of(question), period => period.accept(by)) catch refusal {
+    message: Text = "Nothing was accepted. {listed.title()}: {refusal.message}"
+    fail CallError { ..refusal, message }
+  }
+
+  listed.offer.stretch
 }
 
 fn check_charge_left(file: ClaimFile, offered: [Stretch], shown: Usd) {
