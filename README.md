@@ -10,6 +10,8 @@ Open http://127.0.0.1:8081 and sign in. Add a customer, invite one of its people
 
 A port call can have the contract's weekend, up to 30 holidays, and the clause "Once on demurrage, always on demurrage". Weekends and holidays then come off by themselves. Under the clause, once the allowed time has run out, only settled periods that are marked "also on demurrage" take anything off. **The clause can't be switched on while a period is open or settled,** since that would change what was offered, so tick it when you enter the port call. It can be switched off. **"Unless used" and despatch aren't covered:** excepted time comes off even if the ship loaded in it, and nothing is paid for finishing early.
 
+When two or more periods are waiting for your side, "Accept all" settles them with one confirmation. It takes just the offers that the confirmation lists, and none of them if one has changed meanwhile. It doesn't sign off the claim.
+
 If a port call went to the wrong customer, the office can void it, under Change. That customer then keeps one line in its list, and the office keeps the whole record. **A closed claim can't be voided, and nor can one with a settled period,** so its customer goes on seeing it. Voiding is final, and can't take back what the customer has already read or downloaded.
 
 ## What's proved
@@ -19,6 +21,7 @@ The proofs are about calls that return, and take Stet's store and sign-in on tru
 - A claim's charge is the daily rate for the counted time beyond the allowed hours, to the nearest cent, under its latest terms and its settled periods alone. It's never negative, settling a period never raises it, and the order of settling makes no difference to it.
 - An offer saves exactly what settling it would take off the charge. A dispute is worth the larger saving of the two sides' latest offers, and the gap is their difference.
 - The first minute of an unmarked offer that would come after the allowed time has run out is found just when there is one, unless the offer counts in full. The notice that's made of it is only tested.
+- For several offers together, the charge afterwards and each one's first such minute are those with all of them settled. Picking out the ones that are waiting for a side is only tested.
 - What's at stake in all is as NOTES.md defines it. It's no more than the charge, and no less than any one dispute's worth, or than accepting every offer on the table would take off.
 
 It shows these of the queries and mutations that they name. One that's added later needs claims of its own.
@@ -27,6 +30,8 @@ It shows these of the queries and mutations that they name. One that's added lat
 - A port call comes with its saved terms, all of its own periods and documents, and no others. So both sides get the same charge.
 - Adding, changing or deleting another customer's port call, or a void one, makes no difference to the reply when a customer asks for one, even to a refusal. The same for its periods and documents, and for other replies, is only tested.
 - An answer goes through only if the version and the terms on the screen that sent it are still the saved ones. Accepting settles that very offer, and leaves just the charge that was sent with it. Unless the port call is void, an acceptance from someone on the other side is never refused if it's up to date and has the right charge.
+- Accepting all goes through only if the terms and every listed version are still the saved ones. It then settles just those offers, under the caller's name, changes nothing else, and leaves just the charge that was sent with it. It's never refused if each offer could be accepted alone, none is listed twice, and the charge is right.
+- Accepting all, and accepting those offers one at a time in any order, leave the same periods and the same charge whenever both go through.
 - A side has 50 offers on a period, however many the other side has made. That's shown of the period itself, and that the server passes such an offer on is only tested.
 - Looking up who acts for a customer finds all of its people and no others. The list that's made of them, which marks those who can't sign in, is only tested.
 - A signature goes under the particulars and the charge on the screen that sent it. For the second signature, that the charge is the same is checked on every call.
@@ -48,14 +53,14 @@ Checked at each save, and not proved: periods lie within the stay, new terms are
 
 `stet test` covers the rest. That includes turning port time into minutes and back, even where the clocks showed it twice, that terms and offers are saved as they were typed, that a mark is refused without the clause, that fair requests of the other kinds go through, when demurrage starts, the limits, that a void port call is nobody's turn and in no total, and that no reply tells one customer about another, or more of a void port call than its line. The figures and the whole server are each compared with a plain model, on drawn negotiations. Nothing about the page is proved, not even that it shows these figures or sends back the version and the charge that it showed. The tests in src/scenes/ read back its figures, its timeline and its history, and others try races, stale screens, lost replies and crashes.
 
-`stet test --scripts` also starts the built server on data from before there were weekends, and opens a stay of 366 days with 200 periods in Chromium. That has taken 0.5 to 0.95 s. It fails at 3 s, so that a busy machine passes, and slow/opens_in_a_second.sh holds it to one second.
+`stet test --scripts` also starts the built server on data from before there were weekends, and opens a stay of 366 days with 200 periods in Chromium. That has taken 0.5 to 0.95 s, and accepting all 200 about 0.4 s. Each fails at 3 s, so that a busy machine passes, and slow/opens_in_a_second.sh holds them to one second.
 
 ## The code
 - share/ has the excepted time (calendar.stet), the counting and the charge (terms.stet, with its rules in counting_rules.stet), what offers are worth (stakes.stet) and the negotiation (period.stet). The server and the page both use it.
 - src/ is the server. Start at state.stet, for the data and its rules, and access.stet, for who may see what.
 - site/ is the page, which starts in site/src/app.stet.
 
-The page uses Stet's look, data table, dialogs, tabs, menus, toasts, tooltips, combobox, uploads and icons. It leaves out extra/zoomable, which would scale the timeline's labels and take the drag that proposes a period; widgets/range_slider, which is too coarse for minutes over several days; extra/diff_view, since a correction is a few fields and not a text; and the combobox's MultiSelect for holidays, which takes text and has no calendar.
+The page uses Stet's look, data table, dialogs, tabs, menus, toasts, tooltips, combobox, uploads and icons. It leaves out extra/zoomable, which would scale the timeline's labels and take the drag that proposes a period; widgets/range_slider, which is too coarse for minutes over several days; extra/diff_view, since a correction is a few fields and not a text; `dialog.confirm` for "Accept all", since it takes one text and not a list; and the combobox's MultiSelect for holidays, which takes text and has no calendar.
 
 ## Putting it online
 Stet's pages are experimental, and `stet doc KNOWN.pages` lists their known bugs.
