@@ -15,32 +15,35 @@ When two or more periods are waiting for your side, "Accept all" settles them wi
 If a port call went to the wrong customer, the office can void it, under Change. That customer then keeps one line in its list, and the office keeps the whole record. **A closed claim can't be voided, and nor can one with a settled period,** so its customer goes on seeing it. Voiding is final, and can't take back what the customer has already read or downloaded.
 
 ## What's proved
-The proofs are about calls that return, and take Stet's store and sign-in on trust. `stet prove` shows these of the figures, for every input:
-- Under any terms, the time sheet covers every minute in port exactly once, at the rate that NOTES.md gives it from the periods, the clause and the port call's saved excepted time. Finding the minutes that a weekend and holidays except is only tested.
+The proofs cover the counting and the server, and **nothing on the page,** including the statement and the spreadsheet. They take Stet's store and sign-in on trust, and don't rule out a call that crashes or that a check at saving stops. A "side" is whoever has an account for it, and the office gives those out.
+
+`stet prove` shows these of the figures, for every input:
+- Under any terms, every minute in port is counted exactly once, at the rate that NOTES.md gives it. Working out which minutes fall on a weekend or a holiday is only tested.
 - Under the clause, once the allowed time has run out, every later minute counts in full unless both sides have settled a marked period over it.
 - A claim's charge is the daily rate for the counted time beyond the allowed hours, to the nearest cent, under its latest terms and its settled periods alone. It's never negative, settling a period never raises it, and the order of settling makes no difference to it.
 - An offer saves exactly what settling it would take off the charge. A dispute is worth the larger saving of the two sides' latest offers, and the gap is their difference.
-- The first minute of an unmarked offer that would come after the allowed time has run out is found just when there is one, unless the offer counts in full. The notice that's made of it is only tested.
-- For several offers together, the charge afterwards and each one's first such minute are those with all of them settled. Picking out the ones that are waiting for a side is only tested.
-- What's at stake in all is as NOTES.md defines it. It's no more than the charge, and no less than any one dispute's worth, or than accepting every offer on the table would take off.
+- Under the clause, an unmarked offer to count by half or not at all is flagged just when some of its minutes would come after the allowed time has run out, and the first of those is the one that's named.
+- For "Accept all", the charge afterwards and those flags are right for all of its offers settled together. Picking out the offers that are waiting for a side is only tested.
+- "At stake" is as NOTES.md defines it. It's no more than the charge. It's at least what any one dispute is worth, and at least what accepting every offer on the table would take off. It isn't the most that the open periods could take off in the end.
 
-It shows these of the queries and mutations that they name. One that's added later needs claims of its own.
+It shows these of the server as it is today. A query or a mutation that's added later needs claims of its own.
 - The office and a customer's people get that customer's port calls and documents, and anyone else is refused. Once one is void, only the office gets them. The list has just those port calls, each with the same customer's name, charge and stake as when it's opened, and marked if it's void.
 - A customer's people get a line for each of its void port calls, and for no other. It has the vessel, and who voided it and when.
 - A port call comes with its saved terms, all of its own periods and documents, and no others. So both sides get the same charge.
-- Adding, changing or deleting another customer's port call, or a void one, makes no difference to the reply when a customer asks for one, even to a refusal. The same for its periods and documents, and for other replies, is only tested.
-- An answer goes through only if the version and the terms on the screen that sent it are still the saved ones. Accepting settles that very offer, and leaves just the charge that was sent with it. Unless the port call is void, an acceptance from someone on the other side is never refused if it's up to date and has the right charge.
+- When a customer opens a port call, the reply gives away nothing of another customer's port call, or of a void one, not even that it exists. The same for their periods and documents, and for the server's other replies, is only tested.
+- Accepting, countering or withdrawing goes through only if the offer and the terms on the sender's screen are still the saved ones. Proposing a new period has no such check.
+- Accepting settles that very offer, and leaves just the charge that was sent with it. Unless the port call is void, the server takes any acceptance from the other side that's up to date and has the right charge. The page may still stop it once, if the offer changed while the page was open.
 - Accepting all goes through only if the terms and every listed version are still the saved ones. It then settles just those offers, under the caller's name, changes nothing else, and leaves just the charge that was sent with it. It's never refused if each offer could be accepted alone, none is listed twice, and the charge is right.
 - Accepting all, and accepting those offers one at a time in any order, leave the same periods and the same charge whenever both go through.
-- A side has 50 offers on a period, however many the other side has made. That's shown of the period itself, and that the server passes such an offer on is only tested.
+- The limit on offers leaves each side 50 on a period, however many the other side has made. That the server then saves such an offer is only tested.
 - Looking up who acts for a customer finds all of its people and no others. The list that's made of them, which marks those who can't sign in, is only tested.
 - A signature goes under the particulars and the charge on the screen that sent it. For the second signature, that the charge is the same is checked on every call.
 
 It shows these of every mutation, even one that's added later, and the server checks them again at each save:
-- A period is settled only when someone else, on the other side, accepts the offer that's on the table. After that it never changes, and nor do its mark or the time zone that it's shown in.
+- A period is settled only when someone else, on the other side, accepts the offer that's on the table. After that it never changes, and nor do its mark or the time zone that it's shown in. A correction to the terms can still change what it saves.
 - The clause isn't switched on while a period is open or settled.
 - Only a port call's two sides change its periods. No offer is erased, and a side withdraws only what it raised.
-- Each entry, offer, answer, signature, document and voiding is saved with the account, the address and the side of whoever sent it. The name beside those is whatever they call themselves.
+- Each entry, offer, answer, signature, document and voiding is saved with the account, the address and the side of whoever sent it. The name beside those is whatever they call themselves, and the time is only tested.
 - Periods and documents are filed under their port call's customer. No change moves a port call or a person to another customer. That a customer's person can't join the office, or be removed and invited for another customer, is only tested.
 - Only the office manages customers, or enters, corrects, voids and deletes port calls. A correction keeps the earlier entry. A port call that has a period, a document or a signature, even a canceled one, isn't deleted.
 - A closed claim isn't voided, and nor is one with a settled period. Voiding changes nothing else on a port call. After it, the port call, its periods and its documents never change, and aren't deleted.
@@ -51,7 +54,7 @@ It shows these of every mutation, even one that's added later, and the server ch
 ## What's only checked or tested
 Checked at each save, and not proved: periods lie within the stay, new terms are saved with the excepted time that was found for them, and a signed charge is the true one, with nothing open. A new release checks the filing and the signed charges of the saved rows too, and doesn't start if one is wrong.
 
-`stet test` covers the rest. That includes turning port time into minutes and back, even where the clocks showed it twice, that terms and offers are saved as they were typed, that a mark is refused without the clause, that fair requests of the other kinds go through, when demurrage starts, the limits, that a void port call is nobody's turn and in no total, and that no reply tells one customer about another, or more of a void port call than its line. The figures and the whole server are each compared with a plain model, on drawn negotiations. Nothing about the page is proved, not even that it shows these figures or sends back the version and the charge that it showed. The tests in src/scenes/ read back its figures, its timeline and its history, and others try races, stale screens, lost replies and crashes.
+`stet test` covers the rest. That includes turning port time into minutes and back, even where the clocks showed it twice, that terms and offers are saved as they were typed, that a mark is refused without the clause, that fair requests of the other kinds go through, when demurrage starts, the limits, that a void port call is nobody's turn and in no total, and that no reply tells one customer about another, or more of a void port call than its line. The figures and the whole server are each compared with a plain model, on drawn negotiations. That the page shows these figures, and sends back the offer and the charge that it showed, is only tested. The tests in src/scenes/ read back its figures, its timeline and its history, and others try races, stale screens, lost replies and crashes.
 
 `stet test --scripts` also starts the built server on data from before there were weekends, and opens a stay of 366 days with 200 periods in Chromium. That has taken 0.5 to 0.95 s, and accepting all 200 about 0.4 s. Each fails at 3 s, so that a busy machine passes, and slow/opens_in_a_second.sh holds them to one second.
 
