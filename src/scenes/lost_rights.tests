@@ -97,3 +97,123 @@ test "disabling a clerk withdraws their invitation for a customer" with scenario
     expect not joins_by(di) and still_invited(me).is_empty()
   })
 }
+
+// ## Drawn comings and goings
+
+type Sender = boss | eleni
+
+// Those who have no role are invited for a customer.
+table Guest | role: Role? {
+  ada       | :admin
+  cy        | :staff
+  mo        | :member
+  bo        | none
+  di        | none
+}
+
+type Step =
+  | invite(Sender, Guest)
+  | invite_myself(Guest)
+  | set_role(Sender, Role)
+  | set_disabled(Sender, Bool)
+  | join(Guest)
+
+type Steps = List<Step> where it.size <= 16
+
+data Colleague { client: TestClient, id: Text, role: Role = :admin, is_disabled: Bool = false }
+
+fn Colleague.may_invite(self, guest: Guest) -> Bool {
+  not @is_disabled and (@role is :admin or (@role is :staff and guest.role is none))
+}
+
+// The last link that a guest was sent. It has no `sender` if that was the first admin.
+data Link { code: Text, sender: Sender?, is_good: Bool = true }
+
+fn invite_guest(sender: TestClient, customer_id: Str, guest: Guest) -> Text {
+  role = guest.role else return invite_for(sender, customer_id, guest.name)
+  invite_to_office(sender, guest.name, role)
+}
+
+// A link has to work just if whoever last sent it has had the right to ever since. After the steps,
+// every guest tries theirs.
+fn check_links(steps: [Step]) {
+  me = signed_in("admin")
+  nord = me.send(Server.customers.add("Nord"))
+  var office = Sender.all.map(sender => {
+    (client, id) = invited(sender.name, :admin)
+    Colleague { client, id }
+  })
+
+  var links = Map<Guest, Link>(), joined = List<Guest>()
+  for step in steps + Guest.all.map(guest => Step.join(guest)) {
+    match step {
+      :invite(sender, guest) if not joined.has(guest) => {
+        colleague = office[Int(sender)]
+        if colleague.may_invite(guest) {
+          links[guest] = Link { code: invite_guest(colleague.client, nord, guest), sender }
+        } else {
+          expect invite_guest(colleague.client, nord, guest) fails _
+        }
+      }
+      :invite_myself(guest) if not joined.has(guest) => links[guest] = Link {
+        code: invite_guest(me, nord, guest),
+        sender: none,
+      }
+      :set_role(sender, role) => {
+        edit colleague = office[Int(sender)]
+        _ = me.send(Server.people.set_role(colleague.id, role))
+        colleague.role = role
+      }
+      :set_disabled(sender, is_disabled) => {
+        edit colleague = office[Int(sender)]
+        _ = me.send(Server.people.set_disabled(colleague.id, is_disabled))
+        colleague.is_disabled = is_disabled
+        if not is_disabled { colleague.client = signed_in(sender.name) }
+      }
+      :join(guest) => {
+        link = links.swap_remove(guest) else continue
+        expect joins_by(link.code) == link.is_good
+        if link.is_good { joined.push(guest) }
+      }
+      else => {}
+    }
+
+    var waiting = List<Text>()
+    for guest, edit link in links {
+      if link.sender is some(sender) and not office[Int(sender)].may_invite(guest) {
+        link.is_good = false
+      }
+
+      if link.is_good { waiting.push("{guest.name}@example.com") }
+    }
+
+    expect still_invited(me) == waiting.sorted()
+  }
+
+  for guest in joined {
+    expect signed_in(guest.name).send(Server.account.my_name()) == guest.name
+  }
+}
+
+test "nobody joins by an invitation whose sender has lost the right to send it" (steps: Steps)
+    with scenarios {
+  set_time_limit(5m)
+  play(() => check_links(steps))
+}
+
+// Drawn steps seldom take the right away just while several invitations are waiting.
+test "each loss of a right withdraws just the invitations that needed it, even if it's undone"
+    with scenarios {
+  set_time_limit(5m)
+  changes: List<Step> = [
+    :set_role(:boss, :admin),
+    :set_role(:boss, :staff),
+    :set_role(:boss, :member),
+    :set_disabled(:boss, true),
+    :set_disabled(:boss, false),
+  ]
+  meanwhile = each(Step.join(:ada), Step.invite(:eleni, :bo), Step.invite_myself(:cy))
+  steps = Guest.all.map(guest => Step.invite(:boss, guest))
+    + [meanwhile, changes[each(1..4)], changes[each(0..5)]]
+  play(() => check_links(steps))
+}
