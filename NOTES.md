@@ -31,6 +31,7 @@ Each has the answer that the app uses until you say otherwise.
 17. Under the clause "Once on demurrage, always on demurrage", the allowed time has run out for a minute if the time counted before it is at least the allowed time. Every such minute counts in full, unless both sides have settled a period over it that's marked "also on demurrage". The lowest rate among those then applies.
 18. The clause can't be switched on while a period is open or settled, since that would change what was offered. It can be switched off.
 19. Accepting all leaves the same charge, and the same settled periods, as accepting those offers one at a time in any order. Rule 12 holds for each of them, and rule 14 for the charge that they leave together.
+20. Nobody joins by an invitation whose sender has since lost the right to send it, apart from those that were sent before senders were saved. Its sender is whoever sent it last.
 
 ## Other rules that a user would notice
 - Times are the port's local time, to the minute, and the minutes counted are those that really passed, even if the clocks changed. A time that the clocks skipped is refused.
@@ -57,6 +58,7 @@ Each has the answer that the app uses until you say otherwise.
 - A new period or a correction cancels a signature that's waiting for the other side's, which stays in the history, marked as canceled. Nobody can sign off before loading has ended.
 - A new document doesn't cancel a signature. So the second side can attach one and close the claim before the first has answered it.
 - The office invites a customer's people, and nobody else vouches for them. Each port call lists everyone who has been invited to act for its customer, marking those who are disabled or yet to join, and each move shows the address that made it. So customers see the addresses of the office's people who act on their port calls.
+- Disabling someone, or making them a member, withdraws all of their unused invitations, even expired ones. Making an admin staff withdraws those to the office. Whoever made the change is told the addresses, in a notice that stays until it's dismissed or the page is reloaded. Undoing the change brings none back.
 - A person acts for one customer or for the office, and can't be moved between them. Disable them, and invite another address.
 - A closed claim has the name that its customer had at the second signature. One that closed before names were saved keeps the name that it had at that upgrade. Other port calls follow a rename, even void ones. The list of who acts for the customer isn't part of a claim, and stays up to date.
 - No two customers share a name, even in another case or with extra spaces or invisible characters.

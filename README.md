@@ -8,6 +8,8 @@ Open http://127.0.0.1:8081 and sign in. Add a customer, invite one of its people
 
 **The customer has to check the list of who acts for it,** which is on each port call under "Acting for". The office chooses those people, and nothing stops it from inviting an address of its own and then settling and signing for both sides.
 
+Disabling someone withdraws the unused invitations that they were the last to send, and so does taking away the role that those needed. You're told the addresses, so that you can invite the right ones again. **People who have already joined stay, and so do invitations from before the app saved who sent each one.** So look through Office and Customers when someone leaves.
+
 A port call can have the contract's weekend, up to 30 holidays, and the clause "Once on demurrage, always on demurrage". Weekends and holidays then come off by themselves. Under the clause, once the allowed time has run out, only settled periods that are marked "also on demurrage" take anything off. **The clause can't be switched on while a period is open or settled,** since that would change what was offered, so tick it when you enter the port call. It can be switched off. **"Unless used" and despatch aren't covered:** excepted time comes off even if the ship loaded in it, and nothing is paid for finishing early.
 
 When two or more periods are waiting for your side, "Accept all" settles them with one confirmation. It takes just the offers that the confirmation lists, and none of them if one has changed meanwhile. It doesn't sign off the claim.
@@ -52,7 +54,7 @@ It shows these of every mutation, even one that's added later, and the server ch
 - A claim closes under the name that its customer has then, and no later change to the customer alters that name.
 
 ## What's only checked or tested
-Checked at each save, and not proved: periods lie within the stay, new terms are saved with the excepted time that was found for them, and a signed charge is the true one, with nothing open. A new release checks the filing and the signed charges of the saved rows too, and doesn't start if one is wrong.
+Checked at each save, and not proved: periods lie within the stay, new terms are saved with the excepted time that was found for them, a signed charge is the true one, with nothing open, and whoever is saved as an unused invitation's sender still has the right to send it. A new release checks the filing and the signed charges of the saved rows too, and doesn't start if one is wrong.
 
 `stet test` covers the rest. That includes turning port time into minutes and back, even where the clocks showed it twice, that terms and offers are saved as they were typed, that a mark is refused without the clause, that fair requests of the other kinds go through, when demurrage starts, the limits, that a void port call is nobody's turn and in no total, and that no reply tells one customer about another, or more of a void port call than its line. The figures and the whole server are each compared with a plain model, on drawn negotiations. That the page shows these figures, and sends back the offer and the charge that it showed, is only tested. The tests in src/scenes/ read back its figures, its timeline and its history, and others try races, stale screens, lost replies and crashes.
 

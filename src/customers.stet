@@ -97,5 +97,6 @@ Invitation is backend.Change {
 
     db.names.put(member.id, @name)
     db.contacts.put(member.id, state.Contact { customer_id: @customer_id, email: member.name })
+    db.invited_by.put(member.id, tx.user_id)
   }
 }

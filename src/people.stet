@@ -69,35 +69,72 @@ Invitation is backend.Change {
     check_is_no_customer(db, member.id)
     members.set_role(edit tx, member.id, @role.rank(), members.as_staff(staff), database)
     db.names.put(member.id, @name)
+    db.invited_by.put(member.id, tx.user_id)
   }
 }
 
 // Removes someone who hasn't accepted, which ends their link and frees their address.
 export mutation withdraw(staff: Staff, edit db: State, edit tx: Tx, id: Text) {
+  remove_invited(staff, edit db, edit tx, id)
+}
+
+fn remove_invited(staff: Staff, edit db: State, edit tx: Tx, id: Str) {
   members.withdraw_invitation(edit tx, id, members.as_staff(staff), database)
   db.names.remove(id)
   db.contacts.remove(id)
+  db.invited_by.remove(id)
 }
 
-export mutation set_role(staff: Staff, edit db: State, edit tx: Tx, id: Text, role: Role) {
+// This and `set_disabled` return the addresses whose invitations they withdrew.
+export mutation set_role(
+  staff: Staff,
+  edit db: State,
+  edit tx: Tx,
+  id: Text,
+  role: Role,
+) -> List<Text> {
   roles.check_at_least(staff.role, :admin)
   check_is_no_customer(db, id)
   members.set_role(edit tx, id, role.rank(), members.as_staff(staff), database)
+  withdraw_sent_by(staff, edit db, edit tx, id, role)
 }
 
 // For someone who has left. They're signed out and can't sign in, and their rows stay.
 export mutation set_disabled(
   staff: Staff,
-  edit _db: State,
+  edit db: State,
   edit tx: Tx,
   id: Text,
   is_disabled: Bool,
-) {
-  if is_disabled {
-    members.disable(edit tx, id, members.as_staff(staff), database)
-  } else {
+) -> List<Text> {
+  if not is_disabled {
     members.enable(edit tx, id, members.as_staff(staff), database)
+    return []
   }
+
+  members.disable(edit tx, id, members.as_staff(staff), database)
+  withdraw_sent_by(staff, edit db, edit tx, id, :member)
+}
+
+// Withdraws the unused invitations that someone was the last to send, apart from those that a
+// person in `role_left` may send.
+fn withdraw_sent_by(
+  staff: Staff,
+  edit db: State,
+  edit tx: Tx,
+  sender_id: Str,
+  role_left: Role,
+) -> List<Text> {
+  var addresses = List<Text>()
+  for id in db.invited_by.all().keys() {
+    if db.invited_by.get(id) != sender_id { continue }
+    needed = if db.contacts.has(id) { Role.staff } else { Role.admin }
+    if role_left.rank() >= needed.rank() { continue }
+    addresses.push(tx.members.get(id)?.name else panic("whoever is invited is a member"))
+    remove_invited(staff, edit db, edit tx, id)
+  }
+
+  addresses.sorted()
 }
 
 // In the office, a customer's person would see every other customer, and be on both sides at once.

@@ -53,6 +53,10 @@ pub type State {
   // By user id.
   pub contacts: store.Table<Text, Contact, store.InMemory, ContactIndexes> = store.Table(),
 
+  // The user id of whoever last sent each unused invitation, by the id of the person invited. Those
+  // from before this table have no row.
+  pub invited_by: store.Table<Text, Text> = store.Table(),
+
   // By id.
   pub port_calls: store.Table<Text, Private<PortCall>, store.InMemory, PortCallIndexes> =
     store.Table(),
@@ -107,7 +111,15 @@ pub State is saved_state.Stored {
   // nothing is saved. Each `proved require` has the prover show that no mutation can break one.
   fn rules(before: State, after: State, edit tx: Tx) {
     // A new table won't compile until it's listed here, as a reminder to give it a rule.
-    State { names, customers: _, contacts: _, port_calls: _, periods: _, documents: _ } = after
+    State {
+      names,
+      customers: _,
+      contacts: _,
+      invited_by: _,
+      port_calls: _,
+      periods: _,
+      documents: _,
+    } = after
 
     only_own_name = names.all_changes(before.names, (member_id, _, _) => member_id == tx.user_id)
     tx.guard_rule("only the office can set someone else's name", only_own_name or is_office(tx))
@@ -123,6 +135,11 @@ pub State is saved_state.Stored {
       contacts_keep_their_customers(before, after),
     )
     proved require kept_contacts
+
+    tx.guard_rule(
+      "whoever sent an unused invitation still has the right to",
+      senders_may_invite(after, id => tx.members.get(id)),
+    )
 
     kept_entries = tx.keeps_rule(
       "only the office enters or corrects a port call",
@@ -283,6 +300,17 @@ fn contacts_keep_their_customers(before: State, after: State) -> Bool {
   after.contacts.all_changes(before.contacts, (_, earlier, later) => {
     earlier is none or later is none or earlier?.customer_id == later?.customer_id
   })
+}
+
+// A change to an account alters no row here, so this looks at every unused invitation.
+fn senders_may_invite(db: State, member: fn(Str) -> members.Member?) -> Bool {
+  for row in db.invited_by.all() {
+    sender = member(row.value()) else return false
+    least = if db.contacts.has(row.key()) { Role.staff } else { Role.admin }
+    if sender.disabled or sender.role < least.rank() { return false }
+  }
+
+  true
 }
 
 // ## What the rules share

@@ -68,6 +68,25 @@ test "a person never moves to another customer" {
     == "a person never moves to another customer"
 }
 
+test "whoever sent an unused invitation still has the right to" {
+  (invited_id, role, disabled, is_kept) = each(
+    ("nils", Role.staff, false, true),
+    ("nils", Role.member, false, false),
+    ("nils", Role.admin, true, false),
+    ("new-clerk", Role.admin, false, true),
+    ("new-clerk", Role.staff, false, false),
+  )
+
+  var db = sample_state()
+  db.invited_by.put(invited_id, "boss")
+  boss = members.Member { id: "boss", name: "boss@example.com", role: role.rank(), disabled }
+  expect senders_may_invite(db, id => if id == "boss" { copy boss } else { none }) == is_kept
+
+  // This transaction has no members at all.
+  expect broken_rule(sample_state(), "eleni", it => it.invited_by.put(invited_id, "boss"))
+    == "whoever sent an unused invitation still has the right to"
+}
+
 fn corrected(minutes: Int) -> PortCall {
   PortCall { ..sample_call(minutes: minutes), earlier: [sample_call().entry] }
 }

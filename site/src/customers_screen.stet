@@ -101,7 +101,7 @@ view ContactRow(customer_id: Str, person: Contact) {
         </menus.MenuItem>
       } else {
         <menus.MenuItem
-          on.click={await Server.people.set_disabled(person.id, not person.is_disabled)}
+          on.click={_ = await Server.people.set_disabled(person.id, not person.is_disabled)}
         >
           if person.is_disabled { "Enable" } else { "Disable" }
         </menus.MenuItem>

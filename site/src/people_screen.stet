@@ -1,4 +1,5 @@
 // The shipowner's own people. For anyone else the query is refused, and they get the error page.
+import widgets/toasts
 import ../../src/account
 import ../../src/people { Person }
 import ../../src/roles { Role }
@@ -59,7 +60,7 @@ view PersonRow(person: Person, is_admin: Bool) {
       for role in Role.all.filter(it => is_admin and it != person.role) key role {
         <button
           aria-label="Make {person.email} {role.name}"
-          on.click={await Server.people.set_role(person.id, role)}
+          on.click={tell_of_withdrawn(person, await Server.people.set_role(person.id, role))}
         >
           "Make {role.name}"
         </button>
@@ -67,7 +68,7 @@ view PersonRow(person: Person, is_admin: Bool) {
       verb = if person.is_disabled { "Enable" } else { "Disable" }
       <button
         aria-label="{verb} {person.email}"
-        on.click={await Server.people.set_disabled(person.id, not person.is_disabled)}
+        on.click={tell_of_withdrawn(person, await Server.people.set_disabled(person.id, not person.is_disabled))}
       >
         {verb}
       </button>
@@ -81,4 +82,11 @@ view PersonRow(person: Person, is_admin: Bool) {
       }
     }
   </li>
+}
+
+// Nothing else has these addresses now, so the notice stays until it's dismissed, even on Customers.
+fn tell_of_withdrawn(sender: Person, addresses: [Text]) {
+  if addresses.is_empty() { return }
+  notice: Text = "Invitations that {sender.email} had sent were withdrawn: {addresses.join(", ")}."
+  toasts.show(notice, kind: :warning, duration: 0s)
 }

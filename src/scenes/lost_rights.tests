@@ -1,6 +1,7 @@
 // What becomes of someone's invitations when they lose the right to send them.
+import tasks
 import test_tabs { css }
-import server/scenarios { TestClient, anonymous, checkpoint, wait }
+import server/scenarios { TestClient, anonymous, checkpoint, kill, start, wait }
 import ../account { mailed_code, signed_in }
 import ../customers
 import ../main { play }
@@ -60,7 +61,7 @@ test "disabling an admin withdraws their unused invitations for good, and says w
     }
 
     // The notice is still there on the screen where Bo can be invited again.
-    tab.click("Customers")
+    tab.click(css("nav a", text: "Customers"))
     expect tab.is_visible(
       "Invitations that boss@example.com had sent were withdrawn: bo@example.com, boss2@example.com."
     )
@@ -95,6 +96,45 @@ test "disabling a clerk withdraws their invitation for a customer" with scenario
     di = invite_for(eleni, me.send(Server.customers.add("Nord")), "di")
     _ = me.send(Server.people.set_disabled(eleni_id, true))
     expect not joins_by(di) and still_invited(me).is_empty()
+  })
+}
+
+test "an invitation that was disabled or has expired is withdrawn too, even after a restart"
+    with scenarios {
+  play(() => {
+    (me, (boss, boss_id)) = (signed_in("admin"), invited("boss", :admin))
+    _ = invite_to_office(boss, "boss2", :admin)
+    boss2 = me.send(Server.people.list()).first_where(it => it.is_invited) else panic("it's listed")
+    if each(true, false) {
+      _ = me.send(Server.people.set_disabled(boss2.id, true))
+    } else {
+      wait(200h)
+    }
+
+    kill()
+    start([])
+    admin = signed_in("admin")
+    expect admin.send(Server.people.set_disabled(boss_id, true)) == ["boss2@example.com"]
+    expect admin.send(Server.people.list()).size == 2
+  })
+}
+
+test "an invitation that's sent or used as its sender is disabled is left in no doubt"
+    with scenarios {
+  play(() => {
+    (me, (boss, boss_id)) = (signed_in("admin"), invited("boss", :admin))
+    code = invite_to_office(boss, "cy", :staff)
+    simulate(only: [], () => {
+      replies = tasks.map_index(3, i => match i {
+        0 => me.post_call(Server.people.set_disabled(boss_id, true))
+        1 => boss.post_call(Server.people.invite("boss2", "boss2@example.com", :admin))
+        else => anonymous().post_call(Server.reset.set_password(code, "a-password"))
+      })
+
+      expect replies[0].status() == 200 and still_invited(me).is_empty()
+      expect replies[0].contains("boss2@example.com") == (replies[1].status() == 200)
+      expect replies[0].contains("cy@example.com") == (replies[2].status() != 200)
+    })
   })
 }
 
@@ -146,6 +186,7 @@ fn check_links(steps: [Step]) {
 
   var links = Map<Guest, Link>(), joined = List<Guest>()
   for step in steps + Guest.all.map(guest => Step.join(guest)) {
+    var told = List<Text>()
     match step {
       :invite(sender, guest) if not joined.has(guest) => {
         colleague = office[Int(sender)]
@@ -161,12 +202,12 @@ fn check_links(steps: [Step]) {
       }
       :set_role(sender, role) => {
         edit colleague = office[Int(sender)]
-        _ = me.send(Server.people.set_role(colleague.id, role))
+        told = me.send(Server.people.set_role(colleague.id, role))
         colleague.role = role
       }
       :set_disabled(sender, is_disabled) => {
         edit colleague = office[Int(sender)]
-        _ = me.send(Server.people.set_disabled(colleague.id, is_disabled))
+        told = me.send(Server.people.set_disabled(colleague.id, is_disabled))
         colleague.is_disabled = is_disabled
         if not is_disabled { colleague.client = signed_in(sender.name) }
       }
@@ -178,16 +219,15 @@ fn check_links(steps: [Step]) {
       else => {}
     }
 
-    var waiting = List<Text>()
+    var waiting = List<Text>(), lost = List<Text>()
     for guest, edit link in links {
-      if link.sender is some(sender) and not office[Int(sender)].may_invite(guest) {
-        link.is_good = false
-      }
-
-      if link.is_good { waiting.push("{guest.name}@example.com") }
+      if not link.is_good { continue }
+      address: Text = "{guest.name}@example.com"
+      if link.sender is some(sender) { link.is_good = office[Int(sender)].may_invite(guest) }
+      if link.is_good { waiting.push(address) } else { lost.push(address) }
     }
 
-    expect still_invited(me) == waiting.sorted()
+    expect still_invited(me) == waiting.sorted() and told == lost.sorted()
   }
 
   for guest in joined {

@@ -12,7 +12,7 @@ test "someone who has been disabled is marked as that" with scenarios, test_tabs
   play(() => {
     (office, nils, id) = sample_port_call()
     _ = contact_for(office, file_of(office, id).customer_id, "Nora")
-    office.send(
+    _ = office.send(
       Server.people.set_disabled(office.send(Server.customers.list())[0].people[1].id, true)
     )
     expect nils.open_tab("/port-calls/{id}").texts(css(".representatives li"))
