@@ -131,3 +131,20 @@ test "names clash just when they read the same" (
 
   expect check_name_is_free(db, "1", name) succeeds
 }
+
+test "a Greek name isn't added again in capitals, or without its accents" with scenarios {
+  play(() => {
+    office = signed_in("admin")
+    [atlas, _, nord, _, _] = ["Άτλας", "Ναϊάς", "Nord", "Müller", "Muller"].map(
+      name => office.send(Server.customers.add(name))
+    ) else never
+    refusal = "There's already a customer with that name."
+    for twin in ["ΑΤΛΑΣ", "Ατλας", "ΝΑΙΑΣ"] {
+      expect office.send(Server.customers.add(twin)) fails e and e.message == refusal
+    }
+
+    expect office.send(Server.customers.rename(nord, Edit.of("Nord", "ΑΤΛΑΣ"))) fails e
+      and e.message == refusal
+    expect office.send(Server.customers.rename(atlas, Edit.of("Άτλας", "ΑΤΛΑΣ"))) == "ΑΤΛΑΣ"
+  })
+}
