@@ -148,3 +148,56 @@ test "a Greek name isn't added again in capitals, or without its accents" with s
     expect office.send(Server.customers.rename(atlas, Edit.of("Άτλας", "ΑΤΛΑΣ"))) == "ΑΤΛΑΣ"
   })
 }
+
+// The ways to write each letter that don't make another name. Some have the accent typed after the
+// letter, and some are polytonic. The Latin and Cyrillic letters look like the Greek ones.
+table Letter  | spellings: Str {
+  alpha       | "α Α ά Ά α\u{301} ἄ Ἄ ὰ ᾶ"
+  epsilon     | "ε Ε έ Έ ἑ"
+  eta         | "η Η ή Ή ῆ"
+  iota        | "ι Ι ί Ί ϊ Ϊ ΐ ι\u{308}\u{301} Ι\u{344}"
+  omicron     | "ο Ο ό Ό ο\u{200b}\u{301}"
+  rho         | "ρ Ρ ῥ"
+  sigma       | "σ ς Σ"
+  upsilon     | "υ Υ ύ Ύ ϋ Ϋ ΰ"
+  omega       | "ω Ω ώ Ώ ῶ"
+  a           | "a A"
+  a_acute     | "á Á a\u{301}"
+  u           | "u U"
+  u_umlaut    | "ü Ü u\u{308}"
+  cyrillic_e  | "е Е"
+  cyrillic_yo | "ё Ё"
+}
+
+fn Letter.spelled(self, choice: u8) -> Text {
+  ways = @spellings.words().list()
+  ways[Int(choice) % ways.size]
+}
+
+// One place in two names. The second has `instead` there, if that's given.
+data Place { letter: Letter, first_way: u8, second_way: u8, instead: Letter? }
+type Places = List<Place> where 1 <= it.size <= 4
+
+fn clash(saved: Str, typed: Str) -> Bool {
+  var db = State {}
+  db.customers.put("1", state.Customer { name: saved })
+  check_name_is_free(db, "2", typed) catch _ { return true }
+  false
+}
+
+test "names clash just when they have the same letters, however those are written" (
+  places: Places,
+) {
+  saved = places.map(it => it.letter.spelled(it.first_way)).join("")
+  typed = places.map(it => (it.instead else it.letter).spelled(it.second_way)).join("")
+  expect clash(saved, typed) == places.all(it => (it.instead else it.letter) == it.letter)
+}
+
+test "each way to write a letter clashes with just that letter's other ways" {
+  (one, other) = (Letter.all[each(0..15)], Letter.all[each(0..15)])
+  for saved in one.spellings.words() {
+    for typed in other.spellings.words() {
+      expect clash("Ατ{saved}ς", "Ατ{typed}ς") == (one == other)
+    }
+  }
+}
