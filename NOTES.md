@@ -61,7 +61,7 @@ Each has the answer that the app uses until you say otherwise.
 - Disabling someone, or making them a member, withdraws all of their unused invitations, even expired ones. Making an admin staff withdraws those to the office. Whoever made the change is told the addresses, in a notice that stays until it's dismissed or the page is reloaded. Undoing the change brings none back.
 - A person acts for one customer or for the office, and can't be moved between them. Disable them, and invite another address.
 - A closed claim has the name that its customer had at the second signature. One that closed before names were saved keeps the name that it had at that upgrade. Other port calls follow a rename, even void ones. The list of who acts for the customer isn't part of a claim, and stays up to date.
-- No two customers share a name, even in another case or with extra spaces or invisible characters.
+- No two customers share a name, even in another case, with extra spaces or invisible characters, or with other accents, breathings or diaereses on Greek letters. Accents on other letters count. Twins that were already saved stay, and can be renamed.
 - Voiding takes a reason of 1 to 200 characters and a confirmation, and is refused if the port call has been corrected since the person saw it. The office sees it marked "Void" in the list, on its screen and on its statement, and its screen says who voided it, when and why.
 - A void port call is in none of the list's totals, and is nobody's turn. Its figures are struck through in the office's list, and its screen doesn't say what accepting would leave. Its open periods and a waiting signature stay on the record as they were.
 - A document can't be removed once it's attached.

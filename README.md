@@ -10,6 +10,8 @@ Open http://127.0.0.1:8081 and sign in. Add a customer, invite one of its people
 
 Disabling someone withdraws the unused invitations that they were the last to send, and so does taking away the role that those needed. You're told the addresses, so that you can invite the right ones again. **People who have already joined stay, and so do invitations from before the app saved who sent each one.** So look through Office and Customers when someone leaves.
 
+A customer's name is refused if another's differs only in case, or in the accents on Greek letters. **Letters of different alphabets that look alike count as different,** so "Atlas" can be added again with a Greek "Α".
+
 A port call can have the contract's weekend, up to 30 holidays, and the clause "Once on demurrage, always on demurrage". Weekends and holidays then come off by themselves. Under the clause, once the allowed time has run out, only settled periods that are marked "also on demurrage" take anything off. **The clause can't be switched on while a period is open or settled,** since that would change what was offered, so tick it when you enter the port call. It can be switched off. **"Unless used" and despatch aren't covered:** excepted time comes off even if the ship loaded in it, and nothing is paid for finishing early.
 
 When two or more periods are waiting for your side, "Accept all" settles them with one confirmation. It takes just the offers that the confirmation lists, and none of them if one has changed meanwhile. It doesn't sign off the claim.

@@ -66,10 +66,22 @@ fn check_name_is_free(db: State, id: Str, name: Str) {
   }
 }
 
-// Leaves out case, and what a reader can't see.
+// Leaves out case, what a reader can't see, and the accents on Greek letters.
 fn as_it_reads(name: Str) -> Text {
   visible = unicode.split_where(name, unicode.is_default_ignorable).join("")
-  unicode.name_key(unicode.words(visible).join(" "))
+  without_greek_accents(unicode.name_key(unicode.words(visible).join(" ")))
+}
+
+// Greek drops them when a word is written in capitals, and other languages keep theirs.
+fn without_greek_accents(name: Str) -> Text {
+  var kept = "", is_on_greek = false
+  for c in unicode.nfd(name).chars {
+    is_mark = unicode.mark_category(c) is not none
+    if not is_mark { is_on_greek = unicode.script(c) is :greek }
+    if not (is_mark and is_on_greek) { kept.push_char(c) }
+  }
+
+  kept
 }
 
 // Mails someone a link, by which they come to act for this customer. Until they've used it,
