@@ -124,6 +124,7 @@ fn Model.make(edit self, side: Side, move: Move, shown: Model) -> Bool {
   if @signed.size == 2 or @is_void { return false }
   match move {
     :propose(ask) => {
+      if shown.contract != @contract { return false }
       if ask.counts is :in_full or not ask.is_allowed(@contract) { return false }
       @disputes.push(Dispute { raised_by: side, offered_by: side, asks: [ask] })
       @signed.clear()
@@ -369,11 +370,12 @@ test "the server agrees with the model on two moves made from the same screen" w
     :correct(:dearer),
     :sign,
     :void,
+    :propose(Ask { window: :last, counts: :by_half }),
   ]
   steps = [
     Step { by: :nils, move: :propose(Ask { window: :early, counts: :not_at_all }) },
-    Step { by: each(Person.office, Person.nils), move: moves[each(0..7)] },
-    Step { by: each(Person.office, Person.nils), move: moves[each(0..7)], is_behind: true },
+    Step { by: each(Person.office, Person.nils), move: moves[each(0..8)] },
+    Step { by: each(Person.office, Person.nils), move: moves[each(0..8)], is_behind: true },
   ]
 
   play(() => { _ = play_on_both(steps) })
