@@ -23,7 +23,7 @@ Each has the answer that the app uses until you say otherwise.
 9. Every open or settled period lies within the time in port.
 10. A claim is closed only when both sides sign off the same charge with no period open. After that, nothing on it changes, not even its customer's name.
 11. Both sides see the same charge. Every period and document is filed under the same customer as its port call.
-12. An answer or a signature is refused if the offer or the terms have changed since the person saw them.
+12. An answer or a signature is refused if the offer or the terms have changed since the person saw them, and a new period if the terms have. So no offer, first or later, is saved under other terms than its author was shown.
 13. The time zone can't be corrected while a period is open or settled, since that would change the times that it shows.
 14. A period locks only at the charge that the person who accepted it was shown. If accepting would leave another, they're told the new figure, and can accept again. If the figure is still right, it doesn't matter what else has been settled.
 15. A closed claim can't be voided, and nor can one with a settled period. Voiding is final: nothing on a void port call changes, and the office loses nothing from its record.
@@ -47,6 +47,7 @@ Each has the answer that the app uses until you say otherwise.
 - Where there's a weekend or a holiday, the calculation has a line for the excepted time that was taken off. A minute that a period also covers goes in that line alone. Once the allowed time has run out under the clause, whatever comes off is a marked period's.
 - The charge is rounded once, to the nearest cent, with half a cent going up. Nothing is paid for finishing early (no despatch).
 - A new period counts by half or not at all. A counter-offer may also say "in full", which is how to turn one down.
+- A new period that's refused because the terms have changed stays in its form, with the new figure, and can be sent again. Other periods, the vessel, the port and the cargo aren't among those terms.
 - A side may revise its own offer while it waits for an answer. An offer has to differ from the one on the table in its times, in how it counts or, under the clause, in its mark.
 - Only the side that raised a period can withdraw it, and only while it's open. It stays on the record, with its times as they were typed, even if the time zone is then corrected.
 - When two or more open periods are waiting for a side's answer, and the port call isn't void, that side has a button above the periods, such as "Accept all 18". Its confirmation lists them by number, each with its title, its times, how it counts and any mark, and gives today's charge and the charge afterwards. An offer there has the notice about minutes that take nothing off only if that would still apply with all of them settled.

@@ -5,6 +5,8 @@ import zone
 import ./calendar { WeekTime, Weekend }
 import ./terms { Usd }
 
+pub const terms_changed = "The terms have changed since you saw them. Check the times and the new figure, and send it again."
+
 pub fn dollars(amount: Usd) -> Text {
   require amount >= 0
 

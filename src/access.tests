@@ -10,7 +10,9 @@ import ./customers { customer_with }
 import ./documents { attach_text }
 import ./main { play }
 import ./people { invited }
-import ./periods { Proposal, accept_as, accepting_all, as_seen, sample_dispute, ten_hours }
+import ./periods {
+  Proposal, accept_as, accepting_all, as_seen, propose_as, proposing, sample_dispute, ten_hours,
+}
 import ./port_calls {
   Details, file_of, holiday_rows, niki_details, sample_details, sample_port_call, void_as,
 }
@@ -47,13 +49,16 @@ test "only staff can tell what a member's email address is" with scenarios {
 test "one customer can't tell that another has a port call or a dispute" with scenarios {
   set_time_limit(5m)
   two_worlds.run(play, worlds => {
-    (office, nils, _) = sample_dispute()
+    (office, nils, own_id) = sample_dispute()
+
+    // A server's very first upload takes a few milliseconds longer, so both worlds start with one.
+    attach_text(office, own_id, "The statement of facts")
     (amir, atlas) = customer_with(office, "Atlas", "Amir")
     var id = "made-up"
     _ = worlds.secretly(owner: amir, outsiders: [copy nils, anonymous()], () => {
       id = office.send(Server.port_calls.add(atlas, Details { ..sample_details(), vessel: "Niki" }))
       attach_text(amir, id, "It rained.")
-      amir.post_call(Server.periods.propose(id, :strike, ten_hours(:by_half)))
+      amir.post_call(proposing(file_of(amir, id), :strike, ten_hours(:by_half)))
     })
 
     try_entering(nils, atlas, id)
@@ -95,7 +100,7 @@ test "a customer can't tell what was on a port call that's now void, or why it i
 fn enter_and_void(office: TestClient, customer_id: Str, word: Str, rate: DailyRate) -> Reply {
   details = Details { ..sample_details(), cargo: word, port_name: "Port {word}", rate }
   id = office.send(Server.port_calls.add(customer_id, details))
-  office.send(Server.periods.propose(id, :rain, Proposal { ..ten_hours(:by_half), note: word }))
+  propose_as(office, id, :rain, Proposal { ..ten_hours(:by_half), note: word })
   attach_text(office, id, "It rained on the {word}.")
   seen = Seen.of(file_of(office, id).particulars())
   office.post_call(Server.port_calls.void(id, seen, "It isn't their {word}."))
@@ -139,17 +144,15 @@ fn set_up_users(name: Str) -> access_test.Customer {
 // kind.
 fn negotiate(office: TestClient, customer: TestClient, id: Str) {
   attach_text(customer, id, "The log of {customer.name}")
-  customer.send(Server.periods.propose(id, :rain, ten_hours(:not_at_all)))
+  propose_as(customer, id, :rain, ten_hours(:not_at_all))
   customer.send(Server.periods.counter(as_seen(customer, id), ten_hours(:by_half)))
   customer.send(Server.periods.withdraw(as_seen(customer, id)))
-  office.send(Server.periods.propose(id, :strike, ten_hours(:by_half)))
+  propose_as(office, id, :strike, ten_hours(:by_half))
   accept_as(customer, id, 2)
-  for _ in 0..2 {
-    office.send(Server.periods.propose(id, :strike, ten_hours(:by_half)))
-  }
+  for _ in 0..2 { propose_as(office, id, :strike, ten_hours(:by_half)) }
 
   customer.send(accepting_all(file_of(customer, id)))
   var proposal = ten_hours(:by_half)
   (proposal.from.which, proposal.to.which, proposal.is_marked) = (:first, :second, true)
-  for cause in Cause.all { customer.send(Server.periods.propose(id, cause, proposal)) }
+  for cause in Cause.all { propose_as(customer, id, cause, proposal) }
 }

@@ -9,8 +9,8 @@ import ../share/laytime { Counts, Stretch }
 import ../share/period { Cause, Note, Offer, Period, Refusal }
 import ../share/port_clock { PortClock, PortTime }
 import ../share/sides { Signature }
-import ../share/terms { Usd, cents_owed }
-import ../share/wording { dollars }
+import ../share/terms { Terms, Usd, cents_owed }
+import ../share/wording { dollars, terms_changed }
 import ./access
 import ./sign_off
 import ./state { State }
@@ -27,15 +27,20 @@ pub data Proposal {
 // Each side has its own limit, so that neither can use up the other's.
 const max_periods_per_side = 100
 
+// `seen` has the terms that the form showed, which give the offer its moments and its worth.
 export mutation propose(
   user: User,
   edit db: State,
   edit tx: Tx,
   id: Text,
+  seen: Seen<Terms>,
   cause: Cause,
   proposal: Proposal,
 ) {
+  claim if succeeds { db.call_at(id)?.entry.particulars.terms == seen.value }
+
   file = access.file_to_change(db, user, id)
+  seen.check_unchanged(file.terms(), message: terms_changed)
   if file.periods.count(period => period.raised_by == file.side) >= max_periods_per_side {
     fail calls.invalid("A side can raise at most {max_periods_per_side} periods on a port call.")
   }

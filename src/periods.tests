@@ -4,7 +4,7 @@ import ../share/port_clock { wall_time }
 import ../share/stakes { Stakes }
 import ./customers { customer_with }
 import ./main { play }
-import ./port_calls { file_of, sample_port_call }
+import ./port_calls { Details, file_of, sample_details, sample_port_call }
 
 // The times are a day of February 2027 and a time, such as "02T08:00".
 pub fn proposal(from: Str, to: Str, counts: Counts, note: Note = "") -> Proposal {
@@ -21,6 +21,15 @@ pub fn niki_proposal(from: Str, to: Str, counts: Counts = :not_at_all) -> Propos
 
 pub fn thursday_rain() -> Proposal { niki_proposal("05T08:00", "05T11:00") }
 pub fn monday_wind() -> Proposal { niki_proposal("09T08:00", "09T14:00") }
+
+// Proposes a period under the terms that this person's screen would show now.
+pub fn propose_as(person: TestClient, id: Str, cause: Cause, offer: Proposal) {
+  person.send(proposing(file_of(person, id), cause, offer))
+}
+
+pub fn proposing(shown: ClaimFile, cause: Cause, offer: Proposal) -> calls.ExportCall<()> {
+  Server.periods.propose(shown.id, Seen.of(shown.terms()), cause, offer)
+}
 
 // A period as this person's screen would show it now.
 pub fn as_seen(person: TestClient, id: Str, number: Int = 1) -> Seen<Question> {
@@ -49,7 +58,7 @@ pub fn accepting_all(shown: ClaimFile) -> calls.ExportCall<()> {
 // The sample port call, on which Nils has asked that ten hours of rain not count.
 pub fn sample_dispute() -> (TestClient, TestClient, Text) {
   (office, nils, id) = sample_port_call()
-  nils.send(Server.periods.propose(id, :rain, ten_hours(:not_at_all)))
+  propose_as(nils, id, :rain, ten_hours(:not_at_all))
   (office, nils, id)
 }
 
@@ -111,7 +120,7 @@ test "when one side accepts as the other revises, exactly one of them succeeds" 
 test "when two periods are accepted at once, just one locks, at its own figure" with scenarios {
   play(() => {
     (office, nils, id) = sample_dispute()
-    office.send(Server.periods.propose(id, :wind, proposal("03T08:00", "04T08:00", :not_at_all)))
+    propose_as(office, id, :wind, proposal("03T08:00", "04T08:00", :not_at_all))
     moves = [
       (copy office, Server.periods.accept(as_seen(office, id, 1), 38_000)),
       (copy nils, Server.periods.accept(as_seen(nils, id, 2), 24_000)),
@@ -125,13 +134,35 @@ test "when two periods are accepted at once, just one locks, at its own figure" 
   })
 }
 
+test "when a period is proposed as the clause is switched on, exactly one of them succeeds"
+    with scenarios {
+  play(() => {
+    (office, nils, id) = sample_port_call()
+    rain = proposing(file_of(nils, id), :rain, ten_hours(:by_half))
+    clause_on = calls.Edit.of(sample_details(), Details { ..sample_details(), has_clause: true })
+    simulate(only: [], () => {
+      replies = tasks.map_index(2, i => {
+        if i == 0 {
+          nils.post_call(rain)
+        } else {
+          office.post_call(Server.port_calls.correct(id, clause_on))
+        }
+      })
+
+      file = file_of(office, id)
+      expect replies.count(reply => reply.status() == 200) == 1
+      expect file.periods.is_empty() == file.terms().has_clause
+    })
+  })
+}
+
 test "another customer can neither propose nor answer" with scenarios {
   play(() => {
     (office, nils, id) = sample_dispute()
     office.send(Server.periods.counter(as_seen(office, id), ten_hours(:by_half)))
     ((amir, _), seen) = (customer_with(office, "Atlas", "Amir"), as_seen(office, id))
     attempts = [
-      Server.periods.propose(id, :rain, ten_hours(:by_half)),
+      proposing(file_of(nils, id), :rain, ten_hours(:by_half)),
       Server.periods.counter(seen, ten_hours(:in_full)),
       Server.periods.accept(seen, 38_000),
       accepting_all(file_of(nils, id)),
@@ -146,9 +177,9 @@ test "a period is proposed once, even if the server crashes or its disk fails" w
   play(() => {
     (_, nils, id) = sample_port_call()
     same_call = nils.with_header("idempotency-key", "rain")
-    proposing = Server.periods.propose(id, :rain, ten_hours(:by_half))
-    _ = simulate(() => same_call.post_call(proposing))
-    same_call.send(proposing)
+    rain = proposing(file_of(nils, id), :rain, ten_hours(:by_half))
+    _ = simulate(() => same_call.post_call(rain))
+    same_call.send(rain)
     expect file_of(nils, id).periods.size == 1
   })
 }
@@ -157,10 +188,10 @@ test "a side that has used up its periods doesn't stop the other" with scenarios
   set_time_limit(120s)
   play(() => {
     (office, nils, id) = sample_port_call()
-    proposing = Server.periods.propose(id, :rain, ten_hours(:by_half))
-    for _ in 0..100 { nils.send(proposing) }
-    expect nils.send(proposing) fails e and e.message.contains("at most 100 periods")
-    office.send(proposing)
+    rain = proposing(file_of(nils, id), :rain, ten_hours(:by_half))
+    for _ in 0..100 { nils.send(rain) }
+    expect nils.send(rain) fails e and e.message.contains("at most 100 periods")
+    office.send(rain)
     expect office.send(Server.port_calls.list())[0].at_stake == 5_000
   })
 }

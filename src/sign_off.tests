@@ -3,7 +3,7 @@ import server/scenarios { TestClient, wait }
 import ../share/port_clock { wall_time }
 import ./main { play }
 import ./people { invited }
-import ./periods { accept_as, sample_dispute, ten_hours }
+import ./periods { accept_as, propose_as, proposing, sample_dispute, ten_hours }
 import ./port_calls { Details, correct_to, file_of, sample_details, sample_port_call }
 
 pub fn sign_as(person: TestClient, id: Str) {
@@ -18,8 +18,7 @@ test "it takes both sides to close a claim, and then nothing changes" with scena
     sign_as(nils, id)
 
     closed = "Both sides have signed off this claim, so it's closed."
-    expect nils.send(Server.periods.propose(id, :rain, ten_hours(:by_half))) fails e
-      and e.message == closed
+    expect propose_as(nils, id, :rain, ten_hours(:by_half)) fails e and e.message == closed
     expect correct_to(office, id, Details { ..sample_details(), rate: 1 }) fails e
       and e.message == closed
     deleting = Server.port_calls.delete(id, Seen.of(file_of(office, id).particulars()))
@@ -79,7 +78,7 @@ test "a last signature and a new period race, and exactly one wins" with scenari
     sign_as(nils, id)
     moves = [
       (copy office, Server.sign_off.sign(Seen.of(file_of(office, id).final_account()))),
-      (nils, Server.periods.propose(id, :rain, ten_hours(:by_half))),
+      (copy nils, proposing(file_of(nils, id), :rain, ten_hours(:by_half))),
     ]
 
     simulate(only: [], () => {

@@ -50,7 +50,7 @@ async function enter({ settled, allowed, days, allForOffice = false }) {
       counts: days > 0 || i % 3 ? "by_half" : "not_at_all", is_marked: i % 4 === 0, note: "",
     };
 
-    await send(one, "periods/propose", { id, cause: "rain", proposal });
+    await send(one, "periods/propose", { id, seen: terms, cause: "rain", proposal });
     const seen = { call_id: id, number: i + 1, version: 1, terms };
     if (i < settled) {
       // The refusal of a wrong charge gives the right one.

@@ -7,18 +7,24 @@ import ../../share/laytime { Counts, Span, Stretch }
 import ../../share/period { Cause, Period }
 import ../../share/port_clock { LocalTime, PortClock, PortTime }
 import ../../share/stakes { Stakes }
-import ../../share/wording { dollars, duration }
+import ../../share/wording { dollars, duration, terms_changed }
 import ../../src/periods { Proposal }
 import ./layout { Field }
 import ./which_time { WhichTime }
 
 // The times start out as `span`.
 pub view ProposeDialog(file: ClaimFile, prices: Stakes, clock: PortClock, span: Span, on.close) {
+  live decision = calls.deciding_on(file.terms())
+
   <dialog.AlertDialog aria-label="Propose a period" class="offer" on.close={on.close()}>
     // allow(unchecked-edit): it only adds a period, and the times that it starts with are a hint.
     <form
       on.submit={
-        await Server.periods.propose(file.id, form)
+        await Server.periods.propose(file.id, @decision.seen, form) catch error {
+          // If the page has heard of the change, it stops the press itself, without saying what
+          // changed.
+          fail if error.code == "changed_elsewhere" { calls.invalid(terms_changed) } else { error }
+        }
         on.close()
       }
     >
@@ -77,6 +83,14 @@ view OfferFields(prices: Stakes, clock: PortClock, first: Stretch, choices: [Cou
   var which_to = clock.typed(first.span.to).which
   var counts = first.counts
   var is_marked = first.is_marked
+  var answered_in = prices.file.terms().zone
+
+  // The office may correct the zone while the form is open.
+  task ask_again {
+    run while @answered_in != prices.file.terms().zone
+
+    (@which_from, @which_to, @answered_in) = (none, none, prices.file.terms().zone)
+  }
 
   <div class="pairs">
     <Field

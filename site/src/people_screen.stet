@@ -68,7 +68,10 @@ view PersonRow(person: Person, is_admin: Bool) {
       verb = if person.is_disabled { "Enable" } else { "Disable" }
       <button
         aria-label="{verb} {person.email}"
-        on.click={tell_of_withdrawn(person, await Server.people.set_disabled(person.id, not person.is_disabled))}
+        on.click={tell_of_withdrawn(
+          person,
+          await Server.people.set_disabled(person.id, not person.is_disabled),
+        )}
       >
         {verb}
       </button>
@@ -84,7 +87,8 @@ view PersonRow(person: Person, is_admin: Bool) {
   </li>
 }
 
-// Nothing else has these addresses now, so the notice stays until it's dismissed, even on Customers.
+// Nothing else has these addresses now, so the notice stays until it's dismissed, even on
+// Customers.
 fn tell_of_withdrawn(sender: Person, addresses: [Text]) {
   if addresses.is_empty() { return }
   notice: Text = "Invitations that {sender.email} had sent were withdrawn: {addresses.join(", ")}."

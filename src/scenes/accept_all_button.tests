@@ -2,7 +2,9 @@
 import test_tabs { BrowserTab, css }
 import server/scenarios { wait }
 import ../main { play }
-import ../periods { Proposal, accept_as, as_seen, monday_wind, niki_proposal, thursday_rain }
+import ../periods {
+  Proposal, accept_as, as_seen, monday_wind, niki_proposal, propose_as, thursday_rain,
+}
 import ../port_calls { file_of, niki_details, sample_port_call, void_as }
 import ./accepting_all { plain_niki, settled_numbers, three_waiting }
 import ./once_on_demurrage { idle_wind }
@@ -102,9 +104,9 @@ test "overlapping offers come off once, and a void port call has no button"
     with scenarios, test_tabs {
   play(() => {
     (office, nils, id) = sample_port_call(details: plain_niki())
-    nils.send(Server.periods.propose(id, :rain, niki_proposal("05T08:00", "05T18:00")))
+    propose_as(nils, id, :rain, niki_proposal("05T08:00", "05T18:00"))
     overlapping = niki_proposal("05T12:00", "05T22:00", counts: :by_half)
-    nils.send(Server.periods.propose(id, :wind, overlapping))
+    propose_as(nils, id, :wind, overlapping)
     tab = office.open_tab("/port-calls/{id}")
     expect tab.texts(css(".worth strong")) == ["$10,000.00", "$5,000.00"]
     if each(true, false) {
@@ -123,8 +125,8 @@ test "overlapping offers come off once, and a void port call has no button"
 test "the wind loses its notice in a list that has the rain" with scenarios, test_tabs {
   play(() => {
     (office, nils, id) = sample_port_call(details: niki_details())
-    nils.send(Server.periods.propose(id, :rain, thursday_rain()))
-    nils.send(Server.periods.propose(id, :wind, monday_wind()))
+    propose_as(nils, id, :rain, thursday_rain())
+    propose_as(nils, id, :wind, monday_wind())
     tab = office.open_tab("/port-calls/{id}")
     expect tab.texts(css("#period-2 .idle")) == [idle_wind]
     tab.click("Accept all 2")
@@ -138,8 +140,8 @@ test "the wind keeps its notice beside a marked breakdown" with scenarios, test_
   play(() => {
     (office, nils, id) = sample_port_call(details: niki_details())
     breakdown = Proposal { ..niki_proposal("08T06:00", "08T18:00"), is_marked: true }
-    nils.send(Server.periods.propose(id, :wind, monday_wind()))
-    nils.send(Server.periods.propose(id, :ship_breakdown, breakdown))
+    propose_as(nils, id, :wind, monday_wind())
+    propose_as(nils, id, :ship_breakdown, breakdown)
     tab = office.open_tab("/port-calls/{id}")
     tab.click("Accept all 2")
     expect listed(tab) == [
@@ -162,7 +164,7 @@ test "a hundred offers can be read and accepted on a phone" with scenarios, test
     (office, nils, id) = sample_port_call(details: plain_niki())
     for i in 0..100 {
       hour = "{(4 + (10 + i) / 24).zero_pad(2)}T{((10 + i) % 24).zero_pad(2)}"
-      nils.send(Server.periods.propose(id, :rain, niki_proposal("{hour}:00", "{hour}:10")))
+      propose_as(nils, id, :rain, niki_proposal("{hour}:00", "{hour}:10"))
     }
 
     tab = office.open_tab("/port-calls/{id}")
@@ -201,7 +203,7 @@ test "an offer that comes meanwhile isn't listed, and stays open" with scenarios
     tab.click("Accept all 3")
 
     // It's within the first, so the charge alone wouldn't give it away.
-    nils.send(Server.periods.propose(id, :wind, niki_proposal("04T15:00", "04T16:00")))
+    propose_as(nils, id, :wind, niki_proposal("04T15:00", "04T16:00"))
     wait(each(0s, 5s))
     expect tab.count(css("dialog li")) == 3
     tab.click("Accept and lock")
@@ -233,7 +235,7 @@ test "a new figure stops them all, and the next confirmation gives it" with scen
   set_time_limit(120s)
   play(() => {
     (office, nils, id) = three_waiting()
-    office.send(Server.periods.propose(id, :wind, niki_proposal("07T06:00", "07T07:00")))
+    propose_as(office, id, :wind, niki_proposal("07T06:00", "07T07:00"))
     tab = office.open_tab("/port-calls/{id}")
     tab.click("Accept all 3")
     accept_as(nils, id, 4)

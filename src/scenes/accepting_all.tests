@@ -5,7 +5,9 @@ import server/scenarios { TestClient }
 import ../../share/laytime { Counts }
 import ../main { play }
 import ../people { invited }
-import ../periods { Proposal, accept_as, accepting_all, as_seen, niki_proposal, thursday_rain }
+import ../periods {
+  Proposal, accept_as, accepting_all, as_seen, niki_proposal, propose_as, thursday_rain,
+}
 import ../port_calls { Details, correct_again, file_of, niki_details, sample_port_call }
 
 // The Niki with no weekend and no clause. With no periods, that's $72,000.
@@ -21,7 +23,7 @@ pub fn three_waiting() -> (TestClient, TestClient, Text) {
     thursday_rain(),
     niki_proposal("06T06:00", "06T16:00", counts: :by_half),
   ] {
-    nils.send(Server.periods.propose(id, :rain, offer))
+    propose_as(nils, id, :rain, offer)
   }
 
   (office, nils, id)
@@ -35,7 +37,7 @@ test "accepting all settles what was listed, and not a period that came afterwar
   play(() => {
     (office, nils, id) = three_waiting()
     accepting = accepting_all(file_of(office, id))
-    nils.send(Server.periods.propose(id, :wind, niki_proposal("07T06:00", "07T16:00")))
+    propose_as(nils, id, :wind, niki_proposal("07T06:00", "07T16:00"))
     office.send(accepting)
     expect settled_numbers(nils, id) == [1, 2, 3] and file_of(nils, id).charge() == 60_000
     expect file_of(nils, id).call.sign_off is none
@@ -82,7 +84,7 @@ test "another period's settling stops it only if that changes the figure" with s
     (office, nils, id) = three_waiting()
     is_covered = each(true, false)
     other = if is_covered { thursday_rain() } else { niki_proposal("07T06:00", "07T07:00") }
-    office.send(Server.periods.propose(id, :wind, other))
+    propose_as(office, id, :wind, other)
     accepting = accepting_all(file_of(office, id))
     accept_as(nils, id, 4)
     if is_covered {
@@ -100,7 +102,7 @@ test "a list with the side's own offer, a repeat or a made-up period settles not
     with scenarios {
   play(() => {
     (office, _, id) = three_waiting()
-    office.send(Server.periods.propose(id, :wind, thursday_rain()))
+    propose_as(office, id, :wind, thursday_rain())
     file = file_of(office, id)
     var questions = file.questions(file.periods)
     questions.offers[3].number = each(4, 1, 5)
@@ -174,7 +176,7 @@ test "accepting all leaves what accepting one at a time does, in any order" (
     for id in [copy together, copy apart] {
       for offer in drawn {
         proposer = if offer.is_offices { copy office } else { copy nils }
-        proposer.send(Server.periods.propose(id, :rain, offer.typed(has_clause)))
+        propose_as(proposer, id, :rain, offer.typed(has_clause))
       }
     }
 

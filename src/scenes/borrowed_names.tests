@@ -6,7 +6,7 @@ import ../account
 import ../customers { contact_for }
 import ../documents { attach_text }
 import ../main { play }
-import ../periods { accept_as, as_seen, ten_hours }
+import ../periods { accept_as, as_seen, propose_as, ten_hours }
 import ../port_calls { Details, correct_to, file_of, sample_details, sample_port_call }
 import ../sign_off { sign_as }
 
@@ -34,9 +34,7 @@ fn make_every_move(office: TestClient, nils: TestClient, id: Str) {
     attach_text(one, id, "It rained.")
     sign_as(one, id)
     number = file_of(one, id).periods.size + 1
-    for _ in 0..2 {
-      one.send(Server.periods.propose(id, :rain, ten_hours(:not_at_all)))
-    }
+    for _ in 0..2 { propose_as(one, id, :rain, ten_hours(:not_at_all)) }
 
     other.send(Server.periods.counter(as_seen(other, id, number), ten_hours(:by_half)))
     accept_as(one, id, number)
@@ -58,7 +56,7 @@ test "wherever the record names someone, it gives their own address" with scenar
     impostor = if is_office { copy office } else { copy nils }
     rename(impostor, "Eleni")
     make_every_move(office, nils, id)
-    nils.send(Server.periods.propose(id, :strike, ten_hours(:not_at_all)))
+    propose_as(nils, id, :strike, ten_hours(:not_at_all))
     office.send(Server.periods.counter(as_seen(office, id, 5), ten_hours(:by_half)))
 
     // This takes the name off the list of who acts for the customer.

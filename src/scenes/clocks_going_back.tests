@@ -1,13 +1,13 @@
 // On 25 October 2026, the clocks in Athens showed 03:00 to 03:59 twice: at UTC+3, and then at
 // UTC+2.
 import test_tabs { BrowserTab, css }
-import server/scenarios { TestClient }
+import server/scenarios { TestClient, wait }
 import ../../share/port_clock { PortTime, wall_time }
 import ../account { signed_in }
 import ../customers { customer_with }
 import ../main { play }
-import ../periods { Proposal, accept_as }
-import ../port_calls { Details, file_of, sample_details }
+import ../periods { Proposal, accept_as, propose_as }
+import ../port_calls { Details, correct_again, file_of, sample_details }
 
 // Fills in a port call that began on the 21st at 03:30, with 72 hours allowed at $1,000 an hour.
 fn form_ending(office: TestClient, end: Str) -> BrowserTab {
@@ -142,7 +142,7 @@ test "a period can end at an earlier time on the clock, but not at an earlier mo
       note: "",
     }
 
-    expect nils.send(Server.periods.propose(id, :rain, backward)) fails e
+    expect propose_as(nils, id, :rain, backward) fails e
       and e.message == "The end has to come after the start."
 
     tab = nils.open_tab("/port-calls/{id}")
@@ -169,6 +169,27 @@ test "a period can end at an earlier time on the clock, but not at an earlier mo
 
     accept_as(office, id)
     expect file_of(nils, id).charge() == 48_500
+  })
+}
+
+test "an offer's form asks again which time is meant if the zone is corrected under it"
+    with scenarios, test_tabs {
+  play(() => {
+    (office, nils, id) = port_call_until(wall_time("2026-10-26T03:30"))
+    tab = nils.open_tab("/port-calls/{id}")
+    tab.click("Propose a period")
+    tab.type("From (port time)", "2026-10-25T03:10")
+    tab.type("To (port time)", "2026-10-25T03:40")
+    tab.click("The first 03:10 (UTC+3)")
+    tab.click("The second 03:40 (UTC+2)")
+
+    saved = office.send(Server.port_calls.as_typed(id))
+    correct_again(office, id, Details { ..saved, rate: 36_000 })
+    wait(5s)
+    expect answers(tab).size == 2
+    correct_again(office, id, Details { ..saved, zone: "Europe/Helsinki" })
+    wait(5s)
+    expect questions(tab).size == 4 and answers(tab).is_empty()
   })
 }
 

@@ -5,14 +5,14 @@ import ../../share/laytime { Counts }
 import ../../share/wording { dollars }
 import ../main { play }
 import ../people { invited }
-import ../periods { accept_as, proposal, sample_dispute }
+import ../periods { accept_as, proposal, propose_as, sample_dispute }
 import ../port_calls { file_of }
 
 test "an acceptance is refused if its figure has changed, and the next one gives the new figure"
     with scenarios, test_tabs {
   play(() => {
     (office, nils, id) = sample_dispute()
-    nils.send(Server.periods.propose(id, :wind, proposal("03T08:00", "04T08:00", :not_at_all)))
+    propose_as(nils, id, :wind, proposal("03T08:00", "04T08:00", :not_at_all))
     (colleague, tab) = (invited("yannis", :staff).0, office.open_tab("/port-calls/{id}"))
     tab.click("Accept #1 Rain")
     expect tab.has_text(css("dialog"), "the charge will be $38,000.00.")
@@ -36,7 +36,7 @@ test "an acceptance goes through if its figure is still right" with scenarios, t
   play(() => {
     (office, nils, id) = sample_dispute()
     breakdown = proposal("02T10:00", "02T12:00", :not_at_all)
-    nils.send(Server.periods.propose(id, :shore_breakdown, breakdown))
+    propose_as(nils, id, :shore_breakdown, breakdown)
     (colleague, tab) = (invited("yannis", :staff).0, office.open_tab("/port-calls/{id}"))
     tab.click("Accept #1 Rain")
     expect tab.has_text(css("dialog"), "the charge will be $38,000.00.")
@@ -75,7 +75,7 @@ test "a period locks just when the charge that it leaves is the one in the confi
     for i, Other { place, is_half, is_customers } in others {
       (one, other) = if is_customers { (copy nils, copy office) } else { (copy office, copy nils) }
       counts = if is_half { Counts.by_half } else { Counts.not_at_all }
-      one.send(Server.periods.propose(id, :wind, proposal(place.from, place.to, counts)))
+      propose_as(one, id, :wind, proposal(place.from, place.to, counts))
       accept_as(other, id, i + 2)
     }
 

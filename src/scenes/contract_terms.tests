@@ -2,7 +2,7 @@
 import test_tabs { css }
 import server/scenarios
 import ../main { play }
-import ../periods { accept_as, as_seen, monday_wind, thursday_rain }
+import ../periods { accept_as, as_seen, monday_wind, propose_as, thursday_rain }
 import ../port_calls {
   Details, correct_again, file_of, holiday_rows, niki_details, sample_port_call,
 }
@@ -37,7 +37,7 @@ test "under a settled period the clause can be switched off, and not on again"
     with scenarios, test_tabs {
   play(() => {
     (office, nils, id) = sample_port_call(details: niki_details())
-    nils.send(Server.periods.propose(id, :wind, monday_wind()))
+    propose_as(nils, id, :wind, monday_wind())
     accept_as(office, id)
     correct_again(office, id, without_clause())
     expect file_of(nils, id).charge() == 22_000
@@ -54,7 +54,7 @@ test "under a settled period the clause can be switched off, and not on again"
 test "the clause can be switched on once an open period is withdrawn" with scenarios {
   play(() => {
     (office, nils, id) = sample_port_call(details: without_clause())
-    nils.send(Server.periods.propose(id, :rain, thursday_rain()))
+    propose_as(nils, id, :rain, thursday_rain())
     expect correct_again(office, id, niki_details()) fails e and e.message == too_late
     nils.send(Server.periods.withdraw(as_seen(nils, id)))
     correct_again(office, id, niki_details())
@@ -66,7 +66,7 @@ test "an acceptance is refused if the clause has gone, even though its figure is
     with scenarios {
   play(() => {
     (office, nils, id) = sample_port_call(details: niki_details())
-    office.send(Server.periods.propose(id, :rain, thursday_rain()))
+    propose_as(office, id, :rain, thursday_rain())
     accepting = Server.periods.accept(as_seen(nils, id), 25_000)
     correct_again(office, id, without_clause())
     expect nils.send(accepting) fails e and e.message.contains("another look")

@@ -3,7 +3,7 @@ import server/scenarios { becomes_true }
 import ../account { signed_in }
 import ../customers { customer_with }
 import ../main { play }
-import ../periods { thursday_rain }
+import ../periods { propose_as, thursday_rain }
 import ../port_calls { Details, file_of, holiday_rows, niki_details, sample_port_call }
 
 fn fill_in(tab: BrowserTab) {
@@ -120,7 +120,7 @@ test "the form explains a 31st holiday, and a clause that comes too late"
     holidays = holiday_rows(dates.map(date => date[..]))
     (office, nils, id) =
       sample_port_call(details: Details { ..niki_details(), holidays, has_clause: false })
-    nils.send(Server.periods.propose(id, :rain, thursday_rain()))
+    propose_as(nils, id, :rain, thursday_rain())
     tab = office.open_tab("/port-calls/{id}/correct")
     expect tab.has_text(css("form"), "can't be switched on while a period is open or settled.")
     tab.click("Add a holiday")

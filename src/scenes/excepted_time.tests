@@ -2,13 +2,13 @@
 import test_tabs { BrowserTab, css }
 import server/scenarios
 import ../main { play }
-import ../periods { Proposal, accept_as, monday_wind, niki_proposal, thursday_rain }
+import ../periods { Proposal, accept_as, monday_wind, niki_proposal, propose_as, thursday_rain }
 import ../port_calls { Details, holiday_rows, niki_details, sample_port_call }
 
 fn statement_with(details: Details, settled: [Proposal]) -> BrowserTab {
   (office, nils, id) = sample_port_call(details: details)
   for i, offer in settled {
-    nils.send(Server.periods.propose(id, if i == 0 { :rain } else { :wind }, offer))
+    propose_as(nils, id, if i == 0 { :rain } else { :wind }, offer)
     accept_as(office, id, i + 1)
   }
 

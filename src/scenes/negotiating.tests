@@ -3,7 +3,7 @@ import test_tabs { BrowserTab, css, open_blank_tab }
 import server/scenarios { kill, start, wait }
 import ../account { sign_in_by_form }
 import ../main { play }
-import ../periods { accept_as, as_seen, proposal, sample_dispute }
+import ../periods { accept_as, as_seen, proposal, propose_as, sample_dispute }
 import ../port_calls { file_of, sample_port_call }
 
 fn figures(tab: BrowserTab) -> List<Text> { tab.texts(css(".stats dd")) }
@@ -111,7 +111,7 @@ test "a lost reply proposes once, and the period can be withdrawn after a restar
 test "the calculation takes each overlapping minute off once" with scenarios, test_tabs {
   play(() => {
     (office, nils, id) = sample_dispute()
-    office.send(Server.periods.propose(id, :strike, proposal("02T14:00", "03T01:01", :by_half)))
+    propose_as(office, id, :strike, proposal("02T14:00", "03T01:01", :by_half))
     accept_as(office, id, 1)
     accept_as(nils, id, 2)
     tab = nils.open_tab("/port-calls/{id}")

@@ -3,7 +3,7 @@
 import test_tabs { BrowserTab, css }
 import server/scenarios { wait }
 import ../main { play }
-import ../periods { Proposal, accept_as, monday_wind, niki_proposal, thursday_rain }
+import ../periods { Proposal, accept_as, monday_wind, niki_proposal, propose_as, thursday_rain }
 import ../port_calls { Details, correct_again, file_of, niki_details, sample_port_call, void_as }
 import ../sign_off { sign_as }
 
@@ -57,7 +57,7 @@ test "a mark is offered, removed, offered again and locked, and is shown all the
       == [true, false, true]
 
     for i, (offer, left) in [(sunday(), 66_000), (thursday_rain(), 25_000)] {
-      nils.send(Server.periods.propose(id, :rain, offer))
+      propose_as(nils, id, :rain, offer)
       accept_as(office, id, i + 2)
       expect file_of(nils, id).charge().units == left * 100
     }
@@ -69,10 +69,9 @@ test "without the clause a mark can't be chosen, and makes no difference"
   play(() => {
     (office, nils, id) = sample_port_call(details: niki_details())
     marked = Proposal { ..sunday(), is_marked: true }
-    nils.send(Server.periods.propose(id, :ship_breakdown, marked))
+    propose_as(nils, id, :ship_breakdown, marked)
     correct_again(office, id, Details { ..niki_details(), weekend: none, has_clause: false })
-    expect nils.send(Server.periods.propose(id, :rain, marked)) fails e
-      and e.message.contains("can't be marked")
+    expect propose_as(nils, id, :rain, marked) fails e and e.message.contains("can't be marked")
 
     tab = office.open_tab("/port-calls/{id}")
     expect tab.is_visible("Worth $12,000.00")
@@ -105,8 +104,8 @@ test "the wind saves nothing until the rain is settled, and either order leaves 
   set_time_limit(120s)
   play(() => {
     (office, nils, id) = sample_port_call(details: niki_details())
-    nils.send(Server.periods.propose(id, :rain, thursday_rain()))
-    nils.send(Server.periods.propose(id, :wind, monday_wind()))
+    propose_as(nils, id, :rain, thursday_rain())
+    propose_as(nils, id, :wind, monday_wind())
     listed = nils.send(Server.port_calls.list())[0]
     expect listed.charge == 72_000 and listed.at_stake == 53_000
 
@@ -133,8 +132,8 @@ test "turning the wind down leaves it at stake, and that offer has no notice"
     with scenarios, test_tabs {
   play(() => {
     (office, nils, id) = sample_port_call(details: niki_details())
-    nils.send(Server.periods.propose(id, :rain, thursday_rain()))
-    nils.send(Server.periods.propose(id, :wind, monday_wind()))
+    propose_as(nils, id, :rain, thursday_rain())
+    propose_as(nils, id, :wind, monday_wind())
     tab = office.open_tab("/port-calls/{id}")
     tab.click("Counter #2 Wind or swell")
     tab.click("in full")

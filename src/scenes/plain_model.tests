@@ -11,7 +11,7 @@ import ../../share/terms { Usd }
 import ../customers { customer_with }
 import ../documents { attach_text }
 import ../main { play }
-import ../periods { Proposal, accept_on, accepting_all, proposal }
+import ../periods { Proposal, accept_on, accepting_all, proposal, proposing }
 import ../port_calls { Details, HolidayRow, file_of, sample_details, sample_port_call }
 import ../sign_off
 
@@ -223,7 +223,7 @@ fn Contract.typed(self) -> Details {
 
 fn send(person: TestClient, move: Move, shown: ClaimFile, saved: Contract) {
   match move {
-    :propose(ask) => person.send(Server.periods.propose(shown.id, :rain, ask.typed()))
+    :propose(ask) => person.send(proposing(shown, :rain, ask.typed()))
     :answer(which, answer) => {
       period = shown.periods[Int(which) % shown.periods.size]
       seen = Seen.of(shown.question(period))

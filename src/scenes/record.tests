@@ -5,7 +5,7 @@ import server/scenarios { TestClient, wait }
 import ../account
 import ../documents { attach_text }
 import ../main { play }
-import ../periods { accept_as, as_seen, proposal, sample_dispute, ten_hours }
+import ../periods { accept_as, as_seen, proposal, propose_as, sample_dispute, ten_hours }
 import ../port_calls { Details, correct_to, file_of, sample_details, sample_port_call }
 import ../sign_off { sign_as }
 
@@ -14,8 +14,8 @@ test "the statement accounts for every minute, and leaves out open periods"
   set_time_limit(120s)
   play(() => {
     (office, nils, id) = sample_dispute()
-    nils.send(Server.periods.propose(id, :strike, proposal("02T14:00", "02T19:01", :by_half)))
-    nils.send(Server.periods.propose(id, :wind, proposal("01T06:00", "06T06:00", :by_half)))
+    propose_as(nils, id, :strike, proposal("02T14:00", "02T19:01", :by_half))
+    propose_as(nils, id, :wind, proposal("01T06:00", "06T06:00", :by_half))
     for number in [1, 2] { accept_as(office, id, number) }
 
     tab = nils.open_tab("/port-calls/{id}")
@@ -78,7 +78,7 @@ test "a canceled signature stays in the history" with scenarios, test_tabs {
   play(() => {
     (office, nils, id) = sample_port_call()
     sign_as(office, id)
-    nils.send(Server.periods.propose(id, :rain, ten_hours(:by_half)))
+    propose_as(nils, id, :rain, ten_hours(:by_half))
 
     tab = nils.open_tab("/port-calls/{id}")
     tab.click("History")
@@ -121,7 +121,7 @@ fn make(office: TestClient, nils: TestClient, id: Str, move: Move) {
   (file, saved) = (file_of(nils, id), office.send(Server.port_calls.as_typed(id)))
   match move {
     :propose_and_withdraw => {
-      nils.send(Server.periods.propose(id, :rain, ten_hours(:by_half)))
+      propose_as(nils, id, :rain, ten_hours(:by_half))
       nils.send(Server.periods.withdraw(as_seen(nils, id, file.periods.size + 1)))
     }
     :sign => if file.call.sign_off is none { sign_as(nils, id) }

@@ -3,7 +3,7 @@ import test_tabs { BrowserTab, css }
 import server/scenarios
 import ../../share/port_clock { wall_time }
 import ../main { play }
-import ../periods { accept_as, as_seen, proposal }
+import ../periods { accept_as, as_seen, proposal, propose_as }
 import ../port_calls { Details, holiday_rows, niki_details, sample_port_call }
 
 fn place(tab: BrowserTab, selector: Str) -> Text {
@@ -13,9 +13,9 @@ fn place(tab: BrowserTab, selector: Str) -> Text {
 test "each piece of the stay and each offer is drawn where it belongs" with scenarios, test_tabs {
   play(() => {
     (office, nils, id) = sample_port_call()
-    nils.send(Server.periods.propose(id, :rain, proposal("01T18:00", "02T06:00", :not_at_all)))
-    nils.send(Server.periods.propose(id, :strike, proposal("02T00:00", "02T18:00", :by_half)))
-    nils.send(Server.periods.propose(id, :wind, proposal("05T06:00", "06T06:00", :not_at_all)))
+    propose_as(nils, id, :rain, proposal("01T18:00", "02T06:00", :not_at_all))
+    propose_as(nils, id, :strike, proposal("02T00:00", "02T18:00", :by_half))
+    propose_as(nils, id, :wind, proposal("05T06:00", "06T06:00", :not_at_all))
     for number in [1, 2] { accept_as(office, id, number) }
 
     office.send(

@@ -3,7 +3,7 @@ import test_tabs { BrowserTab, css }
 import server/scenarios { TestClient, wait }
 import ../../share/port_clock { wall_time }
 import ../main { play }
-import ../periods { accept_as, thursday_rain }
+import ../periods { accept_as, propose_as, thursday_rain }
 import ../port_calls {
   Details, correct_again, file_of, holiday_rows, niki_details, sample_port_call,
 }
@@ -75,7 +75,7 @@ test "settling another period and correcting the cargo don't stop a new one"
     with scenarios, test_tabs {
   play(() => {
     (office, nils, id) = sample_port_call(with_weekend())
-    nils.send(Server.periods.propose(id, :rain, thursday_rain()))
+    propose_as(nils, id, :rain, thursday_rain())
     tab = write_the_wind(nils, id)
     send_offline(tab)
     accept_as(office, id)
@@ -139,9 +139,7 @@ test "no offer, first or later, is saved under other terms than its form showed"
 
   play(() => {
     (office, nils, id) = sample_port_call(niki_details())
-    if not is_first {
-      office.send(Server.periods.propose(id, :rain, thursday_rain()))
-    }
+    if not is_first { propose_as(office, id, :rain, thursday_rain()) }
 
     (tab, earlier) = (nils.open_tab("/port-calls/{id}"), offers_made(office, id))
     (opener, sender) = if is_first {
@@ -166,7 +164,14 @@ test "no offer, first or later, is saved under other terms than its form showed"
     expect (offers_made(office, id) == earlier) == correction.is_of_terms
 
     // Once they've been told, the same form goes through.
-    if correction.is_of_terms { tab.click(sender) }
+    if correction.is_of_terms {
+      expect tab.has_text(
+        css(".form-error"),
+        if is_first { "The terms have changed" } else { "changed" },
+      )
+      tab.click(sender)
+    }
+
     expect offers_made(office, id) == earlier + 1
   })
 }

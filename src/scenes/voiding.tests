@@ -8,7 +8,7 @@ import ../../share/port_call { Reason, VoidLine }
 import ../customers { customer_with }
 import ../documents { attach_text }
 import ../main { play }
-import ../periods { accept_as, as_seen, sample_dispute, ten_hours }
+import ../periods { accept_as, as_seen, propose_as, proposing, sample_dispute, ten_hours }
 import ../port_calls { Details, correct_to, file_of, sample_details, sample_port_call, void_as }
 import ../sign_off { sign_as }
 
@@ -48,7 +48,7 @@ test "a port call that a colleague has just corrected isn't voided unseen" with 
 test "nothing on a void port call changes" with scenarios {
   play(() => {
     (office, _, id) = sample_dispute()
-    office.send(Server.periods.propose(id, :strike, ten_hours(:by_half)))
+    propose_as(office, id, :strike, ten_hours(:by_half))
     void_as(office, id)
     (file, refusal) = (file_of(office, id), "This port call is void, so nothing on it can change.")
     for attempt in [
@@ -56,7 +56,7 @@ test "nothing on a void port call changes" with scenarios {
       Server.periods.accept_all(Seen.of(file.questions(file.periods[..1])), 38_000),
       Server.periods.counter(as_seen(office, id), ten_hours(:by_half)),
       Server.periods.withdraw(as_seen(office, id, 2)),
-      Server.periods.propose(id, :wind, ten_hours(:by_half)),
+      proposing(file, :wind, ten_hours(:by_half)),
       Server.sign_off.sign(Seen.of(file.final_account())),
       Server.port_calls.void(id, Seen.of(file.particulars()), "Again"),
       Server.port_calls.delete(id, Seen.of(file.particulars())),
@@ -79,7 +79,7 @@ test "voiding races with an acceptance or a last signature, and exactly one wins
       sign_as(office, id)
       Server.sign_off.sign(Seen.of(file_of(nils, id).final_account()))
     } else {
-      office.send(Server.periods.propose(id, :rain, ten_hours(:not_at_all)))
+      propose_as(office, id, :rain, ten_hours(:not_at_all))
       Server.periods.accept(as_seen(nils, id), 38_000)
     }
 
@@ -129,7 +129,9 @@ fn replies_about(person: TestClient, id: Str, question: Question) -> List<(Int, 
     person.post_call(Server.port_calls.get(id)),
     person.post_call(Server.port_calls.representatives(id)),
     person.post_call(Server.port_calls.as_typed(id)),
-    person.post_call(Server.periods.propose(id, :wind, ten_hours(:by_half))),
+    person.post_call(
+      Server.periods.propose(id, Seen.of(question.terms), :wind, ten_hours(:by_half))
+    ),
     person.post_call(Server.periods.withdraw(seen)),
     person.get("/documents/{id}/1"),
   ]
