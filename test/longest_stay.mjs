@@ -3,30 +3,20 @@
 // Chromium opens its screen and its statement, whose charge has to match a count by Node's own time
 // zones, and then accepts 200 offers at once. It's skipped if there's no Chromium.
 import assert from "node:assert/strict";
-import { spawn, spawnSync } from "node:child_process";
-import { once } from "node:events";
-import { writeFileSync } from "node:fs";
 import { setTimeout as sleep } from "node:timers/promises";
-import { log, password, post, send, signIn, site, start, until } from "./server.mjs";
+import { ask, found, signInAs } from "./browser.mjs";
+import { join, post, send, signIn, site, start } from "./server.mjs";
 
 // A screen has to open in a second, which slow/opens_in_a_second.sh checks. The default
 // leaves room for a busy one, and still fails if each offer counts the stay afresh.
 const limit = Number(process.env.LIMIT_MS ?? 3_000);
-
-if (spawnSync("chromium", ["--version"]).status !== 0) {
-  writeFileSync(process.env.SKIP_FILE, "There's no chromium on the PATH.");
-  process.exit(0);
-}
 
 // ## The server
 
 await start();
 const office = await signIn("admin@example.com");
 const customer_id = await send(office, "customers/add", { name: "Nord" });
-await send(office, "customers/invite", { customer_id, name: "Nils", email: "nils@example.com" });
-const [, code] = await until(() => log.match(/http:\S+#([\w.-]+)/));
-await send("", "reset/set_password", { code, password });
-const nils = await signIn("nils@example.com");
+const nils = await join(office, "customers/invite", { customer_id, name: "Nils", email: "nils@example.com" });
 
 const day = (n) => new Date(Date.UTC(2024, 0, 1 + n)).toISOString().slice(0, 10);
 const holidays = Array.from({ length: 30 }, (_, id) => ({ id, date: day(id * 12 + 2) }));
@@ -90,39 +80,14 @@ function plainCharge(file) {
 
 // ## The browser
 
-const flags = ["--headless", "--no-sandbox", "--remote-debugging-pipe", "--user-data-dir=profile"];
-const chromium = spawn("chromium", flags, { stdio: ["ignore", "ignore", "ignore", "pipe", "pipe"] });
-process.on("exit", () => chromium.kill());
-let unread = "";
-let lastId = 0;
-
-async function ask(method, params, sessionId) {
-  const id = ++lastId;
-  chromium.stdio[3].write(JSON.stringify({ id, method, params, sessionId }) + "\0");
-  for (;;) {
-    while (!unread.includes("\0")) unread += await once(chromium.stdio[4], "data");
-    const message = JSON.parse(unread.slice(0, unread.indexOf("\0")));
-    unread = unread.slice(unread.indexOf("\0") + 1);
-    if (message.id === id) return message.result;
-  }
-}
-
-const { targetId } = await ask("Target.createTarget", { url: "about:blank", width: 1280, height: 900, newWindow: true });
-const { sessionId } = await ask("Target.attachToTarget", { targetId, flatten: true });
-for (const [name, value] of office.split("; ").map((cookie) => cookie.split("="))) {
-  await ask("Network.setCookie", { name, value, url: site }, sessionId);
-}
+await signInAs(office);
 
 // Gives the charge that's shown, and the milliseconds from asking for the page until it's laid out.
 async function open(path) {
-  await ask("Page.navigate", { url: "about:blank" }, sessionId);
+  await ask("Page.navigate", { url: "about:blank" });
   await sleep(300);
-  await ask("Page.navigate", { url: site + path }, sessionId);
+  await ask("Page.navigate", { url: site + path });
   return found(`document.querySelector(".total dd") && [document.querySelector(".total dd").innerText, performance.now()]`);
-}
-
-function found(expression) {
-  return until(async () => (await ask("Runtime.evaluate", { expression, returnByValue: true }, sessionId))?.result.value);
 }
 
 // Presses a button, and gives what `expression` finds once it finds anything.

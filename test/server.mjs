@@ -41,3 +41,12 @@ export async function signIn(email) {
   const reply = await post("", "account/sign_in", { email, password });
   return reply.headers.getSetCookie().map((cookie) => cookie.split(";")[0]).join("; ");
 }
+
+// Invites someone by one of the two routes for that, and signs them in by the link in the log.
+export async function join(cookie, route, invitation) {
+  const since = log.length;
+  await send(cookie, route, invitation);
+  const [, code] = await until(() => log.slice(since).match(/http:\S+#([\w.-]+)/));
+  await send("", "reset/set_password", { code, password });
+  return signIn(invitation.email);
+}
