@@ -42,3 +42,59 @@ export async function signInAs(cookies) {
 export function found(expression) {
   return until(async () => (await ask("Runtime.evaluate", { expression, returnByValue: true }))?.result.value);
 }
+
+// Runs a function in the page, and gives its result.
+export async function inPage(run, ...given) {
+  const expression = `(${run})(...${JSON.stringify(given)})`;
+  const { result, exceptionDetails } = await ask("Runtime.evaluate", { expression, returnByValue: true, awaitPromise: true });
+  if (exceptionDetails) throw new Error(exceptionDetails.exception.description);
+  return result.value;
+}
+
+// This and `click` return once the page shows `text`.
+export async function visit(path, text) {
+  await ask("Page.navigate", { url: "about:blank" });
+  await ask("Page.navigate", { url: site + path });
+  await shown(text);
+}
+
+// Presses the last control whose label starts with `label`, which is a dialog's if one is open.
+export async function click(label, text) {
+  await inPage((start) => {
+    const controls = [...document.querySelectorAll("button, a, [role=menuitem]")];
+    controls.findLast((it) => (it.ariaLabel ?? it.textContent).trim().startsWith(start)).click();
+  }, label);
+  await shown(text);
+}
+
+export async function shown(text) {
+  await found(`document.body?.innerText.includes(${JSON.stringify(text)})`);
+  await inPage(() => Promise.allSettled(document.getAnimations().filter((it) => it.effect.getTiming().iterations === 1).map((it) => it.finished)).then(() => {}));
+}
+
+// Each paragraph on the screen, as its lines. A line has its visible characters in the order that
+// they're written, each with the `x` at which it's drawn.
+export function paragraphs() {
+  return inPage(() => {
+    const found = [];
+    const walker = document.createTreeWalker(document.body, NodeFilter.SHOW_TEXT);
+    const range = document.createRange();
+    let lastBlock, lastBottom;
+    for (let node; (node = walker.nextNode()); ) {
+      let block = node.parentElement;
+      while (["inline", "contents"].includes(getComputedStyle(block).display)) block = block.parentElement;
+      for (const { 0: char, index } of node.data.matchAll(/[^\s\p{C}]/gu)) {
+        range.setStart(node, index);
+        range.setEnd(node, index + char.length);
+        const box = range.getBoundingClientRect();
+        if (box.width === 0) continue;
+        if (block !== lastBlock) found.push([[]]);
+        else if (box.top + box.height / 2 > lastBottom) found.at(-1).push([]);
+        found.at(-1).at(-1).push({ char, x: box.left + box.width / 2 });
+        [lastBlock, lastBottom] = [block, box.bottom];
+      }
+    }
+
+    return found;
+  });
+}
