@@ -1,6 +1,6 @@
 // Opens a tab in Chromium for a script, which is skipped if there's no Chromium.
+import assert from "node:assert/strict";
 import { spawn, spawnSync } from "node:child_process";
-import { once } from "node:events";
 import { writeFileSync } from "node:fs";
 import { site, until } from "./server.mjs";
 
@@ -12,25 +12,35 @@ if (spawnSync("chromium", ["--version"]).status !== 0) {
 const flags = ["--headless", "--no-sandbox", "--remote-debugging-pipe", "--user-data-dir=profile"];
 const chromium = spawn("chromium", flags, { stdio: ["ignore", "ignore", "ignore", "pipe", "pipe"] });
 process.on("exit", () => chromium.kill());
-const replies = chromium.stdio[4].setEncoding("utf8");
+const waiting = new Map();
 let unread = "";
 let lastId = 0;
 let sessionId;
 
+chromium.stdio[4].setEncoding("utf8").on("data", (text) => {
+  const messages = (unread + text).split("\0");
+  unread = messages.pop();
+  for (const { id, result } of messages.map((it) => JSON.parse(it))) waiting.get(id)?.(result);
+});
+
 // Sends a command of the DevTools protocol.
-export async function ask(method, params) {
+export function ask(method, params) {
   const id = ++lastId;
   chromium.stdio[3].write(JSON.stringify({ id, method, params, sessionId }) + "\0");
-  for (;;) {
-    while (!unread.includes("\0")) unread += replies.read() ?? (await once(replies, "readable"), "");
-    const message = JSON.parse(unread.slice(0, unread.indexOf("\0")));
-    unread = unread.slice(unread.indexOf("\0") + 1);
-    if (message.id === id) return message.result;
-  }
+  return new Promise((resolve) => waiting.set(id, resolve));
 }
 
 const { targetId } = await ask("Target.createTarget", { url: "about:blank", width: 1280, height: 900, newWindow: true });
 ({ sessionId } = await ask("Target.attachToTarget", { targetId, flatten: true }));
+
+// So that nothing is measured while it slides into place.
+await ask("Emulation.setEmulatedMedia", { features: [{ name: "prefers-reduced-motion", value: "reduce" }] });
+
+// The server draws a screen first. It takes presses once the script has begun to call the server.
+await ask("Page.enable");
+await ask("Page.addScriptToEvaluateOnNewDocument", {
+  source: "{ const send = fetch; fetch = (...given) => ((window.hasCalled = true), send(...given)) }",
+});
 
 export async function signInAs(cookies) {
   for (const [name, value] of cookies.split("; ").map((cookie) => cookie.split("="))) {
@@ -53,23 +63,31 @@ export async function inPage(run, ...given) {
 
 // This and `click` return once the page shows `text`.
 export async function visit(path, text) {
-  await ask("Page.navigate", { url: "about:blank" });
   await ask("Page.navigate", { url: site + path });
+  await found("window.hasCalled");
   await shown(text);
 }
 
 // Presses the last control whose label starts with `label`, which is a dialog's if one is open.
 export async function click(label, text) {
-  await inPage((start) => {
+  const point = await inPage((start) => {
     const controls = [...document.querySelectorAll("button, a, [role=menuitem]")];
-    controls.findLast((it) => (it.ariaLabel ?? it.textContent).trim().startsWith(start)).click();
+    const control = controls.findLast((it) => (it.ariaLabel ?? it.textContent).trim().startsWith(start));
+    control.scrollIntoView({ block: "center" });
+    const box = control.getBoundingClientRect();
+    return { x: box.left + box.width / 2, y: box.top + box.height / 2 };
   }, label);
+  for (const type of ["mousePressed", "mouseReleased"]) {
+    await ask("Input.dispatchMouseEvent", { type, ...point, button: "left", clickCount: 1 });
+  }
+
   await shown(text);
 }
 
 export async function shown(text) {
+  const timer = setTimeout(() => assert.fail(`the page never showed "${text}"`), 30_000);
   await found(`document.body?.innerText.includes(${JSON.stringify(text)})`);
-  await inPage(() => Promise.allSettled(document.getAnimations().filter((it) => it.effect.getTiming().iterations === 1).map((it) => it.finished)).then(() => {}));
+  clearTimeout(timer);
 }
 
 // Each paragraph on the screen, as its lines. A line has its visible characters in the order that
