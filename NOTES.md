@@ -32,6 +32,7 @@ Each has the answer that the app uses until you say otherwise.
 18. The clause can't be switched on while a period is open or settled, since that would change what was offered. It can be switched off.
 19. Accepting all leaves the same charge, and the same settled periods, as accepting those offers one at a time in any order. Rule 12 holds for each of them, and rule 14 for the charge that they leave together.
 20. Nobody joins by an invitation whose sender has since lost the right to send it, apart from those that were sent before senders were saved. Its sender is whoever sent it last.
+21. Nothing that a person types, and no file's name, changes the order of the words, figures or addresses around it, on any screen or statement. That goes for text that's already saved.
 
 ## Other rules that a user would notice
 - Times are the port's local time, to the minute, and the minutes counted are those that really passed, even if the clocks changed. A time that the clocks skipped is refused.
@@ -63,6 +64,7 @@ Each has the answer that the app uses until you say otherwise.
 - A person acts for one customer or for the office, and can't be moved between them. Disable them, and invite another address.
 - A closed claim has the name that its customer had at the second signature. One that closed before names were saved keeps the name that it had at that upgrade. Other port calls follow a rename, even void ones. The list of who acts for the customer isn't part of a claim, and stays up to date.
 - No two customers share a name, even in another case, with extra spaces or invisible characters, or with other accents, breathings or diaereses on Greek letters. Accents on other letters count. Twins that were already saved stay, and can be renamed.
+- Hebrew and Arabic names run from right to left, each in its own place in the line. The invisible characters that force a direction (U+202A to U+202E, and U+2066 to U+2069) are ignored in names, labels and reasons, and dropped from the name of a file that's attached. A correction or a rename is refused if a text that it changes has one. An offer's note is a paragraph of its own, and is shown as it was typed.
 - Voiding takes a reason of 1 to 200 characters and a confirmation, and is refused if the port call has been corrected since the person saw it. The office sees it marked "Void" in the list, on its screen and on its statement, and its screen says who voided it, when and why.
 - A void port call is in none of the list's totals, and is nobody's turn. Its figures are struck through in the office's list, and its screen doesn't say what accepting would leave. Its open periods and a waiting signature stay on the record as they were.
 - A document can't be removed once it's attached.

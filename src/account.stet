@@ -1,6 +1,7 @@
 // Joining, signing in, and a user's own account.
 import calls { Edit }
 import server/backend { Password, Session, User }
+import ../share/direction { check_can_be_quoted }
 import ../share/joining { anyone_may_join }
 import ./account_mail
 import ./roles { Role }
@@ -14,7 +15,9 @@ export query my_name(user: User, db: State) -> UserName { own_name(db, user) }
 
 // Offers and signatures carry this name, and the first admin starts out as just "Admin".
 export mutation rename(user: User, edit db: State, change: Edit<UserName>) -> UserName {
-  name = change.over(own_name(db, user))
+  saved = own_name(db, user)
+  name = change.over(saved)
+  check_can_be_quoted(name, saved)
   db.names.put(user.id, name)
   name
 }

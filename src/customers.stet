@@ -4,6 +4,7 @@ import unicode
 import server/backend { After, Staff, Tx }
 import server/members
 import server/password_reset
+import ../share/direction { check_can_be_quoted }
 import ./access
 import ./account { UserName }
 import ./account_mail
@@ -51,6 +52,7 @@ export mutation rename(
 ) -> CustomerName {
   customer = access.customer(db, staff, id)
   name = change.over(customer.name)
+  check_can_be_quoted(name, customer.name)
   check_name_is_free(db, id, name)
   db.customers.put(id, state.Customer { name, renamed_from: customer.first_name() })
   name

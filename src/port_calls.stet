@@ -7,6 +7,7 @@ import server/backend { Staff, Tx, User }
 import server/private_rows { Private }
 import ../share/calendar { Holidays, Weekend, max_holidays }
 import ../share/claim_file { ClaimFile, Stage }
+import ../share/direction { check_can_be_quoted }
 import ../share/laytime { Span, Stretch }
 import ../share/port_call { Entry, Label, Particulars, PortCall, Reason, VoidLine, Voiding }
 import ../share/port_clock { PortClock, PortTime }
@@ -181,12 +182,19 @@ fn corrected(file: ClaimFile, change: Edit<Details>, by: Signature) -> PortCall 
 
   particulars = particulars_from(change.over(details_from(file.particulars())))
   if particulars == file.particulars() { return file.call }
+  check_labels(particulars, file.particulars())
   check_periods_fit(file, particulars.terms)
   PortCall {
     ..file.call.with_signature_canceled(),
     entry: Entry { particulars, by },
     earlier: file.call.earlier + [file.call.entry],
   }
+}
+
+fn check_labels(typed: Particulars, saved: Particulars) {
+  check_can_be_quoted(typed.vessel, saved.vessel, field: "vessel")
+  check_can_be_quoted(typed.port_name, saved.port_name, field: "port_name")
+  check_can_be_quoted(typed.cargo, saved.cargo, field: "cargo")
 }
 
 // For one that was entered twice, or for the wrong customer.

@@ -4,7 +4,7 @@
 import assert from "node:assert/strict";
 import { execFileSync } from "node:child_process";
 import { ask, click, inPage, paragraphs, shown, signInAs, visit } from "./browser.mjs";
-import { join, post, send, signIn, start } from "./server.mjs";
+import { join, post, send, signIn, site, start } from "./server.mjs";
 
 const spell = (chars) => chars.map((it) => it.char).join("");
 const asDrawn = (lines) => spell(lines.flatMap((line) => line.toSorted((one, other) => one.x - other.x)));
@@ -125,6 +125,7 @@ for (const [i, text] of texts.entries()) {
   await click("Documents", "Attach documents");
   await attach(text, 10);
   await shown("Owner: ");
+  assert.equal(await (await fetch(`${site}/documents/${id}/1`, { headers: { cookie: clerk } })).text(), "\0".repeat(10));
   await attach(text, 10_000_001);
   await shown("too large").then(check);
 

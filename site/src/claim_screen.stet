@@ -7,6 +7,7 @@ import widgets/dialog
 import widgets/menus
 import widgets/tabs
 import ../../share/claim_file { ClaimFile }
+import ../../share/direction { isolated }
 import ../../share/laytime { Span }
 import ../../share/period { Outcome }
 import ../../share/port_clock { PortClock }
@@ -41,12 +42,15 @@ view ClaimScreen(id: Text) at "/port-calls/{id}" in Shell {
   var proposing: Span? = none
   var section = Section.periods
 
-  <title>"{@particulars.vessel} at {@particulars.port_name}"</title>
+  <title>"{isolated(@particulars.vessel)} at {isolated(@particulars.port_name)}"</title>
   <main class="flow">
     <header>
       <hgroup>
-        <h1>"{@particulars.vessel} at {@particulars.port_name}"</h1>
-        <p>"{@particulars.cargo} for {@file.customer} " <StageBadge stage={@file.stage()}/></p>
+        <h1>"{isolated(@particulars.vessel)} at {isolated(@particulars.port_name)}"</h1>
+        <p>
+          "{isolated(@particulars.cargo)} for {isolated(@file.customer)} "
+          <StageBadge stage={@file.stage()}/>
+        </p>
       </hgroup>
       <div class="row">
         <a class="button ghost" href="/port-calls/{id}/statement">
@@ -212,7 +216,7 @@ view Representatives(file: ClaimFile) {
   live people = Server.port_calls.representatives(file.id)
 
   <div class="card stack representatives">
-    <h2>"Acting for {file.customer}"</h2>
+    <h2>"Acting for {isolated(file.customer)}"</h2>
     if @people is some([]) {
       <p class="muted">
         "Nobody yet. " <a href="/customers">"Invite someone"</a> " to answer for them."
@@ -222,7 +226,7 @@ view Representatives(file: ClaimFile) {
       for person in @people else [] {
         <li>
           <Avatar name={person.name}/>
-          <div class="who">{person.name} <small>{person.email}</small></div>
+          <div class="who">{isolated(person.name)} <small>{person.email}</small></div>
           <AccountBadge is_invited={person.is_invited} is_disabled={person.is_disabled}/>
         </li>
       }

@@ -5,6 +5,7 @@ import icons { Icon }
 import widgets/dialog
 import widgets/menus
 import widgets/toasts
+import ../../share/direction { isolated }
 import ../../src/customers { Contact, Customer }
 import ../../src/people
 import ./account_badge { AccountBadge }
@@ -52,7 +53,7 @@ view CustomerCard(customer: Customer) {
 
   <article class="card stack">
     <div class="row">
-      <h2>{customer.name}</h2>
+      <h2>{isolated(customer.name)}</h2>
       <button
         class="ghost small end"
         aria-label="Rename {customer.name}"
@@ -83,7 +84,7 @@ view CustomerCard(customer: Customer) {
 view ContactRow(customer_id: Str, person: Contact) {
   <li>
     <Avatar name={person.name}/>
-    <div class="who">{person.name} <small>{person.email}</small></div>
+    <div class="who">{isolated(person.name)} <small>{person.email}</small></div>
     <AccountBadge is_invited={person.is_invited} is_disabled={person.is_disabled}/>
     <menus.Menu class="ghost icon" aria-label="Manage {person.email}">
       view label() { <Icon name={icons.ellipsis}/> }
@@ -118,7 +119,7 @@ view InviteDialog(customer: Customer, on.close) {
         on.close()
       }
     >
-      <h2>"Invite someone from {customer.name}"</h2>
+      <h2>"Invite someone from {isolated(customer.name)}"</h2>
       <p class="muted">
         "They'll see all of this customer's port calls, and can settle periods for it."
       </p>
@@ -144,7 +145,7 @@ view RenameDialog(customer: Customer, on.close) {
         on.close()
       }
     >
-      <h2>"Rename {customer.name}"</h2>
+      <h2>"Rename {isolated(customer.name)}"</h2>
       <Field label="New name" value={edit @draft} required autofocus/>
       <footer>
         <button type="button" on.click={on.close()}>"Cancel"</button>

@@ -1,7 +1,10 @@
 // The documents on a port call, which either side can add to until it's closed or void.
+import browser
+import calls { CallError }
 import icons { Icon }
 import uploads
 import ../../share/claim_file { ClaimFile }
+import ../../share/direction { isolated, without_controls }
 import ../../share/wording { timestamp }
 import ../../src/documents
 import ./signer { Signer }
@@ -9,9 +12,14 @@ import ./signer { Signer }
 action attach(chosen: File, call_id: Text) {
   overlap if running
 
+  // Stet's own messages quote the file's name, and may put it in front of them too.
+  name = without_controls(Files.name(chosen))
+  file = if name == Files.name(chosen) { chosen } else { File([chosen], name) }
   _ = await uploads.send(
-    chosen,
-    () => await Server.documents.attach(call_id, chosen),
+    file,
+    () => await Server.documents.attach(call_id, file) catch error {
+      fail CallError { ..error, message: error.message.replace(name, isolated(name)) }
+    },
     group: call_id,
   )
 }
@@ -24,7 +32,7 @@ pub view DocumentList(file: ClaimFile) {
           <Icon name={icons.paperclip}/>
           <div class="who">
             <a href="/documents/{file.id}/{paper.number}" rel="external" target="_blank">
-              {paper.name}
+              {isolated(paper.name)}
             </a>
             <small>
               "{paper.by.side.title}: " <Signer by={paper.by}/> ", {timestamp(paper.by.at)}"

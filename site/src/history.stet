@@ -1,6 +1,7 @@
 // Everything that either side has done on a port call, newest first. It's worked out from the file
 // itself, so there's no separate log that could disagree with it.
 import ../../share/claim_file { ClaimFile }
+import ../../share/direction { isolated }
 import ../../share/period { Offer, Period }
 import ../../share/port_call { Entry, Particulars, PortCall }
 import ../../share/port_clock { PortClock }
@@ -33,7 +34,10 @@ pub view CorrectionNotice(call: PortCall) {
 fn happenings(file: ClaimFile) -> List<Happening> {
   all = entries(file.call)
     + file.periods.flat_map(period => moves(period, PortClock(file.zone_of(period))))
-    + file.documents.map(paper => Happening { by: paper.by, what: "attached {paper.name}" })
+    + file.documents.map(paper => Happening {
+      by: paper.by,
+      what: "attached {isolated(paper.name)}",
+    })
     + signatures(file.call)
     + voiding(file.call)
   all.sorted_by(happening => happening.by.at).reversed()
@@ -103,7 +107,9 @@ fn changes(run: [Entry]) -> Text {
     }
 
     if not later.is_empty() {
-      found.push("the {label} from {first} to {later.join(", then to ")}")
+      found.push(
+        "the {label} from {isolated(first)} to {later.map(value => isolated(value)).join(", then to ")}"
+      )
     }
   }
 

@@ -5,6 +5,7 @@ import time
 import zone
 import extra/data_table { DataTable }
 import ../../share/claim_file { Stage }
+import ../../share/direction { isolated }
 import ../../share/port_call { VoidLine }
 import ../../share/sides { Signature }
 import ../../share/terms { Usd }
@@ -126,9 +127,10 @@ view PortCallTable(rows: List<Row>, is_office: Bool) {
       if row.summary is some(call) {
         match field {
           "vessel" => {
-            <a class="row-link" href="/port-calls/{call.id}">{call.vessel}</a>
-            <small class="muted port">{call.port_name}</small>
+            <a class="row-link" href="/port-calls/{call.id}">{isolated(call.vessel)}</a>
+            <small class="muted port">{isolated(call.port_name)}</small>
           }
+          "customer" => "{isolated(call.customer)}"
           "timeline" => <div class="strip">
             <CountedTime terms={call.terms} settled={call.settled}/>
           </div>
@@ -142,7 +144,7 @@ view PortCallTable(rows: List<Row>, is_office: Bool) {
       } else if field == "stage" {
         <StageBadge stage={row.stage}/>
       } else if field == "vessel" and row.voided_by is some(by) {
-        {row.vessel}
+        {isolated(row.vessel)}
         <small class="muted port">"Voided by " <Signer by={by}/> ", {timestamp(by.at)}"</small>
       }
     }

@@ -1,5 +1,6 @@
 // The shipowner's own people. For anyone else the query is refused, and they get the error page.
 import widgets/toasts
+import ../../share/direction { isolated, isolated_address }
 import ../../src/account
 import ../../src/people { Person }
 import ../../src/roles { Role }
@@ -50,7 +51,7 @@ view InviteForm() {
 view PersonRow(person: Person, is_admin: Bool) {
   <li tabindex="-1">
     <div>
-      "{person.name} ({person.email})"
+      "{isolated(person.name)} ({isolated_address(person.email)})"
       <small>
         {person.role.name}
         if person.is_invited { ", invited" }
@@ -91,6 +92,8 @@ view PersonRow(person: Person, is_admin: Bool) {
 // Customers.
 fn tell_of_withdrawn(sender: Person, addresses: [Text]) {
   if addresses.is_empty() { return }
-  notice: Text = "Invitations that {sender.email} had sent were withdrawn: {addresses.join(", ")}."
+  listed = addresses.map(email => isolated_address(email)).join(", ")
+  notice: Text =
+    "Invitations that {isolated_address(sender.email)} had sent were withdrawn: {listed}."
   toasts.show(notice, kind: :warning, duration: 0s)
 }

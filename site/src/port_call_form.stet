@@ -4,6 +4,7 @@ import router
 import text_search
 import tzdata
 import widgets/combobox
+import ../../share/direction { isolated }
 import ../../share/port_clock { PortClock }
 import ../../src/customers
 import ../../src/port_calls { Details }
@@ -40,7 +41,9 @@ view NewPortCall() at "/new-port-call" in Shell {
           "Customer"
           <select name="customer_id" required>
             <option value="">"Choose…"</option>
-            for customer in @companies { <option value={customer.id}>{customer.name}</option> }
+            for customer in @companies {
+              <option value={customer.id}>{isolated(customer.name)}</option>
+            }
           </select>
         </label>
       </div>

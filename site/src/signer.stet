@@ -1,8 +1,10 @@
+import ../../share/direction { isolated, isolated_address }
 import ../../share/sides { Signature }
 
-// Who did something. Anyone can take any name, so it's never shown without their address. The bdi
-// keeps a name that's written right to left from turning the address around.
+// Who did something. Anyone can take any name, so it's never shown without their address.
 pub view Signer(by: Signature) {
-  <bdi>{by.name}</bdi>
-  if not by.email.is_empty() { <span class="muted address">" ({by.email})"</span> }
+  {isolated(by.name)}
+  if not by.email.is_empty() {
+    <span class="muted address">" ({isolated_address(by.email)})"</span>
+  }
 }

@@ -1,6 +1,7 @@
 // The laytime statement, which is the paper that goes with an invoice.
 import browser
 import icons { Icon }
+import ../../share/direction { isolated }
 import ../../share/port_clock { PortClock }
 import ../../share/wording { dollars }
 import ../../src/port_calls
@@ -15,13 +16,13 @@ view StatementScreen(id: Text) at "/port-calls/{id}/statement" in Shell {
   live particulars = @file.particulars()
   live clock = PortClock(@particulars.terms.zone)
 
-  <title>"Laytime statement for {@particulars.vessel}"</title>
+  <title>"Laytime statement for {isolated(@particulars.vessel)}"</title>
   <main class="flow">
     <header>
       <hgroup>
         <h1>"Laytime statement"</h1>
         <p>
-          "{@particulars.vessel} at {@particulars.port_name}, loading {@particulars.cargo} for {@file.customer}"
+          "{isolated(@particulars.vessel)} at {isolated(@particulars.port_name)}, loading {isolated(@particulars.cargo)} for {isolated(@file.customer)}"
         </p>
       </hgroup>
       <div class="row tools">

@@ -2,6 +2,7 @@
 import calls { Seen }
 import widgets/dialog
 import ../../share/claim_file { ClaimFile }
+import ../../share/direction { isolated }
 import ../../share/port_call { Particulars, PortCall }
 import ../../share/wording { timestamp }
 import ../../src/port_calls
@@ -18,7 +19,7 @@ pub view VoidDialog(file: ClaimFile, seen: Seen<Particulars>, on.close) {
     >
       <h2>"Void this port call?"</h2>
       <p class="muted">
-        "This can't be undone, and nothing on it can change afterwards. The office keeps all of it. {file.customer} will see only the vessel, and who voided it and when."
+        "This can't be undone, and nothing on it can change afterwards. The office keeps all of it. {isolated(file.customer)} will see only the vessel, and who voided it and when."
       </p>
       <Field
         label="Reason, for the office only"
@@ -39,7 +40,9 @@ pub view VoidNotice(call: PortCall) {
   if call.voided is some(voided) {
     <p class="alert danger voided">
       <span>
-        "Voided by " <Signer by={voided.by}/> ", {timestamp(voided.by.at)}: {voided.reason}"
+        "Voided by "
+        <Signer by={voided.by}/>
+        ", {timestamp(voided.by.at)}: {isolated(voided.reason)}"
       </span>
     </p>
   }

@@ -115,3 +115,20 @@ test "the warning tells of every rate and allowance that has applied" (correctio
     expect tells_of_each(warning, rates) and tells_of_each(warning, hours)
   })
 }
+
+test "a correction can't bring in a character that sets the direction, but can leave one that's saved"
+    with scenarios, test_tabs {
+  play(() => {
+    (office, _, id) = sample_port_call(Details { ..sample_details(), vessel: "Niki\u{202e}" })
+    tab = office.open_tab("/port-calls/{id}/correct")
+    tab.type("Rate (US$ a day)", "48000")
+    tab.type("Cargo", "Wheat\u{202e}")
+    tab.click("Save correction")
+    expect tab.has_text(css(".field-error"), "an invisible character")
+    expect file_of(office, id).call.earlier.is_empty()
+
+    tab.type("Cargo", "Wheat")
+    tab.click("Save correction")
+    expect tab.texts(css("h1")) == ["Niki at Constanța"] and file_of(office, id).charge() == 96_000
+  })
+}
