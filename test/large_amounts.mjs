@@ -1,7 +1,7 @@
 #!/usr/bin/env node
 // Measures in Chromium that large amounts can be read in full, even on a small phone.
 import assert from "node:assert/strict";
-import { ask, inPage, signInAs, visit } from "./browser.mjs";
+import { ask, click, inPage, signInAs, visit } from "./browser.mjs";
 import { join, send, signIn, start } from "./server.mjs";
 
 // This runs in the page. It gives each amount or duration that's shown, and what's wrong with it.
@@ -84,6 +84,47 @@ await visit(`/port-calls/${longest}`, "Could fall to");
 await check("a year's stay", [360, 390], "$366,000,000.00", "$150,958,333.33", "$215,041,666.67");
 await visit("/", "Being claimed");
 await check("the list", [360, 390], "$366,000,000.00", "$150,958,333.33", "$367,086,458.33", "$150,972,916.66");
+
+// ## Every amount at its largest, on each screen and at each width
+
+const widths = [...Array.from({ length: 84 }, (_, i) => 360 + i * 8), 1100, 1200, 1280, 1440, 1920];
+const disputed = await enter(year, { ...dearest, rate: 999_999.99 }, year, year, between("2024-01-01T00:00", "2024-01-02T00:01"));
+const { terms } = (await send(office, "port_calls/get", { id: disputed })).call.entry.particulars;
+const seen = { call_id: disputed, number: 1, version: 1, terms };
+await send(office, "periods/counter", { seen, proposal: { ...year, counts: "by_half", note: "" } });
+
+// The list's totals have no limit, so this takes them past ten billion.
+const signed = [];
+for (let i = 0; i < 60; i++) {
+  const id = await (i % 2 ? enter(year, dearest, year) : enter(year, dearest));
+  if (i % 2) continue;
+  const { particulars } = (await send(office, "port_calls/get", { id })).call.entry;
+  for (const person of i === 0 ? [nils] : [nils, office]) await send(person, "sign_off/sign", { seen: { call_id: id, particulars, settled: [] } });
+  signed.push(id);
+}
+
+for (const enabled of [true, false]) {
+  await ask("Emulation.setTouchEmulationEnabled", { enabled });
+  await signInAs(office);
+  await visit(`/port-calls/${disputed}`, "Could fall to");
+  await check("disputes", widths, "$365,999,996.34", "$182,999,998.17");
+  for (const [button, text] of [["Accept all", "lock for both"], ["Accept #2", "locks for both"], ["Counter #2", "If accepted, this"]]) {
+    await click(button, text);
+    await check(button, [360, 600, 1280]);
+    await click("Cancel", "Could fall to");
+  }
+
+  await visit(`/port-calls/${signed[0]}`, "Sign off $");
+  await click("History", "signed off");
+  await check("signing", widths, "$366,000,000.00");
+  await visit(`/port-calls/${signed[1]}/statement`, "have agreed");
+  await check("the statement", widths, "$366,000,000.00");
+  for (const person of [office, nils]) {
+    await signInAs(person);
+    await visit("/", "Being claimed");
+    await check("a long list", widths, "$10,614,000,000.00");
+  }
+}
 
 assert.deepEqual([...faults].map(([fault, [least, most]]) => `${fault}, from ${least} to ${most} pixels`), []);
 process.exit(0);
