@@ -67,5 +67,6 @@ Each has the answer that the app uses until you say otherwise.
 - Hebrew and Arabic names run from right to left, each in its own place in the line. The invisible characters that force a direction (U+202A to U+202E, and U+2066 to U+2069) are ignored in names, labels and reasons, and dropped from the name of a file that's attached. A correction or a rename is refused if a text that it changes has one. An offer's note is a paragraph of its own, and is shown as it was typed.
 - Voiding takes a reason of 1 to 200 characters and a confirmation, and is refused if the port call has been corrected since the person saw it. The office sees it marked "Void" in the list, on its screen and on its statement, and its screen says who voided it, when and why.
 - A void port call is in none of the list's totals, and is nobody's turn. Its figures are struck through in the office's list, and its screen doesn't say what accepting would leave. Its open periods and a waiting signature stay on the record as they were.
+- On a screen of 360 pixels or more, every amount on a port call and in the list is whole and clear of its neighbors. To make room, long names wrap, and below about 1,100 pixels the list leaves out its small timelines.
 - A document can't be removed once it's attached.
 - Limits: the years 2000 to 2098, a stay of 366 days, 30 holidays, $1,000,000 a day, 100 periods and 50 documents from each side on a port call, 50 offers from each side on a period, and 10 MB for a document.

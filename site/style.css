@@ -24,6 +24,12 @@
 main > .alert, main > form.card { max-width: none }
 main > .stats { margin-bottom: 1.5rem }
 main > .alert + .stats { margin-top: 1.5rem }
+
+/* The look's equal columns are too narrow for a large amount. Here each is as wide as its figure needs. */
+.stats { display: flex; flex-wrap: wrap }
+.stats > div { flex: 1 1 9rem }
+@media screen and (max-width: 34rem) { .stats dt + dd { font-size: 1.6rem } }
+
 [role=tabpanel] { padding-top: 1rem }
 
 /* A data table paints its rows in the page's color, unless it's told the card's. */

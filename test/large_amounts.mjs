@@ -87,7 +87,7 @@ await check("the list", [360, 390], "$366,000,000.00", "$150,958,333.33", "$367,
 
 // ## Every amount at its largest, on each screen and at each width
 
-const widths = [...Array.from({ length: 84 }, (_, i) => 360 + i * 8), 1100, 1200, 1280, 1440, 1920];
+const widths = [...Array.from({ length: 100 }, (_, i) => 360 + i * 8), 1200, 1280, 1440, 1920];
 const disputed = await enter(year, { ...dearest, rate: 999_999.99 }, year, year, between("2024-01-01T00:00", "2024-01-02T00:01"));
 const { terms } = (await send(office, "port_calls/get", { id: disputed })).call.entry.particulars;
 const seen = { call_id: disputed, number: 1, version: 1, terms };
@@ -103,6 +103,22 @@ for (let i = 0; i < 60; i++) {
   signed.push(id);
 }
 
+// Long names take room from the amounts beside them. These stays are the latest, so they're listed first.
+const longNamed = await send(office, "customers/add", { name: "W".repeat(100) });
+const names = { vessel: "W".repeat(80), port_name: "Volos ".repeat(13), cargo: "Wheat", zone: "Europe/Athens" };
+const later = between("2028-01-01T00:00", "2029-01-01T00:00");
+for (const id of [longNamed, customer_id]) {
+  await send(office, "port_calls/add", { customer_id: id, details: { ...names, ...dearest, start: later.from, end: later.to } });
+}
+
+await send(nils, "account/rename", { change: { was: "Nils", now: "W".repeat(100) } });
+const was = await send(office, "port_calls/as_typed", { id: longest });
+await send(office, "port_calls/correct", { id: longest, change: { was, now: { ...was, ...names, rate: 999_999.99 } } });
+await send(nils, "periods/counter", {
+  seen: { ...seen, call_id: longest },
+  proposal: { ...year, counts: "not_at_all", note: "W".repeat(1_000) },
+});
+
 for (const enabled of [true, false]) {
   await ask("Emulation.setTouchEmulationEnabled", { enabled });
   await signInAs(office);
@@ -114,6 +130,10 @@ for (const enabled of [true, false]) {
     await click("Cancel", "Could fall to");
   }
 
+  await visit(`/port-calls/${longest}`, "Could fall to");
+  await check("long names", widths, "$999,999.99");
+  await click("History", "entered the port call");
+  await check("long names in the history", widths, "$999,999.99");
   await visit(`/port-calls/${signed[0]}`, "Sign off $");
   await click("History", "signed off");
   await check("signing", widths, "$366,000,000.00");

@@ -2,6 +2,7 @@
 li { position: relative; margin: 0; padding: 0 0 1.25rem 1.25rem; border-left: 2px solid var(--border) }
 li:last-child { border-color: transparent }
 li p { margin: 0 0 0.2rem }
+.corrected, .what { overflow-wrap: anywhere }
 
 li::before {
   content: "";

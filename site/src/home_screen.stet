@@ -112,8 +112,14 @@ view PortCallTable(rows: List<Row>, is_office: Bool) {
   live stages =
     Stage.all.map(stage => data_table.FilterOption { value: stage.name, label: stage.title })
   live columns = [
-    data_table.column("vessel", "Vessel", also_shows: ["port_name"]),
-    data_table.column("customer", "Customer", filter: is_office, hidden: not is_office),
+    data_table.column("vessel", "Vessel", cell_class: "wrap", also_shows: ["port_name"]),
+    data_table.column(
+      "customer",
+      "Customer",
+      filter: is_office,
+      hidden: not is_office,
+      cell_class: "wrap",
+    ),
     data_table.column("started", "Started"),
     data_table.column("timeline", "Time counted", cell_class: "wide-only", has_data: false),
     data_table.column("stage", "Status", options: @stages, cell_class: "card-top"),
@@ -122,7 +128,7 @@ view PortCallTable(rows: List<Row>, is_office: Bool) {
   ]
   live table = data_table.table(rows, row => row.id, @columns, default_sort: "-started")
 
-  <DataTable table={@table} label="Port calls">
+  <DataTable table={@table} label="Port calls" class="in-pane">
     view cell(row, field) {
       if row.summary is some(call) {
         match field {
@@ -152,5 +158,7 @@ view PortCallTable(rows: List<Row>, is_office: Bool) {
 }
 
 view Amount(amount: Usd, stage: Stage) {
-  if stage is :void { <s class="muted">{dollars(amount)}</s> } else { {dollars(amount)} }
+  <span class="amount">
+    if stage is :void { <s class="muted">{dollars(amount)}</s> } else { {dollars(amount)} }
+  </span>
 }

@@ -19,6 +19,7 @@
 }
 
 .position.on-table { border-style: solid; background: var(--muted) }
+.position small { overflow-wrap: anywhere }
 .side { color: var(--muted-foreground); font-size: 0.8rem; font-weight: 600 }
 .on-table .side { color: var(--primary-text) }
 .terms { display: flex; flex-wrap: wrap; column-gap: 0.75rem }
