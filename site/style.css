@@ -35,6 +35,10 @@ main > .alert + .stats { margin-top: 1.5rem }
 /* A data table paints its rows in the page's color, unless it's told the card's. */
 .card { --background: var(--card) }
 
+/* A notice that stays may be long, and mustn't cover the phone's nav, which is at the bottom. */
+.toasts > * { align-items: start; max-height: 40dvh; overflow-y: auto; overflow-wrap: anywhere }
+@media (max-width: 48rem) { .toasts { --toasts-inset: auto 1rem 4.5rem auto } }
+
 hgroup { min-width: 0; overflow-wrap: anywhere }
 
 /* What someone wrote with an offer. */
