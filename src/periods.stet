@@ -7,6 +7,7 @@ import server/private_rows { Private }
 import ../share/claim_file { ClaimFile, OfferId, Question, Questions, settled_in }
 import ../share/laytime { Counts, Stretch }
 import ../share/period { Cause, Note, Offer, Period, Refusal }
+import ../share/port_call { PortCall }
 import ../share/port_clock { PortClock, PortTime }
 import ../share/sides { Signature }
 import ../share/terms { Terms, Usd, cents_owed }
@@ -37,7 +38,14 @@ export mutation propose(
   cause: Cause,
   proposal: Proposal,
 ) {
-  claim if succeeds { db.call_at(id)?.entry.particulars.terms == seen.value }
+  claim if succeeds { (old db).call_at(id)?.entry.particulars.terms == seen.value }
+
+  // It adds the caller's period, cancels any signature that was waiting, and changes nothing else.
+  claim identical(tx, old tx)
+  claim if succeeds {
+    callers_signature(old db, user, tx, id) is some(by)
+      and any number: Int { only_period_added(old db, db, id, number, by) }
+  }
 
   file = access.file_to_change(db, user, id)
   seen.check_unchanged(file.terms(), message: terms_changed)
@@ -288,6 +296,40 @@ spec fn only_period_changed(before: State, after: State, question: Question) -> 
     and after.periods.row((call_id, number))?.owner == before.port_calls.row(call_id)?.owner
   was_open = was.outcome is :open and call.sign_off is none and call.voided is none
   if is_alone and was_open { (was, try after.period_at(call_id, number)) } else { none }
+}
+
+// The same for a new period, on a port call that isn't closed or void.
+spec fn only_period_added(
+  before: State,
+  after: State,
+  id: Str,
+  number: Int,
+  by: Signature,
+) -> Bool {
+  before.port_calls.row(id) is some(row)
+    and before.call_at(id) is some(call)
+    and call.sign_off?.second is none
+    and call.voided is none
+    and identical(after, State { ..before, port_calls: after.port_calls, periods: after.periods })
+    and (if call.sign_off is some(signed) {
+      canceled = PortCall { ..call, sign_off: none, canceled: call.canceled + [signed] }
+      after.port_calls.differs_only_at(before.port_calls, id)
+        and after.port_calls.row(id)?.owner == row.owner
+        and identical(after.call_at(id), some(canceled))
+    } else {
+      identical(after.port_calls, before.port_calls)
+    })
+    and after.periods.differs_only_at(before.periods, (id, number))
+    and before.periods.row((id, number)) is none
+    and after.periods.row((id, number))?.owner == row.owner
+    and after.period_at(id, number) is some(added)
+    and identical(added, Period {
+      number,
+      cause: added.cause,
+      raised_by: by.side,
+      offer: added.offer,
+    })
+    and identical(added.offer.by, by)
 }
 
 spec fn is_callers(db: State, user: User, tx: Tx, question: Question, by: Signature) -> Bool {
