@@ -3,7 +3,7 @@
 ## Open questions for the owner
 Each has the answer that the app uses until you say otherwise.
 
-1. **If one offer in an "Accept all" changes while its confirmation is open, should the rest still be accepted?** They aren't, even if a colleague has only accepted that one. Periods lock for good, so it's all that the person read or nothing, and they can open it again.
+1. **Should "Işık" and "IŞIK" be the same customer?** They aren't. Turkish pairs ı with I and i with İ, and other languages pair i with I, which is the rule that the app follows. Taking all four for one letter would also refuse "Kir" beside "Kır".
 
 ## Who may see and do what
 - **The office** (staff and admins) acts for the shipowner. It sees every port call, adds customers, invites their people, and enters, corrects, voids and deletes port calls. Admins also choose who is in the office.
@@ -36,7 +36,7 @@ Each has the answer that the app uses until you say otherwise.
 
 ## Other rules that a user would notice
 - Times are the port's local time, to the minute, and the minutes counted are those that really passed, even if the clocks changed. A time that the clocks skipped is refused.
-- Where a typed time happened twice, the form asks which is meant, chooses neither, and is refused without an answer. Changing the time or the zone asks again. A form that opens on moments, whether they were saved, dragged over or suggested as the stay's first hour, keeps which they were.
+- Where a typed time happened twice, the form asks which is meant, chooses neither, and is refused without an answer. Changing the time or the zone asks again, even if it's the office that corrects the zone under an open form. A form that opens on moments, whether they were saved, dragged over or suggested as the stay's first hour, keeps which they were.
 - Wherever a time that the clocks showed twice is written out, its offset from UTC follows, as in 03:30 (UTC+2).
 - A period includes its first minute and not its last, so one that ends at 14:00 doesn't overlap one that starts then.
 - The rate is in US dollars a day, pro rata.
@@ -53,7 +53,7 @@ Each has the answer that the app uses until you say otherwise.
 - Only the side that raised a period can withdraw it, and only while it's open. It stays on the record, with its times as they were typed, even if the time zone is then corrected.
 - When two or more open periods are waiting for a side's answer, and the port call isn't void, that side has a button above the periods, such as "Accept all 18". Its confirmation lists them by number, each with its title, its times, how it counts and any mark, and gives today's charge and the charge afterwards. An offer there has the notice about minutes that take nothing off only if that would still apply with all of them settled.
 - Accepting all settles each period under the person who confirmed, with its own line in the history, and a message says how many. It signs nothing.
-- That confirmation stays as it was when it opened, and settles just the offers that it lists, so one that arrives meanwhile stays open. If any of them has been replaced, withdrawn or settled by then, none is accepted, and the person is told which.
+- That confirmation stays as it was when it opened, and settles just the offers that it lists, so one that arrives meanwhile stays open. If any of them has been replaced, withdrawn or settled by then, even by a colleague, none is accepted, and the person is told which.
 - A dispute is worth the most that it could take off today's charge, on either side's latest offer. Each offer's own worth is shown too, with the gap between them.
 - Open periods can overlap, together use up the whole charge, or put off the moment at which the allowed time runs out, so what's at stake in all may differ from the sum of each. It's what they would take off with each at its larger offer, or with each as it's on the table if that's more. The larger of the two sides' offers is the one that would leave less time counted, or the customer's if they'd leave the same. Only a new offer or a correction can take the charge below "Could fall to". It doesn't try every mix of the two sides' offers, so where disputes overlap, making an earlier offer again can raise it, and accepting an offer can lower "Could fall to".
 - The office may correct the terms until both sides have signed off. A settled period keeps its times and how it counts, but what it saves follows the new terms, and an offer stays on the table. Both sides see every correction, in a warning at the top of the port call.

@@ -35,7 +35,7 @@ It shows these of the server as it is today. A query or a mutation that's added 
 - A customer's people get a line for each of its void port calls, and for no other. It has the vessel, and who voided it and when.
 - A port call comes with its saved terms, all of its own periods and documents, and no others. So both sides get the same charge.
 - When a customer opens a port call, the reply gives away nothing of another customer's port call, or of a void one, not even that it exists. The same for their periods and documents, and for the server's other replies, is only tested.
-- Accepting, countering or withdrawing goes through only if the offer and the terms on the sender's screen are still the saved ones. Proposing a new period goes through only if the terms that were sent with it are.
+- Accepting, countering or withdrawing goes through only if the offer and the terms on the sender's screen are still the saved ones. Proposing a new period goes through only if the terms that were sent with it are the saved ones.
 - Accepting settles that very offer, and leaves just the charge that was sent with it. Unless the port call is void, the server takes any acceptance from the other side that's up to date and has the right charge. The page may still stop it once, if the offer changed while the page was open.
 - Accepting all goes through only if the terms and every listed version are still the saved ones. It then settles just those offers, under the caller's name, changes nothing else, and leaves just the charge that was sent with it. It's never refused if each offer could be accepted alone, none is listed twice, and the charge is right.
 - Accepting all, and accepting those offers one at a time in any order, leave the same periods and the same charge whenever both go through.
@@ -58,12 +58,12 @@ It shows these of every mutation, even one that's added later, and the server ch
 ## What's only checked or tested
 Checked at each save, and not proved: periods lie within the stay, new terms are saved with the excepted time that was found for them, a signed charge is the true one, with nothing open, and whoever is saved as an unused invitation's sender still has the right to send it. A new release checks the filing and the signed charges of the saved rows too, and doesn't start if one is wrong.
 
-`stet test` covers the rest. That includes turning port time into minutes and back, even where the clocks showed it twice, that terms and offers are saved as they were typed, that a mark is refused without the clause, that fair requests of the other kinds go through, when demurrage starts, the limits, that a void port call is nobody's turn and in no total, and that no reply tells one customer about another, or more of a void port call than its line. The figures and the whole server are each compared with a plain model, on drawn negotiations. That the page shows these figures, and sends back the offer, the terms and the charge that it showed, is only tested. The tests in src/scenes/ read back its figures, its timeline and its history, and others try races, stale screens, lost replies and crashes.
+`stet test` covers the rest. That includes turning port time into minutes and back, even where the clocks showed it twice, that terms and offers are saved as they were typed, that a mark is refused without the clause, that fair requests of the other kinds go through, when demurrage starts, the limits, that a void port call is nobody's turn and in no total, and that no reply tells one customer about another, or more of a void port call than its line. The figures and the whole server are each compared with a plain model, on drawn negotiations. So are invitations, on drawn changes of role, which tests that each sender is saved and that just the right invitations are withdrawn. Comparing customers' names is only tested. That the page shows these figures, and sends back the offer, the terms and the charge that it showed, is only tested. The tests in src/scenes/ read back its figures, its timeline and its history, and others try races, stale screens, lost replies and crashes.
 
-`stet test --scripts` also starts the built server on data from before there were weekends, and opens a stay of 366 days with 200 periods in Chromium. That has taken 0.5 to 0.95 s, and accepting all 200 about 0.4 s. Each fails at 3 s, so that a busy machine passes, and slow/opens_in_a_second.sh holds them to one second.
+`stet test --scripts` also starts the built server on data from two earlier releases, and opens a stay of 366 days with 200 periods in Chromium. That has taken 0.5 to 0.95 s, and accepting all 200 about 0.4 s. Each fails at 3 s, so that a busy machine passes, and slow/opens_in_a_second.sh holds them to one second. Two more scripts measure what Chromium draws: that typed text moves nothing around it, and that the largest amounts can be read at widths from 360 pixels up. No other browser is tested.
 
 ## The code
-- share/ has the excepted time (calendar.stet), the counting and the charge (terms.stet, with its rules in counting_rules.stet), what offers are worth (stakes.stet) and the negotiation (period.stet). The server and the page both use it.
+- share/ has the excepted time (calendar.stet), the counting and the charge (terms.stet, with its rules in counting_rules.stet), what offers are worth (stakes.stet), the negotiation (period.stet), and what keeps typed text in its place (direction.stet). The server and the page both use it.
 - src/ is the server. Start at state.stet, for the data and its rules, and access.stet, for who may see what.
 - site/ is the page, which starts in site/src/app.stet.
 
