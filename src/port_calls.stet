@@ -163,7 +163,11 @@ export mutation correct(
 ) -> Details {
   file = access.file_to_correct(db, user, id)
   sign_off.check_is_not_closed(file)
-  call = corrected(file, change, access.signature(db, tx, :owner))
+  by = access.signature(db, tx, :owner)
+  call = corrected(file, change, by)
+
+  // The rule about who makes entries needs this spelled out.
+  prove call.entry == file.call.entry or identical(call.entry.by, by)
   db.port_calls.put(id, Private(file.customer_id, call))
   details_from(call.entry.particulars)
 }
