@@ -13,8 +13,9 @@ import ./reset_screens
 import ./sign_in { SignInForm }
 import ./statement_screen
 
-// The page's settings, which an ordinary app leaves as they are.
-const config = site.Config {}
+// The screens' code is just over the usual limit, past which it isn't fetched while the page is
+// idle.
+const config = site.Config { fetch_ahead_bytes: 800_000 }
 
 // This takes a screen's place if there's no such address, or if a query that the screen awaits is
 // refused.
